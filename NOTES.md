@@ -1,0 +1,15 @@
+# Notes
+
+## Open questions
+- **Which copy of a repeated key is paired?** The spec only asks for a warning. The earliest copy on each side is paired, since that's when the message first got there.
+- **Is "skew" more than a constant offset?** It's taken to be one offset for the whole capture and for every channel, as the spec's body says. Drift isn't estimated.
+- **Which offset, of all those that leave no latency negative?** The largest, so the fastest pair has a latency of 0. Messages that travel one way can't tell a clock's offset from the least time that the path takes.
+
+## Rules that must always hold
+1. No message is in more than one pair.
+2. A pair always joins two messages with equal keys.
+3. No reported latency is negative, and each is its pair's time difference less the one offset.
+4. A channel's percentiles come from its own corrected latencies, and each lies between the smallest and the largest of them.
+5. Extracting keys never alters the captures or the table of sequence fields.
+6. A message is reported as missed exactly when the other side never saw its key.
+7. Every key that one side saw more than once is warned about, and no other is.

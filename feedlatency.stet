@@ -1,0 +1,4 @@
+// Matches the messages of a feed that was captured at two points, and reports how long they took
+// in between.
+
+pub module
