@@ -2,3 +2,8 @@
 // in between.
 
 pub module
+
+import ./percentiles
+
+pub type Latencies = percentiles.Latencies
+pub type Percent = percentiles.Percent
