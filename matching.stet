@@ -1,0 +1,70 @@
+// Pairs the keys that both capture points saw, and finds those that only one of them did.
+
+import ./capture { CaptureIndex }
+
+// The positions of one message in the two captures.
+pub data Match<K> { key: K, upstream: Size, downstream: Size }
+
+// A key that the other side never saw, and the position of its earliest copy on this side.
+pub data Unmatched<K> { key: K, position: Size }
+
+// Returns the matches, in the order in which their keys first appear upstream.
+pub fn match_keys<K: Key + Copy + Owned>(
+  upstream: CaptureIndex<K>,
+  downstream: CaptureIndex<K>,
+) -> List<Match<K>> {
+  claim every found in result {
+    upstream.earliest.get(found.key) == found.upstream
+      and downstream.earliest.get(found.key) == found.downstream
+  }
+
+  claim every key, _ in upstream.earliest {
+    if downstream.earliest.has(key) {
+      any found in result { found.key == key }
+    }
+  }
+
+  claim every i in 0..result.size {
+    every j in 0..i { result[i].key != result[j].key }
+  }
+
+  var matches = List<Match<K>>()
+  for key, position in upstream.earliest {
+    invariant every found in matches { not _rest.has(found.key) }
+    invariant every i in 0..matches.size {
+      every j in 0..i { matches[i].key != matches[j].key }
+    }
+
+    if downstream.earliest.get(key) is some(other) {
+      matches.push(Match { key, upstream: position, downstream: other })
+    }
+  }
+
+  matches
+}
+
+// Returns the keys that this side saw and the other didn't, in the order in which they first
+// appear.
+pub fn unmatched_keys<K: Key + Copy + Owned>(
+  side: CaptureIndex<K>,
+  other: CaptureIndex<K>,
+) -> List<Unmatched<K>> {
+  claim every missed in result {
+    side.earliest.get(missed.key) == missed.position and not other.earliest.has(missed.key)
+  }
+
+  claim every key, _ in side.earliest {
+    other.earliest.has(key) or any missed in result { missed.key == key }
+  }
+
+  claim every i in 0..result.size {
+    every j in 0..i { result[i].key != result[j].key }
+  }
+
+  var unmatched = List<Unmatched<K>>()
+  for key, position in side.earliest {
+    if not other.earliest.has(key) { unmatched.push(Unmatched { key, position }) }
+  }
+
+  unmatched
+}
