@@ -1,0 +1,86 @@
+// Estimates the offset between the two clocks, and takes it out of each pair's latency.
+
+import ./capture { Message }
+import ./matching { Match }
+
+// One message's positions in the two captures, and its latency after correction.
+pub data Pair<K> { key: K, upstream: Size, downstream: Size, latency_ns: Int }
+
+// An Int of nanoseconds holds 292 years. These are the positions of a pair whose time difference
+// or latency is more than that, which means that a timestamp is corrupt: maybe the fastest pair's.
+pub data TimesTooFarApart { upstream: Size, downstream: Size }
+
+pub TimesTooFarApart is Shown {
+  fn text(self) -> Text {
+    "the latency from upstream message {@upstream} to downstream message {@downstream} is over 292 years"
+  }
+}
+
+pub data Corrected<K> { offset_ns: Int?, pairs: List<Pair<K>> }
+
+// The difference between the two clocks' readings for one message.
+pub spec fn time_difference(upstream: [Message], downstream: [Message], from: Int, to: Int) -> Int {
+  (downstream.get(to)?.time_ns else 0) - (upstream.get(from)?.time_ns else 0)
+}
+
+// The offset is the smallest time difference of any match. A larger one would make that match's
+// latency negative, and nothing in the captures is evidence for a smaller one.
+pub fn correct<K: Copy + Owned>(
+  upstream: [Message],
+  downstream: [Message],
+  matches: [Match<K>],
+) -> Corrected<K> fails TimesTooFarApart {
+  proved require every found in matches {
+    found.upstream < upstream.size and found.downstream < downstream.size
+  }
+
+  claim if succeeds { result.pairs.size == matches.size }
+  claim if succeeds { (result.offset_ns is none) == matches.is_empty() }
+  claim if succeeds {
+    every at, pair in result.pairs {
+      identical(pair.key, matches[at].key)
+        and pair.upstream == matches[at].upstream
+        and pair.downstream == matches[at].downstream
+    }
+  }
+
+  claim if succeeds and result.offset_ns is some(offset) {
+    (every pair in result.pairs {
+      0
+        <= pair.latency_ns
+        == time_difference(upstream, downstream, pair.upstream, pair.downstream) - offset
+    }) and any pair in result.pairs { pair.latency_ns == 0 }
+  }
+
+  claim if are_within_146_years(upstream + downstream) { succeeds }
+
+  differences = matches.map(found => {
+    downstream[found.downstream].time_ns.checked_sub(upstream[found.upstream].time_ns)
+      else fail too_far_apart(found)
+  })
+
+  offset_ns = differences.min() else return Corrected { offset_ns: none, pairs: [] }
+  var pairs = List<Pair<K>>()
+  for at, found in matches {
+    latency_ns = differences[at].checked_sub(offset_ns) else fail too_far_apart(found)
+    pairs.push(Pair {
+      key: found.key,
+      upstream: found.upstream,
+      downstream: found.downstream,
+      latency_ns,
+    })
+  }
+
+  Corrected { offset_ns, pairs }
+}
+
+fn too_far_apart<K>(found: Match<K>) -> TimesTooFarApart {
+  TimesTooFarApart { upstream: found.upstream, downstream: found.downstream }
+}
+
+// Whether no two timestamps are 2^62 ns or more apart.
+pub spec fn are_within_146_years(messages: [Message]) -> Bool {
+  every a in messages {
+    every b in messages { a.time_ns - b.time_ns < 1 << 62 }
+  }
+}
