@@ -1,9 +1,48 @@
 // Matches the messages of a feed that was captured at two points, and reports how long they took
-// in between.
+// in between. Start with `compare`.
 
 pub module
 
+import ./capture
+import ./matching
+import ./offset
 import ./percentiles
+import ./report
 
+pub type Channel = capture.Channel
+pub type Message = capture.Message
+pub type MessageKey<Id> = capture.MessageKey<Id>
+
+pub type Report<Id: Key> = report.Report<Id>
+pub type Side<K: Key> = report.Side<K>
+pub type Pair<K> = offset.Pair<K>
+pub type Unmatched<K> = matching.Unmatched<K>
 pub type Latencies = percentiles.Latencies
 pub type Percent = percentiles.Percent
+pub type TimesTooFarApart = offset.TimesTooFarApart
+
+// Pairs the messages of two captures, and corrects their latencies for the offset between the two
+// clocks. `upstream` is the point that messages pass first. Neither capture has to be in order.
+//
+// `identify` is called once for each message, with its channel and its bytes. It returns the
+// message's id within that channel, or none for one that has no id, such as a heartbeat. If it
+// fails, so does this call.
+pub fn compare<Id: Key + Copy + Owned, E>(
+  upstream: [Message],
+  downstream: [Message],
+  identify: readonly fn(Channel, [u8]) -> Id? fails E,
+) -> Report<Id> fails TimesTooFarApart | E {
+  upstream_keys = extract_keys(upstream, identify)
+  downstream_keys = extract_keys(downstream, identify)
+  report.build_report(upstream, upstream_keys, downstream, downstream_keys)
+}
+
+fn extract_keys<Id: Owned, E>(
+  messages: [Message],
+  identify: readonly fn(Channel, [u8]) -> Id? fails E,
+) -> List<MessageKey<Id>?> fails E {
+  messages.map(message => {
+    id = try identify(message.channel, message.bytes)
+    MessageKey { channel: message.channel, id }
+  })
+}

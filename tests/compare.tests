@@ -1,0 +1,56 @@
+// These tests see only what the package's users do.
+import feedlatency { Channel, Message, MessageKey, Pair, Unmatched, compare }
+
+fn seen(channel: Channel, time_ns: Int, bytes: [u8]) -> Message {
+  Message { channel, time_ns, bytes }
+}
+
+fn number_in(_channel: Channel, bytes: [u8]) -> Int? { bytes.to_int() }
+
+fn key(channel: Channel, id: Int) -> MessageKey<Int> { MessageKey { channel, id } }
+
+test "captures with drops, duplicates, reordering and a heartbeat" {
+  upstream = [seen(1, 9000, "1"), seen(1, 9010, "2"), seen(1, 9020, "3"), seen(1, 9030, "beat")]
+  downstream = [seen(1, 120, "3"), seen(1, 125, "1"), seen(1, 130, "1"), seen(1, 140, "4")]
+  report = compare(upstream, downstream, number_in)
+
+  expect report.offset_ns == -8900
+  expect report.pairs == [
+    Pair { key: key(1, 1), upstream: 0, downstream: 1, latency_ns: 25 },
+    Pair { key: key(1, 3), upstream: 2, downstream: 0, latency_ns: 0 },
+  ]
+  expect report.upstream.unmatched == [Unmatched { key: key(1, 2), position: 1 }]
+  expect report.downstream.unmatched == [Unmatched { key: key(1, 4), position: 3 }]
+  expect report.upstream.duplicates.is_empty()
+  expect report.downstream.duplicates.keys() == [key(1, 1)]
+  expect report.downstream.duplicates[key(1, 1)] == [1, 2]
+  expect report.upstream.unidentified == [3] and report.downstream.unidentified.is_empty()
+}
+
+test "the same id on two channels is two messages" {
+  report = compare([seen(1, 0, "5"), seen(2, 1, "5")], [seen(3, 9, "5")], number_in)
+  expect report.pairs.is_empty() and report.upstream.duplicates.is_empty()
+  expect report.upstream.unmatched.size == 2 and report.downstream.unmatched.size == 1
+}
+
+test "empty captures give an empty report" {
+  report = compare([], [], number_in)
+  expect report.offset_ns is none and report.pairs.is_empty()
+}
+
+test "an id can be the message's own bytes" {
+  report = compare(
+    [seen(1, 0, "buy")],
+    [seen(1, 5, "sell"), seen(1, 7, "buy")],
+    (_, bytes) => some(copy bytes),
+  )
+  expect report.pairs.map(pair => pair.downstream) == [1]
+}
+
+data NotANumber { channel: Channel }
+
+test "an extractor's failure reaches the caller" {
+  expect compare([seen(1, 0, "5")], [seen(2, 9, "x")], (channel, bytes) => {
+    some(bytes.to_int() else fail NotANumber { channel })
+  }) fails NotANumber { channel: 2 }
+}
