@@ -1,9 +1,12 @@
 // Builds the report on two captures whose keys have been extracted. The package's rules are claimed
 // here, for any keys at all, so that they don't depend on the extractor.
 
-import ./capture { Message, MessageKey, CaptureIndex, index_capture, is_earliest, positions_of }
+import ./capture {
+  Channel, Message, MessageKey, CaptureIndex, index_capture, is_earliest, positions_of,
+}
 import ./matching { Unmatched, match_keys, unmatched_keys }
 import ./offset { Pair, TimesTooFarApart, are_within_146_years, correct, time_difference }
+import ./percentiles { Latencies }
 
 pub data Report<Id: Key> {
   // How far the downstream clock is ahead, plus the fastest pair's time in transit. It's none if
@@ -11,6 +14,8 @@ pub data Report<Id: Key> {
   offset_ns: Int?,
   // In the order in which their keys first appear upstream.
   pairs: List<Pair<MessageKey<Id>>>,
+  // The corrected latencies of each channel that has a pair.
+  channels: Map<Channel, Latencies>,
   upstream: Side<MessageKey<Id>>,
   downstream: Side<MessageKey<Id>>,
 }
@@ -85,12 +90,33 @@ pub fn build_report<Id: Key + Copy + Owned>(
   upstream_index = index_capture(upstream, upstream_keys)
   downstream_index = index_capture(downstream, downstream_keys)
   corrected = correct(upstream, downstream, match_keys(upstream_index, downstream_index))
+  channels = latencies_by_channel(corrected.pairs)
   Report {
     offset_ns: corrected.offset_ns,
     pairs: corrected.pairs,
+    channels,
     upstream: side_of(upstream_index, downstream_index),
     downstream: side_of(downstream_index, upstream_index),
   }
+}
+
+fn latencies_by_channel<Id: Copy>(pairs: [Pair<MessageKey<Id>>]) -> Map<Channel, Latencies> {
+  claim splits_by_channel(result, pairs)
+
+  var groups = Map<Channel, List<Int>>()
+  for at, pair in pairs {
+    invariant every channel: Channel {
+      (groups.get(channel) else []) == latencies_on(pairs[..at], channel)
+    }
+
+    invariant every _, group in groups { not group.is_empty() }
+
+    groups.get_or_insert(pair.key.channel, []).push(pair.latency_ns)
+  }
+
+  var channels = Map<Channel, Latencies>()
+  for channel, group in groups { channels[channel] = Latencies(group) }
+  channels
 }
 
 fn side_of<K: Key + Copy + Owned>(index: CaptureIndex<K>, other: CaptureIndex<K>) -> Side<K> {
@@ -99,6 +125,22 @@ fn side_of<K: Key + Copy + Owned>(index: CaptureIndex<K>, other: CaptureIndex<K>
     duplicates: index.duplicates,
     unidentified: index.unidentified,
   }
+}
+
+spec fn latencies_on<Id: Copy>(pairs: [Pair<MessageKey<Id>>], channel: Channel) -> [Int] {
+  pairs.filter(pair => pair.key.channel == channel).map(pair => pair.latency_ns)
+}
+
+// Whether each pair's channel is there, and each channel has its own pairs' latencies and no
+// others.
+spec fn splits_by_channel<Id: Copy>(
+  channels: Map<Channel, Latencies>,
+  pairs: [Pair<MessageKey<Id>>],
+) -> Bool {
+  (every pair in pairs { channels.has(pair.key.channel) })
+    and every channel, latencies in channels {
+      is_permutation(latencies.sorted_ns, latencies_on(pairs, channel))
+    }
 }
 
 // Whether a Side lists all that it should of a capture, and nothing else.

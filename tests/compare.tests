@@ -33,9 +33,19 @@ test "the same id on two channels is two messages" {
   expect report.upstream.unmatched.size == 2 and report.downstream.unmatched.size == 1
 }
 
+test "channels share one offset, and each has its own percentiles" {
+  upstream = [seen(1, 0, "1"), seen(2, 0, "1"), seen(2, 0, "2"), seen(1, 0, "2"), seen(3, 0, "1")]
+  downstream = [seen(1, 104, "1"), seen(2, 170, "1"), seen(2, 150, "2"), seen(1, 100, "2")]
+  report = compare(upstream, downstream, number_in)
+
+  expect report.channels.keys() == [1, 2]
+  expect report.channels[1].sorted_ns == [0, 4] and report.channels[2].sorted_ns == [50, 70]
+  expect report.channels[2].percentile_ns(50) == 50 and report.channels[2].percentile_ns(99) == 70
+}
+
 test "empty captures give an empty report" {
   report = compare([], [], number_in)
-  expect report.offset_ns is none and report.pairs.is_empty()
+  expect report.offset_ns is none and report.pairs.is_empty() and report.channels.is_empty()
 }
 
 test "an id can be the message's own bytes" {
