@@ -8,6 +8,7 @@ import ./matching
 import ./offset
 import ./percentiles
 import ./report
+import ./sequences
 
 pub type Channel = capture.Channel
 pub type Message = capture.Message
@@ -20,6 +21,10 @@ pub type Unmatched<K> = matching.Unmatched<K>
 pub type Latencies = percentiles.Latencies
 pub type Percent = percentiles.Percent
 pub type TimesTooFarApart = offset.TimesTooFarApart
+
+pub type SequenceField = sequences.SequenceField
+pub type ByteOrder = sequences.ByteOrder
+pub type Width = sequences.Width
 
 // Pairs the messages of two captures, and corrects their latencies for the offset between the two
 // clocks. `upstream` is the point that messages pass first. Neither capture has to be in order.
@@ -35,6 +40,12 @@ pub fn compare<Id: Key + Copy + Owned, E>(
   upstream_keys = extract_keys(upstream, identify)
   downstream_keys = extract_keys(downstream, identify)
   report.build_report(upstream, upstream_keys, downstream, downstream_keys)
+}
+
+// A ready-made extractor, which reads the field that the table gives for the message's channel. It
+// returns none if the channel isn't in the table, or the message ends before its field does.
+pub fn sequence_number(fields: Map<Channel, SequenceField>, channel: Channel, bytes: [u8]) -> u64? {
+  sequences.sequence_number(fields, channel, bytes)
 }
 
 fn extract_keys<Id: Owned, E>(

@@ -1,5 +1,7 @@
 // These tests see only what the package's users do.
-import feedlatency { Channel, Message, MessageKey, Pair, Unmatched, compare }
+import feedlatency {
+  Channel, Message, MessageKey, Pair, SequenceField, Unmatched, compare, sequence_number,
+}
 
 fn seen(channel: Channel, time_ns: Int, bytes: [u8]) -> Message {
   Message { channel, time_ns, bytes }
@@ -55,6 +57,20 @@ test "an id can be the message's own bytes" {
     (_, bytes) => some(copy bytes),
   )
   expect report.pairs.map(pair => pair.downstream) == [1]
+}
+
+test "an extractor can consult a table of sequence fields" {
+  fields = Map.of_pairs([
+    (1, SequenceField { offset: 0, width: 2 }),
+    (2, SequenceField { offset: 4, width: 1 }),
+  ])
+  upstream = [seen(1, 0, "17 buy"), seen(2, 0, "ask 4"), seen(2, 0, "ask"), seen(3, 0, "17 buy")]
+  downstream = [seen(2, 8, "ASK 4"), seen(1, 9, "17 BUY")]
+  report =
+    compare(upstream, downstream, (channel, bytes) => sequence_number(fields, channel, bytes))
+
+  expect report.pairs.map(pair => (pair.upstream, pair.downstream)) == [(0, 1), (1, 0)]
+  expect report.upstream.unidentified == [2, 3]
 }
 
 data NotANumber { channel: Channel }
