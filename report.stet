@@ -6,7 +6,7 @@ import ./capture {
 }
 import ./matching { Unmatched, match_keys, unmatched_keys }
 import ./offset { Pair, TimesTooFarApart, are_within_146_years, correct, time_difference }
-import ./percentiles { Latencies }
+import ./percentiles { Latencies, Percent }
 
 pub data Report<Id: Key> {
   // How far the downstream clock is ahead, plus the fastest pair's time in transit. It's none if
@@ -165,4 +165,17 @@ spec fn describes<K: Key + Copy>(
     })
     and (every key, copies in side.duplicates { copies == positions_of(keys, key) })
     and side.unidentified == positions_of(keys, none)
+}
+
+// Every percentile is the corrected latency of a pair on its own channel, so none is negative.
+pub proof fn percentiles_come_from_pairs(report: Report<u64>, channel: Channel, percent: Percent) {
+  // `build_report` claims both of these.
+  require splits_by_channel(report.channels, report.pairs)
+  require every pair in report.pairs { pair.latency_ns >= 0 }
+
+  claim if report.channels.get(channel) is some(latencies) {
+    latencies.percentile_ns(percent) >= 0 and any pair in report.pairs {
+      pair.key.channel == channel and pair.latency_ns == latencies.percentile_ns(percent)
+    }
+  }
 }
