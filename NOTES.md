@@ -1,7 +1,7 @@
 # Notes
 
 ## Open questions
-- **Which copy of a repeated key is paired?** The spec only asks for a warning. The earliest copy on each side is paired, since that's when the message first got there.
+- **Which copy of a repeated key is paired?** The spec only asks for a warning. The earliest copy on each side is paired, since that's when the message first got there. That pair is false if one side missed the first copy, and it can then set the offset, so a caller can ask for repeated keys to be left unpaired. That isn't the default, since a feed sent on two lines repeats every key and would have no pairs.
 - **Is "skew" more than a constant offset?** It's taken to be one offset for the whole capture and for every channel, as the spec's body says. Drift isn't estimated.
 - **Which offset, of all those that leave no latency negative?** The largest, so the fastest pair has a latency of 0. Messages that travel one way can't tell a clock's offset from the least time that the path takes.
 

@@ -13,6 +13,7 @@ import ./sequences
 pub type Channel = capture.Channel
 pub type Message = capture.Message
 pub type MessageKey<Id> = capture.MessageKey<Id>
+pub type DuplicatePolicy = matching.DuplicatePolicy
 
 pub type Report<Id: Key> = report.Report<Id>
 pub type Side<K: Key> = report.Side<K>
@@ -36,10 +37,11 @@ pub fn compare<Id: Key + Copy + Owned, E>(
   upstream: [Message],
   downstream: [Message],
   identify: readonly fn(Channel, [u8]) -> Id? fails E,
+  duplicates: DuplicatePolicy = :pair_earliest,
 ) -> Report<Id> fails TimesTooFarApart | E {
   upstream_keys = extract_keys(upstream, identify)
   downstream_keys = extract_keys(downstream, identify)
-  report.build_report(upstream, upstream_keys, downstream, downstream_keys)
+  report.build_report(upstream, upstream_keys, downstream, downstream_keys, duplicates)
 }
 
 // A ready-made extractor, which reads the field that the table gives for the message's channel. It

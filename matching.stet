@@ -8,10 +8,16 @@ pub data Match<K> { key: K, upstream: Size, downstream: Size }
 // A key that the other side never saw, and the position of its earliest copy on this side.
 pub data Unmatched<K> { key: K, position: Size }
 
+// What to do with a key that either side saw more than once. It's warned about in both cases.
+// If one side missed the first copy, the two earliest copies aren't the same message. That false
+// pair can then set the offset and so inflate every latency, which `leave_unpaired` prevents.
+pub type DuplicatePolicy = pair_earliest | leave_unpaired
+
 // Returns the matches, in the order in which their keys first appear upstream.
 pub fn match_keys<K: Key + Copy + Owned>(
   upstream: CaptureIndex<K>,
   downstream: CaptureIndex<K>,
+  policy: DuplicatePolicy,
 ) -> List<Match<K>> {
   claim every found in result {
     upstream.earliest.get(found.key) == found.upstream
@@ -19,9 +25,10 @@ pub fn match_keys<K: Key + Copy + Owned>(
   }
 
   claim every key, _ in upstream.earliest {
-    if downstream.earliest.has(key) {
-      any found in result { found.key == key }
-    }
+    result.any(found => found.key == key)
+      == (downstream.earliest.has(key)
+        and (policy is :pair_earliest
+          or not (upstream.duplicates.has(key) or downstream.duplicates.has(key))))
   }
 
   claim every i in 0..result.size {
@@ -33,6 +40,11 @@ pub fn match_keys<K: Key + Copy + Owned>(
     invariant every found in matches { not _rest.has(found.key) }
     invariant every i in 0..matches.size {
       every j in 0..i { matches[i].key != matches[j].key }
+    }
+
+    if policy is :leave_unpaired
+        and (upstream.duplicates.has(key) or downstream.duplicates.has(key)) {
+      continue
     }
 
     if downstream.earliest.get(key) is some(other) {

@@ -1,11 +1,14 @@
 // This file is only here for its proofs, and the package's users can't import it. They follow a
 // whole call of `compare`, from the messages' bytes to the pairs.
-import ./feedlatency { Channel, Message, Report, SequenceField, compare, sequence_number }
+import ./feedlatency {
+  Channel, DuplicatePolicy, Message, Report, SequenceField, compare, sequence_number,
+}
 
 pub fn compare_by_sequence(
   upstream: [Message],
   downstream: [Message],
   fields: Map<Channel, SequenceField>,
+  duplicates: DuplicatePolicy,
 ) -> Report<u64> {
   // A pair never joins two channels, or two different sequence numbers.
   claim if succeeds {
@@ -18,5 +21,10 @@ pub fn compare_by_sequence(
     }
   }
 
-  compare(upstream, downstream, (channel, bytes) => sequence_number(fields, channel, bytes))
+  compare(
+    upstream,
+    downstream,
+    (channel, bytes) => sequence_number(fields, channel, bytes),
+    duplicates,
+  )
 }

@@ -4,7 +4,7 @@
 import ./capture {
   Channel, Message, MessageKey, CaptureIndex, index_capture, is_earliest, positions_of,
 }
-import ./matching { Unmatched, match_keys, unmatched_keys }
+import ./matching { DuplicatePolicy, Unmatched, match_keys, unmatched_keys }
 import ./offset { Pair, TimesTooFarApart, are_within_146_years, correct, time_difference }
 import ./percentiles { Latencies, Percent }
 
@@ -35,6 +35,7 @@ pub fn build_report<Id: Key + Copy + Owned>(
   upstream_keys: [MessageKey<Id>?],
   downstream: [Message],
   downstream_keys: [MessageKey<Id>?],
+  policy: DuplicatePolicy,
 ) -> Report<Id> fails TimesTooFarApart {
   require upstream_keys.size == upstream.size, downstream_keys.size == downstream.size
 
@@ -55,11 +56,14 @@ pub fn build_report<Id: Key + Copy + Owned>(
     }
   }
 
-  // Every key that both sides saw is paired.
+  // Every key that both sides saw is paired, apart from the repeated ones if the caller asked.
   claim if succeeds {
     every found in upstream_keys {
       if found is some(key) and downstream_keys.has(found) {
-        any pair in result.pairs { pair.key == key }
+        (any pair in result.pairs { pair.key == key })
+          == (policy is :pair_earliest
+            or (positions_of(upstream_keys, key).size <= 1
+              and positions_of(downstream_keys, key).size <= 1))
       }
     }
   }
@@ -89,7 +93,7 @@ pub fn build_report<Id: Key + Copy + Owned>(
 
   upstream_index = index_capture(upstream, upstream_keys)
   downstream_index = index_capture(downstream, downstream_keys)
-  corrected = correct(upstream, downstream, match_keys(upstream_index, downstream_index))
+  corrected = correct(upstream, downstream, match_keys(upstream_index, downstream_index, policy))
   channels = latencies_by_channel(corrected.pairs)
   Report {
     offset_ns: corrected.offset_ns,

@@ -45,6 +45,18 @@ test "channels share one offset, and each has its own percentiles" {
   expect report.channels[2].percentile_ns(50) == 50 and report.channels[2].percentile_ns(99) == 70
 }
 
+test "leaving duplicates unpaired keeps a missed first copy from spoiling the offset" {
+  // Message 1 is sent again much later, and the upstream capture has only that second copy.
+  upstream = [seen(1, 10, "2"), seen(1, 20, "3"), seen(1, 9000, "1")]
+  downstream = [seen(1, 5, "1"), seen(1, 15, "2"), seen(1, 27, "3"), seen(1, 9005, "1")]
+  expect compare(upstream, downstream, number_in).channels[1].sorted_ns == [0, 9000, 9002]
+
+  report = compare(upstream, downstream, number_in, duplicates: :leave_unpaired)
+  expect report.offset_ns == 5 and report.channels[1].sorted_ns == [0, 2]
+  expect report.downstream.duplicates.keys() == [key(1, 1)]
+  expect report.upstream.unmatched.is_empty() and report.downstream.unmatched.is_empty()
+}
+
 test "empty captures give an empty report" {
   report = compare([], [], number_in)
   expect report.offset_ns is none and report.pairs.is_empty() and report.channels.is_empty()
