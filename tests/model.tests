@@ -1,0 +1,124 @@
+// Compares the package with a slow, plain reading of the spec, on small captures whose keys and
+// times often collide.
+import feedlatency { DuplicatePolicy, Message, MessageKey, Percent, Report, Side, compare }
+
+type Few = Int where 0 <= it <= 2
+type Time = Int where -20 <= it <= 20
+data Seen { channel: Few, id: Few, time: Time }
+
+// An id of 0 stands for a message that has none.
+const bytes_of_id: List<Text> = ["", "1", "2"]
+
+fn report_on(
+  upstream: [Seen],
+  downstream: [Seen],
+  policy: DuplicatePolicy,
+  clock_shift: Int = 0,
+) -> Report<Int> {
+  compare(
+    capture_of(upstream, 0),
+    capture_of(downstream, clock_shift),
+    (_, bytes) => bytes.to_int(),
+    policy,
+  )
+}
+
+fn capture_of(side: [Seen], clock_shift: Int) -> List<Message> {
+  side.map(seen => Message {
+    channel: seen.channel,
+    time_ns: seen.time + clock_shift,
+    bytes: bytes_of_id[seen.id],
+  })
+}
+
+fn positions(side: [Seen]) -> List<Int> { List.filled_by(side.size, at => at) }
+
+fn copies(side: [Seen], of: Seen) -> List<Int> {
+  positions(side)
+    .filter(at => of.id != 0 and side[at].id == of.id and side[at].channel == of.channel)
+}
+
+fn earliest(side: [Seen], of: Seen) -> Int? {
+  copies(side, of).sorted_by(at => (side[at].time, at)).first()
+}
+
+fn model_pairs(upstream: [Seen], downstream: [Seen], policy: DuplicatePolicy) -> List<(Int, Int)> {
+  var pairs = List<(Int, Int)>()
+  for at, seen in upstream {
+    if copies(upstream, seen).first() != at { continue }
+    from = earliest(upstream, seen) else continue
+    to = earliest(downstream, seen) else continue
+    is_repeated = copies(upstream, seen).size + copies(downstream, seen).size > 2
+    if policy is :pair_earliest or not is_repeated { pairs.push((from, to)) }
+  }
+
+  pairs
+}
+
+fn model_percentile(latencies: [Int], percent: Percent) -> Int? {
+  latencies
+    .filter(
+      limit => 1_000_000 * latencies.count(other => other <= limit)
+        >= percent.units * latencies.size
+    )
+    .min()
+}
+
+fn expect_side(actual: Side<MessageKey<Int>>, side: [Seen], other: [Seen]) {
+  firsts = positions(side).filter(at => copies(side, side[at]).first() == at).map(at => side[at])
+  expect actual.unmatched.map(missed => missed.position)
+    == firsts
+      .filter(seen => copies(other, seen).is_empty())
+      .filter_map(seen => earliest(side, seen))
+  expect actual.duplicates.map((_, all) => all.map(at => Int(at))).sorted()
+    == firsts.map(seen => copies(side, seen)).filter(all => all.size > 1)
+  expect actual.unidentified.map(at => Int(at)) == positions(side).filter(at => side[at].id == 0)
+}
+
+test "the report agrees with a plain model" (
+  upstream: List<Seen>,
+  downstream: List<Seen>,
+  policy: DuplicatePolicy,
+  percent: Percent,
+) {
+  report = report_on(upstream, downstream, policy)
+  pairs = model_pairs(upstream, downstream, policy)
+  expect report.pairs.map(pair => (Int(pair.upstream), Int(pair.downstream))) == pairs
+  expect_side(report.upstream, upstream, downstream)
+  expect_side(report.downstream, downstream, upstream)
+
+  differences = pairs.map(((from, to)) => downstream[to].time - upstream[from].time)
+  expect report.offset_ns == differences.min()
+  for channel in 0..=2 {
+    var latencies = List<Int>()
+    for at, (from, _) in pairs {
+      if upstream[from].channel == channel {
+        latencies.push(differences[at] - differences.sorted()[0])
+      }
+    }
+
+    expect report.channels.get(channel)?.percentile_ns(percent)
+      == model_percentile(latencies, percent)
+  }
+}
+
+test "setting a clock wrong changes the offset and nothing else" (
+  upstream: List<Seen>,
+  downstream: List<Seen>,
+  policy: DuplicatePolicy,
+  shift: i32,
+) {
+  report = report_on(upstream, downstream, policy)
+  expect report_on(upstream, downstream, policy, shift)
+    == Report { ..report, offset_ns: report.offset_ns.map(offset => offset + shift) }
+}
+
+test "the order of a capture doesn't change a latency" (
+  upstream: List<Seen>,
+  downstream: List<Seen>,
+  policy: DuplicatePolicy,
+) {
+  report = report_on(upstream, downstream, policy)
+  reversed = report_on(upstream.reversed(), downstream.reversed(), policy)
+  expect reversed.offset_ns == report.offset_ns and reversed.channels == report.channels
+}
