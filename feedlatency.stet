@@ -9,6 +9,7 @@ import ./offset
 import ./percentiles
 import ./report
 import ./sequences
+import ./summary
 
 pub type Channel = capture.Channel
 pub type Message = capture.Message
@@ -43,6 +44,10 @@ pub fn compare<Id: Key + Copy + Owned, E>(
   downstream_keys = extract_keys(downstream, identify)
   report.build_report(upstream, upstream_keys, downstream, downstream_keys, duplicates)
 }
+
+// Returns a few lines for a person to read: the offset, each channel's percentiles, how many
+// messages each side missed, and any warnings.
+pub fn summarize<Id: Key>(result: Report<Id>) -> Text { summary.summarize(result) }
 
 // A ready-made extractor, which reads the field that the table gives for the message's channel. It
 // returns none if the channel isn't in the table, or the message ends before its field does.

@@ -1,0 +1,63 @@
+// Puts a report into words.
+
+import ./capture { Channel, MessageKey }
+import ./percentiles { Latencies }
+import ./report { Report, Side }
+
+// This gives counts and not keys, so that its length doesn't grow with the captures.
+pub fn summarize<Id: Key>(report: Report<Id>) -> Text {
+  var lines: List<Text> = [
+    if report.offset_ns is some(offset_ns) {
+      "clock offset: {offset_ns} ns"
+    } else {
+      "clock offset: unknown, since no messages were paired"
+    },
+  ]
+
+  for channel in report.channels.keys().sorted() {
+    lines.push(channel_line(channel, report.channels[channel]))
+  }
+
+  // What one side missed is what the other has no match for.
+  lines.append(missed_lines("upstream", report.downstream))
+  lines.append(missed_lines("downstream", report.upstream))
+  lines.append(warnings("upstream", report.upstream))
+  lines.append(warnings("downstream", report.downstream))
+  lines.join("\n")
+}
+
+fn channel_line(channel: Channel, latencies: Latencies) -> Text {
+  figures = [
+    "min {latencies.min_ns()}",
+    "p50 {latencies.percentile_ns(50)}",
+    "p90 {latencies.percentile_ns(90)}",
+    "p99 {latencies.percentile_ns(99)}",
+    "p99.9 {latencies.percentile_ns(99.9)}",
+    "max {latencies.max_ns()}",
+  ]
+
+  "channel {channel}: {latencies.count().with_noun("pair", "pairs")}, {figures.join(", ")} ns"
+}
+
+fn missed_lines<Id: Key>(name: Str, other_side: Side<MessageKey<Id>>) -> List<Text> {
+  var counts = Map<Channel, Int>()
+  for missed in other_side.unmatched { counts.increment(missed.key.channel) }
+  counts.keys().sorted().map(channel => {
+    "{name} missed {counts[channel].with_noun("message", "messages")} on channel {channel}"
+  })
+}
+
+fn warnings<K: Key>(name: Str, side: Side<K>) -> List<Text> {
+  var lines = List<Text>()
+  if not side.duplicates.is_empty() {
+    lines.push("warning: {name} saw {side.duplicates.size.with_noun("key", "keys")} more than once")
+  }
+
+  if not side.unidentified.is_empty() {
+    lines.push(
+      "warning: {name} saw {side.unidentified.size.with_noun("message", "messages")} with no id"
+    )
+  }
+
+  lines
+}

@@ -1,0 +1,45 @@
+import feedlatency { Channel, Message, compare, summarize }
+
+fn seen(channel: Channel, time_ns: Int, bytes: [u8]) -> Message {
+  Message { channel, time_ns, bytes }
+}
+
+fn summary_of(upstream: [Message], downstream: [Message]) -> Text {
+  summarize(compare(upstream, downstream, (_, bytes) => bytes.to_int()))
+}
+
+test "each figure is the percentile that it's labeled as" {
+  ids = List.filled_by(2000, id => "{id}")
+  upstream = List.filled_by(2000, at => seen(7, 0, ids[at]))
+  downstream = List.filled_by(2000, at => seen(7, at - 50, ids[at]))
+  expect summary_of(upstream, downstream) == """
+    clock offset: -50 ns
+    channel 7: 2,000 pairs, min 0, p50 999, p90 1799, p99 1979, p99.9 1997, max 1999 ns
+    """
+}
+
+test "channels are in order, and losses and warnings name the right side" {
+  upstream = [
+    seen(9, 0, "1"),
+    seen(2, 0, "1"),
+    seen(9, 0, "2"),
+    seen(9, 0, "3"),
+    seen(5, 0, "1"),
+    seen(2, 0, "beat"),
+  ]
+  downstream = [seen(9, 10, "1"), seen(2, 14, "1"), seen(2, 15, "1"), seen(2, 16, "2")]
+  expect summary_of(upstream, downstream) == """
+    clock offset: 10 ns
+    channel 2: 1 pair, min 4, p50 4, p90 4, p99 4, p99.9 4, max 4 ns
+    channel 9: 1 pair, min 0, p50 0, p90 0, p99 0, p99.9 0, max 0 ns
+    upstream missed 1 message on channel 2
+    downstream missed 1 message on channel 5
+    downstream missed 2 messages on channel 9
+    warning: upstream saw 1 message with no id
+    warning: downstream saw 1 key more than once
+    """
+}
+
+test "with no pairs, no offset is made up" {
+  expect summary_of([], []) == "clock offset: unknown, since no messages were paired"
+}
