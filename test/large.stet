@@ -1,0 +1,79 @@
+// Compares large captures whose answers are known, and prints how long that took. An argument sets
+// the number of messages, which has to be a multiple of 1,000.
+import feedlatency { Message, Report, SequenceField, compare, sequence_number }
+
+const channel_count = 4
+const start_ns = 1_799_000_000_000_000_000
+const offset_ns = -37_000_000_000
+
+data WrongAnswer { about: Text }
+
+fn check(holds: Bool, about: Str) {
+  if not holds { fail WrongAnswer { about } }
+}
+
+fn timed(name: Str, upstream: [Message], downstream: [Message]) -> Report<u64> {
+  fields = Map.of_pairs(
+    List.filled_by(channel_count, channel => (channel, SequenceField { offset: 0, width: 8 }))
+  )
+  start = Clock.monotonic()
+  report =
+    compare(upstream, downstream, (channel, bytes) => sequence_number(fields, channel, bytes))
+  Console.print(
+    "{name}: {upstream.size} and {downstream.size} messages in {Clock.monotonic() - start}"
+  )
+  report
+}
+
+// Of each 1,000 messages, upstream misses one, and downstream misses one and sees one twice.
+fn check_lossy_feed(count: Int) {
+  var buffer = List<u8>()
+  for n in 0..count { buffer.put_be64(u64(n / channel_count)) }
+
+  var upstream = List<Message>(), downstream = List<Message>()
+  for n in 0..count {
+    sent = Message {
+      channel: n % channel_count,
+      time_ns: start_ns + 100 * n,
+      bytes: buffer[8 * n..8 * n + 8],
+    }
+
+    received = Message { ..sent, time_ns: sent.time_ns + offset_ns + n % 1000 }
+    if n % 1000 != 1 { upstream.push(sent) }
+    if n % 1000 != 2 { downstream.push(received) }
+    if n % 1000 == 3 {
+      downstream.push(Message { ..received, time_ns: received.time_ns + 5000 })
+    }
+  }
+
+  downstream.sort_by_int(message => message.time_ns)
+  report = timed("a lossy feed", upstream, downstream)
+  rounds = count / 1000
+  check(report.offset_ns == offset_ns, "offset")
+  check(report.pairs.size == 998 * rounds, "pairs")
+  check(report.upstream.unmatched.size == rounds, "missed downstream")
+  check(report.downstream.unmatched.size == rounds, "missed upstream")
+  check(report.downstream.duplicates.size == rounds, "duplicates")
+  check(report.channels[0].percentile_ns(50) == 496, "median")
+  check(report.channels[3].max_ns() == 999, "maximum")
+}
+
+// A stuck sequence number mustn't make the work quadratic.
+fn check_one_key(count: Int) {
+  capture =
+    List.filled_by(count, n => Message { channel: 0, time_ns: start_ns - n, bytes: "stuck at" })
+  report = timed("one key", capture, capture)
+  check(report.pairs.size == 1 and report.pairs[0].upstream == count - 1, "earliest copy")
+  check(report.upstream.duplicates.value_at(0).size == count, "copies")
+}
+
+fn main() {
+  count = if Env.args() is [word] {
+    word.to_int() else panic("expected a number of messages")
+  } else {
+    1_000_000
+  }
+
+  check_lossy_feed(count)
+  check_one_key(count)
+}
