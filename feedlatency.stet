@@ -3,6 +3,8 @@
 
 pub module
 
+must not panic
+
 import ./capture
 import ./matching
 import ./offset
