@@ -61,6 +61,15 @@ fn extract_keys<Id: Owned, E>(
   messages: [Message],
   identify: readonly fn(Channel, [u8]) -> Id? fails E,
 ) -> List<MessageKey<Id>?> fails E {
+  claim if succeeds { result.size == messages.size }
+  claim if succeeds {
+    every at, message in messages {
+      identify(message.channel, message.bytes) returns id
+        and identical(result[at]?.id, id)
+        and if result[at] is some(key) { key.channel == message.channel }
+    }
+  }
+
   messages.map(message => {
     id = try identify(message.channel, message.bytes)
     MessageKey { channel: message.channel, id }

@@ -41,9 +41,10 @@ pub fn Latencies.percentile_ns(self, percent: Percent) -> Int {
   claim @min_ns() <= result <= @max_ns()
 
   // Enough latencies are no greater than the result, and no smaller latency would do.
-  claim @sorted_ns.count(latency => latency <= result) * 1_000_000 >= percent.units * @count()
+  claim @sorted_ns.count(latency => latency <= result) * 1_000_000
+    >= percent.units * @sorted_ns.size
   claim result == @min_ns()
-    or @sorted_ns.count(latency => latency < result) * 1_000_000 < percent.units * @count()
+    or @sorted_ns.count(latency => latency < result) * 1_000_000 < percent.units * @sorted_ns.size
 
   rank = @count().mul_div(percent.units, units_in_100_percent, :ceiling) else never
   @sorted_ns[max(rank, 1) - 1]
