@@ -13,3 +13,11 @@
 5. Extracting keys never alters the captures or the table of sequence fields.
 6. A message is reported as missed exactly when the other side never saw its key.
 7. Every key that one side saw more than once is warned about, and no other is.
+
+## Other rules
+- If two copies of a key have the same timestamp, the one that's first in its capture is the earliest.
+- A key that the other side missed is listed once, by its earliest copy, however often it was repeated.
+- A repeated key that both sides saw is never listed as missed, even if it's left unpaired or one side has fewer copies.
+- Pairs and missed messages are listed in the order in which their keys first appear, and for pairs that's upstream.
+- A message from before one capture began, or after it ended, counts as missed like any other.
+- A percentage is from 0 to 100, with up to four decimal places. The 0th percentile is the smallest latency.

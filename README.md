@@ -1,2 +1,74 @@
 # feedlatency
-A Stet package that matches the messages of a feed captured at two points, and reports how long they took in between.
+A Stet package for a feed that was captured at two points, such as where it enters your network (*upstream*) and where an application reads it (*downstream*). It pairs the messages by identity, estimates the offset between the two clocks, and reports each channel's latency percentiles, the messages that one side missed, and any duplicates.
+
+Add it with `stet add PATH/TO/THIS/FOLDER feeds/feedlatency`, and then:
+
+```stet
+import feeds/feedlatency { Message, SequenceField, compare, sequence_number, summarize }
+
+fn main() {
+  // Channel 1's messages begin with a big-endian sequence number of two bytes.
+  fields = Map.of_pairs([(1, SequenceField { offset: 0, width: 2 })])
+  upstream = [
+    Message { channel: 1, time_ns: 10_000, bytes: "\x00\x01bid 99" },
+    Message { channel: 1, time_ns: 10_400, bytes: "\x00\x02ask 101" },
+    Message { channel: 1, time_ns: 10_900, bytes: "\x00\x03bid 100" },
+  ]
+
+  downstream = [
+    Message { channel: 1, time_ns: 6_000, bytes: "\x00\x01bid 99" },
+    Message { channel: 1, time_ns: 7_020, bytes: "\x00\x03bid 100" },
+    Message { channel: 1, time_ns: 7_090, bytes: "\x00\x03bid 100" },
+  ]
+
+  report = compare(upstream, downstream, (channel, bytes) => sequence_number(fields, channel, bytes))
+  Console.print(summarize(report))
+}
+```
+```text
+clock offset: -4000 ns
+channel 1: 2 pairs, min 0, p50 0, p90 120, p99 120, p99.9 120, max 120 ns
+downstream missed 1 message on channel 1
+warning: downstream saw 1 key more than once
+```
+demo/main.stet has two channels, and looks up a missed message. Run it with `stet run demo/main.stet`.
+
+## The extractor
+`compare` calls your function once for each message, with its channel and bytes. Return an id of any type that can be a Map's key and borrows nothing, or none for a message that has no id, such as a heartbeat. A message's *key* is its channel and its id. If your function fails, `compare` passes the failure on.
+
+`sequence_number` is a ready-made extractor for a field of 1 to 8 bytes, in either byte order. It returns none for a channel that isn't in the table, or a message that's too short.
+
+## The report
+A message is named by its position in its capture. The captures can be in any order.
+
+| Field | What it holds |
+|-|-|
+| `offset_ns` | The smallest downstream time less upstream time of any pair, or none if there are no pairs |
+| `pairs` | Each pair's `key`, its `upstream` and `downstream` positions, and its corrected `latency_ns` |
+| `channels` | A Map from each channel that has a pair to its latencies, with `percentile_ns(99.9)`, `min_ns()`, `max_ns()`, `count()` and `sorted_ns` |
+| `upstream.unmatched` | The `key` and `position` of each message that downstream missed |
+| `upstream.duplicates` | The warnings: a Map from each key that upstream saw more than once to the positions of its copies |
+| `upstream.unidentified` | The positions of the messages that had no id |
+| `downstream.…` | The same three, for the other side |
+
+- **Latencies are relative to the fastest pair,** which gets 0. Traffic in one direction can't tell a clock's offset from the least time in transit, so if you know that time, add it to each figure.
+- **One offset covers everything.** If the clocks drift apart, the drift shows up as latency, so compare long captures a stretch at a time.
+- **A repeated key is paired by its earliest copy on each side.** If one side missed the first copy, or sequence numbers wrapped, that pair can be false, set the offset and inflate every latency. Pass `duplicates: :leave_unpaired` to `compare` to keep repeated keys out of the pairs. That can't help where each side saw just one copy, and they're different ones.
+- **Percentiles are by nearest rank,** so each is a latency that a message really had.
+- **A timestamp can be any Int.** `compare` fails with `TimesTooFarApart` if a pair's time difference or latency doesn't fit in one, which takes 292 years.
+
+Ten million messages a side take about 5 seconds on one core, and under 3 GB with the captures themselves (test/large.stet).
+
+## What's proved
+- No message is in more than one pair. A pair joins two messages with equal keys, and each is the earliest copy on its side.
+- Every key that both sides saw is paired, except that `:leave_unpaired` leaves out exactly the repeated ones.
+- Each latency is its pair's time difference less the offset. None is negative, and the smallest is 0.
+- A channel's latencies are exactly those of its pairs. Each percentile is the one of the nearest rank, so it lies between the smallest and the largest.
+- Each side's lists hold exactly the keys that the other side never saw, the keys that it saw more than once, and the messages with no id.
+- Captures whose timestamps are all within 146 years of each other are never refused for their times, and the package's own code never panics.
+
+The proofs are checked for integer ids. Pairing and all that follows it are proved for any keys, and the step that calls the extractor is proved with `sequence_number` (proved.stet).
+
+The compiler refuses an extractor that would change the captures or the table of sequence fields, since it's a `readonly fn`.
+
+The number that `sequence_number` reads, the text of `summarize`, and other extractors and types of id are only tested. Whole reports are also tested against a plain model.
