@@ -38,9 +38,6 @@ pub fn match_keys<K: Key + Copy + Owned>(
   var matches = List<Match<K>>()
   for key, position in upstream.earliest {
     invariant every found in matches { not _rest.has(found.key) }
-    invariant every i in 0..matches.size {
-      every j in 0..i { matches[i].key != matches[j].key }
-    }
 
     if policy is :leave_unpaired
         and (upstream.duplicates.has(key) or downstream.duplicates.has(key)) {

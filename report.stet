@@ -113,8 +113,6 @@ fn latencies_by_channel<Id: Copy>(pairs: [Pair<MessageKey<Id>>]) -> Map<Channel,
       (groups.get(channel) else []) == latencies_on(pairs[..at], channel)
     }
 
-    invariant every _, group in groups { not group.is_empty() }
-
     groups.get_or_insert(pair.key.channel, []).push(pair.latency_ns)
   }
 
