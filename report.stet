@@ -83,6 +83,9 @@ pub fn build_report<Id: Key + Copy + Owned>(
     any pair in result.pairs { pair.latency_ns == 0 }
   }
 
+  // The percentiles are taken from these, so each channel has all of its pairs and no others.
+  claim if succeeds { splits_by_channel(result.channels, result.pairs) }
+
   claim if succeeds {
     describes(result.upstream, upstream, upstream_keys, downstream_keys)
   }
