@@ -1,7 +1,36 @@
 // This file is only here for its proofs, and the package's users can't import it. They follow a
-// whole call of `compare`, from the messages' bytes to the pairs.
+// whole call of `compare`, from the messages' bytes to the report.
+//
+// The claims aren't on `compare` itself, because the prover then refuses to use any claim to show
+// that the package can't panic.
+
 import ./feedlatency {
-  Channel, DuplicatePolicy, Message, Report, SequenceField, compare, sequence_number,
+  Channel, DuplicatePolicy, Message, MessageKey, Report, SequenceField, TimesTooFarApart, compare,
+  sequence_number,
+}
+import ./offset { are_within_146_years }
+import ./rules { keeps_every_rule }
+
+// This has to stay a bare call of `compare`. It's proved for each extractor that's passed below.
+fn proved_compare<Id: Key + Copy + Owned, E>(
+  upstream: [Message],
+  downstream: [Message],
+  identify: readonly fn(Channel, [u8]) -> Id? fails E,
+  duplicates: DuplicatePolicy,
+) -> Report<Id> fails TimesTooFarApart | E {
+  spec upstream_keys = keys_of(upstream, identify)
+  spec downstream_keys = keys_of(downstream, identify)
+  spec is_readable = accepts_all(upstream, identify) and accepts_all(downstream, identify)
+
+  claim if succeeds {
+    keeps_every_rule(result, upstream, upstream_keys, downstream, downstream_keys, duplicates)
+  }
+
+  // An extractor's failure is never swallowed, and sound captures are never refused.
+  claim if not is_readable { fails }
+  claim if is_readable and are_within_146_years(upstream + downstream) { succeeds }
+
+  compare(upstream, downstream, identify, duplicates)
 }
 
 pub fn compare_by_sequence(
@@ -10,6 +39,8 @@ pub fn compare_by_sequence(
   fields: Map<Channel, SequenceField>,
   duplicates: DuplicatePolicy,
 ) -> Report<u64> {
+  claim if are_within_146_years(upstream + downstream) { succeeds }
+
   // A pair never joins two channels, or two different sequence numbers.
   claim if succeeds {
     every pair in result.pairs {
@@ -21,10 +52,59 @@ pub fn compare_by_sequence(
     }
   }
 
-  compare(
+  proved_compare(
     upstream,
     downstream,
     (channel, bytes) => sequence_number(fields, channel, bytes),
     duplicates,
   )
+}
+
+pub type Answer = id(List<u8>) | unreadable
+pub data Unreadable {}
+
+// Captures are finite, so some table gives the same answers as any extractor that goes only by a
+// message's channel and bytes. This proof is for every table.
+pub fn compare_by_table(
+  upstream: [Message],
+  downstream: [Message],
+  answers: Map<Channel, Map<List<u8>, Answer>>,
+  duplicates: DuplicatePolicy,
+) -> Report<List<u8>> {
+  proved_compare(
+    upstream,
+    downstream,
+    (channel, bytes) => look_up(answers, channel, bytes),
+    duplicates,
+  )
+}
+
+fn look_up(
+  answers: Map<Channel, Map<List<u8>, Answer>>,
+  channel: Channel,
+  bytes: [u8],
+) -> List<u8>? {
+  on_channel = try answers.get(channel)
+  match try on_channel.get(bytes) {
+    :id(id) => id
+    :unreadable => fail Unreadable {}
+  }
+}
+
+// Each message's key, which is its channel and the id that the extractor gives it.
+spec fn keys_of<Id: Copy + Owned, E>(
+  messages: [Message],
+  identify: readonly fn(Channel, [u8]) -> Id? fails E,
+) -> [MessageKey<Id>?] {
+  messages.map(message => {
+    id = try (identify(message.channel, message.bytes) catch _ { none })
+    MessageKey { channel: message.channel, id }
+  })
+}
+
+spec fn accepts_all<Id: Copy + Owned, E>(
+  messages: [Message],
+  identify: readonly fn(Channel, [u8]) -> Id? fails E,
+) -> Bool {
+  every message in messages { identify(message.channel, message.bytes) succeeds }
 }

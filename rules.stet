@@ -1,5 +1,5 @@
-// The rules that a report keeps, as NOTES.md gives them. `compare` claims `keeps_every_rule`, so a
-// rule that's added there is proved of what users get. Nothing here runs.
+// The rules that a report keeps, as NOTES.md gives them. proved.stet claims `keeps_every_rule` of
+// `compare`, so a rule that's added there is proved of what users get. Nothing here runs.
 
 import ./capture { Channel, Message, MessageKey, is_earliest, positions_of }
 import ./matching { DuplicatePolicy }
