@@ -18,6 +18,7 @@
 - If two copies of a key have the same timestamp, the one that's first in its capture is the earliest.
 - A key that the other side missed is listed once, by its earliest copy, however often it was repeated.
 - A repeated key that both sides saw is never listed as missed, even if it's left unpaired or one side has fewer copies.
+- If a key is left unpaired because one side repeated it, only that side's warning names it. The other side's single copy is in none of the lists.
 - Pairs and missed messages are listed in the order in which their keys first appear, and for pairs that's upstream.
 - A message from before one capture began, or after it ended, counts as missed like any other.
 - A percentage is from 0 to 100, with up to four decimal places. The 0th percentile is the smallest latency.

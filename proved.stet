@@ -5,13 +5,14 @@
 // that the package can't panic.
 
 import ./feedlatency {
-  Channel, DuplicatePolicy, Message, MessageKey, Report, SequenceField, TimesTooFarApart, compare,
-  sequence_number,
+  Channel, DuplicatePolicy, Message, MessageKey, Percent, Report, SequenceField, TimesTooFarApart,
+  compare, sequence_number,
 }
 import ./offset { are_within_146_years }
-import ./rules { keeps_every_rule }
+import ./rules { keeps_every_rule, splits_by_channel }
 
-// This has to stay a bare call of `compare`. It's proved for each extractor that's passed below.
+// This has to return `compare`'s answer untouched. It's proved for each extractor that's passed
+// below.
 fn proved_compare<Id: Key + Copy + Owned, E>(
   upstream: [Message],
   downstream: [Message],
@@ -30,7 +31,24 @@ fn proved_compare<Id: Key + Copy + Owned, E>(
   claim if not is_readable { fails }
   claim if is_readable and are_within_146_years(upstream + downstream) { succeeds }
 
-  compare(upstream, downstream, identify, duplicates)
+  // What would mislead a user, whatever the rules say: a figure that no message had, a key that the
+  // report is silent about, and a message that's called lost although it was paired.
+  claim if succeeds { has_real_percentiles(result) }
+
+  claim if succeeds {
+    mentions_all(result, upstream_keys) and mentions_all(result, downstream_keys)
+  }
+
+  claim if succeeds {
+    every pair in result.pairs {
+      result.upstream.unmatched.all(missed => missed.position != pair.upstream)
+        and result.downstream.unmatched.all(missed => missed.position != pair.downstream)
+    }
+  }
+
+  report = compare(upstream, downstream, identify, duplicates)
+  proof percentiles_come_from_pairs(report)
+  report
 }
 
 pub fn compare_by_sequence(
@@ -107,4 +125,35 @@ spec fn accepts_all<Id: Copy + Owned, E>(
   identify: readonly fn(Channel, [u8]) -> Id? fails E,
 ) -> Bool {
   every message in messages { identify(message.channel, message.bytes) succeeds }
+}
+
+// Whether every percentile is the latency of a pair on its own channel, and isn't negative.
+spec fn has_real_percentiles<Id: Key + Copy>(report: Report<Id>) -> Bool {
+  every channel, latencies in report.channels {
+    every percent: Percent {
+      latencies.percentile_ns(percent) >= 0 and any pair in report.pairs {
+        pair.key.channel == channel and pair.latency_ns == latencies.percentile_ns(percent)
+      }
+    }
+  }
+}
+
+proof fn percentiles_come_from_pairs<Id: Key + Copy>(report: Report<Id>) {
+  require splits_by_channel(report.channels, report.pairs)
+  require every pair in report.pairs { pair.latency_ns >= 0 }
+
+  claim has_real_percentiles(report)
+}
+
+// Whether each of these keys is paired, reported as missed, or warned about.
+spec fn mentions_all<Id: Key + Copy>(report: Report<Id>, keys: [MessageKey<Id>?]) -> Bool {
+  every found in keys {
+    if found is some(key) {
+      report.pairs.any(pair => pair.key == key)
+        or report.upstream.unmatched.any(missed => missed.key == key)
+        or report.downstream.unmatched.any(missed => missed.key == key)
+        or report.upstream.duplicates.has(key)
+        or report.downstream.duplicates.has(key)
+    }
+  }
 }

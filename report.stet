@@ -4,7 +4,7 @@
 import ./capture { Channel, Message, MessageKey, CaptureIndex, index_capture }
 import ./matching { DuplicatePolicy, Unmatched, match_keys, unmatched_keys }
 import ./offset { Pair, TimesTooFarApart, are_within_146_years, correct }
-import ./percentiles { Latencies, Percent }
+import ./percentiles { Latencies }
 import ./rules { keeps_every_rule, latencies_on, splits_by_channel }
 
 pub data Report<Id: Key> {
@@ -78,18 +78,5 @@ fn side_of<K: Key + Copy + Owned>(index: CaptureIndex<K>, other: CaptureIndex<K>
     unmatched: unmatched_keys(index, other),
     duplicates: index.duplicates,
     unidentified: index.unidentified,
-  }
-}
-
-// Every percentile is the corrected latency of a pair on its own channel, so none is negative.
-pub proof fn percentiles_come_from_pairs(report: Report<u64>, channel: Channel, percent: Percent) {
-  // `build_report` claims both of these.
-  require splits_by_channel(report.channels, report.pairs)
-  require every pair in report.pairs { pair.latency_ns >= 0 }
-
-  claim if report.channels.get(channel) is some(latencies) {
-    latencies.percentile_ns(percent) >= 0 and any pair in report.pairs {
-      pair.key.channel == channel and pair.latency_ns == latencies.percentile_ns(percent)
-    }
   }
 }
