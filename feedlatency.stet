@@ -54,6 +54,8 @@ pub fn summarize<Id: Key>(result: Report<Id>) -> Text { summary.summarize(result
 // A ready-made extractor, which reads the field that the table gives for the message's channel. It
 // returns none if the channel isn't in the table, or the message ends before its field does.
 pub fn sequence_number(fields: Map<Channel, SequenceField>, channel: Channel, bytes: [u8]) -> u64? {
+  claim result == sequences.number_in(fields, channel, bytes)
+
   sequences.sequence_number(fields, channel, bytes)
 }
 

@@ -10,6 +10,7 @@ import ./feedlatency {
 }
 import ./offset { are_within_146_years }
 import ./rules { keeps_every_rule, splits_by_channel }
+import ./sequences { number_in }
 
 // This has to return `compare`'s answer untouched. It's proved for each extractor that's passed
 // below.
@@ -65,8 +66,8 @@ pub fn compare_by_sequence(
       upstream.get(pair.upstream) is some(sent)
         and downstream.get(pair.downstream) is some(received)
         and sent.channel == pair.key.channel == received.channel
-        and sequence_number(fields, sent.channel, sent.bytes) == pair.key.id
-        and sequence_number(fields, received.channel, received.bytes) == pair.key.id
+        and number_in(fields, sent.channel, sent.bytes) == pair.key.id
+        and number_in(fields, received.channel, received.bytes) == pair.key.id
     }
   }
 
