@@ -53,6 +53,17 @@ pub fn correct<K: Copy + Owned>(
   }
 
   claim if are_within_146_years(upstream + downstream) { succeeds }
+  claim if fails TimesTooFarApart(refused) {
+    any found in matches {
+      found.upstream == refused.upstream and found.downstream == refused.downstream
+    }
+  }
+
+  claim if fails TimesTooFarApart(refused) {
+    any fastest in matches {
+      overflows(upstream, downstream, refused, fastest.upstream, fastest.downstream)
+    }
+  }
 
   differences = matches.map(found => {
     downstream[found.downstream].time_ns.checked_sub(upstream[found.upstream].time_ns)
@@ -76,6 +87,20 @@ pub fn correct<K: Copy + Owned>(
 
 fn too_far_apart<K>(found: Match<K>) -> TimesTooFarApart {
   TimesTooFarApart { upstream: found.upstream, downstream: found.downstream }
+}
+
+// Whether the refused pair's time difference doesn't fit in an Int, or its latency wouldn't if the
+// pair at `from` and `to` were the fastest.
+pub spec fn overflows(
+  upstream: [Message],
+  downstream: [Message],
+  refused: TimesTooFarApart,
+  from: Int,
+  to: Int,
+) -> Bool {
+  difference = time_difference(upstream, downstream, refused.upstream, refused.downstream)
+  not (Int.min_value() <= difference <= Int.max_value())
+    or difference - time_difference(upstream, downstream, from, to) > Int.max_value()
 }
 
 // Whether no two timestamps are 2^62 ns or more apart.

@@ -9,7 +9,7 @@ import ./feedlatency {
   compare, sequence_number,
 }
 import ./offset { are_within_146_years }
-import ./rules { keeps_every_rule, splits_by_channel }
+import ./rules { is_justified, keeps_every_rule, splits_by_channel }
 import ./sequences { number_in }
 
 // This has to return `compare`'s answer untouched. It's proved for each extractor that's passed
@@ -31,6 +31,10 @@ fn proved_compare<Id: Key + Copy + Owned, E>(
   // An extractor's failure is never swallowed, and sound captures are never refused.
   claim if not is_readable { fails }
   claim if is_readable and are_within_146_years(upstream + downstream) { succeeds }
+  claim if is_readable and fails {
+    fails TimesTooFarApart(refused)
+      and is_justified(refused, upstream, upstream_keys, downstream, downstream_keys, duplicates)
+  }
 
   // What would mislead a user, whatever the rules say: a figure that no message had, a key that the
   // report is silent about, and a message that's called lost although it was paired.

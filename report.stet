@@ -5,7 +5,7 @@ import ./capture { Channel, Message, MessageKey, CaptureIndex, index_capture }
 import ./matching { DuplicatePolicy, Unmatched, match_keys, unmatched_keys }
 import ./offset { Pair, TimesTooFarApart, are_within_146_years, correct }
 import ./percentiles { Latencies }
-import ./rules { keeps_every_rule, latencies_on, splits_by_channel }
+import ./rules { is_justified, keeps_every_rule, latencies_on, splits_by_channel }
 
 pub data Report<Id: Key> {
   // How far the downstream clock is ahead, plus the fastest pair's time in transit. It's none if
@@ -39,6 +39,10 @@ pub fn build_report<Id: Key + Copy + Owned>(
   require upstream_keys.size == upstream.size, downstream_keys.size == downstream.size
 
   claim if are_within_146_years(upstream + downstream) { succeeds }
+  claim if fails TimesTooFarApart(refused) {
+    is_justified(refused, upstream, upstream_keys, downstream, downstream_keys, policy)
+  }
+
   claim if succeeds {
     keeps_every_rule(result, upstream, upstream_keys, downstream, downstream_keys, policy)
   }

@@ -3,7 +3,7 @@
 
 import ./capture { Channel, Message, MessageKey, is_earliest, positions_of }
 import ./matching { DuplicatePolicy }
-import ./offset { Pair, time_difference }
+import ./offset { Pair, TimesTooFarApart, overflows, time_difference }
 import ./percentiles { Latencies }
 import ./report { Report, Side }
 
@@ -46,11 +46,19 @@ spec fn pairs_shared_keys<K: Key + Copy>(
   every found in upstream_keys {
     if found is some(key) and downstream_keys.has(found) {
       (any pair in pairs { pair.key == key })
-        == (policy is :pair_earliest
-          or (positions_of(upstream_keys, key).size <= 1
-            and positions_of(downstream_keys, key).size <= 1))
+        == may_pair(key, upstream_keys, downstream_keys, policy)
     }
   }
+}
+
+spec fn may_pair<K: Key + Copy>(
+  key: K,
+  upstream_keys: [K?],
+  downstream_keys: [K?],
+  policy: DuplicatePolicy,
+) -> Bool {
+  policy is :pair_earliest
+    or (positions_of(upstream_keys, key).size <= 1 and positions_of(downstream_keys, key).size <= 1)
 }
 
 // Whether all the latencies are corrected by one offset, which is the largest that leaves none of
@@ -106,4 +114,41 @@ spec fn describes<K: Key + Copy>(
     })
     and (every key, copies in side.duplicates { copies == positions_of(keys, key) })
     and side.unidentified == positions_of(keys, none)
+}
+
+// Whether a refusal names two messages that should be paired, and whose figures really don't fit.
+pub spec fn is_justified<K: Key + Copy>(
+  refused: TimesTooFarApart,
+  upstream: [Message],
+  upstream_keys: [K?],
+  downstream: [Message],
+  downstream_keys: [K?],
+  policy: DuplicatePolicy,
+) -> Bool {
+  should_pair(
+    refused.upstream, refused.downstream, upstream, upstream_keys, downstream, downstream_keys,
+    policy,
+  )
+    and any from in 0..upstream.size {
+      any to in 0..downstream.size {
+        should_pair(from, to, upstream, upstream_keys, downstream, downstream_keys, policy)
+          and overflows(upstream, downstream, refused, from, to)
+      }
+    }
+}
+
+spec fn should_pair<K: Key + Copy>(
+  from: Int,
+  to: Int,
+  upstream: [Message],
+  upstream_keys: [K?],
+  downstream: [Message],
+  downstream_keys: [K?],
+  policy: DuplicatePolicy,
+) -> Bool {
+  0 <= from < upstream_keys.size
+    and upstream_keys[from] is some(key)
+    and is_earliest(upstream, upstream_keys, key, from)
+    and is_earliest(downstream, downstream_keys, key, to)
+    and may_pair(key, upstream_keys, downstream_keys, policy)
 }

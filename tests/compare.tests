@@ -1,6 +1,7 @@
 // These tests see only what the package's users do.
 import feedlatency {
-  Channel, Message, MessageKey, Pair, SequenceField, Unmatched, compare, sequence_number,
+  Channel, Message, MessageKey, Pair, SequenceField, TimesTooFarApart, Unmatched, compare,
+  sequence_number,
 }
 
 fn seen(channel: Channel, time_ns: Int, bytes: [u8]) -> Message {
@@ -91,4 +92,23 @@ test "an extractor's failure reaches the caller" {
   expect compare([seen(1, 0, "5")], [seen(2, 9, "x")], (channel, bytes) => {
     some(bytes.to_int() else fail NotANumber { channel })
   }) fails NotANumber { channel: 2 }
+}
+
+test "a corrupt timestamp is refused, with its pair's positions" {
+  upstream = [seen(1, 0, "beat"), seen(1, 0, "1"), seen(1, Int.min_value(), "2")]
+  downstream = [seen(1, 5, "2"), seen(1, 5, "1")]
+  refusal = TimesTooFarApart { upstream: 2, downstream: 0 }
+  expect compare(upstream, downstream, number_in) fails TimesTooFarApart {
+    upstream: 2,
+    downstream: 0,
+  }
+
+  expect "{refusal}"
+    == "the latency from upstream message 2 to downstream message 0 is over 292 years"
+}
+
+test "a corrupt timestamp does no harm outside a pair" {
+  upstream = [seen(1, Int.min_value(), "1"), seen(1, 0, "2")]
+  downstream = [seen(1, Int.max_value(), "2"), seen(1, 5, "2"), seen(1, Int.max_value(), "beat")]
+  expect compare(upstream, downstream, number_in).offset_ns == 5
 }
