@@ -43,11 +43,25 @@ pub spec fn is_earliest<K: Exact>(messages: [Message], keys: [K?], key: K, at: I
     }
 }
 
+// Whether the first copy of `a` is before the first copy of `b` in the capture.
+spec fn appears_before<K: Exact>(keys: [K?], a: K, b: K) -> Bool {
+  positions_of(keys, some(a)).first() is some(first_a)
+    and positions_of(keys, some(b)).first() is some(first_b)
+    and first_a < first_b
+}
+
+pub spec fn in_order_of_appearance<K: Exact>(listed: [K], keys: [K?]) -> Bool {
+  every i in 0..listed.size {
+    every j in 0..i { appears_before(keys, listed[j], listed[i]) }
+  }
+}
+
 // Indexes a capture, given the key of each of its messages.
 pub fn index_capture<K: Key + Copy + Owned>(messages: [Message], keys: [K?]) -> CaptureIndex<K> {
   require keys.size == messages.size
 
   claim every key, at in result.earliest { is_earliest(messages, keys, key, at) }
+  claim in_order_of_appearance(result.earliest.keys(), keys)
   claim every found in keys {
     if found is some(key) { result.earliest.has(key) }
   }
@@ -64,6 +78,7 @@ pub fn index_capture<K: Key + Copy + Owned>(messages: [Message], keys: [K?]) -> 
   var unidentified = List<Size>()
   for at, found in keys {
     invariant every key, first in earliest { is_earliest(messages, keys[..at], key, first) }
+    invariant in_order_of_appearance(earliest.keys(), keys[..at])
     invariant every done in keys[..at] {
       if done is some(key) { earliest.has(key) }
     }

@@ -35,6 +35,8 @@ pub fn match_keys<K: Key + Copy + Owned>(
     every j in 0..i { result[i].key != result[j].key }
   }
 
+  claim keeps_order_of(result.map(found => found.key), upstream.earliest.keys())
+
   var matches = List<Match<K>>()
   for key, position in upstream.earliest {
     invariant every found in matches { not _rest.has(found.key) }
@@ -70,10 +72,23 @@ pub fn unmatched_keys<K: Key + Copy + Owned>(
     every j in 0..i { result[i].key != result[j].key }
   }
 
+  claim keeps_order_of(result.map(missed => missed.key), side.earliest.keys())
+
   var unmatched = List<Unmatched<K>>()
   for key, position in side.earliest {
     if not other.earliest.has(key) { unmatched.push(Unmatched { key, position }) }
   }
 
   unmatched
+}
+
+// Whether any two of the listed keys are in the same order as they are in `all`.
+spec fn keeps_order_of<K: Exact>(listed: [K], all: [K]) -> Bool {
+  every i in 0..listed.size {
+    every j in 0..i {
+      any b in 0..all.size {
+        identical(all[b], listed[i]) and any a in 0..b { identical(all[a], listed[j]) }
+      }
+    }
+  }
 }

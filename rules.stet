@@ -1,7 +1,7 @@
 // The rules that a report keeps, as NOTES.md gives them. proved.stet claims `keeps_every_rule` of
 // `compare`, so a rule that's added there is proved of what users get. Nothing here runs.
 
-import ./capture { Channel, Message, MessageKey, is_earliest, positions_of }
+import ./capture { Channel, Message, MessageKey, in_order_of_appearance, is_earliest, positions_of }
 import ./matching { DuplicatePolicy }
 import ./offset { Pair, TimesTooFarApart, overflows, time_difference }
 import ./percentiles { Latencies }
@@ -23,6 +23,7 @@ pub spec fn keeps_every_rule<Id: Key + Copy>(
         and is_earliest(downstream, downstream_keys, pair.key, pair.downstream)
     })
     and pairs_shared_keys(report.pairs, upstream_keys, downstream_keys, policy)
+    and in_order_of_appearance(report.pairs.map(pair => pair.key), upstream_keys)
     and is_corrected(report, upstream, downstream)
     and splits_by_channel(report.channels, report.pairs)
     and describes(report.upstream, upstream, upstream_keys, downstream_keys)
@@ -104,6 +105,7 @@ spec fn describes<K: Key + Copy>(
       and not other_keys.has(some(missed.key))
       and every before in side.unmatched[..i] { before.key != missed.key }
   })
+    and in_order_of_appearance(side.unmatched.map(missed => missed.key), keys)
     and (every found in keys {
       if found is some(key) and not other_keys.has(found) {
         any missed in side.unmatched { missed.key == key }
