@@ -20,7 +20,11 @@ pub fn Latencies.new(take latencies_ns: List<Int>) -> Latencies {
   Latencies { sorted_ns: latencies_ns }
 }
 
-pub fn Latencies.count(self) -> Size { @sorted_ns.size }
+pub fn Latencies.count(self) -> Size {
+  claim result == @sorted_ns.size
+
+  @sorted_ns.size
+}
 
 pub fn Latencies.min_ns(self) -> Int {
   claim @sorted_ns.has(result) and every latency in @sorted_ns { result <= latency }

@@ -86,6 +86,21 @@ test "an extractor can consult a table of sequence fields" {
   expect report.upstream.unidentified == [2, 3]
 }
 
+port Calls {
+  saw(channel: Channel, text: Text) readonly
+}
+
+test "the extractor is called once for each message" {
+  upstream = [seen(1, 0, "5"), seen(1, 1, "5"), seen(2, 2, "beat")]
+  _ = compare(upstream, [seen(1, 9, "5"), seen(3, 9, "6")], (channel, bytes) => {
+    Calls.saw(channel, bytes.utf8_lossy())
+    bytes.to_int()
+  })
+
+  expect Calls.saw.calls.map(call => "{call.args.channel}:{call.args.text}").sorted()
+    == ["1:5", "1:5", "1:5", "2:beat", "3:6"]
+}
+
 data NotANumber { channel: Channel }
 
 test "an extractor's failure reaches the caller" {
@@ -111,4 +126,10 @@ test "a corrupt timestamp does no harm outside a pair" {
   upstream = [seen(1, Int.min_value(), "1"), seen(1, 0, "2")]
   downstream = [seen(1, Int.max_value(), "2"), seen(1, 5, "2"), seen(1, Int.max_value(), "beat")]
   expect compare(upstream, downstream, number_in).offset_ns == 5
+}
+
+test "an extractor's failure upstream reaches the caller, even with nothing to pair" {
+  expect compare([seen(1, 0, "5"), seen(4, 1, "x")], [], (channel, bytes) => {
+    some(bytes.to_int() else fail NotANumber { channel })
+  }) fails NotANumber { channel: 4 }
 }

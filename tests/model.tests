@@ -1,6 +1,8 @@
 // Compares the package with a slow, plain reading of the spec, on small captures whose keys and
 // times often collide.
-import feedlatency { DuplicatePolicy, Message, MessageKey, Percent, Report, Side, compare }
+import feedlatency {
+  DuplicatePolicy, Message, MessageKey, Percent, Report, Side, compare, summarize,
+}
 
 type Few = Int where 0 <= it <= 2
 type Time = Int where -20 <= it <= 20
@@ -30,6 +32,8 @@ fn capture_of(side: [Seen], clock_shift: Int) -> List<Message> {
     bytes: bytes_of_id[seen.id],
   })
 }
+
+fn key_of(seen: Seen) -> MessageKey<Int> { MessageKey { channel: seen.channel, id: seen.id } }
 
 fn positions(side: [Seen]) -> List<Int> { List.filled_by(side.size, at => at) }
 
@@ -72,6 +76,8 @@ fn expect_side(actual: Side<MessageKey<Int>>, side: [Seen], other: [Seen]) {
       .filter_map(seen => earliest(side, seen))
   expect actual.duplicates.map((_, all) => all.map(at => Int(at))).sorted()
     == firsts.map(seen => copies(side, seen)).filter(all => all.size > 1)
+  expect actual.unmatched.all(missed => missed.key == key_of(side[missed.position]))
+  expect actual.duplicates.all((key, all) => key == key_of(side[all[0]]))
   expect actual.unidentified.map(at => Int(at)) == positions(side).filter(at => side[at].id == 0)
 }
 
@@ -84,11 +90,14 @@ test "the report agrees with a plain model" (
   report = report_on(upstream, downstream, policy)
   pairs = model_pairs(upstream, downstream, policy)
   expect report.pairs.map(pair => (Int(pair.upstream), Int(pair.downstream))) == pairs
+  expect report.pairs.all(pair => pair.key == key_of(upstream[pair.upstream]))
   expect_side(report.upstream, upstream, downstream)
   expect_side(report.downstream, downstream, upstream)
 
   differences = pairs.map(((from, to)) => downstream[to].time - upstream[from].time)
   expect report.offset_ns == differences.min()
+  expect report.pairs.map(pair => pair.latency_ns)
+    == differences.map(difference => difference - differences.sorted()[0])
   for channel in 0..=2 {
     var latencies = List<Int>()
     for at, (from, _) in pairs {
@@ -121,4 +130,25 @@ test "the order of a capture doesn't change a latency" (
   report = report_on(upstream, downstream, policy)
   reversed = report_on(upstream.reversed(), downstream.reversed(), policy)
   expect reversed.offset_ns == report.offset_ns and reversed.channels == report.channels
+}
+
+// The proofs are checked for two types of id, and neither of them is a record.
+data Order { account: Text, number: Int }
+
+test "the type of an id changes nothing" (
+  upstream: List<Seen>,
+  downstream: List<Seen>,
+  policy: DuplicatePolicy,
+) {
+  by_number = report_on(upstream, downstream, policy)
+  by_order = compare(
+    capture_of(upstream, 0),
+    capture_of(downstream, 0),
+    (_, bytes) => bytes.to_int().map(number => Order { account: "desk", number }),
+    policy,
+  )
+
+  expect by_order.pairs.map(pair => (pair.upstream, pair.downstream, pair.key.id.number))
+    == by_number.pairs.map(pair => (pair.upstream, pair.downstream, pair.key.id))
+  expect summarize(by_order) == summarize(by_number)
 }

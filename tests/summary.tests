@@ -43,3 +43,21 @@ test "channels are in order, and losses and warnings name the right side" {
 test "with no pairs, no offset is made up" {
   expect summary_of([], []) == "clock offset: unknown, since no messages were paired"
 }
+
+test "each side's warnings have its own counts, of keys and not of copies" {
+  upstream = [seen(1, 0, "1"), seen(1, 0, "1"), seen(1, 0, "1"), seen(2, 0, "1"), seen(2, 0, "1")]
+  downstream = [seen(9, 0, "1"), seen(3, 0, "1"), seen(3, 0, "2"), seen(3, 0, "a"), seen(4, 0, "b")]
+  expect summary_of(upstream, downstream) == """
+    clock offset: unknown, since no messages were paired
+    upstream missed 2 messages on channel 3
+    upstream missed 1 message on channel 9
+    downstream missed 1 message on channel 1
+    downstream missed 1 message on channel 2
+    warning: upstream saw 2 keys more than once
+    warning: downstream saw 2 messages with no id
+    """
+}
+
+test "an offset of zero is a known one" {
+  expect summary_of([seen(1, 5, "1")], [seen(1, 5, "1")]).lines()[0] == "clock offset: 0 ns"
+}
