@@ -60,15 +60,26 @@ A message is named by its position in its capture. The captures can be in any or
 Ten million messages a side take about 5 seconds on one core, and under 3 GB with the captures themselves (test/large.stet).
 
 ## What's proved
+These are proved of a whole call of `compare`, from the messages' bytes to the report, for captures of any size (proved.stet and rules.stet):
 - No message is in more than one pair. A pair joins two messages with equal keys, and each is the earliest copy on its side.
 - Every key that both sides saw is paired, except that `:leave_unpaired` leaves out exactly the repeated ones.
 - Each latency is its pair's time difference less the offset. None is negative, and the smallest is 0.
 - A channel's latencies are exactly those of its pairs. Each percentile is the one of the nearest rank, so it lies between the smallest and the largest.
-- Each side's lists hold exactly the keys that the other side never saw, the keys that it saw more than once, and the messages with no id.
-- Captures whose timestamps are all within 146 years of each other are never refused for their times, and the package's own code never panics.
+- Each side's lists hold exactly the keys that the other side never saw, the keys that it saw more than once, and the messages with no id. So every key is paired, missed or warned about, and no paired message is called missed.
+- Pairs and missed messages are listed in the order in which their keys first appear.
+- If the extractor fails on any message, so does `compare`. Otherwise it fails only with `TimesTooFarApart`, naming a pair whose time difference or latency doesn't fit in an Int. That never happens if all the timestamps are within 146 years of each other.
 
-The proofs are checked for integer ids. Pairing and all that follows it are proved for any keys, and the step that calls the extractor is proved with `sequence_number` (proved.stet).
+It's also proved that `sequence_number` returns the number in the channel's field, in the field's byte order, and returns none just when there's no such field. The package's own code never panics, though it can run out of memory.
 
-The compiler refuses an extractor that would change the captures or the table of sequence fields, since it's a `readonly fn`.
+**Where the proofs stop.** They're checked for two extractors. One is `sequence_number`, with any table of fields. The other looks up each message's channel and bytes in any table of answers, where an answer is an id made of bytes, no id or a failure. That stands for any extractor that always gives the same answer for the same channel and bytes. Nothing can show that your extractor picks the right id, or that two messages with one key really are the same message.
 
-The number that `sequence_number` reads, the text of `summarize`, and other extractors and types of id are only tested. Whole reports are also tested against a plain model.
+## What the compiler enforces
+An extractor that would change the captures, their bytes or the table of sequence fields doesn't compile. test/readonly.sh checks that such extractors are still refused, and that ones which only read are accepted.
+
+## What's only tested
+- The text of `summarize` and of `TimesTooFarApart`.
+- Other types of id.
+- That the extractor is called just once for each message, and that the failure `compare` passes on is the extractor's own.
+- That `duplicates` is `:pair_earliest` if you leave it out.
+
+Whole reports are also tested against a plain model, and test/large.stet runs a million messages a side. No rule above relies on a check at run time.
