@@ -122,6 +122,15 @@ test "a corrupt timestamp is refused, with its pair's positions" {
     == "the latency from upstream message 2 to downstream message 0 is over 292 years"
 }
 
+test "a corrupt timestamp that makes its pair the fastest isn't blamed on a sound pair" {
+  upstream = [seen(1, 100, "1"), seen(1, Int.max_value(), "2"), seen(1, 300, "3")]
+  downstream = [seen(1, 5100, "1"), seen(1, 5300, "3"), seen(1, 200, "2")]
+  expect compare(upstream, downstream, number_in) fails TimesTooFarApart {
+    upstream: 1,
+    downstream: 2,
+  }
+}
+
 test "a corrupt timestamp does no harm outside a pair" {
   upstream = [seen(1, Int.min_value(), "1"), seen(1, 0, "2")]
   downstream = [seen(1, Int.max_value(), "2"), seen(1, 5, "2"), seen(1, Int.max_value(), "beat")]
