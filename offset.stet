@@ -65,6 +65,8 @@ pub fn correct<K: Copy + Owned>(
     }
   }
 
+  claim if fails TimesTooFarApart(refused) { is_146_years_apart(upstream, downstream, refused) }
+
   differences = matches.map(found => {
     downstream[found.downstream].time_ns.checked_sub(upstream[found.upstream].time_ns)
       else fail too_far_apart(found)
@@ -101,6 +103,15 @@ pub spec fn overflows(
   difference = time_difference(upstream, downstream, refused.upstream, refused.downstream)
   not (Int.min_value() <= difference <= Int.max_value())
     or difference - time_difference(upstream, downstream, from, to) > Int.max_value()
+}
+
+// Whether the refused pair's own two timestamps are 2^62 ns or more apart, in either direction.
+pub spec fn is_146_years_apart(
+  upstream: [Message],
+  downstream: [Message],
+  refused: TimesTooFarApart,
+) -> Bool {
+  time_difference(upstream, downstream, refused.upstream, refused.downstream).abs() >= 1 << 62
 }
 
 // Whether no two timestamps are 2^62 ns or more apart.

@@ -8,7 +8,7 @@ import ./feedlatency {
   Channel, DuplicatePolicy, Message, MessageKey, Percent, Report, SequenceField, TimesTooFarApart,
   compare, sequence_number,
 }
-import ./offset { are_within_146_years }
+import ./offset { are_within_146_years, is_146_years_apart }
 import ./rules { is_justified, keeps_every_rule, splits_by_channel }
 import ./sequences { number_in }
 
@@ -34,6 +34,11 @@ fn proved_compare<Id: Key + Copy + Owned, E>(
   claim if is_readable and fails {
     fails TimesTooFarApart(refused)
       and is_justified(refused, upstream, upstream_keys, downstream, downstream_keys, duplicates)
+  }
+
+  // A refusal never sends the user to two messages whose timestamps are sound.
+  claim if is_readable and fails TimesTooFarApart(refused) {
+    is_146_years_apart(upstream, downstream, refused)
   }
 
   // What would mislead a user, whatever the rules say: a figure that no message had, a key that the

@@ -3,7 +3,7 @@
 
 import ./capture { Channel, Message, MessageKey, CaptureIndex, index_capture }
 import ./matching { DuplicatePolicy, Unmatched, match_keys, unmatched_keys }
-import ./offset { Pair, TimesTooFarApart, are_within_146_years, correct }
+import ./offset { Pair, TimesTooFarApart, are_within_146_years, correct, is_146_years_apart }
 import ./percentiles { Latencies }
 import ./rules { is_justified, keeps_every_rule, latencies_on, splits_by_channel }
 
@@ -41,6 +41,7 @@ pub fn build_report<Id: Key + Copy + Owned>(
   claim if are_within_146_years(upstream + downstream) { succeeds }
   claim if fails TimesTooFarApart(refused) {
     is_justified(refused, upstream, upstream_keys, downstream, downstream_keys, policy)
+      and is_146_years_apart(upstream, downstream, refused)
   }
 
   claim if succeeds {
