@@ -55,7 +55,7 @@ A message is named by its position in its capture. The captures can be in any or
 - **One offset covers everything.** If the clocks drift apart, the drift shows up as latency, so compare long captures a stretch at a time.
 - **A repeated key is paired by its earliest copy on each side.** If one side missed the first copy, or sequence numbers wrapped, that pair can be false, set the offset and inflate every latency. Pass `duplicates: :leave_unpaired` to `compare` to keep repeated keys out of the pairs. That can't help where each side saw just one copy, and they're different ones.
 - **Percentiles are by nearest rank,** so each is a latency that a message really had.
-- **A timestamp can be any Int.** `compare` fails with `TimesTooFarApart` if a pair's time difference or latency doesn't fit in one, which takes 292 years.
+- **A timestamp can be any Int.** `compare` fails with `TimesTooFarApart` if a pair's time difference or latency doesn't fit in one, which takes 292 years. It names the pair to blame, whose own two timestamps are over 146 years apart.
 
 Ten million messages a side take about 5 seconds on one core, and under 3 GB with the captures themselves (test/large.stet).
 
@@ -67,7 +67,7 @@ These are proved of a whole call of `compare`, from the messages' bytes to the r
 - A channel's latencies are exactly those of its pairs. Each percentile is the one of the nearest rank, so it lies between the smallest and the largest.
 - Each side's lists hold exactly the keys that the other side never saw, the keys that it saw more than once, and the messages with no id. So every key is paired, missed or warned about, and no paired message is called missed.
 - Pairs and missed messages are listed in the order in which their keys first appear.
-- If the extractor fails on any message, so does `compare`. Otherwise it fails only with `TimesTooFarApart`, naming a pair whose time difference or latency doesn't fit in an Int. That never happens if all the timestamps are within 146 years of each other.
+- If the extractor fails on any message, so does `compare`. Otherwise it fails only with `TimesTooFarApart`, when a time difference or a latency doesn't fit in an Int. The pair that it names has a part in that overflow, and its own timestamps are over 146 years apart. That failure never happens if all the timestamps are within 146 years of each other.
 
 It's also proved that `sequence_number` returns the number in the channel's field, in the field's byte order, and returns none just when there's no such field. The package's own code never panics, though it can run out of memory.
 

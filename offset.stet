@@ -6,13 +6,14 @@ import ./matching { Match }
 // One message's positions in the two captures, and its latency after correction.
 pub data Pair<K> { key: K, upstream: Size, downstream: Size, latency_ns: Int }
 
-// An Int of nanoseconds holds 292 years. These are the positions of a pair whose time difference
-// or latency is more than that, which means that a timestamp is corrupt: maybe the fastest pair's.
+// An Int of nanoseconds holds 292 years, so a time difference or a latency that's more than that
+// means that a timestamp is corrupt. These are the positions of the pair that's to blame, whose own
+// timestamps are over 146 years apart.
 pub data TimesTooFarApart { upstream: Size, downstream: Size }
 
 pub TimesTooFarApart is Shown {
   fn text(self) -> Text {
-    "the latency from upstream message {@upstream} to downstream message {@downstream} is over 292 years"
+    "the times of upstream message {@upstream} and downstream message {@downstream} are over 146 years apart"
   }
 }
 
@@ -60,8 +61,8 @@ pub fn correct<K: Copy + Owned>(
   }
 
   claim if fails TimesTooFarApart(refused) {
-    any fastest in matches {
-      overflows(upstream, downstream, refused, fastest.upstream, fastest.downstream)
+    any other in matches {
+      overflows(upstream, downstream, refused, other.upstream, other.downstream)
     }
   }
 
@@ -72,10 +73,16 @@ pub fn correct<K: Copy + Owned>(
       else fail too_far_apart(found)
   })
 
-  offset_ns = differences.min() else return Corrected { offset_ns: none, pairs: [] }
+  fastest = differences.find_min_by(difference => difference)
+    else return Corrected { offset_ns: none, pairs: [] }
+  offset_ns = differences[fastest]
   var pairs = List<Pair<K>>()
   for at, found in matches {
-    latency_ns = differences[at].checked_sub(offset_ns) else fail too_far_apart(found)
+    latency_ns = differences[at].checked_sub(offset_ns) else {
+      // Either pair may be the corrupt one, so blame the one whose timestamps are further apart.
+      fail too_far_apart(if differences[at] + offset_ns >= 0 { found } else { matches[fastest] })
+    }
+
     pairs.push(Pair {
       key: found.key,
       upstream: found.upstream,
@@ -91,8 +98,8 @@ fn too_far_apart<K>(found: Match<K>) -> TimesTooFarApart {
   TimesTooFarApart { upstream: found.upstream, downstream: found.downstream }
 }
 
-// Whether the refused pair's time difference doesn't fit in an Int, or its latency wouldn't if the
-// pair at `from` and `to` were the fastest.
+// Whether the refused pair's time difference doesn't fit in an Int, or it's so far from that of the
+// pair at `from` and `to` that the slower one's latency wouldn't.
 pub spec fn overflows(
   upstream: [Message],
   downstream: [Message],
@@ -102,7 +109,7 @@ pub spec fn overflows(
 ) -> Bool {
   difference = time_difference(upstream, downstream, refused.upstream, refused.downstream)
   not (Int.min_value() <= difference <= Int.max_value())
-    or difference - time_difference(upstream, downstream, from, to) > Int.max_value()
+    or (difference - time_difference(upstream, downstream, from, to)).abs() > Int.max_value()
 }
 
 // Whether the refused pair's own two timestamps are 2^62 ns or more apart, in either direction.

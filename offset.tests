@@ -45,3 +45,10 @@ test "a latency that overflows is refused" {
     downstream: 0,
   }
 }
+
+test "the fastest pair is blamed if its timestamps are the further apart" {
+  expect corrected([(0, 0), (0, Int.min_value())]) fails TimesTooFarApart {
+    upstream: 1,
+    downstream: 1,
+  }
+}

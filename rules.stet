@@ -118,7 +118,8 @@ spec fn describes<K: Key + Copy>(
     and side.unidentified == positions_of(keys, none)
 }
 
-// Whether a refusal names two messages that should be paired, and whose figures really don't fit.
+// Whether a refusal names two messages that should be paired, and that really cause an
+// overflow.
 pub spec fn is_justified<K: Key + Copy>(
   refused: TimesTooFarApart,
   upstream: [Message],

@@ -119,7 +119,7 @@ test "a corrupt timestamp is refused, with its pair's positions" {
   }
 
   expect "{refusal}"
-    == "the latency from upstream message 2 to downstream message 0 is over 292 years"
+    == "the times of upstream message 2 and downstream message 0 are over 146 years apart"
 }
 
 test "a corrupt timestamp that makes its pair the fastest isn't blamed on a sound pair" {
