@@ -50,6 +50,9 @@ pub fn Latencies.percentile_ns(self, percent: Percent) -> Int {
   claim result == @min_ns()
     or @sorted_ns.count(latency => latency < result) * 1_000_000 < percent.units * @sorted_ns.size
 
+  // Those two take a unit to be a millionth of the whole, as the code does. This checks that it is.
+  claim if percent == 100 { result == @max_ns() }
+
   rank = @count().mul_div(percent.units, units_in_100_percent, :ceiling) else never
   @sorted_ns[max(rank, 1) - 1]
 }
