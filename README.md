@@ -53,11 +53,12 @@ A message is named by its position in its capture. The captures can be in any or
 
 - **Latencies are relative to the fastest pair,** which gets 0. Traffic in one direction can't tell a clock's offset from the least time in transit, so if you know that time, add it to each figure.
 - **One offset covers everything.** If the clocks drift apart, the drift shows up as latency, so compare long captures a stretch at a time.
-- **A repeated key is paired by its earliest copy on each side.** If one side missed the first copy, or sequence numbers wrapped, that pair can be false, set the offset and inflate every latency. Pass `duplicates: :leave_unpaired` to `compare` to keep repeated keys out of the pairs. That can't help where each side saw just one copy, and they're different ones.
+- **A repeated key is paired by its earliest copy on each side.** If one side missed the first copy, that pair can be false, set the offset and inflate every latency. Pass `duplicates: :leave_unpaired` to `compare` to keep repeated keys out of the pairs. That can't help where each side saw just one copy, and they're different ones.
+- **Sequence numbers mustn't wrap or restart within a capture.** A reused number looks like a repeat, so the later message isn't measured, and its loss isn't reported. The only sign is the warning about repeated keys. Two bytes wrap after 65,536 messages, so put more of the message in its id, or compare a stretch at a time.
 - **Percentiles are by nearest rank,** so each is a latency that a message really had.
-- **A timestamp can be any Int.** `compare` fails with `TimesTooFarApart` if a pair's time difference or latency doesn't fit in one, which takes 292 years. It names the pair to blame, whose own two timestamps are over 146 years apart.
+- **A timestamp can be any Int.** `compare` fails with `TimesTooFarApart` if a pair's time difference or latency doesn't fit in one, which takes 292 years. It names the pair to blame, whose own two timestamps are over 146 years apart. A smaller error isn't noticed: one downstream timestamp that was left at 0 can set the offset, and add decades to every other latency.
 
-Ten million messages a side take about 5 seconds on one core, and under 3 GB with the captures themselves (test/large.stet).
+Ten million messages a side take about 5 seconds on one core, and under 3 GB with the captures themselves, if the ids are numbers and few are repeated (test/large.stet). With every key seen twice that's 3.5 GB, and with ids that are lists of eight bytes it's 9 seconds and 4.7 GB.
 
 ## What's proved
 These are proved of a whole call of `compare`, from the messages' bytes to the report, for captures of any size (proved.stet and rules.stet):
@@ -69,7 +70,7 @@ These are proved of a whole call of `compare`, from the messages' bytes to the r
 - Pairs and missed messages are listed in the order in which their keys first appear.
 - If the extractor fails on any message, so does `compare`. Otherwise it fails only with `TimesTooFarApart`, when a time difference or a latency doesn't fit in an Int. The pair that it names has a part in that overflow, and its own timestamps are over 146 years apart. That failure never happens if all the timestamps are within 146 years of each other.
 
-It's also proved that `sequence_number` returns the number in the channel's field, in the field's byte order, and returns none just when there's no such field. The package's own code never panics, though it can run out of memory.
+It's also proved that `sequence_number` returns the number in the channel's field, in the field's byte order, and returns none just when there's no such field. The package's own code never panics, though it can run out of memory. Your own code panics if it makes a `Percent` or a `Width` that's out of range, or `Latencies` from an empty list.
 
 **Where the proofs stop.** They're checked for two extractors. One is `sequence_number`, with any table of fields. The other looks up each message's channel and bytes in any table of answers, where an answer is an id made of bytes, no id or a failure. That stands for any extractor that always gives the same answer for the same channel and bytes. Nothing can show that your extractor picks the right id, or that two messages with one key really are the same message.
 
@@ -80,6 +81,6 @@ An extractor that would change the captures, their bytes or the table of sequenc
 - The text of `summarize` and of `TimesTooFarApart`.
 - Other types of id.
 - That the extractor is called just once for each message, and that the failure `compare` passes on is the extractor's own.
-- That `duplicates` is `:pair_earliest` if you leave it out.
+- That `duplicates` is `:pair_earliest`, and a field's `order` is `:big_endian`, if you leave them out.
 
 Whole reports are also tested against a plain model, and test/large.stet runs a million messages a side. No rule above relies on a check at run time.
