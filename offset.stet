@@ -68,11 +68,7 @@ pub fn correct<K: Copy + Owned>(
 
   claim if fails TimesTooFarApart(refused) { is_146_years_apart(upstream, downstream, refused) }
 
-  differences = matches.map(found => {
-    downstream[found.downstream].time_ns.checked_sub(upstream[found.upstream].time_ns)
-      else fail too_far_apart(found)
-  })
-
+  differences = differences_of(upstream, downstream, matches)
   fastest = differences.find_min_by(difference => difference)
     else return Corrected { offset_ns: none, pairs: [] }
   offset_ns = differences[fastest]
@@ -92,6 +88,22 @@ pub fn correct<K: Copy + Owned>(
   }
 
   Corrected { offset_ns, pairs }
+}
+
+// Returns each match's downstream time less its upstream time.
+pub fn differences_of<K>(
+  upstream: [Message],
+  downstream: [Message],
+  matches: [Match<K>],
+) -> List<Int> fails TimesTooFarApart {
+  proved require every found in matches {
+    found.upstream < upstream.size and found.downstream < downstream.size
+  }
+
+  matches.map(found => {
+    downstream[found.downstream].time_ns.checked_sub(upstream[found.upstream].time_ns)
+      else fail too_far_apart(found)
+  })
 }
 
 fn too_far_apart<K>(found: Match<K>) -> TimesTooFarApart {
