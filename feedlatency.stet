@@ -11,16 +11,19 @@ import ./offset
 import ./percentiles
 import ./report
 import ./sequences
+import ./strays
 import ./summary
 
 pub type Channel = capture.Channel
 pub type Message = capture.Message
 pub type MessageKey<Id> = capture.MessageKey<Id>
 pub type DuplicatePolicy = matching.DuplicatePolicy
+pub type StrayLimit = strays.StrayLimit
 
 pub type Report<Id: Key> = report.Report<Id>
 pub type Side<K: Key> = report.Side<K>
 pub type Pair<K> = offset.Pair<K>
+pub type Stray<K> = matching.Match<K>
 pub type Unmatched<K> = matching.Unmatched<K>
 pub type Latencies = percentiles.Latencies
 pub type Percent = percentiles.Percent
@@ -36,15 +39,21 @@ pub type Width = sequences.Width
 // `identify` is called once for each message, with its channel and its bytes. It returns the
 // message's id within that channel, or none for one that has no id, such as a heartbeat. If it
 // fails, so does this call.
+//
+// With a `stray_limit_ns`, a pair whose time difference is more than that below the median is set
+// aside as a stray, so that it can't set the offset. README.md says how to choose one.
 pub fn compare<Id: Key + Copy + Owned, E>(
   upstream: [Message],
   downstream: [Message],
   identify: readonly fn(Channel, [u8]) -> Id? fails E,
   duplicates: DuplicatePolicy = :pair_earliest,
+  stray_limit_ns: StrayLimit? = none,
 ) -> Report<Id> fails TimesTooFarApart | E {
   upstream_keys = extract_keys(upstream, identify)
   downstream_keys = extract_keys(downstream, identify)
-  report.build_report(upstream, upstream_keys, downstream, downstream_keys, duplicates)
+  report.build_report(
+    upstream, upstream_keys, downstream, downstream_keys, duplicates, stray_limit_ns,
+  )
 }
 
 // Returns a few lines for a person to read: the offset, each channel's percentiles, how many

@@ -2,10 +2,11 @@
 // here, for any keys at all, so that they don't depend on the extractor.
 
 import ./capture { Channel, Message, MessageKey, CaptureIndex, index_capture }
-import ./matching { DuplicatePolicy, Unmatched, match_keys, unmatched_keys }
+import ./matching { DuplicatePolicy, Match, Unmatched, match_keys, unmatched_keys }
 import ./offset { Pair, TimesTooFarApart, are_within_146_years, correct, is_146_years_apart }
 import ./percentiles { Latencies }
 import ./rules { is_justified, keeps_every_rule, latencies_on, splits_by_channel }
+import ./strays { StrayLimit, set_aside_strays }
 
 pub data Report<Id: Key> {
   // How far the downstream clock is ahead, plus the fastest pair's time in transit. It's none if
@@ -17,6 +18,8 @@ pub data Report<Id: Key> {
   channels: Map<Channel, Latencies>,
   upstream: Side<MessageKey<Id>>,
   downstream: Side<MessageKey<Id>>,
+  // The pairs that were set aside as too fast to be believed, in the same order as `pairs`.
+  strays: List<Match<MessageKey<Id>>> = [],
 }
 
 // What was out of the ordinary in one capture. Each number is a position in that capture.
@@ -35,6 +38,7 @@ pub fn build_report<Id: Key + Copy + Owned>(
   downstream: [Message],
   downstream_keys: [MessageKey<Id>?],
   policy: DuplicatePolicy,
+  stray_limit_ns: StrayLimit?,
 ) -> Report<Id> fails TimesTooFarApart {
   require upstream_keys.size == upstream.size, downstream_keys.size == downstream.size
 
@@ -50,7 +54,9 @@ pub fn build_report<Id: Key + Copy + Owned>(
 
   upstream_index = index_capture(upstream, upstream_keys)
   downstream_index = index_capture(downstream, downstream_keys)
-  corrected = correct(upstream, downstream, match_keys(upstream_index, downstream_index, policy))
+  candidates = match_keys(upstream_index, downstream_index, policy)
+  sifted = set_aside_strays(upstream, downstream, candidates, stray_limit_ns)
+  corrected = correct(upstream, downstream, sifted.kept)
   channels = latencies_by_channel(corrected.pairs)
   Report {
     offset_ns: corrected.offset_ns,
@@ -58,6 +64,7 @@ pub fn build_report<Id: Key + Copy + Owned>(
     channels,
     upstream: side_of(upstream_index, downstream_index),
     downstream: side_of(downstream_index, upstream_index),
+    strays: sifted.strays,
   }
 }
 

@@ -27,7 +27,7 @@ pub fn set_aside_strays<K: Copy + Owned>(
   // This can be below the smallest Int.
   least_believable = i128(typical) - limit
   var kept = List<Match<K>>(), strays = List<Match<K>>()
-  for at, found in candidates {
+  for at, found in take candidates {
     if differences[at] < least_believable { strays.push(found) } else { kept.push(found) }
   }
 

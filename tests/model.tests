@@ -1,11 +1,12 @@
 // Compares the package with a slow, plain reading of the spec, on small captures whose keys and
 // times often collide.
 import feedlatency {
-  DuplicatePolicy, Message, MessageKey, Percent, Report, Side, compare, summarize,
+  DuplicatePolicy, Message, MessageKey, Percent, Report, Side, StrayLimit, compare, summarize,
 }
 
 type Few = Int where 0 <= it <= 2
 type Time = Int where -20 <= it <= 20
+type Limit = Int where 0 <= it <= 20
 data Seen { channel: Few, id: Few, time: Time }
 
 // An id of 0 stands for a message that has none.
@@ -15,6 +16,7 @@ fn report_on(
   upstream: [Seen],
   downstream: [Seen],
   policy: DuplicatePolicy,
+  limit: StrayLimit?,
   clock_shift: Int = 0,
 ) -> Report<Int> {
   compare(
@@ -22,6 +24,7 @@ fn report_on(
     capture_of(downstream, clock_shift),
     (_, bytes) => bytes.to_int(),
     policy,
+    limit,
   )
 }
 
@@ -46,7 +49,11 @@ fn earliest(side: [Seen], of: Seen) -> Int? {
   copies(side, of).sorted_by(at => (side[at].time, at)).first()
 }
 
-fn model_pairs(upstream: [Seen], downstream: [Seen], policy: DuplicatePolicy) -> List<(Int, Int)> {
+fn model_candidates(
+  upstream: [Seen],
+  downstream: [Seen],
+  policy: DuplicatePolicy,
+) -> List<(Int, Int)> {
   var pairs = List<(Int, Int)>()
   for at, seen in upstream {
     if copies(upstream, seen).first() != at { continue }
@@ -68,6 +75,13 @@ fn model_percentile(latencies: [Int], percent: Percent) -> Int? {
     .min()
 }
 
+// The 50th percentile by nearest rank is the lower of two middle values.
+fn model_is_stray(difference: Int, differences: [Int], limit: Limit?) -> Bool {
+  limit is some(allowed)
+    and model_percentile(differences, 50) is some(typical)
+    and typical - difference > allowed
+}
+
 fn expect_side(actual: Side<MessageKey<Int>>, side: [Seen], other: [Seen]) {
   firsts = positions(side).filter(at => copies(side, side[at]).first() == at).map(at => side[at])
   expect actual.unmatched.map(missed => missed.position)
@@ -85,10 +99,24 @@ test "the report agrees with a plain model" (
   upstream: List<Seen>,
   downstream: List<Seen>,
   policy: DuplicatePolicy,
+  stray_limit: Limit,
   percent: Percent,
 ) {
-  report = report_on(upstream, downstream, policy)
-  pairs = model_pairs(upstream, downstream, policy)
+  limit = each(none, some(stray_limit))
+  report = report_on(upstream, downstream, policy, limit)
+  candidates = model_candidates(upstream, downstream, policy)
+  all_differences = candidates.map(((from, to)) => downstream[to].time - upstream[from].time)
+  var pairs = List<(Int, Int)>(), strays = List<(Int, Int)>()
+  for at, candidate in candidates {
+    if model_is_stray(all_differences[at], all_differences, limit) {
+      strays.push(candidate)
+    } else {
+      pairs.push(candidate)
+    }
+  }
+
+  expect report.strays.map(stray => (Int(stray.upstream), Int(stray.downstream))) == strays
+  expect report.strays.all(stray => stray.key == key_of(upstream[stray.upstream]))
   expect report.pairs.map(pair => (Int(pair.upstream), Int(pair.downstream))) == pairs
   expect report.pairs.all(pair => pair.key == key_of(upstream[pair.upstream]))
   expect_side(report.upstream, upstream, downstream)
@@ -115,10 +143,11 @@ test "setting a clock wrong changes the offset and nothing else" (
   upstream: List<Seen>,
   downstream: List<Seen>,
   policy: DuplicatePolicy,
+  limit: Limit?,
   shift: i32,
 ) {
-  report = report_on(upstream, downstream, policy)
-  expect report_on(upstream, downstream, policy, shift)
+  report = report_on(upstream, downstream, policy, limit)
+  expect report_on(upstream, downstream, policy, limit, shift)
     == Report { ..report, offset_ns: report.offset_ns.map(offset => offset + shift) }
 }
 
@@ -126,9 +155,10 @@ test "the order of a capture doesn't change a latency" (
   upstream: List<Seen>,
   downstream: List<Seen>,
   policy: DuplicatePolicy,
+  limit: Limit?,
 ) {
-  report = report_on(upstream, downstream, policy)
-  reversed = report_on(upstream.reversed(), downstream.reversed(), policy)
+  report = report_on(upstream, downstream, policy, limit)
+  reversed = report_on(upstream.reversed(), downstream.reversed(), policy, limit)
   expect reversed.offset_ns == report.offset_ns and reversed.channels == report.channels
 }
 
@@ -139,13 +169,15 @@ test "the type of an id changes nothing" (
   upstream: List<Seen>,
   downstream: List<Seen>,
   policy: DuplicatePolicy,
+  limit: Limit?,
 ) {
-  by_number = report_on(upstream, downstream, policy)
+  by_number = report_on(upstream, downstream, policy, limit)
   by_order = compare(
     capture_of(upstream, 0),
     capture_of(downstream, 0),
     (_, bytes) => bytes.to_int().map(number => Order { account: "desk", number }),
     policy,
+    limit,
   )
 
   expect by_order.pairs.map(pair => (pair.upstream, pair.downstream, pair.key.id.number))
