@@ -23,6 +23,10 @@ pub fn summarize<Id: Key>(report: Report<Id>) -> Text {
   lines.append(missed_lines("downstream", report.upstream))
   lines.append(warnings("upstream", report.upstream))
   lines.append(warnings("downstream", report.downstream))
+  if not report.strays.is_empty() {
+    lines.push("warning: set aside {report.strays.size.with_noun("stray pair", "stray pairs")}")
+  }
+
   lines.join("\n")
 }
 

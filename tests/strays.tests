@@ -29,6 +29,11 @@ test "a timestamp that was left at 0 is set aside, and isn't missed" {
   expect report.strays == [stray(1, 2, 1, 1)]
   expect report.offset_ns == 5000 and latencies(report) == [0, 100, 300]
   expect report.upstream.unmatched.is_empty() and report.downstream.unmatched.is_empty()
+  expect summarize(report) == """
+    clock offset: 5000 ns
+    channel 1: 3 pairs, min 0, p50 100, p90 300, p99 300, p99.9 300, max 300 ns
+    warning: set aside 1 stray pair
+    """
 }
 
 test "a pair that's exactly the limit below isn't a stray, and nor is a slow one" {
@@ -61,10 +66,13 @@ test "no other copy of a stray's key is paired in its place" {
   report = compare(upstream, downstream, number_in, stray_limit_ns: 1000)
   expect report.strays == [stray(1, 4, 3, 3)]
   expect report.offset_ns == 500 and latencies(report) == [0, 100, 50]
+  expect summarize(report).lines()[2..]
+    == ["warning: downstream saw 1 key more than once", "warning: set aside 1 stray pair"]
 
   unpaired = compare(upstream, downstream, number_in, :leave_unpaired, 1000)
   expect unpaired.strays.is_empty()
   expect unpaired.offset_ns == 500 and latencies(unpaired) == [0, 100, 50]
+  expect summarize(unpaired).lines()[2..] == ["warning: downstream saw 1 key more than once"]
 }
 
 test "a stray can't make another pair's latency overflow" {
@@ -111,4 +119,8 @@ test "of two middle differences, the lower is the typical one" {
 test "with no candidates there's no offset and no stray" {
   report = compare(numbered([5]), [], number_in, stray_limit_ns: 1000)
   expect report.offset_ns is none and report.strays.is_empty()
+  expect summarize(report) == """
+    clock offset: unknown, since no messages were paired
+    downstream missed 1 message on channel 1
+    """
 }

@@ -61,3 +61,22 @@ test "each side's warnings have its own counts, of keys and not of copies" {
 test "an offset of zero is a known one" {
   expect summary_of([seen(1, 5, "1")], [seen(1, 5, "1")]).lines()[0] == "clock offset: 0 ns"
 }
+
+test "the strays are counted last, after every other warning" {
+  ids = List.filled_by(3000, id => "{id}")
+  upstream = List.filled_by(3000, at => seen(7, 0, ids[at]))
+  downstream = List.filled_by(3000, at => seen(7, if at < 1200 { 0 } else { 500 }, ids[at]))
+  report = compare(
+    upstream,
+    downstream + [seen(7, 0, "beat")],
+    (_, bytes) => bytes.to_int(),
+    stray_limit_ns: 100,
+  )
+
+  expect summarize(report) == """
+    clock offset: 500 ns
+    channel 7: 1,800 pairs, min 0, p50 0, p90 0, p99 0, p99.9 0, max 0 ns
+    warning: downstream saw 1 message with no id
+    warning: set aside 1,200 stray pairs
+    """
+}
