@@ -55,8 +55,9 @@ pub fn build_report<Id: Key + Copy + Owned>(
   upstream_index = index_capture(upstream, upstream_keys)
   downstream_index = index_capture(downstream, downstream_keys)
   candidates = match_keys(upstream_index, downstream_index, policy)
-  sifted = set_aside_strays(upstream, downstream, candidates, stray_limit_ns)
+  var sifted = set_aside_strays(upstream, downstream, candidates, stray_limit_ns)
   corrected = correct(upstream, downstream, sifted.kept)
+  sifted.kept = []  // Freeing the matches here lowers the peak memory.
   channels = latencies_by_channel(corrected.pairs)
   Report {
     offset_ns: corrected.offset_ns,
