@@ -1,6 +1,6 @@
 // Compares large captures whose answers are known, and prints how long that took. An argument sets
 // the number of messages, which has to be a multiple of 1,000.
-import feedlatency { Message, Report, SequenceField, compare, sequence_number }
+import feedlatency { Message, Report, SequenceField, StrayLimit, compare, sequence_number }
 
 const channel_count = 4
 const start_ns = 1_799_000_000_000_000_000
@@ -12,13 +12,22 @@ fn check(holds: Bool, about: Str) {
   if not holds { fail WrongAnswer { about } }
 }
 
-fn timed(name: Str, upstream: [Message], downstream: [Message]) -> Report<u64> {
+fn timed(
+  name: Str,
+  upstream: [Message],
+  downstream: [Message],
+  stray_limit_ns: StrayLimit? = none,
+) -> Report<u64> {
   fields = Map.of_pairs(
     List.filled_by(channel_count, channel => (channel, SequenceField { offset: 0, width: 8 }))
   )
   start = Clock.monotonic()
-  report =
-    compare(upstream, downstream, (channel, bytes) => sequence_number(fields, channel, bytes))
+  report = compare(
+    upstream,
+    downstream,
+    (channel, bytes) => sequence_number(fields, channel, bytes),
+    stray_limit_ns: stray_limit_ns,
+  )
   Console.print(
     "{name}: {upstream.size} and {downstream.size} messages in {Clock.monotonic() - start}"
   )
@@ -58,6 +67,38 @@ fn check_lossy_feed(count: Int) {
   check(report.channels[3].max_ns() == 999, "maximum")
 }
 
+// Of each 1,000 messages, upstream sees only the resend of one, 20 ms late. The time differences
+// are scattered, so that finding their median takes real work.
+fn check_resends(count: Int) {
+  var buffer = List<u8>()
+  for n in 0..count { buffer.put_be64(u64(n / channel_count)) }
+
+  var upstream = List<Message>(), downstream = List<Message>()
+  for n in 0..count {
+    sent = Message {
+      channel: n % channel_count,
+      time_ns: start_ns + 100 * n,
+      bytes: buffer[8 * n..8 * n + 8],
+    }
+
+    is_resent = n % 1000 == 1
+    upstream.push(Message {
+      ..sent,
+      time_ns: sent.time_ns + if is_resent { 20_000_000 } else { 0 },
+    })
+
+    downstream.push(Message { ..sent, time_ns: sent.time_ns + offset_ns + n * 7919 % 1_000_000 })
+  }
+
+  report = timed("resends", upstream, downstream, stray_limit_ns: 1_000_000)
+  rounds = count / 1000
+  check(report.offset_ns == offset_ns, "offset without the strays")
+  check(report.pairs.size == 999 * rounds, "pairs without the strays")
+  check(report.strays.size == rounds, "number of strays")
+  check(report.strays.all(stray => stray.upstream % 1000 == 1), "strays")
+  check(report.channels.all((_, latencies) => latencies.max_ns() < 1_000_000), "latencies")
+}
+
 // A stuck sequence number mustn't make the work quadratic.
 fn check_one_key(count: Int) {
   capture =
@@ -75,5 +116,6 @@ fn main() {
   }
 
   check_lossy_feed(count)
+  check_resends(count)
   check_one_key(count)
 }
