@@ -10,6 +10,7 @@ test "the demo prints its report" {
     channel 2: 1 pair, min 750, p50 750, p90 750, p99 750, p99.9 750, max 750 ns
     downstream missed 1 message on channel 1
     warning: downstream saw 1 key more than once
+    warning: set aside 1 stray pair
     number 2, tapped at 10400 ns, never arrived
 
     """
