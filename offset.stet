@@ -110,6 +110,16 @@ fn too_far_apart<K>(found: Match<K>) -> TimesTooFarApart {
   TimesTooFarApart { upstream: found.upstream, downstream: found.downstream }
 }
 
+// Whether the refused pair's own time difference doesn't fit in an Int.
+pub spec fn is_out_of_range(
+  upstream: [Message],
+  downstream: [Message],
+  refused: TimesTooFarApart,
+) -> Bool {
+  difference = time_difference(upstream, downstream, refused.upstream, refused.downstream)
+  not (Int.min_value() <= difference <= Int.max_value())
+}
+
 // Whether the refused pair's time difference doesn't fit in an Int, or it's so far from that of the
 // pair at `from` and `to` that the slower one's latency wouldn't.
 pub spec fn overflows(
@@ -120,7 +130,7 @@ pub spec fn overflows(
   to: Int,
 ) -> Bool {
   difference = time_difference(upstream, downstream, refused.upstream, refused.downstream)
-  not (Int.min_value() <= difference <= Int.max_value())
+  is_out_of_range(upstream, downstream, refused)
     or (difference - time_difference(upstream, downstream, from, to)).abs() > Int.max_value()
 }
 

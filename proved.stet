@@ -5,11 +5,12 @@
 // that the package can't panic.
 
 import ./feedlatency {
-  Channel, DuplicatePolicy, Message, MessageKey, Percent, Report, SequenceField, TimesTooFarApart,
-  compare, sequence_number,
+  Channel, DuplicatePolicy, Message, MessageKey, Percent, Report, SequenceField, StrayLimit,
+  TimesTooFarApart, compare, sequence_number,
 }
+import ./matching { Match }
 import ./offset { are_within_146_years, is_146_years_apart }
-import ./rules { is_justified, keeps_every_rule, splits_by_channel }
+import ./rules { are_candidates, is_justified, keeps_every_rule, shares_out, splits_by_channel }
 import ./sequences { number_in }
 
 // This has to return `compare`'s answer untouched. It's proved for each extractor that's passed
@@ -19,13 +20,16 @@ fn proved_compare<Id: Key + Copy + Owned, E>(
   downstream: [Message],
   identify: readonly fn(Channel, [u8]) -> Id? fails E,
   duplicates: DuplicatePolicy,
+  stray_limit_ns: StrayLimit?,
 ) -> Report<Id> fails TimesTooFarApart | E {
   spec upstream_keys = keys_of(upstream, identify)
   spec downstream_keys = keys_of(downstream, identify)
   spec is_readable = accepts_all(upstream, identify) and accepts_all(downstream, identify)
 
   claim if succeeds {
-    keeps_every_rule(result, upstream, upstream_keys, downstream, downstream_keys, duplicates)
+    keeps_every_rule(
+      result, upstream, upstream_keys, downstream, downstream_keys, duplicates, stray_limit_ns,
+    )
   }
 
   // An extractor's failure is never swallowed, and sound captures are never refused.
@@ -33,7 +37,9 @@ fn proved_compare<Id: Key + Copy + Owned, E>(
   claim if is_readable and are_within_146_years(upstream + downstream) { succeeds }
   claim if is_readable and fails {
     fails TimesTooFarApart(refused)
-      and is_justified(refused, upstream, upstream_keys, downstream, downstream_keys, duplicates)
+      and is_justified(
+        refused, upstream, upstream_keys, downstream, downstream_keys, duplicates, stray_limit_ns,
+      )
   }
 
   // A refusal never sends the user to two messages whose timestamps are sound.
@@ -56,8 +62,11 @@ fn proved_compare<Id: Key + Copy + Owned, E>(
     }
   }
 
-  report = compare(upstream, downstream, identify, duplicates)
+  report = compare(upstream, downstream, identify, duplicates, stray_limit_ns)
   proof percentiles_come_from_pairs(report)
+  proof no_key_is_dropped(
+    report, upstream, upstream_keys, downstream, downstream_keys, duplicates, stray_limit_ns,
+  )
   report
 }
 
@@ -66,6 +75,7 @@ pub fn compare_by_sequence(
   downstream: [Message],
   fields: Map<Channel, SequenceField>,
   duplicates: DuplicatePolicy,
+  stray_limit_ns: StrayLimit?,
 ) -> Report<u64> {
   claim if are_within_146_years(upstream + downstream) { succeeds }
 
@@ -85,6 +95,7 @@ pub fn compare_by_sequence(
     downstream,
     (channel, bytes) => sequence_number(fields, channel, bytes),
     duplicates,
+    stray_limit_ns,
   )
 }
 
@@ -98,12 +109,14 @@ pub fn compare_by_table(
   downstream: [Message],
   answers: Map<Channel, Map<List<u8>, Answer>>,
   duplicates: DuplicatePolicy,
+  stray_limit_ns: StrayLimit?,
 ) -> Report<List<u8>> {
   proved_compare(
     upstream,
     downstream,
     (channel, bytes) => look_up(answers, channel, bytes),
     duplicates,
+    stray_limit_ns,
   )
 }
 
@@ -155,15 +168,41 @@ proof fn percentiles_come_from_pairs<Id: Key + Copy>(report: Report<Id>) {
   claim has_real_percentiles(report)
 }
 
-// Whether each of these keys is paired, reported as missed, or warned about.
+// Whether each of these keys is paired, set aside, reported as missed, or warned about.
 spec fn mentions_all<Id: Key + Copy>(report: Report<Id>, keys: [MessageKey<Id>?]) -> Bool {
   every found in keys {
     if found is some(key) {
       report.pairs.any(pair => pair.key == key)
+        or report.strays.any(stray => stray.key == key)
         or report.upstream.unmatched.any(missed => missed.key == key)
         or report.downstream.unmatched.any(missed => missed.key == key)
         or report.upstream.duplicates.has(key)
         or report.downstream.duplicates.has(key)
+    }
+  }
+}
+
+proof fn no_key_is_dropped<Id: Key + Copy>(
+  report: Report<Id>,
+  upstream: [Message],
+  upstream_keys: [MessageKey<Id>?],
+  downstream: [Message],
+  downstream_keys: [MessageKey<Id>?],
+  policy: DuplicatePolicy,
+  limit_ns: StrayLimit?,
+) {
+  require keeps_every_rule(
+    report, upstream, upstream_keys, downstream, downstream_keys, policy, limit_ns,
+  )
+
+  claim mentions_all(report, upstream_keys) and mentions_all(report, downstream_keys)
+
+  prove every candidates: List<Match<MessageKey<Id>>> {
+    if shares_out(report, candidates, upstream, downstream, limit_ns) {
+      every found in candidates {
+        report.pairs.any(pair => pair.key == found.key)
+          or report.strays.any(stray => stray.key == found.key)
+      }
     }
   }
 }

@@ -5,7 +5,10 @@ import ./capture { Channel, Message, MessageKey, CaptureIndex, index_capture }
 import ./matching { DuplicatePolicy, Match, Unmatched, match_keys, unmatched_keys }
 import ./offset { Pair, TimesTooFarApart, are_within_146_years, correct, is_146_years_apart }
 import ./percentiles { Latencies }
-import ./rules { is_justified, keeps_every_rule, latencies_on, splits_by_channel }
+import ./rules {
+  are_candidates, is_justified, keeps_every_rule, latencies_on, pairs_follow_candidates, shares_out,
+  splits_by_channel,
+}
 import ./strays { StrayLimit, set_aside_strays }
 
 pub data Report<Id: Key> {
@@ -44,22 +47,27 @@ pub fn build_report<Id: Key + Copy + Owned>(
 
   claim if are_within_146_years(upstream + downstream) { succeeds }
   claim if fails TimesTooFarApart(refused) {
-    is_justified(refused, upstream, upstream_keys, downstream, downstream_keys, policy)
-      and is_146_years_apart(upstream, downstream, refused)
+    is_justified(
+      refused, upstream, upstream_keys, downstream, downstream_keys, policy, stray_limit_ns,
+    ) and is_146_years_apart(upstream, downstream, refused)
   }
 
   claim if succeeds {
-    keeps_every_rule(result, upstream, upstream_keys, downstream, downstream_keys, policy)
+    keeps_every_rule(
+      result, upstream, upstream_keys, downstream, downstream_keys, policy, stray_limit_ns,
+    )
   }
 
   upstream_index = index_capture(upstream, upstream_keys)
   downstream_index = index_capture(downstream, downstream_keys)
   candidates = match_keys(upstream_index, downstream_index, policy)
+  spec all = candidates
+  prove are_candidates(all, upstream, upstream_keys, downstream, downstream_keys, policy)
   var sifted = set_aside_strays(upstream, downstream, candidates, stray_limit_ns)
   corrected = correct(upstream, downstream, sifted.kept)
   sifted.kept = []  // Freeing the matches here lowers the peak memory.
   channels = latencies_by_channel(corrected.pairs)
-  Report {
+  report = Report {
     offset_ns: corrected.offset_ns,
     pairs: corrected.pairs,
     channels,
@@ -67,6 +75,12 @@ pub fn build_report<Id: Key + Copy + Owned>(
     downstream: side_of(downstream_index, upstream_index),
     strays: sifted.strays,
   }
+
+  prove shares_out(report, all, upstream, downstream, stray_limit_ns)
+  proof pairs_follow_candidates(
+    report, all, upstream, upstream_keys, downstream, downstream_keys, policy, stray_limit_ns,
+  )
+  report
 }
 
 fn latencies_by_channel<Id: Copy>(pairs: [Pair<MessageKey<Id>>]) -> Map<Channel, Latencies> {

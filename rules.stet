@@ -2,10 +2,11 @@
 // `compare`, so a rule that's added there is proved of what users get. Nothing here runs.
 
 import ./capture { Channel, Message, MessageKey, in_order_of_appearance, is_earliest, positions_of }
-import ./matching { DuplicatePolicy }
-import ./offset { Pair, TimesTooFarApart, overflows, time_difference }
+import ./matching { DuplicatePolicy, Match }
+import ./offset { Pair, TimesTooFarApart, is_out_of_range, overflows, time_difference }
 import ./percentiles { Latencies }
 import ./report { Report, Side }
+import ./strays { StrayLimit, those_judged }
 
 // Whether this is the report on two captures whose messages have these keys.
 pub spec fn keeps_every_rule<Id: Key + Copy>(
@@ -15,6 +16,7 @@ pub spec fn keeps_every_rule<Id: Key + Copy>(
   downstream: [Message],
   downstream_keys: [MessageKey<Id>?],
   policy: DuplicatePolicy,
+  limit_ns: StrayLimit?,
 ) -> Bool {
   uses_no_message_twice(report.pairs)
     and (every pair in report.pairs {
@@ -22,12 +24,38 @@ pub spec fn keeps_every_rule<Id: Key + Copy>(
       is_earliest(upstream, upstream_keys, pair.key, pair.upstream)
         and is_earliest(downstream, downstream_keys, pair.key, pair.downstream)
     })
-    and pairs_shared_keys(report.pairs, upstream_keys, downstream_keys, policy)
+    and (any candidates: List<Match<MessageKey<Id>>> {
+      are_candidates(candidates, upstream, upstream_keys, downstream, downstream_keys, policy)
+        and shares_out(report, candidates, upstream, downstream, limit_ns)
+    })
     and in_order_of_appearance(report.pairs.map(pair => pair.key), upstream_keys)
     and is_corrected(report, upstream, downstream)
     and splits_by_channel(report.channels, report.pairs)
     and describes(report.upstream, upstream, upstream_keys, downstream_keys)
     and describes(report.downstream, downstream, downstream_keys, upstream_keys)
+}
+
+// Setting strays aside spoils none of what the candidates had.
+pub proof fn pairs_follow_candidates<Id: Key + Copy>(
+  report: Report<Id>,
+  candidates: [Match<MessageKey<Id>>],
+  upstream: [Message],
+  upstream_keys: [MessageKey<Id>?],
+  downstream: [Message],
+  downstream_keys: [MessageKey<Id>?],
+  policy: DuplicatePolicy,
+  limit_ns: StrayLimit?,
+) {
+  require are_candidates(candidates, upstream, upstream_keys, downstream, downstream_keys, policy)
+  require shares_out(report, candidates, upstream, downstream, limit_ns)
+
+  claim every pair in report.pairs {
+    is_earliest(upstream, upstream_keys, pair.key, pair.upstream)
+      and is_earliest(downstream, downstream_keys, pair.key, pair.downstream)
+  }
+
+  claim in_order_of_appearance(report.pairs.map(pair => pair.key), upstream_keys)
+  claim uses_no_message_twice(report.pairs)
 }
 
 spec fn uses_no_message_twice<K: Copy>(pairs: [Pair<K>]) -> Bool {
@@ -36,10 +64,45 @@ spec fn uses_no_message_twice<K: Copy>(pairs: [Pair<K>]) -> Bool {
   }
 }
 
-// Whether every key that both sides saw is paired, apart from the repeated ones if the caller
+// Whether these are the pairs that would be made with no stray limit. Only one list is.
+pub spec fn are_candidates<K: Key + Copy>(
+  candidates: [Match<K>],
+  upstream: [Message],
+  upstream_keys: [K?],
+  downstream: [Message],
+  downstream_keys: [K?],
+  policy: DuplicatePolicy,
+) -> Bool {
+  (every found in candidates {
+    is_earliest(upstream, upstream_keys, found.key, found.upstream)
+      and is_earliest(downstream, downstream_keys, found.key, found.downstream)
+  })
+    and pairs_shared_keys(candidates, upstream_keys, downstream_keys, policy)
+    and in_order_of_appearance(candidates.map(found => found.key), upstream_keys)
+}
+
+// Whether the report lists the candidates that are strays, and pairs all the others, in order.
+pub spec fn shares_out<Id: Key + Copy>(
+  report: Report<Id>,
+  candidates: [Match<MessageKey<Id>>],
+  upstream: [Message],
+  downstream: [Message],
+  limit_ns: StrayLimit?,
+) -> Bool {
+  kept = those_judged(false, upstream, downstream, candidates, limit_ns)
+  identical(report.strays, those_judged(true, upstream, downstream, candidates, limit_ns))
+    and report.pairs.size == kept.size
+    and every at, pair in report.pairs {
+      identical(pair.key, kept[at].key)
+        and pair.upstream == kept[at].upstream
+        and pair.downstream == kept[at].downstream
+    }
+}
+
+// Whether every key that both sides saw is a candidate, apart from the repeated ones if the caller
 // asked.
 spec fn pairs_shared_keys<K: Key + Copy>(
-  pairs: [Pair<K>],
+  pairs: [Match<K>],
   upstream_keys: [K?],
   downstream_keys: [K?],
   policy: DuplicatePolicy,
@@ -118,8 +181,8 @@ spec fn describes<K: Key + Copy>(
     and side.unidentified == positions_of(keys, none)
 }
 
-// Whether a refusal names two messages that should be paired, and that really cause an
-// overflow.
+// Whether a refusal names a candidate that really causes an overflow. Unless it's the candidate's
+// own time difference that overflows, no stray has a part in it.
 pub spec fn is_justified<K: Key + Copy>(
   refused: TimesTooFarApart,
   upstream: [Message],
@@ -127,31 +190,30 @@ pub spec fn is_justified<K: Key + Copy>(
   downstream: [Message],
   downstream_keys: [K?],
   policy: DuplicatePolicy,
+  limit_ns: StrayLimit?,
 ) -> Bool {
-  should_pair(
-    refused.upstream, refused.downstream, upstream, upstream_keys, downstream, downstream_keys,
-    policy,
-  )
-    and any from in 0..upstream.size {
-      any to in 0..downstream.size {
-        should_pair(from, to, upstream, upstream_keys, downstream, downstream_keys, policy)
-          and overflows(upstream, downstream, refused, from, to)
-      }
-    }
+  any candidates: List<Match<K>> {
+    are_candidates(candidates, upstream, upstream_keys, downstream, downstream_keys, policy)
+      and is_to_blame(refused, candidates, upstream, downstream, limit_ns)
+  }
 }
 
-spec fn should_pair<K: Key + Copy>(
-  from: Int,
-  to: Int,
+pub spec fn is_to_blame<K: Key + Copy>(
+  refused: TimesTooFarApart,
+  candidates: [Match<K>],
   upstream: [Message],
-  upstream_keys: [K?],
   downstream: [Message],
-  downstream_keys: [K?],
-  policy: DuplicatePolicy,
+  limit_ns: StrayLimit?,
 ) -> Bool {
-  0 <= from < upstream_keys.size
-    and upstream_keys[from] is some(key)
-    and is_earliest(upstream, upstream_keys, key, from)
-    and is_earliest(downstream, downstream_keys, key, to)
-    and may_pair(key, upstream_keys, downstream_keys, policy)
+  if is_out_of_range(upstream, downstream, refused) { return names_one_of(refused, candidates) }
+  kept = those_judged(false, upstream, downstream, candidates, limit_ns)
+  names_one_of(refused, kept) and any other in kept {
+    overflows(upstream, downstream, refused, other.upstream, other.downstream)
+  }
+}
+
+spec fn names_one_of<K: Copy>(refused: TimesTooFarApart, matches: [Match<K>]) -> Bool {
+  any found in matches {
+    found.upstream == refused.upstream and found.downstream == refused.downstream
+  }
 }

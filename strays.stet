@@ -2,13 +2,53 @@
 
 import ./capture { Message }
 import ./matching { Match }
-import ./offset { TimesTooFarApart, differences_of }
+import ./offset { TimesTooFarApart, differences_of, is_out_of_range, time_difference }
 
 // How many nanoseconds a match's time difference may be below the typical one.
 pub type StrayLimit = Int where 0 <= it
 
 // Both lists keep the order of the candidates.
 pub data Sifted<K> { kept: List<Match<K>>, strays: List<Match<K>> }
+
+// Whether a time difference is more than the limit below the median of all the candidates'.
+pub spec fn is_stray(difference: Int, differences: [Int], limit_ns: StrayLimit?) -> Bool {
+  limit = limit_ns else return false
+  any typical in differences {
+    is_lower_median(typical, differences) and typical - difference > limit
+  }
+}
+
+// Whether under half of the values are below this one, and at least half are no greater.
+pub spec fn is_lower_median(median: Int, values: [Int]) -> Bool {
+  2 * values.count(value => value < median) < values.size
+    and values.size <= 2 * values.count(value => value <= median)
+}
+
+pub spec fn time_differences<K: Copy>(
+  upstream: [Message],
+  downstream: [Message],
+  matches: [Match<K>],
+) -> [Int] {
+  matches.map(found => time_difference(upstream, downstream, found.upstream, found.downstream))
+}
+
+// The candidates that are strays, or with `false`, those that aren't.
+pub spec fn those_judged<K: Copy>(
+  are_strays: Bool,
+  upstream: [Message],
+  downstream: [Message],
+  candidates: [Match<K>],
+  limit_ns: StrayLimit?,
+) -> [Match<K>] {
+  differences = time_differences(upstream, downstream, candidates)
+  candidates.filter(
+    found => are_strays == is_stray(
+      time_difference(upstream, downstream, found.upstream, found.downstream),
+      differences,
+      limit_ns,
+    )
+  )
+}
 
 pub fn set_aside_strays<K: Copy + Owned>(
   upstream: [Message],
@@ -20,14 +60,55 @@ pub fn set_aside_strays<K: Copy + Owned>(
     found.upstream < upstream.size and found.downstream < downstream.size
   }
 
+  claim if succeeds {
+    identical(result.strays, those_judged(true, upstream, downstream, old candidates, limit_ns))
+  }
+
+  claim if succeeds {
+    identical(result.kept, those_judged(false, upstream, downstream, old candidates, limit_ns))
+  }
+
+  claim if fails TimesTooFarApart(refused) {
+    is_out_of_range(upstream, downstream, refused) and any found in old candidates {
+      found.upstream == refused.upstream and found.downstream == refused.downstream
+    }
+  }
+
+  spec all = candidates
   limit = limit_ns else return Sifted { kept: candidates, strays: [] }
   differences = differences_of(upstream, downstream, candidates)
   typical = lower_median(differences) else return Sifted { kept: [], strays: [] }
+
+  prove differences == time_differences(upstream, downstream, all)
+  prove every other in differences {
+    if is_lower_median(other, differences) { other == typical }
+  } by {
+    median_is_unique(other, typical, differences)
+  }
+
+  prove every difference in differences {
+    is_stray(difference, differences, limit_ns) == (typical - difference > limit)
+  }
 
   // This can be below the smallest Int.
   least_believable = i128(typical) - limit
   var kept = List<Match<K>>(), strays = List<Match<K>>()
   for at, found in take candidates {
+    invariant identical(
+      strays,
+      all[..at].filter(
+        done => typical - time_difference(upstream, downstream, done.upstream, done.downstream)
+          > limit
+      ),
+    )
+    invariant identical(
+      kept,
+      all[..at].filter(
+        done => typical - time_difference(upstream, downstream, done.upstream, done.downstream)
+          <= limit
+      ),
+    )
+
     if differences[at] < least_believable { strays.push(found) } else { kept.push(found) }
   }
 
@@ -35,6 +116,15 @@ pub fn set_aside_strays<K: Copy + Owned>(
 }
 
 fn lower_median(values: [Int]) -> Int? {
+  claim (result is none) == values.is_empty()
+  claim if result is some(median) { values.has(median) and is_lower_median(median, values) }
+
   if values.is_empty() { return none }
   values.sorted()[(values.size - 1) / 2]
+}
+
+proof fn median_is_unique(a: Int, b: Int, values: [Int]) {
+  require is_lower_median(a, values), is_lower_median(b, values)
+
+  claim a == b
 }
