@@ -4,14 +4,19 @@
 // The claims aren't on `compare` itself, because the prover then refuses to use any claim to show
 // that the package can't panic.
 
+part proofs/stray_lemmas
+
 import ./feedlatency {
   Channel, DuplicatePolicy, Message, MessageKey, Percent, Report, SequenceField, StrayLimit,
   TimesTooFarApart, compare, sequence_number,
 }
 import ./matching { Match }
-import ./offset { are_within_146_years, is_146_years_apart }
-import ./rules { are_candidates, is_justified, keeps_every_rule, shares_out, splits_by_channel }
+import ./offset { are_within_146_years, is_146_years_apart, time_difference }
+import ./rules {
+  are_candidates, is_corrected, is_justified, keeps_every_rule, shares_out, splits_by_channel,
+}
 import ./sequences { number_in }
+import ./strays { is_lower_median, is_stray, median_is_unique, those_judged, time_differences }
 
 // This has to return `compare`'s answer untouched. It's proved for each extractor that's passed
 // below.
@@ -62,9 +67,22 @@ fn proved_compare<Id: Key + Copy + Owned, E>(
     }
   }
 
+  // What a stray limit mustn't do: count a message twice or call it lost, hide a slow pair, throw
+  // out most of the feed, or let a few wrong pairs inflate the typical latency past the limit.
+  claim if succeeds { lists_strays_once(result) }
+  claim if succeeds { hides_nothing_slow(result, upstream, downstream) }
+  claim if succeeds { keeps_most(result) }
+
+  claim if succeeds and stray_limit_ns is some(limit) { keeps_half_within(result, limit) }
+
+  claim if succeeds and stray_limit_ns is none { result.strays.size == 0 }
+
   report = compare(upstream, downstream, identify, duplicates, stray_limit_ns)
   proof percentiles_come_from_pairs(report)
   proof no_key_is_dropped(
+    report, upstream, upstream_keys, downstream, downstream_keys, duplicates, stray_limit_ns,
+  )
+  proof strays_do_no_harm(
     report, upstream, upstream_keys, downstream, downstream_keys, duplicates, stray_limit_ns,
   )
   report
@@ -182,27 +200,40 @@ spec fn mentions_all<Id: Key + Copy>(report: Report<Id>, keys: [MessageKey<Id>?]
   }
 }
 
-proof fn no_key_is_dropped<Id: Key + Copy>(
+// Whether neither of a stray's messages is in a pair or another stray, or is called missed.
+spec fn lists_strays_once<Id: Key + Copy>(report: Report<Id>) -> Bool {
+  every at, stray in report.strays {
+    report.pairs.all(
+      pair => pair.upstream != stray.upstream and pair.downstream != stray.downstream
+    )
+      and report.strays[..at].all(
+        other => other.upstream != stray.upstream and other.downstream != stray.downstream
+      )
+      and report.upstream.unmatched.all(missed => missed.position != stray.upstream)
+      and report.downstream.unmatched.all(missed => missed.position != stray.downstream)
+  }
+}
+
+// Whether every stray is faster than every pair.
+spec fn hides_nothing_slow<Id: Key + Copy>(
   report: Report<Id>,
   upstream: [Message],
-  upstream_keys: [MessageKey<Id>?],
   downstream: [Message],
-  downstream_keys: [MessageKey<Id>?],
-  policy: DuplicatePolicy,
-  limit_ns: StrayLimit?,
-) {
-  require keeps_every_rule(
-    report, upstream, upstream_keys, downstream, downstream_keys, policy, limit_ns,
-  )
-
-  claim mentions_all(report, upstream_keys) and mentions_all(report, downstream_keys)
-
-  prove every candidates: List<Match<MessageKey<Id>>> {
-    if shares_out(report, candidates, upstream, downstream, limit_ns) {
-      every found in candidates {
-        report.pairs.any(pair => pair.key == found.key)
-          or report.strays.any(stray => stray.key == found.key)
-      }
+) -> Bool {
+  every stray in report.strays {
+    every pair in report.pairs {
+      time_difference(upstream, downstream, stray.upstream, stray.downstream)
+        < time_difference(upstream, downstream, pair.upstream, pair.downstream)
     }
   }
+}
+
+// Whether any strays are fewer than the pairs.
+spec fn keeps_most<Id: Key + Copy>(report: Report<Id>) -> Bool {
+  report.strays.size == 0 or report.strays.size < report.pairs.size
+}
+
+// Whether no more than half of the candidates are given a latency over the limit.
+spec fn keeps_half_within<Id: Key + Copy>(report: Report<Id>, limit: Int) -> Bool {
+  2 * report.pairs.count(pair => pair.latency_ns > limit) <= report.pairs.size + report.strays.size
 }

@@ -127,7 +127,7 @@ spec fn may_pair<K: Key + Copy>(
 
 // Whether all the latencies are corrected by one offset, which is the largest that leaves none of
 // them negative. There's no offset without a pair to estimate it from.
-spec fn is_corrected<Id: Key + Copy>(
+pub spec fn is_corrected<Id: Key + Copy>(
   report: Report<Id>,
   upstream: [Message],
   downstream: [Message],

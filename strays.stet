@@ -123,7 +123,7 @@ fn lower_median(values: [Int]) -> Int? {
   values.sorted()[(values.size - 1) / 2]
 }
 
-proof fn median_is_unique(a: Int, b: Int, values: [Int]) {
+pub proof fn median_is_unique(a: Int, b: Int, values: [Int]) {
   require is_lower_median(a, values), is_lower_median(b, values)
 
   claim a == b
