@@ -16,7 +16,7 @@ import ./rules {
   are_candidates, is_corrected, is_justified, keeps_every_rule, shares_out, splits_by_channel,
 }
 import ./sequences { number_in }
-import ./strays { is_lower_median, is_stray, median_is_unique, those_judged, time_differences }
+import ./strays { is_lower_median, those_judged, time_differences }
 
 // This has to return `compare`'s answer untouched. It's proved for each extractor that's passed
 // below.

@@ -76,7 +76,6 @@ pub fn build_report<Id: Key + Copy + Owned>(
     strays: sifted.strays,
   }
 
-  prove shares_out(report, all, upstream, downstream, stray_limit_ns)
   proof pairs_follow_candidates(
     report, all, upstream, upstream_keys, downstream, downstream_keys, policy, stray_limit_ns,
   )

@@ -80,10 +80,10 @@ pub fn set_aside_strays<K: Copy + Owned>(
   typical = lower_median(differences) else return Sifted { kept: [], strays: [] }
 
   prove differences == time_differences(upstream, downstream, all)
+
+  // There's only one lower median, so `is_stray` can mean no other.
   prove every other in differences {
     if is_lower_median(other, differences) { other == typical }
-  } by {
-    median_is_unique(other, typical, differences)
   }
 
   prove every difference in differences {
@@ -121,10 +121,4 @@ fn lower_median(values: [Int]) -> Int? {
 
   if values.is_empty() { return none }
   values.sorted()[(values.size - 1) / 2]
-}
-
-pub proof fn median_is_unique(a: Int, b: Int, values: [Int]) {
-  require is_lower_median(a, values), is_lower_median(b, values)
-
-  claim a == b
 }

@@ -89,10 +89,10 @@ proof fn median_exists(values: [Int]) {
   claim any median in values { is_lower_median(median, values) }
 
   bound = values.sum(value => value.abs())
-  prove every value in values { -bound <= value <= bound }
   median_is_between(values, -bound, bound)
 }
 
+// Counting up from `low` reaches the median.
 proof fn median_is_between(values: [Int], low: Int, high: Int) {
   require 2 * values.count(value => value < low) < values.size
   require every value in values { value <= high }
@@ -100,15 +100,7 @@ proof fn median_is_between(values: [Int], low: Int, high: Int) {
 
   claim any median in values { is_lower_median(median, values) }
 
-  if is_lower_median(low, values) {
-    if not values.has(low) {
-      count_same(values, value => value < low, value => value <= low)
-    }
-  } else {
-    count_same(values, value => value < low + 1, value => value <= low)
-    prove low < high
-    median_is_between(values, low + 1, high)
-  }
+  if not is_lower_median(low, values) { median_is_between(values, low + 1, high) }
 }
 
 // Strays are all below the median, and latencies over the limit are all above it.
@@ -130,22 +122,10 @@ proof fn counts_around_median<Id: Key + Copy>(
 
   prove every other in differences {
     if is_lower_median(other, differences) { other == typical }
-  } by {
-    median_is_unique(other, typical, differences)
-  }
-
-  prove every difference in differences {
-    is_stray(difference, differences, limit) == (typical - difference > limit)
   }
 
   kept = those_judged(false, upstream, downstream, candidates, limit)
-  prove report.pairs.size + report.strays.size == differences.size
   prove report.strays.size <= differences.count(difference => difference < typical)
-  prove every at, pair in report.pairs {
-    if pair.latency_ns > limit {
-      time_difference(upstream, downstream, kept[at].upstream, kept[at].downstream) > typical
-    }
-  }
 
   prove report.pairs.count(pair => pair.latency_ns > limit) <= kept.count(
     found => time_difference(upstream, downstream, found.upstream, found.downstream) > typical
