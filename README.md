@@ -31,7 +31,7 @@ channel 1: 2 pairs, min 0, p50 0, p90 120, p99 120, p99.9 120, max 120 ns
 downstream missed 1 message on channel 1
 warning: downstream saw 1 key more than once
 ```
-demo/main.stet has two channels, and looks up a missed message. Run it with `stet run demo/main.stet`.
+demo/main.stet has two channels, passes a stray limit, and looks up a missed message. Run it with `stet run demo/main.stet`.
 
 ## The extractor
 `compare` calls your function once for each message, with its channel and bytes. Return an id of any type that can be a Map's key and borrows nothing, or none for a message that has no id, such as a heartbeat. A message's *key* is its channel and its id. If your function fails, `compare` passes the failure on.
@@ -45,6 +45,7 @@ A message is named by its position in its capture. The captures can be in any or
 |-|-|
 | `offset_ns` | The smallest downstream time less upstream time of any pair, or none if there are no pairs |
 | `pairs` | Each pair's `key`, its `upstream` and `downstream` positions, and its corrected `latency_ns` |
+| `strays` | The `key` and the `upstream` and `downstream` positions of each pair that a stray limit set aside |
 | `channels` | A Map from each channel that has a pair to its latencies, with `percentile_ns(99.9)`, `min_ns()`, `max_ns()`, `count()` and `sorted_ns` |
 | `upstream.unmatched` | The `key` and `position` of each message that downstream missed |
 | `upstream.duplicates` | The warnings: a Map from each key that upstream saw more than once to the positions of its copies |
@@ -53,24 +54,42 @@ A message is named by its position in its capture. The captures can be in any or
 
 - **Latencies are relative to the fastest pair,** which gets 0. Traffic in one direction can't tell a clock's offset from the least time in transit, so if you know that time, add it to each figure.
 - **One offset covers everything.** If the clocks drift apart, the drift shows up as latency, so compare long captures a stretch at a time.
-- **A repeated key is paired by its earliest copy on each side.** If one side missed the first copy, that pair can be false, set the offset and inflate every latency. Pass `duplicates: :leave_unpaired` to `compare` to keep repeated keys out of the pairs. That can't help where each side saw just one copy, and they're different ones.
+- **A repeated key is paired by its earliest copy on each side.** If one side missed the first copy, that pair can be false, set the offset and inflate every latency. Pass `duplicates: :leave_unpaired` to `compare` to keep repeated keys out of the pairs. That can't help where each side saw just one copy, and they're different ones, but a stray limit can.
 - **Sequence numbers mustn't wrap or restart within a capture.** A reused number looks like a repeat, so the later message isn't measured, and its loss isn't reported. The only sign is the warning about repeated keys. Two bytes wrap after 65,536 messages, so put more of the message in its id, or compare a stretch at a time.
 - **Percentiles are by nearest rank,** so each is a latency that a message really had.
-- **A timestamp can be any Int.** `compare` fails with `TimesTooFarApart` if a pair's time difference or latency doesn't fit in one, which takes 292 years. It names the pair to blame, whose own two timestamps are over 146 years apart. A smaller error isn't noticed: one downstream timestamp that was left at 0 can set the offset, and add decades to every other latency.
+- **A timestamp can be any Int.** `compare` fails with `TimesTooFarApart` if a pair's time difference or latency doesn't fit in one, which takes 292 years. It names the pair to blame, whose own two timestamps are over 146 years apart. With no stray limit, a smaller error isn't noticed: one downstream timestamp that was left at 0 can set the offset, and add decades to every other latency.
 
-Ten million messages a side take about 5 seconds on one core, and under 3 GB with the captures themselves, if the ids are numbers and few are repeated (test/large.stet). With every key seen twice that's 3.5 GB, and with ids that are lists of eight bytes it's 9 seconds and 4.7 GB.
+Ten million messages a side take about 5 seconds on one core, and under 3 GB with the captures themselves, if the ids are numbers and few are repeated (test/large.stet). With every key seen twice that's 3.5 GB, and with ids that are lists of eight bytes it's 9 seconds and 4.7 GB. A stray limit adds about a second.
+
+## Strays
+The fastest pair sets the offset, so one that's too fast to be true inflates every other latency. That happens if a timestamp is corrupt, or if upstream missed a message and saw only its resend. To set such pairs aside, give a limit in nanoseconds, from 0 to the largest Int:
+
+```stet
+report = compare(upstream, downstream, identify, stray_limit_ns: 1_000_000)
+```
+The *candidates* are the pairs that would be made with no limit. The *typical difference* is the median of their downstream times less upstream times, over all channels, and of two middle values it's the lower. A candidate that's more than the limit below that is a *stray*. It's listed in `strays`, and counted in the summary's last line, as in `warning: set aside 1 stray pair`. It isn't among the pairs, has no part in the offset or in any channel's figures, and isn't missed. No other copy of its key is paired in its place.
+
+A slow pair is never a stray, so an upstream timestamp that was left at 0 still shows as one huge latency. A candidate whose own time difference doesn't fit in an Int is still refused.
+
+**Choosing a limit.** Make it well above the most by which a sound message could beat the typical one, and well below the smallest accident that you want caught. For the first, take the p50 of your slowest channel in a capture that you trust, and add any drift between the clocks. If that's 1 µs and a resend comes 20 ms later, 100 µs would do. A wrong pair that's within the limit can still set the offset, and add up to the limit to every latency.
+
+**Where the rule fails.**
+- **When half or more of the candidates are wrong,** the typical difference may be a wrong one. If they're too fast, they stay and set the offset, and there may be no warning. If they're too slow, and more than half, the sound pairs can be the ones set aside.
+- **When a sound channel is faster than the rest by more than the limit,** and has under half of the candidates, its pairs are set aside, and it may have no figures at all. Raise the limit, or compare that channel by itself.
 
 ## What's proved
 These are proved of a whole call of `compare`, from the messages' bytes to the report, for captures of any size (proved.stet and rules.stet):
 - No message is in more than one pair. A pair joins two messages with equal keys, and each is the earliest copy on its side.
-- Every key that both sides saw is paired, except that `:leave_unpaired` leaves out exactly the repeated ones.
-- Each latency is its pair's time difference less the offset. None is negative, and the smallest is 0.
-- A channel's latencies are exactly those of its pairs. Each percentile is the one of the nearest rank, so it lies between the smallest and the largest.
-- Each side's lists hold exactly the keys that the other side never saw, the keys that it saw more than once, and the messages with no id. So every key is paired, missed or warned about, and no paired message is called missed.
-- Pairs and missed messages are listed in the order in which their keys first appear.
-- If the extractor fails on any message, so does `compare`. Otherwise it fails only with `TimesTooFarApart`, when a time difference or a latency doesn't fit in an Int. The pair that it names has a part in that overflow, and its own timestamps are over 146 years apart. That failure never happens if all the timestamps are within 146 years of each other.
+- Every key that both sides saw is a candidate, except that `:leave_unpaired` leaves out exactly the repeated ones.
+- Every candidate is either a pair or a listed stray, never both. It's a stray exactly when its time difference is more than the limit below the typical one, so with no limit there are none.
+- Every stray is faster than every pair, and if there are strays, there are more pairs. With a limit, no more than half of the candidates get a latency that's over it.
+- Each latency is its pair's time difference less the offset. None is negative, and the smallest is 0, so the offset is a pair's and never a stray's.
+- A channel's latencies are exactly those of its pairs, and none is a stray's. Each percentile is the one of the nearest rank, so it lies between the smallest and the largest.
+- Each side's lists hold exactly the keys that the other side never saw, the keys that it saw more than once, and the messages with no id. So every key is paired, set aside, missed or warned about, and no message of a pair or a stray is called missed.
+- Pairs, strays and missed messages are listed in the order in which their keys first appear.
+- If the extractor fails on any message, so does `compare`. Otherwise it fails only with `TimesTooFarApart`, when a candidate's time difference or a pair's latency doesn't fit in an Int. The candidate that it names has a part in that overflow, and its own timestamps are over 146 years apart. A stray never makes a latency overflow. That failure never happens if all the timestamps are within 146 years of each other.
 
-It's also proved that `sequence_number` returns the number in the channel's field, in the field's byte order, and returns none just when there's no such field. The package's own code never panics, though it can run out of memory. Your own code panics if it makes a `Percent` or a `Width` that's out of range, or `Latencies` from an empty list.
+It's also proved that `sequence_number` returns the number in the channel's field, in the field's byte order, and returns none just when there's no such field. The package's own code never panics, though it can run out of memory. Your own code panics if it makes a `Percent`, a `Width` or a `StrayLimit` that's out of range, or `Latencies` from an empty list.
 
 **Where the proofs stop.** They're checked for two extractors. One is `sequence_number`, with any table of fields. The other looks up each message's channel and bytes in any table of answers, where an answer is an id made of bytes, no id or a failure. That stands for any extractor that always gives the same answer for the same channel and bytes. Nothing can show that your extractor picks the right id, or that two messages with one key really are the same message.
 
@@ -80,7 +99,8 @@ An extractor that would change the captures, their bytes or the table of sequenc
 ## What's only tested
 - The text of `summarize` and of `TimesTooFarApart`.
 - Other types of id.
+- That a candidate whose own time difference doesn't fit in an Int is always refused.
 - That the extractor is called just once for each message, and that the failure `compare` passes on is the extractor's own.
-- That `duplicates` is `:pair_earliest`, and a field's `order` is `:big_endian`, if you leave them out.
+- That `duplicates` is `:pair_earliest`, there's no stray limit, and a field's `order` is `:big_endian`, if you leave them out.
 
 Whole reports are also tested against a plain model, and test/large.stet runs a million messages a side. No rule above relies on a check at run time.
