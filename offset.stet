@@ -2,6 +2,7 @@
 
 import ./capture { Message }
 import ./matching { Match }
+import ./stretches { Stretch }
 
 // One message's positions in the two captures, and its latency after correction.
 pub data Pair<K> { key: K, upstream: Size, downstream: Size, latency_ns: Int }
@@ -17,7 +18,7 @@ pub TimesTooFarApart is Shown {
   }
 }
 
-pub data Corrected<K> { offset_ns: Int?, pairs: List<Pair<K>> }
+pub data Corrected<K> { offset_ns: Int?, pairs: List<Pair<K>>, stretches: List<Stretch> = [] }
 
 // The difference between the two clocks' readings for one message.
 pub spec fn time_difference(upstream: [Message], downstream: [Message], from: Int, to: Int) -> Int {
@@ -106,7 +107,7 @@ pub fn differences_of<K>(
   })
 }
 
-fn too_far_apart<K>(found: Match<K>) -> TimesTooFarApart {
+pub fn too_far_apart<K>(found: Match<K>) -> TimesTooFarApart {
   TimesTooFarApart { upstream: found.upstream, downstream: found.downstream }
 }
 

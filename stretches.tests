@@ -1,0 +1,96 @@
+const second = 1_000_000_000
+const day = 86_400 * second
+const least = Int.min_value()
+const most = Int.max_value()
+
+// Corrects one pair for each (upstream time, time difference).
+fn corrected(
+  points: [(Int, Int)],
+  stretch_ns: StretchLength = second,
+  limit_ppb: DriftLimit = 20_000,
+) -> Corrected<Int> {
+  correct_by_stretch(
+    points.map(((time_ns, _)) => Message { channel: 1, time_ns, bytes: "" }),
+    points.map(((sent, difference)) => Message {
+      channel: 1,
+      time_ns: sent + difference,
+      bytes: "",
+    }),
+    List.filled_by(points.size, at => Match { key: at, upstream: at, downstream: at }),
+    DriftCorrection { stretch_ns, limit_ppb },
+  )
+}
+
+fn Corrected.latencies(self) -> List<Int> { @pairs.map(pair => pair.latency_ns) }
+
+fn Corrected.jumps(self) -> List<Bool> { @stretches.map(stretch => stretch.jumps) }
+
+test stretch_number {
+  0, 10   => 0
+  9, 10   => 0
+  10, 10  => 1
+  -1, 10  => -1
+  -10, 10 => -1
+  -11, 10 => -2
+}
+
+test "stretches are in order of time, and pairs keep their own order" {
+  result = corrected([(25, 90), (3, 47), (21, 80), (1, 40)], 10, 0)
+  expect result.offset_ns == 40 and result.latencies() == [10, 7, 0, 0]
+  expect result.stretches == [
+    Stretch { earliest_ns: 1, pair_count: 2, offset_ns: 40, drift_ppb: 0 },
+    Stretch { earliest_ns: 21, pair_count: 2, offset_ns: 80, drift_ppb: 0, jumps: true },
+  ]
+}
+
+test "a slide is measured from the earliest pair, and rounded down" {
+  rising = corrected([(7, 0), (7 + second / 2, 10), (7 + second, 3)], 10 * second)
+  expect rising.stretches[0].drift_ppb == 3 and rising.latencies() == [0, 9, 0]
+
+  falling = corrected([(7, 0), (7 + second / 2, 10), (7 + second, -3)], 10 * second)
+  expect falling.stretches[0].drift_ppb == -3 and falling.latencies() == [0, 12, 0]
+}
+
+test "a jump can be up or down, and is judged against the previous stretch alone" {
+  expect corrected(
+    [(0, 0), (second, -2000), (2 * second, -4001), (3 * second, -2000)],
+    second,
+    1000,
+  ).jumps() == [false, false, true, true]
+}
+
+test "the drift that's allowed between stretches isn't rounded up" {
+  expect corrected([(0, 0), (second / 4, 1)], second / 4, 1).jumps() == [false, true]
+  expect corrected([(0, 0), (second / 4, 1)], second / 4, 2).jumps() == [false, false]
+}
+
+test "a whole day at the largest drift is exact" {
+  result = corrected([(0, 0), (day - 1000, day / 1000 - 1)], day, 1_000_000)
+  expect result.stretches[0].drift_ppb == 1_000_000 and result.latencies() == [0, 0]
+}
+
+test "a difference less its slide needn't fit, if the latency does" {
+  result = corrected([(-second, most), (-second / 4, most), (-1, most - 1000)])
+  expect result.offset_ns == most and result.latencies() == [0, 750, 0]
+}
+
+test "an offset that overflows is refused" {
+  expect corrected([(0, 0), (second / 4, least), (second - 1, 0)]) fails TimesTooFarApart {
+    upstream: 1,
+    downstream: 1,
+  }
+}
+
+test "a latency that overflows is blamed on the pair whose timestamps are further apart" {
+  expect corrected([(0, -1), (0, most)]) fails TimesTooFarApart { upstream: 1, downstream: 1 }
+  expect corrected([(0, least), (0, 0)]) fails TimesTooFarApart { upstream: 0, downstream: 0 }
+  expect corrected([(0, 0), (0, most)]).latencies() == [0, most]
+}
+
+// Neither difference reaches 2^62, which is 146 years and 50 days.
+test "a slide can tip a latency over" {
+  far = (1 << 62) - 1
+  points = [(0, far), (second / 4, -far), (second - 1, 0)]
+  expect corrected(points, second, 0).latencies() == [2 * far, 0, far]
+  expect corrected(points) fails TimesTooFarApart { upstream: 0, downstream: 0 }
+}
