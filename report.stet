@@ -63,7 +63,7 @@ pub fn build_report<Id: Key + Copy + Owned>(
   candidates = match_keys(upstream_index, downstream_index, policy)
   spec all = candidates
   prove are_candidates(all, upstream, upstream_keys, downstream, downstream_keys, policy)
-  var sifted = set_aside_strays(upstream, downstream, candidates, stray_limit_ns)
+  var sifted = set_aside_strays(upstream, downstream, candidates, stray_limit_ns, none)
   corrected = correct(upstream, downstream, sifted.kept)
   sifted.kept = []  // Freeing the matches here lowers the peak memory.
   channels = latencies_by_channel(corrected.pairs)

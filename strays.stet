@@ -1,8 +1,10 @@
 // Sets aside the matches that are too fast to be believed, before one of them can set the offset.
 
 import ./capture { Message }
+import ./drift { Point }
 import ./matching { Match }
 import ./offset { TimesTooFarApart, differences_of, is_out_of_range, time_difference }
+import ./stretches { StretchLength, cut, plot, stretch_number }
 
 // How many nanoseconds a match's time difference may be below the typical one.
 pub type StrayLimit = Int where 0 <= it
@@ -50,11 +52,13 @@ pub spec fn those_judged<K: Copy>(
   )
 }
 
+// With a stretch length, a candidate is judged by those around it, and otherwise by them all.
 pub fn set_aside_strays<K: Copy + Owned>(
   upstream: [Message],
   downstream: [Message],
   take candidates: List<Match<K>>,
   limit_ns: StrayLimit?,
+  stretch_ns: StretchLength?,
 ) -> Sifted<K> fails TimesTooFarApart {
   proved require every found in candidates {
     found.upstream < upstream.size and found.downstream < downstream.size
@@ -74,45 +78,52 @@ pub fn set_aside_strays<K: Copy + Owned>(
     }
   }
 
-  spec all = candidates
   limit = limit_ns else return Sifted { kept: candidates, strays: [] }
   differences = differences_of(upstream, downstream, candidates)
-  typical = lower_median(differences) else return Sifted { kept: [], strays: [] }
-
-  prove differences == time_differences(upstream, downstream, all)
-
-  // There's only one lower median, so `is_stray` can mean no other.
-  prove every other in differences {
-    if is_lower_median(other, differences) { other == typical }
+  typicals = if stretch_ns is some(length) {
+    typicals_by_stretch(plot(upstream, candidates, differences), length)
+  } else {
+    median = lower_median(differences) else return Sifted { kept: [], strays: [] }
+    List.filled(differences.size, median)
   }
 
-  prove every difference in differences {
-    is_stray(difference, differences, limit_ns) == (typical - difference > limit)
-  }
-
-  // This can be below the smallest Int.
-  least_believable = i128(typical) - limit
   var kept = List<Match<K>>(), strays = List<Match<K>>()
   for at, found in take candidates {
-    invariant identical(
-      strays,
-      all[..at].filter(
-        done => typical - time_difference(upstream, downstream, done.upstream, done.downstream)
-          > limit
-      ),
-    )
-    invariant identical(
-      kept,
-      all[..at].filter(
-        done => typical - time_difference(upstream, downstream, done.upstream, done.downstream)
-          <= limit
-      ),
-    )
-
+    // This can be below the smallest Int.
+    least_believable = i128(typicals[at]) - limit
     if differences[at] < least_believable { strays.push(found) } else { kept.push(found) }
   }
 
   Sifted { kept, strays }
+}
+
+// Returns each candidate's typical difference, which is the lowest of the medians of its stretch
+// and the two that touch it. A burst of slow pairs can fill most of one stretch, and the sound
+// pairs there mustn't be judged by it.
+fn typicals_by_stretch(points: [Point], length: StretchLength) -> List<Int> {
+  proved require every point in points { point.at < points.size }
+
+  runs = cut(points, length)
+  medians = runs.map(run => lower_median(run.map(point => point.difference_ns)) else never)
+  var typicals = List.filled(points.size, 0)
+  for at, run in runs {
+    var typical = medians[at]
+    if at > 0 and touches(runs[at - 1], run, length) { typical = min(typical, medians[at - 1]) }
+    if at + 1 < runs.size and touches(run, runs[at + 1], length) {
+      typical = min(typical, medians[at + 1])
+    }
+
+    for point in run { typicals[point.at] = typical }
+  }
+
+  typicals
+}
+
+// Whether the later run's stretch starts where the earlier one's ends.
+fn touches(earlier: [Point], later: [Point], length: StretchLength) -> Bool {
+  proved require not earlier.is_empty(), not later.is_empty()
+
+  i128(stretch_number(earlier[0].time_ns, length)) + 1 == stretch_number(later[0].time_ns, length)
 }
 
 fn lower_median(values: [Int]) -> Int? {

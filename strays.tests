@@ -5,6 +5,7 @@ fn sifted(differences: [Int], limit_ns: StrayLimit?) -> Sifted<Int> {
     differences.map(time_ns => Message { channel: 1, time_ns, bytes: "" }),
     List.filled_by(differences.size, at => Match { key: at, upstream: at, downstream: at }),
     limit_ns,
+    none,
   )
 }
 
@@ -48,4 +49,51 @@ test "the ends of Int give the exact answer" {
   expect strays_among([least, -2, -2], most).is_empty()
   expect strays_among([-1, 0, most, most, most], most) == [-1]
   expect strays_among([least, least, most], each(0, 1, most)).is_empty()
+}
+
+// Each candidate is an upstream time and a difference. Returns the upstream times of the strays,
+// with a limit of 10.
+fn stray_times(points: [(Int, Int)], stretch_ns: StretchLength = 100) -> List<Int> {
+  set_aside_strays(
+    points.map(((time_ns, _)) => Message { channel: 1, time_ns, bytes: "" }),
+    points.map(((sent, difference)) => Message {
+      channel: 1,
+      time_ns: sent + difference,
+      bytes: "",
+    }),
+    List.filled_by(points.size, at => Match { key: at, upstream: at, downstream: at }),
+    10,
+    stretch_ns,
+  ).strays.map(stray => points[stray.key].0)
+}
+
+const burst: List<(Int, Int)> = [(0, 50), (1, 900), (2, 900)]
+
+test "each stretch has its own median, and strays keep the candidates' order" {
+  expect stray_times([(500, 7000), (501, 9000), (502, 9000)] + burst) == [500, 0]
+}
+
+test "a lower median in a stretch that touches, on either side, is the typical one" {
+  time_ns = each(-100, -1, 100, 199)
+  expect stray_times(burst + [(time_ns, 60)]).is_empty()
+  expect stray_times(burst + [(time_ns, 61)]) == [0]
+}
+
+test "a stretch that doesn't touch has no say" {
+  expect stray_times(burst + [(each(-101, 200), 50)]) == [0]
+}
+
+test "a low median reaches its neighbors, and no further" {
+  expect stray_times([(-200, 50), (-100, 50), (-99, 900), (-98, 900)] + burst) == [0]
+}
+
+test "a stretch's only candidate is never a stray" {
+  expect stray_times([(-1, 900), (0, -9000), (100, 900)]).is_empty()
+}
+
+test "the first and last stretches of all don't touch each other" {
+  most = Int.max_value()
+  expect stray_times([(Int.min_value(), 0), (most, -50), (most, 0), (most, 0)], 1) == [most]
+  expect stray_times([(most, -50)] + burst.map(((_, slow)) => (Int.min_value(), slow - 50)), 1)
+    == [Int.min_value()]
 }
