@@ -6,12 +6,14 @@ pub module
 must not panic
 
 import ./capture
+import ./drift
 import ./matching
 import ./offset
 import ./percentiles
 import ./report
 import ./sequences
 import ./strays
+import ./stretches
 import ./summary
 
 pub type Channel = capture.Channel
@@ -19,11 +21,16 @@ pub type Message = capture.Message
 pub type MessageKey<Id> = capture.MessageKey<Id>
 pub type DuplicatePolicy = matching.DuplicatePolicy
 pub type StrayLimit = strays.StrayLimit
+pub type DriftCorrection = stretches.DriftCorrection
+pub type StretchLength = stretches.StretchLength
+pub type DriftLimit = drift.DriftLimit
 
 pub type Report<Id: Key> = report.Report<Id>
 pub type Side<K: Key> = report.Side<K>
 pub type Pair<K> = offset.Pair<K>
 pub type Stray<K> = matching.Match<K>
+pub type Stretch = stretches.Stretch
+pub type Drift = drift.Drift
 pub type Unmatched<K> = matching.Unmatched<K>
 pub type Latencies = percentiles.Latencies
 pub type Percent = percentiles.Percent
@@ -42,17 +49,22 @@ pub type Width = sequences.Width
 //
 // With a `stray_limit_ns`, a pair whose time difference is more than that below the median is set
 // aside as a stray, so that it can't set the offset. README.md says how to choose one.
+//
+// With a `drift_correction`, upstream time is cut into stretches, and each gets its own offset and
+// its own estimate of the drift between the clocks. Strays are then judged by the stretches too.
 pub fn compare<Id: Key + Copy + Owned, E>(
   upstream: [Message],
   downstream: [Message],
   identify: readonly fn(Channel, [u8]) -> Id? fails E,
   duplicates: DuplicatePolicy = :pair_earliest,
   stray_limit_ns: StrayLimit? = none,
+  drift_correction: DriftCorrection? = none,
 ) -> Report<Id> fails TimesTooFarApart | E {
   upstream_keys = extract_keys(upstream, identify)
   downstream_keys = extract_keys(downstream, identify)
   report.build_report(
     upstream, upstream_keys, downstream, downstream_keys, duplicates, stray_limit_ns,
+    drift_correction,
   )
 }
 

@@ -10,10 +10,11 @@ import ./rules {
   splits_by_channel,
 }
 import ./strays { StrayLimit, set_aside_strays }
+import ./stretches { DriftCorrection, Stretch, correct_by_stretch }
 
 pub data Report<Id: Key> {
   // How far the downstream clock is ahead, plus the fastest pair's time in transit. It's none if
-  // nothing was paired.
+  // nothing was paired. With drift correction, it's the first stretch's.
   offset_ns: Int?,
   // In the order in which their keys first appear upstream.
   pairs: List<Pair<MessageKey<Id>>>,
@@ -23,6 +24,8 @@ pub data Report<Id: Key> {
   downstream: Side<MessageKey<Id>>,
   // The pairs that were set aside as too fast to be believed, in the same order as `pairs`.
   strays: List<Match<MessageKey<Id>>> = [],
+  // With drift correction, each stretch that has pairs, in order of time.
+  stretches: List<Stretch> = [],
 }
 
 // What was out of the ordinary in one capture. Each number is a position in that capture.
@@ -42,6 +45,7 @@ pub fn build_report<Id: Key + Copy + Owned>(
   downstream_keys: [MessageKey<Id>?],
   policy: DuplicatePolicy,
   stray_limit_ns: StrayLimit?,
+  drift_correction: DriftCorrection?,
 ) -> Report<Id> fails TimesTooFarApart {
   require upstream_keys.size == upstream.size, downstream_keys.size == downstream.size
 
@@ -63,8 +67,14 @@ pub fn build_report<Id: Key + Copy + Owned>(
   candidates = match_keys(upstream_index, downstream_index, policy)
   spec all = candidates
   prove are_candidates(all, upstream, upstream_keys, downstream, downstream_keys, policy)
-  var sifted = set_aside_strays(upstream, downstream, candidates, stray_limit_ns, none)
-  corrected = correct(upstream, downstream, sifted.kept)
+  var sifted =
+    set_aside_strays(upstream, downstream, candidates, stray_limit_ns, drift_correction?.stretch_ns)
+  corrected = if drift_correction is some(correction) {
+    correct_by_stretch(upstream, downstream, sifted.kept, correction)
+  } else {
+    correct(upstream, downstream, sifted.kept)
+  }
+
   sifted.kept = []  // Freeing the matches here lowers the peak memory.
   channels = latencies_by_channel(corrected.pairs)
   report = Report {
@@ -74,6 +84,7 @@ pub fn build_report<Id: Key + Copy + Owned>(
     upstream: side_of(upstream_index, downstream_index),
     downstream: side_of(downstream_index, upstream_index),
     strays: sifted.strays,
+    stretches: corrected.stretches,
   }
 
   proof pairs_follow_candidates(

@@ -1,0 +1,172 @@
+// What a caller sees with drift correction.
+import feedlatency {
+  Channel, Drift, DriftCorrection, DriftLimit, Message, Report, StrayLimit, Stretch, StretchLength,
+  TimesTooFarApart, compare, summarize,
+}
+
+const ms = 1_000_000
+const second = 1_000_000_000
+
+fn number_in(_channel: Channel, bytes: [u8]) -> Int? { bytes.to_int() }
+
+fn correcting(
+  stretch_ns: StretchLength = second,
+  limit_ppb: DriftLimit = 20_000,
+) -> DriftCorrection {
+  DriftCorrection { stretch_ns, limit_ppb }
+}
+
+// Compares two captures of channel 1, with ids 1, 2, 3… in that order.
+fn report_on(
+  times: [Int],
+  differences: [Int],
+  drift_correction: DriftCorrection? = correcting(),
+  stray_limit_ns: StrayLimit? = none,
+) -> Report<Int> {
+  ids = List.filled_by(times.size, at => "{at + 1}")
+  upstream =
+    List.filled_by(ids.size, at => Message { channel: 1, time_ns: times[at], bytes: ids[at] })
+  downstream =
+    List.filled_by(ids.size, at => Message { ..upstream[at], time_ns: times[at] + differences[at] })
+  compare(upstream, downstream, number_in, :pair_earliest, stray_limit_ns, drift_correction)
+}
+
+fn latencies(report: Report<Int>) -> List<Int> { report.pairs.map(pair => pair.latency_ns) }
+
+fn stray_ids(report: Report<Int>) -> List<Int> { report.strays.map(stray => stray.key.id) }
+
+fn stretch(
+  earliest_ns: Int,
+  pair_count: Size,
+  offset_ns: Int,
+  drift_ppb: Drift,
+  jumps: Bool = false,
+) -> Stretch {
+  Stretch { earliest_ns, pair_count, offset_ns, drift_ppb, jumps }
+}
+
+const five_seconds: List<Int> = [0, second, 2 * second, 3 * second, 4 * second]
+const drifting: List<Int> = [5000, 15_300, 25_000, 35_050, 45_000]
+
+test "a steady drift is taken out of the latencies" {
+  report = report_on(five_seconds, drifting, correcting(10 * second))
+  expect latencies(report) == [0, 300, 0, 50, 0]
+  expect report.offset_ns == 5000 and report.stretches == [stretch(0, 5, 5000, 10_000)]
+}
+
+test "channels share one drift, and the order of a capture doesn't matter" {
+  ids = ["1", "2", "3", "4", "5"]
+  var upstream =
+    List.filled_by(5, at => Message { channel: 1, time_ns: five_seconds[at], bytes: ids[at] })
+  upstream[1].channel = each(1, 2)
+  var downstream =
+    List.filled_by(5, at => Message { ..upstream[at], time_ns: five_seconds[at] + drifting[at] })
+  if each(false, true) { upstream.reverse() }
+  if each(false, true) { downstream.reverse() }
+
+  report = compare(upstream, downstream, number_in, drift_correction: correcting(10 * second))
+  expect report.pairs.sorted_by(pair => pair.key.id).map(pair => pair.latency_ns)
+    == [0, 300, 0, 50, 0]
+}
+
+test "drift beyond the limit stays in the latencies" {
+  report = report_on(five_seconds, drifting, correcting(10 * second, 4000))
+  expect report.stretches == [stretch(0, 5, 5000, 4000)]
+  expect latencies(report) == [0, 6300, 12_000, 18_050, 24_000]
+
+  plain = report_on(five_seconds, drifting, none)
+  expect latencies(plain) == [0, 10_300, 20_000, 30_050, 40_000] and plain.stretches.is_empty()
+  expect report_on(five_seconds, drifting, correcting(10 * second, 0)).pairs == plain.pairs
+}
+
+test "of the slopes that tie, the one nearest 0 is the drift" {
+  level = report_on([0, second, 2 * second], [500, 100, 900], correcting(10 * second))
+  expect level.stretches == [stretch(0, 3, 100, 0)] and latencies(level) == [400, 0, 800]
+
+  rising = report_on([0, second, 2 * second], [0, 100, 900], correcting(10 * second))
+  expect rising.stretches == [stretch(0, 3, 0, 100)] and latencies(rising) == [0, 0, 700]
+}
+
+test "a slide is rounded toward minus infinity" {
+  report = report_on([0, 500 * ms, second], [0, 10, -3], correcting(10 * second))
+  expect report.stretches == [stretch(0, 3, 0, -3)] and latencies(report) == [0, 12, 0]
+}
+
+const around_zero: List<Int> = [-1, 0, second - 1, 3 * second]
+
+test "an offset jumps if it moves by more than the clocks could have drifted" {
+  last = each(6100, 6101)
+  report = report_on(around_zero, [100, 2100, 2100, last], correcting(second, 1000))
+  expect report.offset_ns == 100 and latencies(report) == [0, 0, 0, 0]
+  expect report.stretches == [
+    stretch(-1, 1, 100, 0),
+    stretch(0, 2, 2100, 0),
+    stretch(3 * second, 1, last, 0, jumps: last == 6101),
+  ]
+}
+
+test "drift makes no strays of sound pairs, and a stray has no part in its stretch" {
+  times = List.filled_by(12, at => at / 3 * second + at % 3 * 400 * ms)
+  var differences = times.map(time_ns => time_ns / 100_000)
+  differences[4] = -20_000_000
+  report = report_on(times, differences, stray_limit_ns: 5000)
+  expect stray_ids(report) == [5] and latencies(report) == List.filled(11, 0)
+  expect report.stretches == [
+    stretch(0, 3, 0, 10_000),
+    stretch(second, 2, 10_000, 10_000),
+    stretch(2 * second, 3, 20_000, 10_000),
+    stretch(3 * second, 3, 30_000, 10_000),
+  ]
+
+  expect stray_ids(report_on(times, differences, none, 5000)) == [1, 2, 3, 4, 5]
+}
+
+const burst_times: List<Int> = [1000 * ms, 1200 * ms, 1400 * ms, 1600 * ms, 1900 * ms]
+const burst: List<Int> = [0, 0, 0, 50_000, 60_000, 70_000, 0]
+
+test "a burst of slow pairs makes no strays, if a calm stretch touches it" {
+  report = report_on([0, 500 * ms] + burst_times, burst, stray_limit_ns: 1000)
+  expect report.strays.is_empty() and latencies(report) == burst
+  expect report.stretches == [stretch(0, 2, 0, 0), stretch(second, 5, 0, 0)]
+}
+
+test "a burst that no stretch touches is judged by its own median" {
+  report = report_on([-second, -500 * ms] + burst_times, burst, stray_limit_ns: 1000)
+  expect stray_ids(report) == [3, 7] and latencies(report) == [0, 0, 0, 6000, 12_000]
+  expect report.stretches == [stretch(-second, 2, 0, 0), stretch(1200 * ms, 3, 50_000, 20_000)]
+}
+
+test "the first and last times that an Int holds each have a stretch" {
+  ends = [Int.min_value(), Int.max_value()]
+  report = report_on(ends, [0, 0], correcting(each(86_400 * second, 1)), each(none, some(0)))
+  expect report.stretches == [stretch(ends[0], 1, 0, 0), stretch(ends[1], 1, 0, 0)]
+}
+
+test "differences that are too far apart for one stretch can be in two" {
+  differences = [-5_000_000_000_000_000_000, 5_000_000_000_000_000_000]
+  expect report_on([0, 0], differences, each(none, some(correcting()))) fails TimesTooFarApart {
+    upstream: 1,
+    downstream: 1,
+  }
+
+  report = report_on([0, second], differences)
+  expect latencies(report) == [0, 0]
+  expect report.stretches
+    == [stretch(0, 1, differences[0], 0), stretch(second, 1, differences[1], 0, jumps: true)]
+}
+
+test "a candidate whose own difference overflows is refused, with a stray limit or without" {
+  expect compare(
+    [Message { channel: 1, time_ns: Int.max_value(), bytes: "1" }],
+    [Message { channel: 1, time_ns: -200, bytes: "1" }],
+    number_in,
+    stray_limit_ns: each(none, some(1000)),
+    drift_correction: correcting(),
+  ) fails TimesTooFarApart { upstream: 0, downstream: 0 }
+}
+
+test "with no candidates there's no offset and no stretch" {
+  report = report_on([], [], stray_limit_ns: each(none, some(1000)))
+  expect report.offset_ns is none and report.stretches.is_empty()
+  expect summarize(report) == "clock offset: unknown, since no messages were paired"
+}
