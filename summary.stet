@@ -3,6 +3,7 @@
 import ./capture { Channel, MessageKey }
 import ./percentiles { Latencies }
 import ./report { Report, Side }
+import ./stretches { Stretch }
 
 // This gives counts and not keys, so that its length doesn't grow with the captures.
 pub fn summarize<Id: Key>(report: Report<Id>) -> Text {
@@ -14,6 +15,7 @@ pub fn summarize<Id: Key>(report: Report<Id>) -> Text {
     },
   ]
 
+  if drift_line(report.stretches) is some(line) { lines.push(line) }
   for channel in report.channels.keys().sorted() {
     lines.push(channel_line(channel, report.channels[channel]))
   }
@@ -23,11 +25,24 @@ pub fn summarize<Id: Key>(report: Report<Id>) -> Text {
   lines.append(missed_lines("downstream", report.upstream))
   lines.append(warnings("upstream", report.upstream))
   lines.append(warnings("downstream", report.downstream))
+  jumps = report.stretches.count(stretch => stretch.jumps)
+  if jumps > 0 {
+    lines.push("warning: {jumps.with_noun("jump", "jumps")} in the offset")
+  }
+
   if not report.strays.is_empty() {
     lines.push("warning: set aside {report.strays.size.with_noun("stray pair", "stray pairs")}")
   }
 
   lines.join("\n")
+}
+
+fn drift_line(stretches: [Stretch]) -> Text? {
+  drifts = stretches.map(stretch => stretch.drift_ppb)
+  lowest = try drifts.min()
+  highest = try drifts.max()
+  range = if lowest == highest { "{lowest}" } else { "{lowest} to {highest}" }
+  "clock drift: {range} ppb, over {stretches.size.with_noun("stretch", "stretches")}"
 }
 
 fn channel_line(channel: Channel, latencies: Latencies) -> Text {

@@ -52,6 +52,11 @@ test "a steady drift is taken out of the latencies" {
   report = report_on(five_seconds, drifting, correcting(10 * second))
   expect latencies(report) == [0, 300, 0, 50, 0]
   expect report.offset_ns == 5000 and report.stretches == [stretch(0, 5, 5000, 10_000)]
+  expect summarize(report) == """
+    clock offset: 5000 ns
+    clock drift: 10000 ppb, over 1 stretch
+    channel 1: 5 pairs, min 0, p50 0, p90 300, p99 300, p99.9 300, max 300 ns
+    """
 }
 
 test "channels share one drift, and the order of a capture doesn't matter" {
@@ -103,6 +108,9 @@ test "an offset jumps if it moves by more than the clocks could have drifted" {
     stretch(0, 2, 2100, 0),
     stretch(3 * second, 1, last, 0, jumps: last == 6101),
   ]
+
+  warnings: List<Str> = if last == 6101 { ["warning: 1 jump in the offset"] } else { [] }
+  expect summarize(report).lines()[3..] == warnings
 }
 
 test "drift makes no strays of sound pairs, and a stray has no part in its stretch" {
@@ -134,6 +142,30 @@ test "a burst that no stretch touches is judged by its own median" {
   report = report_on([-second, -500 * ms] + burst_times, burst, stray_limit_ns: 1000)
   expect stray_ids(report) == [3, 7] and latencies(report) == [0, 0, 0, 6000, 12_000]
   expect report.stretches == [stretch(-second, 2, 0, 0), stretch(1200 * ms, 3, 50_000, 20_000)]
+}
+
+test "a lower drift limit makes a jump of that burst" {
+  report = report_on([-second, -500 * ms] + burst_times, burst, correcting(second, 10_000), 1000)
+  expect summarize(report) == """
+    clock offset: 0 ns
+    clock drift: 0 to 10000 ppb, over 2 stretches
+    channel 1: 5 pairs, min 0, p50 0, p90 16000, p99 16000, p99.9 16000, max 16000 ns
+    warning: 1 jump in the offset
+    warning: set aside 2 stray pairs
+    """
+}
+
+test "a minute of feed that drifts by 10 ppm" {
+  report = report_on(
+    List.filled_by(300_000, n => 1_799_000_000 * second + 200_000 * n),
+    List.filled_by(300_000, n => 5000 + 2 * n + 100 * (n % 10)),
+  )
+
+  expect summarize(report) == """
+    clock offset: 5000 ns
+    clock drift: 10000 ppb, over 60 stretches
+    channel 1: 300,000 pairs, min 0, p50 400, p90 800, p99 900, p99.9 900, max 900 ns
+    """
 }
 
 test "the first and last times that an Int holds each have a stretch" {

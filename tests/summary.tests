@@ -1,4 +1,4 @@
-import feedlatency { Channel, Message, compare, summarize }
+import feedlatency { Channel, DriftCorrection, Message, compare, summarize }
 
 fn seen(channel: Channel, time_ns: Int, bytes: [u8]) -> Message {
   Message { channel, time_ns, bytes }
@@ -78,5 +78,25 @@ test "the strays are counted last, after every other warning" {
     channel 7: 1,800 pairs, min 0, p50 0, p90 0, p99 0, p99.9 0, max 0 ns
     warning: downstream saw 1 message with no id
     warning: set aside 1,200 stray pairs
+    """
+}
+
+test "the drifts run from lowest to highest, and jumps are counted after the other warnings" {
+  times = [0, 500_000_000, 1_000_000_000, 1_500_000_000, 2_000_000_000]
+  differences = [0, 5061, 900_000, 899_980, 0]
+  ids = ["1", "2", "3", "4", "5"]
+  report = compare(
+    List.filled_by(5, at => seen(7, times[at], ids[at])),
+    List.filled_by(5, at => seen(7, times[at] + differences[at], ids[at])) + [seen(7, 0, "beat")],
+    (_, bytes) => bytes.to_int(),
+    drift_correction: DriftCorrection { stretch_ns: 1_000_000_000, limit_ppb: 20_000 },
+  )
+
+  expect summarize(report) == """
+    clock offset: 0 ns
+    clock drift: -40 to 10122 ppb, over 3 stretches
+    channel 7: 5 pairs, min 0, p50 0, p90 0, p99 0, p99.9 0, max 0 ns
+    warning: downstream saw 1 message with no id
+    warning: 2 jumps in the offset
     """
 }
