@@ -1,7 +1,8 @@
 // Compares the package with a slow, plain reading of the spec, on small captures whose keys and
 // times often collide.
 import feedlatency {
-  DuplicatePolicy, Message, MessageKey, Percent, Report, Side, StrayLimit, compare, summarize,
+  DriftCorrection, DuplicatePolicy, Message, MessageKey, Percent, Report, Side, StrayLimit, compare,
+  summarize,
 }
 
 type Few = Int where 0 <= it <= 2
@@ -18,6 +19,7 @@ fn report_on(
   policy: DuplicatePolicy,
   limit: StrayLimit?,
   clock_shift: Int = 0,
+  drift_correction: DriftCorrection? = none,
 ) -> Report<Int> {
   compare(
     capture_of(upstream, 0),
@@ -25,6 +27,7 @@ fn report_on(
     (_, bytes) => bytes.to_int(),
     policy,
     limit,
+    drift_correction,
   )
 }
 
@@ -123,7 +126,7 @@ test "the report agrees with a plain model" (
   expect_side(report.downstream, downstream, upstream)
 
   differences = pairs.map(((from, to)) => downstream[to].time - upstream[from].time)
-  expect report.offset_ns == differences.min()
+  expect report.offset_ns == differences.min() and report.stretches.is_empty()
   expect report.pairs.map(pair => pair.latency_ns)
     == differences.map(difference => difference - differences.sorted()[0])
   for channel in 0..=2 {
@@ -160,6 +163,19 @@ test "the order of a capture doesn't change a latency" (
   report = report_on(upstream, downstream, policy, limit)
   reversed = report_on(upstream.reversed(), downstream.reversed(), policy, limit)
   expect reversed.offset_ns == report.offset_ns and reversed.channels == report.channels
+}
+
+test "stretches change nothing about pairing, misses or repeated keys" (
+  upstream: List<Seen>,
+  downstream: List<Seen>,
+  policy: DuplicatePolicy,
+  correction: DriftCorrection,
+) {
+  plain = report_on(upstream, downstream, policy, none)
+  report = report_on(upstream, downstream, policy, none, drift_correction: correction)
+  expect report.upstream == plain.upstream and report.downstream == plain.downstream
+  expect report.pairs.map(pair => (pair.key, pair.upstream, pair.downstream))
+    == plain.pairs.map(pair => (pair.key, pair.upstream, pair.downstream))
 }
 
 // The proofs are checked for two types of id, and neither of them is a record.
