@@ -1,6 +1,9 @@
 // Compares large captures whose answers are known, and prints how long that took. An argument sets
 // the number of messages, which has to be a multiple of 1,000.
-import feedlatency { Message, Report, SequenceField, StrayLimit, compare, sequence_number }
+import feedlatency {
+  DriftCorrection, Message, Report, SequenceField, StrayLimit, StretchLength, compare,
+  sequence_number,
+}
 
 const channel_count = 4
 const start_ns = 1_799_000_000_000_000_000
@@ -17,6 +20,7 @@ fn timed(
   upstream: [Message],
   downstream: [Message],
   stray_limit_ns: StrayLimit? = none,
+  drift_correction: DriftCorrection? = none,
 ) -> Report<u64> {
   fields = Map.of_pairs(
     List.filled_by(channel_count, channel => (channel, SequenceField { offset: 0, width: 8 }))
@@ -27,6 +31,7 @@ fn timed(
     downstream,
     (channel, bytes) => sequence_number(fields, channel, bytes),
     stray_limit_ns: stray_limit_ns,
+    drift_correction: drift_correction,
   )
   Console.print(
     "{name}: {upstream.size} and {downstream.size} messages in {Clock.monotonic() - start}"
@@ -99,6 +104,45 @@ fn check_resends(count: Int) {
   check(report.channels.all((_, latencies) => latencies.max_ns() < 1_000_000), "latencies")
 }
 
+// Messages are 100 µs apart, and the clocks drift by 1 ns from each to the next. The captures are
+// scrambled, so that putting them into stretches takes real work.
+fn check_drift(count: Int, stretch_ns: StretchLength) {
+  gap_ns = 100_000
+  var buffer = List<u8>()
+  for n in 0..count { buffer.put_be64(u64(n / channel_count)) }
+
+  // This starts at 0, so that every stretch starts with one of the fastest messages.
+  var upstream = List<Message>(), downstream = List<Message>()
+  for at in 0..count {
+    n = at * 1_000_000_007 % count
+    sent = Message {
+      channel: n % channel_count,
+      time_ns: gap_ns * n,
+      bytes: buffer[8 * n..8 * n + 8],
+    }
+
+    upstream.push(sent)
+    downstream.push(Message { ..sent, time_ns: sent.time_ns + offset_ns + n + n % 2 * 700 })
+  }
+
+  correction = DriftCorrection { stretch_ns, limit_ppb: 1_000_000 }
+  report = timed("stretches of {stretch_ns} ns", upstream, downstream, 1_000_000_000, correction)
+  check(report.offset_ns == offset_ns and report.pairs.size == count, "pairs with drift")
+  per_stretch = stretch_ns.ceil_div(gap_ns)
+  check(report.stretches.size == count.ceil_div(per_stretch), "number of stretches")
+  if per_stretch == 1 {
+    check(report.pairs.all(pair => pair.latency_ns == 0), "latencies of lone pairs")
+    check(report.stretches.count(stretch => stretch.jumps) == count - 1, "jumps")
+  } else {
+    check(report.stretches.all(stretch => stretch.drift_ppb == 10_000), "drifts")
+    check(report.stretches.all(stretch => not stretch.jumps), "lack of jumps")
+    check(
+      report.pairs.all(pair => pair.latency_ns == pair.key.channel % 2 * 700),
+      "latencies without the drift",
+    )
+  }
+}
+
 // A stuck sequence number mustn't make the work quadratic.
 fn check_one_key(count: Int) {
   capture =
@@ -118,4 +162,7 @@ fn main() {
   check_lossy_feed(count)
   check_resends(count)
   check_one_key(count)
+  for stretch_ns in [1, 400_000, 1_000_000_000, 86_400_000_000_000] {
+    check_drift(count, stretch_ns)
+  }
 }
