@@ -1,5 +1,7 @@
 // Estimates how fast the two clocks drift apart, from the floor of the pairs' time differences.
 
+part proofs/drift_lemmas
+
 // The most that the clocks can drift apart, in ppb, which is nanoseconds per second.
 pub type DriftLimit = Int where 0 <= it <= 1_000_000
 
@@ -11,19 +13,68 @@ pub const ns_per_second = 1_000_000_000
 // A match's place in its list, its upstream time, and its downstream time less that.
 pub data Point { at: Size, time_ns: Int, difference_ns: Int }
 
+// Twice the height, halfway between two times, of the line of this slope through the point. It's in
+// billionths of a nanosecond.
+spec fn line_height(point: Point, slope: Int, earliest_ns: Int, latest_ns: Int) -> Int {
+  2_000_000_000 * point.difference_ns + slope * (earliest_ns + latest_ns - 2 * point.time_ns)
+}
+
+// Whether `slope` wins against `other`. The highest line that passes above no point is the lowest
+// of those that pass through one.
+spec fn wins(slope: Int, other: Int, points: [Point], earliest_ns: Int, latest_ns: Int) -> Bool {
+  any lowest in points {
+    every point in points {
+      line_height(point, slope, earliest_ns, latest_ns)
+        >= line_height(lowest, other, earliest_ns, latest_ns)
+          + if other.abs() < slope.abs() { 1 } else { 0 }
+    }
+  }
+}
+
+// Whether this slope is the drift of these points, which may be in any order.
+pub spec fn is_drift_of(slope: Int, points: [Point], limit_ppb: Int) -> Bool {
+  slope.abs() <= limit_ppb and any earliest in points {
+    any latest in points {
+      (every point in points { earliest.time_ns <= point.time_ns <= latest.time_ns })
+        and every other in -limit_ppb..limit_ppb + 1 {
+          wins(slope, other, points, earliest.time_ns, latest.time_ns)
+        }
+    }
+  }
+}
+
+pub spec fn is_in_time_order(points: [Point]) -> Bool {
+  points.sorted((a, b) => a.time_ns < b.time_ns)
+}
+
 // Of the lines that pass above no point, returns the slope of the one that's highest halfway
-// between the first point and the last. A tie goes to the slope nearest 0. The points have to be in
-// order of time.
+// between the first point and the last. A tie goes to the slope nearest 0.
 pub fn estimate_drift(points: [Point], limit_ppb: DriftLimit) -> Drift {
   require not points.is_empty()
+  proved require is_in_time_order(points)
+
+  claim is_drift_of(result, points, limit_ppb)
+
+  spec earliest_ns = points[0].time_ns
+  spec latest_ns = points[points.size - 1].time_ns
 
   // As the slope grows, the height rises, may stay level, and then falls. So two neighboring slopes
   // show which side the best one is on.
   var low: Drift = -limit_ppb, high: Drift = limit_ppb
   while low < high {
+    invariant -limit_ppb <= low <= high <= limit_ppb
+    invariant low == -limit_ppb or should_rise(low - 1, points, earliest_ns, latest_ns)
+    invariant high == limit_ppb or not should_rise(high, points, earliest_ns, latest_ns)
+
     slope = low + (high - low) / 2
     rise = height_halfway(points, slope + 1) - height_halfway(points, slope)
     if rise > 0 or (rise == 0 and slope < 0) { low = slope + 1 } else { high = slope }
+  }
+
+  prove every other in -limit_ppb..limit_ppb + 1 {
+    wins(low, other, points, earliest_ns, latest_ns)
+  } by {
+    peak_wins(low, other, points, earliest_ns, latest_ns)
   }
 
   low
@@ -34,16 +85,22 @@ pub fn estimate_drift(points: [Point], limit_ppb: DriftLimit) -> Drift {
 fn height_halfway(points: [Point], slope: Drift) -> i128 {
   require not points.is_empty()
 
-  twice_halfway = i128(points[0].time_ns) + points[points.size - 1].time_ns
-  var lowest = height_through(points[0], slope, twice_halfway)
-  for point in points[1..] {
-    lowest = min(lowest, height_through(point, slope, twice_halfway))
+  claim result == lowest_height(points, slope, points[0].time_ns, points[points.size - 1].time_ns)
+
+  earliest_ns = points[0].time_ns
+  latest_ns = points[points.size - 1].time_ns
+  var lowest = i128.max_value()
+  for at, point in points {
+    invariant lowest
+      == if at == 0 {
+        i128.max_value()
+      } else {
+        lowest_height(points[..at], slope, earliest_ns, latest_ns)
+      }
+
+    twice_to_halfway = i128(earliest_ns) + latest_ns - 2 * i128(point.time_ns)
+    lowest = min(lowest, i128(point.difference_ns) * (2 * ns_per_second) + twice_to_halfway * slope)
   }
 
   lowest
-}
-
-fn height_through(point: Point, slope: Drift, twice_halfway: i128) -> i128 {
-  i128(point.difference_ns) * (2 * ns_per_second)
-    + (twice_halfway - 2 * i128(point.time_ns)) * slope
 }

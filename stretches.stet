@@ -2,7 +2,7 @@
 // latencies.
 
 import ./capture { Message }
-import ./drift { Drift, DriftLimit, Point, estimate_drift, ns_per_second }
+import ./drift { Drift, DriftLimit, Point, estimate_drift, is_in_time_order, ns_per_second }
 import ./matching { Match }
 import ./offset { Corrected, Pair, TimesTooFarApart, differences_of, too_far_apart }
 
@@ -83,7 +83,8 @@ fn correct_stretch<K>(
   limit_ppb: DriftLimit,
   edit latencies: [Int],
 ) -> Stretch fails TimesTooFarApart {
-  proved require not run.is_empty()
+  require not run.is_empty()
+  proved require is_in_time_order(run)
   proved require every point in run { point.at < matches.size == latencies.size }
 
   earliest_ns = run[0].time_ns

@@ -1,0 +1,53 @@
+// Why a slope that beats its two neighbors beats every other.
+
+part of drift
+
+spec fn lowest_height(points: [Point], slope: Int, earliest_ns: Int, latest_ns: Int) -> Int {
+  claim every point in points { result <= line_height(point, slope, earliest_ns, latest_ns) }
+  claim points.size == 0
+    or any point in points { result == line_height(point, slope, earliest_ns, latest_ns) }
+
+  last = points.last() else return 0
+  height = line_height(last, slope, earliest_ns, latest_ns)
+  if points.size == 1 { return height }
+  min(lowest_height(points[..points.size - 1], slope, earliest_ns, latest_ns), height)
+}
+
+// Whether the next slope up is better than this one.
+spec fn should_rise(slope: Int, points: [Point], earliest_ns: Int, latest_ns: Int) -> Bool {
+  here = lowest_height(points, slope, earliest_ns, latest_ns)
+  next = lowest_height(points, slope + 1, earliest_ns, latest_ns)
+  next > here or (next == here and slope < 0)
+}
+
+proof fn peak_wins(peak: Int, other: Int, points: [Point], earliest_ns: Int, latest_ns: Int) {
+  require points.size > 0
+  require other >= peak or should_rise(peak - 1, points, earliest_ns, latest_ns)
+  require other <= peak or not should_rise(peak, points, earliest_ns, latest_ns)
+
+  claim wins(peak, other, points, earliest_ns, latest_ns)
+
+  // The point that holds the neighboring slope down holds down every slope beyond it.
+  neighbor = peak + (other - peak).sign()
+  height = lowest_height(points, neighbor, earliest_ns, latest_ns)
+  if points.first_where(point => line_height(point, neighbor, earliest_ns, latest_ns) == height)
+      is some(lowest) {
+    lever = earliest_ns + latest_ns - 2 * lowest.time_ns
+    prove line_height(lowest, peak, earliest_ns, latest_ns) >= height
+    prove if other > peak { lever <= 0 }
+    prove if other < peak { lever >= 0 }
+    prove (other - neighbor) * lever <= 0
+    prove line_height(lowest, other, earliest_ns, latest_ns) == height + (other - neighbor) * lever
+    prove if other < peak and peak > 0 {
+      lowest_height(points, peak, earliest_ns, latest_ns) > height
+    }
+
+    prove if other > peak and peak < 0 {
+      lowest_height(points, peak, earliest_ns, latest_ns) > height
+    }
+
+    prove lowest_height(points, peak, earliest_ns, latest_ns)
+      >= line_height(lowest, other, earliest_ns, latest_ns)
+        + if other.abs() < peak.abs() { 1 } else { 0 }
+  }
+}
