@@ -81,7 +81,7 @@ pub fn set_aside_strays<K: Copy + Owned>(
   limit = limit_ns else return Sifted { kept: candidates, strays: [] }
   differences = differences_of(upstream, downstream, candidates)
   typicals = if stretch_ns is some(length) {
-    typicals_by_stretch(plot(upstream, candidates, differences), length)
+    typicals_by_stretch(plot(upstream, downstream, candidates), length)
   } else {
     median = lower_median(differences) else return Sifted { kept: [], strays: [] }
     List.filled(differences.size, median)
@@ -100,9 +100,10 @@ pub fn set_aside_strays<K: Copy + Owned>(
 // Returns each candidate's typical difference, which is the lowest of the medians of its stretch
 // and the two that touch it. A burst of slow pairs can fill most of one stretch, and the sound
 // pairs there mustn't be judged by it.
-fn typicals_by_stretch(points: [Point], length: StretchLength) -> List<Int> {
+fn typicals_by_stretch(take points: List<Point>, length: StretchLength) -> List<Int> {
   proved require every point in points { point.at < points.size }
 
+  points.sort_by_int(point => point.time_ns)
   runs = cut(points, length)
   medians = runs.map(run => lower_median(run.map(point => point.difference_ns)) else never)
   var typicals = List.filled(points.size, 0)

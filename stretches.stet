@@ -1,10 +1,15 @@
 // Cuts upstream time into stretches, and takes each one's own offset and drift out of its
 // latencies.
 
+part proofs/cut_lemmas
+
 import ./capture { Message }
 import ./drift { Drift, DriftLimit, Point, estimate_drift, is_in_time_order, ns_per_second }
 import ./matching { Match }
-import ./offset { Corrected, Pair, TimesTooFarApart, differences_of, too_far_apart }
+import ./offset {
+  Corrected, Pair, TimesTooFarApart, differences_of, is_out_of_range, time_difference,
+  too_far_apart,
+}
 
 // From a nanosecond to a day.
 pub type StretchLength = Int where 1 <= it <= 86_400_000_000_000
@@ -24,26 +29,90 @@ pub data Stretch {
   jumps: Bool = false,
 }
 
-// Stretch 0 starts at time 0, and stretch -1 ends there.
-pub fn stretch_number(time_ns: Int, length: StretchLength) -> Int { time_ns.floor_div(length) }
+// The number of the stretch that holds this time. Stretch 0 starts at time 0, and -1 ends there.
+pub spec fn stretch_of(time_ns: Int, length: StretchLength) -> Int {
+  opaque
 
-// Returns a point for each match, in order of upstream time.
-pub fn plot<K>(upstream: [Message], matches: [Match<K>], differences: [Int]) -> List<Point> {
-  proved require differences.size == matches.size
-  proved require every found in matches { found.upstream < upstream.size }
+  claim result * length <= time_ns < (result + 1) * length
 
-  var points = List.filled_by(matches.size, at => Point {
+  if time_ns >= 0 { time_ns / length } else { -1 - (-1 - time_ns) / length }
+}
+
+pub spec fn points_in(points: [Point], number: Int, length: StretchLength) -> [Point] {
+  points.filter(point => stretch_of(point.time_ns, length) == number)
+}
+
+// Whether there's a point for each match, in the same order.
+pub spec fn is_plot_of<K: Copy>(
+  points: [Point],
+  upstream: [Message],
+  downstream: [Message],
+  matches: [Match<K>],
+) -> Bool {
+  points.size == matches.size and every at, point in points {
+    point.at == at
+      and point.time_ns == time_of(upstream, matches[at].upstream)
+      and point.difference_ns
+        == time_difference(upstream, downstream, matches[at].upstream, matches[at].downstream)
+  }
+}
+
+pub spec fn time_of(messages: [Message], at: Int) -> Int { messages.get(at)?.time_ns else 0 }
+
+// The number of the stretch that a run's first point is in.
+pub spec fn number_of(run: [Point], length: StretchLength) -> Int {
+  stretch_of(run.first()?.time_ns else 0, length)
+}
+
+// Whether each stretch that has points has a *run* of them, and all is in order of time.
+pub spec fn are_runs_of(runs: [[Point]], points: [Point], length: StretchLength) -> Bool {
+  (every run in runs {
+    run.size > 0
+      and is_in_time_order(run)
+      and is_permutation(run, points_in(points, number_of(run, length), length))
+  })
+    and (every point in points {
+      any run in runs { number_of(run, length) == stretch_of(point.time_ns, length) }
+    })
+    and every i in 0..runs.size {
+      every j in 0..i { number_of(runs[j], length) < number_of(runs[i], length) }
+    }
+}
+
+pub fn stretch_number(time_ns: Int, length: StretchLength) -> Int {
+  claim result == stretch_of(time_ns, length)
+
+  time_ns.floor_div(length)
+}
+
+pub fn plot<K: Copy>(upstream: [Message], downstream: [Message], matches: [Match<K>]) -> List<Point>
+    fails TimesTooFarApart {
+  proved require every found in matches {
+    found.upstream < upstream.size and found.downstream < downstream.size
+  }
+
+  claim if succeeds { is_plot_of(result, upstream, downstream, matches) }
+  claim if fails TimesTooFarApart(refused) {
+    is_out_of_range(upstream, downstream, refused) and any found in matches {
+      found.upstream == refused.upstream and found.downstream == refused.downstream
+    }
+  }
+
+  differences = differences_of(upstream, downstream, matches)
+  List.filled_by(matches.size, at => Point {
     at,
     time_ns: upstream[matches[at].upstream].time_ns,
     difference_ns: differences[at],
   })
-
-  points.sort_by_int(point => point.time_ns)
-  points
 }
 
-// Returns the points of each stretch that has any. They have to be in order of time.
+// Returns the runs of these points, which have to be in order of time.
 pub fn cut(points: [Point], length: StretchLength) -> List<[Point]> {
+  proved require is_in_time_order(points)
+
+  claim are_runs_of(result, points, length)
+
+  proof chunks_are_runs(points, length)
   points.chunks_by(point => stretch_number(point.time_ns, length))
 }
 
@@ -57,7 +126,8 @@ pub fn correct_by_stretch<K: Copy + Owned>(
     found.upstream < upstream.size and found.downstream < downstream.size
   }
 
-  points = plot(upstream, matches, differences_of(upstream, downstream, matches))
+  var points = plot(upstream, downstream, matches)
+  points.sort_by_int(point => point.time_ns)
   var latencies = List.filled(matches.size, 0)
   var stretches = List<Stretch>()
   for run in cut(points, correction.stretch_ns) {
