@@ -1,10 +1,13 @@
 // Cuts upstream time into stretches, and takes each one's own offset and drift out of its
 // latencies.
 
-part proofs/cut_lemmas
+part stretch_rules, proofs/cut_lemmas, proofs/stretch_lemmas
 
 import ./capture { Message }
-import ./drift { Drift, DriftLimit, Point, estimate_drift, is_in_time_order, ns_per_second }
+import ./drift {
+  Drift, DriftLimit, Point, drift_ignores_order, estimate_drift, is_drift_of, is_in_time_order,
+  ns_per_second,
+}
 import ./matching { Match }
 import ./offset {
   Corrected, Pair, TimesTooFarApart, differences_of, is_out_of_range, time_difference,
@@ -29,62 +32,13 @@ pub data Stretch {
   jumps: Bool = false,
 }
 
-// The number of the stretch that holds this time. Stretch 0 starts at time 0, and -1 ends there.
-pub spec fn stretch_of(time_ns: Int, length: StretchLength) -> Int {
-  opaque
-
-  claim result * length <= time_ns < (result + 1) * length
-
-  if time_ns >= 0 { time_ns / length } else { -1 - (-1 - time_ns) / length }
-}
-
-pub spec fn points_in(points: [Point], number: Int, length: StretchLength) -> [Point] {
-  points.filter(point => stretch_of(point.time_ns, length) == number)
-}
-
-// Whether there's a point for each match, in the same order.
-pub spec fn is_plot_of<K: Copy>(
-  points: [Point],
-  upstream: [Message],
-  downstream: [Message],
-  matches: [Match<K>],
-) -> Bool {
-  points.size == matches.size and every at, point in points {
-    point.at == at
-      and point.time_ns == time_of(upstream, matches[at].upstream)
-      and point.difference_ns
-        == time_difference(upstream, downstream, matches[at].upstream, matches[at].downstream)
-  }
-}
-
-pub spec fn time_of(messages: [Message], at: Int) -> Int { messages.get(at)?.time_ns else 0 }
-
-// The number of the stretch that a run's first point is in.
-pub spec fn number_of(run: [Point], length: StretchLength) -> Int {
-  stretch_of(run.first()?.time_ns else 0, length)
-}
-
-// Whether each stretch that has points has a *run* of them, and all is in order of time.
-pub spec fn are_runs_of(runs: [[Point]], points: [Point], length: StretchLength) -> Bool {
-  (every run in runs {
-    run.size > 0
-      and is_in_time_order(run)
-      and is_permutation(run, points_in(points, number_of(run, length), length))
-  })
-    and (every point in points {
-      any run in runs { number_of(run, length) == stretch_of(point.time_ns, length) }
-    })
-    and every i in 0..runs.size {
-      every j in 0..i { number_of(runs[j], length) < number_of(runs[i], length) }
-    }
-}
-
 pub fn stretch_number(time_ns: Int, length: StretchLength) -> Int {
   claim result == stretch_of(time_ns, length)
 
   time_ns.floor_div(length)
 }
 
+// Returns a point for each match.
 pub fn plot<K: Copy>(upstream: [Message], downstream: [Message], matches: [Match<K>]) -> List<Point>
     fails TimesTooFarApart {
   proved require every found in matches {
@@ -106,7 +60,7 @@ pub fn plot<K: Copy>(upstream: [Message], downstream: [Message], matches: [Match
   })
 }
 
-// Returns the runs of these points, which have to be in order of time.
+// Returns a *run* of points for each stretch that has any.
 pub fn cut(points: [Point], length: StretchLength) -> List<[Point]> {
   proved require is_in_time_order(points)
 
@@ -126,16 +80,48 @@ pub fn correct_by_stretch<K: Copy + Owned>(
     found.upstream < upstream.size and found.downstream < downstream.size
   }
 
+  claim if succeeds { result.pairs.size == matches.size }
+  claim if succeeds { result.offset_ns == result.stretches.first()?.offset_ns }
+  claim if succeeds {
+    every at, pair in result.pairs {
+      identical(pair.key, matches[at].key)
+        and pair.upstream == matches[at].upstream
+        and pair.downstream == matches[at].downstream
+    }
+  }
+
+  claim if succeeds {
+    is_corrected_by(result.stretches, result.pairs, upstream, downstream, correction)
+  }
+
   var points = plot(upstream, downstream, matches)
+  spec all = points
   points.sort_by_int(point => point.time_ns)
+  runs = cut(points, correction.stretch_ns)
+  proof runs_ignore_order(runs, points, all, correction.stretch_ns)
   var latencies = List.filled(matches.size, 0)
   var stretches = List<Stretch>()
-  for run in cut(points, correction.stretch_ns) {
+  for at, run in runs {
+    invariant latencies.size == matches.size and stretches.size == at
+    invariant every i in 0..at {
+      stretch_of(stretches[i].earliest_ns, correction.stretch_ns)
+        == number_of(runs[i], correction.stretch_ns)
+    }
+
+    invariant every i in 0..at { fits(stretches[i], runs[i], correction.limit_ppb) }
+    invariant every i in 0..at {
+      every point in runs[i] { latencies.get(point.at) == latency_of(point, stretches[i]) }
+    }
+
+    invariant reports_jumps(stretches, correction)
+
+    proof run_has_own_points(runs, at, all, correction.stretch_ns)
     stretch = correct_stretch(run, matches, correction.limit_ppb, edit latencies)
     jumps = stretches.last() is some(previous) and is_jump(previous, stretch, correction)
     stretches.push(Stretch { ..stretch, jumps })
   }
 
+  proof stretches_follow_runs(stretches, runs, all, latencies, correction)
   pairs = List.filled_by(matches.size, at => Pair {
     key: matches[at].key,
     upstream: matches[at].upstream,
@@ -143,6 +129,7 @@ pub fn correct_by_stretch<K: Copy + Owned>(
     latency_ns: latencies[at],
   })
 
+  prove is_plot_of(all, upstream, downstream, matches_of(pairs))
   Corrected { offset_ns: stretches.first()?.offset_ns, pairs, stretches }
 }
 
@@ -156,6 +143,21 @@ fn correct_stretch<K>(
   require not run.is_empty()
   proved require is_in_time_order(run)
   proved require every point in run { point.at < matches.size == latencies.size }
+  proved require every a in run {
+    every b in run { a.at != b.at or a == b }
+  }
+
+  claim if succeeds {
+    fits(result, run, limit_ppb) and result.earliest_ns == run[0].time_ns
+  }
+
+  claim if succeeds {
+    every point in run { latencies[point.at] == latency_of(point, result) }
+  }
+
+  claim every at in 0..latencies.size {
+    latencies[at] == (old latencies)[at] or any point in run { point.at == at }
+  }
 
   earliest_ns = run[0].time_ns
   drift_ppb = estimate_drift(run, limit_ppb)
@@ -176,10 +178,16 @@ fn correct_stretch<K>(
 
 // A point's time difference less its slide. That may not fit in an Int even if its latency does.
 fn less_slide(point: Point, earliest_ns: Int, drift_ppb: Drift) -> i128 {
+  claim result == point.difference_ns - slide_of(point.time_ns - earliest_ns, drift_ppb)
+
   point.difference_ns - ((i128(point.time_ns) - earliest_ns) * drift_ppb).floor_div(ns_per_second)
 }
 
 fn is_jump(previous: Stretch, stretch: Stretch, correction: DriftCorrection) -> Bool {
+  claim result == jumps_from(
+    previous.earliest_ns, previous.offset_ns, stretch.earliest_ns, stretch.offset_ns, correction,
+  )
+
   length = correction.stretch_ns
   start = i128(previous.earliest_ns) - previous.earliest_ns.floor_mod(length)
   end = i128(stretch.earliest_ns) - stretch.earliest_ns.floor_mod(length) + length

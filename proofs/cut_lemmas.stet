@@ -54,3 +54,50 @@ proof fn one_more_run(first: [Point], later: [[Point]], rest: [Point], length: S
     )
   }
 }
+
+pub proof fn runs_ignore_order(
+  runs: [[Point]],
+  sorted: [Point],
+  points: [Point],
+  length: StretchLength,
+) {
+  require are_runs_of(runs, sorted, length), is_permutation(sorted, points)
+
+  claim are_runs_of(runs, points, length)
+
+  prove every run in runs {
+    is_permutation(run, points_in(points, number_of(run, length), length))
+  } by {
+    number = number_of(run, length)
+    permutation_filter(sorted, points, point => stretch_of(point.time_ns, length) == number)
+    permutation_transitive(
+      run,
+      points_in(sorted, number, length),
+      points_in(points, number, length),
+    )
+  }
+}
+
+// No two runs share a point, and no two points share a place.
+pub proof fn run_has_own_points(runs: [[Point]], at: Int, points: [Point], length: StretchLength) {
+  require are_runs_of(runs, points, length), 0 <= at < runs.size
+  require every i, point in points { point.at == i }
+
+  claim every point in runs[at] {
+    point.at < points.size
+      and point == points[point.at]
+      and stretch_of(point.time_ns, length) == number_of(runs[at], length)
+  }
+
+  claim every i in 0..at {
+    every earlier in runs[i] {
+      every point in runs[at] { earlier.at != point.at }
+    }
+  }
+
+  prove every run in runs {
+    every point in run {
+      points.has(point) and stretch_of(point.time_ns, length) == number_of(run, length)
+    }
+  }
+}

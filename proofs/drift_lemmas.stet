@@ -51,3 +51,21 @@ proof fn peak_wins(peak: Int, other: Int, points: [Point], earliest_ns: Int, lat
         + if other.abs() < peak.abs() { 1 } else { 0 }
   }
 }
+
+pub proof fn drift_ignores_order(slope: Int, a: [Point], b: [Point], limit_ppb: Int) {
+  require is_permutation(a, b), is_drift_of(slope, a, limit_ppb)
+
+  claim is_drift_of(slope, b, limit_ppb)
+
+  prove every point in a { b.has(point) }
+  prove every point in b { a.has(point) }
+  prove every earliest in a {
+    every latest in a {
+      every other in -limit_ppb..limit_ppb + 1 {
+        if wins(slope, other, a, earliest.time_ns, latest.time_ns) {
+          wins(slope, other, b, earliest.time_ns, latest.time_ns)
+        }
+      }
+    }
+  }
+}

@@ -1,0 +1,167 @@
+// What the claims about stretches mean, as NOTES.md gives the rules. Nothing here runs.
+
+part of stretches
+
+// The number of the stretch that holds this time. Stretch 0 starts at time 0, and -1 ends there.
+pub spec fn stretch_of(time_ns: Int, length: StretchLength) -> Int {
+  opaque
+
+  claim result * length <= time_ns < (result + 1) * length
+
+  if time_ns >= 0 { time_ns / length } else { -1 - (-1 - time_ns) / length }
+}
+
+pub spec fn points_in(points: [Point], number: Int, length: StretchLength) -> [Point] {
+  points.filter(point => stretch_of(point.time_ns, length) == number)
+}
+
+// Whether there's a point for each match, in the same order.
+pub spec fn is_plot_of<K: Copy>(
+  points: [Point],
+  upstream: [Message],
+  downstream: [Message],
+  matches: [Match<K>],
+) -> Bool {
+  points.size == matches.size and every at, point in points {
+    point.at == at
+      and point.time_ns == time_of(upstream, matches[at].upstream)
+      and point.difference_ns
+        == time_difference(upstream, downstream, matches[at].upstream, matches[at].downstream)
+  }
+}
+
+pub spec fn time_of(messages: [Message], at: Int) -> Int { messages.get(at)?.time_ns else 0 }
+
+// The number of the stretch that a run's first point is in.
+pub spec fn number_of(run: [Point], length: StretchLength) -> Int {
+  stretch_of(run.first()?.time_ns else 0, length)
+}
+
+// Whether each stretch that has points has a *run* of them, and all is in order of time.
+pub spec fn are_runs_of(runs: [[Point]], points: [Point], length: StretchLength) -> Bool {
+  (every run in runs {
+    run.size > 0
+      and is_in_time_order(run)
+      and is_permutation(run, points_in(points, number_of(run, length), length))
+  })
+    and (every point in points {
+      any run in runs { number_of(run, length) == stretch_of(point.time_ns, length) }
+    })
+    and every i in 0..runs.size {
+      every j in 0..i { number_of(runs[j], length) < number_of(runs[i], length) }
+    }
+}
+
+// Whether the pairs are corrected by these stretches, and the stretches are the pairs' own.
+pub spec fn is_corrected_by<K: Copy>(
+  stretches: [Stretch],
+  pairs: [Pair<K>],
+  upstream: [Message],
+  downstream: [Message],
+  correction: DriftCorrection,
+) -> Bool {
+  any points: List<Point> {
+    is_plot_of(points, upstream, downstream, matches_of(pairs))
+      and are_stretches_of(stretches, points, correction)
+      and every at, point in points {
+        has_latency(point, pairs[at].latency_ns, stretches, correction.stretch_ns)
+      }
+  }
+}
+
+pub spec fn matches_of<K: Copy>(pairs: [Pair<K>]) -> [Match<K>] {
+  pairs.map(pair => Match { key: pair.key, upstream: pair.upstream, downstream: pair.downstream })
+}
+
+// Whether these are in order of time, each fits its own points, and just those that jump say so.
+pub spec fn are_stretches_of(
+  stretches: [Stretch],
+  points: [Point],
+  correction: DriftCorrection,
+) -> Bool {
+  length = correction.stretch_ns
+  (every stretch in stretches {
+    fits(
+      stretch,
+      points_in(points, stretch_of(stretch.earliest_ns, length), length),
+      correction.limit_ppb,
+    )
+  })
+    and are_in_order(stretches, length)
+    and reports_jumps(stretches, correction)
+}
+
+spec fn are_in_order(stretches: [Stretch], length: StretchLength) -> Bool {
+  every i in 0..stretches.size {
+    every j in 0..i {
+      stretch_of(stretches[j].earliest_ns, length) < stretch_of(stretches[i].earliest_ns, length)
+    }
+  }
+}
+
+// Whether this is the stretch of these points, apart from whether it jumps.
+pub spec fn fits(stretch: Stretch, points: [Point], limit_ppb: DriftLimit) -> Bool {
+  stretch.pair_count == points.size
+    and is_drift_of(stretch.drift_ppb, points, limit_ppb)
+    and (every point in points {
+      stretch.earliest_ns <= point.time_ns and latency_of(point, stretch) >= 0
+    })
+    and (any point in points { point.time_ns == stretch.earliest_ns })
+    and any point in points { latency_of(point, stretch) == 0 }
+}
+
+// Whether the point's stretch is listed, and gives it this latency.
+pub spec fn has_latency(
+  point: Point,
+  latency_ns: Int,
+  stretches: [Stretch],
+  length: StretchLength,
+) -> Bool {
+  any stretch in stretches {
+    stretch_of(stretch.earliest_ns, length) == stretch_of(point.time_ns, length)
+      and latency_ns == latency_of(point, stretch)
+  }
+}
+
+pub spec fn latency_of(point: Point, stretch: Stretch) -> Int {
+  point.difference_ns
+    - slide_of(point.time_ns - stretch.earliest_ns, stretch.drift_ppb)
+    - stretch.offset_ns
+}
+
+pub spec fn slide_of(elapsed_ns: Int, drift_ppb: Int) -> Int {
+  opaque
+
+  claim 0 <= elapsed_ns * drift_ppb - result * 1_000_000_000 < 1_000_000_000
+
+  exact = elapsed_ns * drift_ppb
+  if exact >= 0 { exact / 1_000_000_000 } else { -1 - (-1 - exact) / 1_000_000_000 }
+}
+
+spec fn reports_jumps(stretches: [Stretch], correction: DriftCorrection) -> Bool {
+  every at, stretch in stretches {
+    stretch.jumps
+      == (at > 0
+        and jumps_from(
+          stretches[at - 1].earliest_ns,
+          stretches[at - 1].offset_ns,
+          stretch.earliest_ns,
+          stretch.offset_ns,
+          correction,
+        ))
+  }
+}
+
+spec fn jumps_from(
+  earlier_ns: Int,
+  earlier_offset_ns: Int,
+  later_ns: Int,
+  later_offset_ns: Int,
+  correction: DriftCorrection,
+) -> Bool {
+  opaque
+
+  length = correction.stretch_ns
+  span_ns = (stretch_of(later_ns, length) + 1) * length - stretch_of(earlier_ns, length) * length
+  (later_offset_ns - earlier_offset_ns).abs() * 1_000_000_000 > span_ns * correction.limit_ppb
+}
