@@ -10,8 +10,8 @@ import ./drift {
 }
 import ./matching { Match }
 import ./offset {
-  Corrected, Pair, TimesTooFarApart, differences_of, is_out_of_range, time_difference,
-  too_far_apart,
+  Corrected, Pair, TimesTooFarApart, are_within_146_years, differences_of, is_out_of_range,
+  time_difference, too_far_apart,
 }
 
 // From a nanosecond to a day.
@@ -94,6 +94,21 @@ pub fn correct_by_stretch<K: Copy + Owned>(
     is_corrected_by(result.stretches, result.pairs, upstream, downstream, correction)
   }
 
+  claim if are_within_146_years(upstream + downstream) { succeeds }
+  claim if fails TimesTooFarApart(refused) {
+    is_over_146_years(time_difference(upstream, downstream, refused.upstream, refused.downstream))
+  }
+
+  claim if fails TimesTooFarApart(refused) {
+    if is_out_of_range(upstream, downstream, refused) {
+      any found in matches {
+        found.upstream == refused.upstream and found.downstream == refused.downstream
+      }
+    } else {
+      overflows_a_stretch(refused, upstream, downstream, matches, correction)
+    }
+  }
+
   var points = plot(upstream, downstream, matches)
   spec all = points
   points.sort_by_int(point => point.time_ns)
@@ -116,6 +131,9 @@ pub fn correct_by_stretch<K: Copy + Owned>(
     invariant reports_jumps(stretches, correction)
 
     proof run_has_own_points(runs, at, all, correction.stretch_ns)
+    proof run_is_short(runs, at, all, correction.stretch_ns)
+    proof overflow_is_in_stretch(run, all, upstream, downstream, matches, correction)
+    proof near_times_never_overflow(run, all, upstream, downstream, matches, correction)
     stretch = correct_stretch(run, matches, correction.limit_ppb, edit latencies)
     jumps = stretches.last() is some(previous) and is_jump(previous, stretch, correction)
     stretches.push(Stretch { ..stretch, jumps })
@@ -147,6 +165,8 @@ fn correct_stretch<K>(
     every b in run { a.at != b.at or a == b }
   }
 
+  proved require every point in run { point.time_ns - run[0].time_ns < 86_400_000_000_000 }
+
   claim if succeeds {
     fits(result, run, limit_ppb) and result.earliest_ns == run[0].time_ns
   }
@@ -159,8 +179,24 @@ fn correct_stretch<K>(
     latencies[at] == (old latencies)[at] or any point in run { point.at == at }
   }
 
+  claim if fails TimesTooFarApart(refused) {
+    any point in run {
+      matches[point.at].upstream == refused.upstream
+        and matches[point.at].downstream == refused.downstream
+        and overflows_among(point, run, limit_ppb)
+        and is_over_146_years(point.difference_ns)
+    }
+  }
+
   earliest_ns = run[0].time_ns
   drift_ppb = estimate_drift(run, limit_ppb)
+  prove every point in run {
+    slide_of(point.time_ns - earliest_ns, drift_ppb).abs() <= most_slide_ns
+  } by {
+    slide_is_small(point.time_ns - earliest_ns, drift_ppb)
+  }
+
+  proof overflow_is_among(run, drift_ppb, limit_ppb)
   fastest = run.min_by(point => less_slide(point, earliest_ns, drift_ppb)) else never
   offset_ns =
     Int.of(less_slide(fastest, earliest_ns, drift_ppb)) else fail too_far_apart(matches[fastest.at])

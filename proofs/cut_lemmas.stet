@@ -101,3 +101,13 @@ pub proof fn run_has_own_points(runs: [[Point]], at: Int, points: [Point], lengt
     }
   }
 }
+
+proof fn run_is_short(runs: [[Point]], at: Int, points: [Point], length: StretchLength) {
+  require are_runs_of(runs, points, length), 0 <= at < runs.size
+
+  claim every point in runs[at] { point.time_ns - runs[at][0].time_ns < length }
+
+  prove every point in runs[at] {
+    stretch_of(point.time_ns, length) == stretch_of(runs[at][0].time_ns, length)
+  }
+}

@@ -1,4 +1,5 @@
-// Why correcting each run, in its sorted order, corrects every point by its own stretch.
+// Why correcting each run, in its sorted order, corrects every point by its own stretch, and why
+// only a corrupt timestamp makes that overflow.
 
 part of stretches
 
@@ -63,4 +64,118 @@ proof fn fit_ignores_order(stretch: Stretch, a: [Point], b: [Point], limit_ppb: 
   prove every point in b { a.has(point) }
 
   drift_ignores_order(stretch.drift_ppb, a, b, limit_ppb)
+}
+
+proof fn overflow_ignores_order(a: [Point], b: [Point], limit_ppb: DriftLimit) {
+  require is_permutation(a, b)
+
+  claim every point in a {
+    if overflows_among(point, a, limit_ppb) { overflows_among(point, b, limit_ppb) }
+  }
+
+  prove every point in a { b.has(point) }
+  prove every point in b { a.has(point) }
+  prove every drift_ppb: Drift {
+    if is_drift_of(drift_ppb, a, limit_ppb) { is_drift_of(drift_ppb, b, limit_ppb) }
+  } by {
+    drift_ignores_order(drift_ppb, a, b, limit_ppb)
+  }
+}
+
+// A day at the largest drift.
+const most_slide_ns = 86_400_000_000
+
+proof fn slide_is_small(elapsed_ns: Int, drift_ppb: Drift) {
+  require 0 <= elapsed_ns < 86_400_000_000_000
+
+  claim slide_of(elapsed_ns, drift_ppb).abs() <= most_slide_ns
+}
+
+proof fn overflow_is_among(run: [Point], drift_ppb: Drift, limit_ppb: DriftLimit) {
+  require run.size > 0, is_in_time_order(run), is_drift_of(drift_ppb, run, limit_ppb)
+
+  claim every blamed in run {
+    every other in run {
+      if overflows_after_slide(blamed, other, run[0].time_ns, drift_ppb) {
+        overflows_among(blamed, run, limit_ppb)
+      }
+    }
+  }
+}
+
+proof fn overflow_is_in_stretch<K: Copy>(
+  run: [Point],
+  points: [Point],
+  upstream: [Message],
+  downstream: [Message],
+  matches: [Match<K>],
+  correction: DriftCorrection,
+) {
+  spec own = points_in(points, number_of(run, correction.stretch_ns), correction.stretch_ns)
+
+  require is_plot_of(points, upstream, downstream, matches),
+    is_permutation(run, own),
+    points.size <= 1 << 48
+
+  claim every point in run {
+    if overflows_among(point, run, correction.limit_ppb) {
+      matches.get(point.at) is some(found)
+        and overflows_a_stretch(
+          TimesTooFarApart { upstream: found.upstream, downstream: found.downstream },
+          upstream,
+          downstream,
+          matches,
+          correction,
+        )
+    }
+  }
+
+  overflow_ignores_order(run, own, correction.limit_ppb)
+  prove every point in run { own.has(point) }
+  prove every point in run {
+    points.get(point.at) == point
+      and stretch_of(point.time_ns, correction.stretch_ns) == number_of(run, correction.stretch_ns)
+  }
+}
+
+proof fn near_times_never_overflow<K: Copy>(
+  run: [Point],
+  points: [Point],
+  upstream: [Message],
+  downstream: [Message],
+  matches: [Match<K>],
+  correction: DriftCorrection,
+) {
+  require is_plot_of(points, upstream, downstream, matches), is_in_time_order(run)
+  require every found in matches {
+    found.upstream < upstream.size and found.downstream < downstream.size
+  }
+
+  require every point in run {
+    points.get(point.at) == point and point.time_ns - run[0].time_ns < correction.stretch_ns
+  }
+
+  claim if are_within_146_years(upstream + downstream) {
+    every point in run { not overflows_among(point, run, correction.limit_ppb) }
+  }
+
+  if not are_within_146_years(upstream + downstream) { return }
+  prove every a in run { a.difference_ns.abs() < 1 << 62 }
+  prove every a in run {
+    every b in run {
+      a.difference_ns - b.difference_ns < (1 << 62) + correction.stretch_ns
+    }
+  }
+
+  prove every drift_ppb: Drift {
+    every earliest in run {
+      every point in run {
+        if earliest.time_ns <= point.time_ns {
+          slide_of(point.time_ns - earliest.time_ns, drift_ppb).abs() <= most_slide_ns
+        }
+      }
+    }
+  } by {
+    slide_is_small(point.time_ns - earliest.time_ns, drift_ppb)
+  }
 }
