@@ -38,6 +38,7 @@ pub fn correct<K: Copy + Owned>(
 
   claim if succeeds { result.pairs.size == matches.size }
   claim if succeeds { (result.offset_ns is none) == matches.is_empty() }
+  claim if succeeds { result.stretches.is_empty() }
   claim if succeeds {
     every at, pair in result.pairs {
       identical(pair.key, matches[at].key)

@@ -7,16 +7,18 @@
 part proofs/stray_lemmas
 
 import ./feedlatency {
-  Channel, DuplicatePolicy, Message, MessageKey, Percent, Report, SequenceField, StrayLimit,
-  TimesTooFarApart, compare, sequence_number,
+  Channel, DriftCorrection, DuplicatePolicy, Message, MessageKey, Percent, Report, SequenceField,
+  StrayLimit, TimesTooFarApart, compare, sequence_number,
 }
 import ./matching { Match }
-import ./offset { are_within_146_years, is_146_years_apart, time_difference }
+import ./offset { are_within_146_years, time_difference }
 import ./rules {
-  are_candidates, is_corrected, is_justified, keeps_every_rule, shares_out, splits_by_channel,
+  are_candidates, is_corrected, is_far_apart, is_justified, keeps_every_rule, shares_out,
+  splits_by_channel,
 }
 import ./sequences { number_in }
 import ./strays { is_lower_median, those_judged, time_differences }
+import ./stretches { latencies_are_not_negative }
 
 // This has to return `compare`'s answer untouched. It's proved for each extractor that's passed
 // below.
@@ -26,6 +28,7 @@ fn proved_compare<Id: Key + Copy + Owned, E>(
   identify: readonly fn(Channel, [u8]) -> Id? fails E,
   duplicates: DuplicatePolicy,
   stray_limit_ns: StrayLimit?,
+  drift_correction: DriftCorrection?,
 ) -> Report<Id> fails TimesTooFarApart | E {
   spec upstream_keys = keys_of(upstream, identify)
   spec downstream_keys = keys_of(downstream, identify)
@@ -34,6 +37,7 @@ fn proved_compare<Id: Key + Copy + Owned, E>(
   claim if succeeds {
     keeps_every_rule(
       result, upstream, upstream_keys, downstream, downstream_keys, duplicates, stray_limit_ns,
+      drift_correction,
     )
   }
 
@@ -44,12 +48,13 @@ fn proved_compare<Id: Key + Copy + Owned, E>(
     fails TimesTooFarApart(refused)
       and is_justified(
         refused, upstream, upstream_keys, downstream, downstream_keys, duplicates, stray_limit_ns,
+        drift_correction,
       )
   }
 
   // A refusal never sends the user to two messages whose timestamps are sound.
   claim if is_readable and fails TimesTooFarApart(refused) {
-    is_146_years_apart(upstream, downstream, refused)
+    is_far_apart(refused, upstream, downstream, drift_correction)
   }
 
   // What would mislead a user, whatever the rules say: a figure that no message had, a key that the
@@ -70,20 +75,33 @@ fn proved_compare<Id: Key + Copy + Owned, E>(
   // What a stray limit mustn't do: count a message twice or call it lost, hide a slow pair, throw
   // out most of the feed, or let a few wrong pairs inflate the typical latency past the limit.
   claim if succeeds { lists_strays_once(result) }
-  claim if succeeds { hides_nothing_slow(result, upstream, downstream) }
-  claim if succeeds { keeps_most(result) }
+  claim if succeeds and drift_correction is none {
+    hides_nothing_slow(result, upstream, downstream)
+  }
 
-  claim if succeeds and stray_limit_ns is some(limit) { keeps_half_within(result, limit) }
+  claim if succeeds and drift_correction is none { keeps_most(result) }
+
+  claim if succeeds and drift_correction is none and stray_limit_ns is some(limit) {
+    keeps_half_within(result, limit)
+  }
 
   claim if succeeds and stray_limit_ns is none { result.strays.size == 0 }
 
-  report = compare(upstream, downstream, identify, duplicates, stray_limit_ns)
+  report = compare(upstream, downstream, identify, duplicates, stray_limit_ns, drift_correction)
+  prove every pair in report.pairs { pair.latency_ns >= 0 } by {
+    if drift_correction is some(correction) {
+      latencies_are_not_negative(report.stretches, report.pairs, upstream, downstream, correction)
+    }
+  }
+
   proof percentiles_come_from_pairs(report)
   proof no_key_is_dropped(
     report, upstream, upstream_keys, downstream, downstream_keys, duplicates, stray_limit_ns,
+    drift_correction,
   )
   proof strays_do_no_harm(
     report, upstream, upstream_keys, downstream, downstream_keys, duplicates, stray_limit_ns,
+    drift_correction,
   )
   report
 }
@@ -94,6 +112,7 @@ pub fn compare_by_sequence(
   fields: Map<Channel, SequenceField>,
   duplicates: DuplicatePolicy,
   stray_limit_ns: StrayLimit?,
+  drift_correction: DriftCorrection?,
 ) -> Report<u64> {
   claim if are_within_146_years(upstream + downstream) { succeeds }
 
@@ -114,6 +133,7 @@ pub fn compare_by_sequence(
     (channel, bytes) => sequence_number(fields, channel, bytes),
     duplicates,
     stray_limit_ns,
+    drift_correction,
   )
 }
 
@@ -128,6 +148,7 @@ pub fn compare_by_table(
   answers: Map<Channel, Map<List<u8>, Answer>>,
   duplicates: DuplicatePolicy,
   stray_limit_ns: StrayLimit?,
+  drift_correction: DriftCorrection?,
 ) -> Report<List<u8>> {
   proved_compare(
     upstream,
@@ -135,6 +156,7 @@ pub fn compare_by_table(
     (channel, bytes) => look_up(answers, channel, bytes),
     duplicates,
     stray_limit_ns,
+    drift_correction,
   )
 }
 

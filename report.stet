@@ -3,11 +3,11 @@
 
 import ./capture { Channel, Message, MessageKey, CaptureIndex, index_capture }
 import ./matching { DuplicatePolicy, Match, Unmatched, match_keys, unmatched_keys }
-import ./offset { Pair, TimesTooFarApart, are_within_146_years, correct, is_146_years_apart }
+import ./offset { Pair, TimesTooFarApart, are_within_146_years, correct }
 import ./percentiles { Latencies }
 import ./rules {
-  are_candidates, is_justified, keeps_every_rule, latencies_on, pairs_follow_candidates, shares_out,
-  splits_by_channel,
+  are_candidates, is_far_apart, is_justified, keeps_every_rule, latencies_on,
+  pairs_follow_candidates, shares_out, splits_by_channel,
 }
 import ./strays { StrayLimit, set_aside_strays }
 import ./stretches { DriftCorrection, Stretch, correct_by_stretch }
@@ -53,12 +53,14 @@ pub fn build_report<Id: Key + Copy + Owned>(
   claim if fails TimesTooFarApart(refused) {
     is_justified(
       refused, upstream, upstream_keys, downstream, downstream_keys, policy, stray_limit_ns,
-    ) and is_146_years_apart(upstream, downstream, refused)
+      drift_correction,
+    ) and is_far_apart(refused, upstream, downstream, drift_correction)
   }
 
   claim if succeeds {
     keeps_every_rule(
       result, upstream, upstream_keys, downstream, downstream_keys, policy, stray_limit_ns,
+      drift_correction,
     )
   }
 
@@ -89,6 +91,7 @@ pub fn build_report<Id: Key + Copy + Owned>(
 
   proof pairs_follow_candidates(
     report, all, upstream, upstream_keys, downstream, downstream_keys, policy, stray_limit_ns,
+    drift_correction,
   )
   report
 }

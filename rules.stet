@@ -3,10 +3,13 @@
 
 import ./capture { Channel, Message, MessageKey, in_order_of_appearance, is_earliest, positions_of }
 import ./matching { DuplicatePolicy, Match }
-import ./offset { Pair, TimesTooFarApart, is_out_of_range, overflows, time_difference }
+import ./offset {
+  Pair, TimesTooFarApart, is_146_years_apart, is_out_of_range, overflows, time_difference,
+}
 import ./percentiles { Latencies }
 import ./report { Report, Side }
 import ./strays { StrayLimit, those_judged }
+import ./stretches { DriftCorrection, is_corrected_by, is_over_146_years, overflows_a_stretch }
 
 // Whether this is the report on two captures whose messages have these keys.
 pub spec fn keeps_every_rule<Id: Key + Copy>(
@@ -17,6 +20,7 @@ pub spec fn keeps_every_rule<Id: Key + Copy>(
   downstream_keys: [MessageKey<Id>?],
   policy: DuplicatePolicy,
   limit_ns: StrayLimit?,
+  correction: DriftCorrection?,
 ) -> Bool {
   uses_no_message_twice(report.pairs)
     and (every pair in report.pairs {
@@ -26,10 +30,14 @@ pub spec fn keeps_every_rule<Id: Key + Copy>(
     })
     and (any candidates: List<Match<MessageKey<Id>>> {
       are_candidates(candidates, upstream, upstream_keys, downstream, downstream_keys, policy)
-        and shares_out(report, candidates, upstream, downstream, limit_ns)
+        and shares_out(report, candidates, upstream, downstream, limit_ns, correction)
     })
     and in_order_of_appearance(report.pairs.map(pair => pair.key), upstream_keys)
-    and is_corrected(report, upstream, downstream)
+    and (if correction is some(asked) {
+      is_corrected_for_drift(report, upstream, downstream, asked)
+    } else {
+      is_corrected(report, upstream, downstream) and report.stretches.size == 0
+    })
     and splits_by_channel(report.channels, report.pairs)
     and describes(report.upstream, upstream, upstream_keys, downstream_keys)
     and describes(report.downstream, downstream, downstream_keys, upstream_keys)
@@ -45,9 +53,10 @@ pub proof fn pairs_follow_candidates<Id: Key + Copy>(
   downstream_keys: [MessageKey<Id>?],
   policy: DuplicatePolicy,
   limit_ns: StrayLimit?,
+  correction: DriftCorrection?,
 ) {
   require are_candidates(candidates, upstream, upstream_keys, downstream, downstream_keys, policy)
-  require shares_out(report, candidates, upstream, downstream, limit_ns)
+  require shares_out(report, candidates, upstream, downstream, limit_ns, correction)
 
   claim every pair in report.pairs {
     is_earliest(upstream, upstream_keys, pair.key, pair.upstream)
@@ -88,9 +97,13 @@ pub spec fn shares_out<Id: Key + Copy>(
   upstream: [Message],
   downstream: [Message],
   limit_ns: StrayLimit?,
+  correction: DriftCorrection?,
 ) -> Bool {
-  kept = those_judged(false, upstream, downstream, candidates, limit_ns)
-  identical(report.strays, those_judged(true, upstream, downstream, candidates, limit_ns))
+  kept = those_judged(false, upstream, downstream, candidates, limit_ns, correction?.stretch_ns)
+  identical(
+    report.strays,
+    those_judged(true, upstream, downstream, candidates, limit_ns, correction?.stretch_ns),
+  )
     and report.pairs.size == kept.size
     and every at, pair in report.pairs {
       identical(pair.key, kept[at].key)
@@ -138,6 +151,17 @@ pub spec fn is_corrected<Id: Key + Copy>(
       and pair.latency_ns + offset
         == time_difference(upstream, downstream, pair.upstream, pair.downstream)
   }) and any pair in report.pairs { pair.latency_ns == 0 }
+}
+
+// Whether each latency is corrected by its own stretch, and the report's offset is the first one's.
+pub spec fn is_corrected_for_drift<Id: Key + Copy>(
+  report: Report<Id>,
+  upstream: [Message],
+  downstream: [Message],
+  correction: DriftCorrection,
+) -> Bool {
+  is_corrected_by(report.stretches, report.pairs, upstream, downstream, correction)
+    and report.offset_ns == report.stretches.first()?.offset_ns
 }
 
 pub spec fn latencies_on<Id: Copy>(pairs: [Pair<MessageKey<Id>>], channel: Channel) -> [Int] {
@@ -191,10 +215,11 @@ pub spec fn is_justified<K: Key + Copy>(
   downstream_keys: [K?],
   policy: DuplicatePolicy,
   limit_ns: StrayLimit?,
+  correction: DriftCorrection?,
 ) -> Bool {
   any candidates: List<Match<K>> {
     are_candidates(candidates, upstream, upstream_keys, downstream, downstream_keys, policy)
-      and is_to_blame(refused, candidates, upstream, downstream, limit_ns)
+      and is_to_blame(refused, candidates, upstream, downstream, limit_ns, correction)
   }
 }
 
@@ -204,12 +229,28 @@ pub spec fn is_to_blame<K: Key + Copy>(
   upstream: [Message],
   downstream: [Message],
   limit_ns: StrayLimit?,
+  correction: DriftCorrection?,
 ) -> Bool {
   if is_out_of_range(upstream, downstream, refused) { return names_one_of(refused, candidates) }
-  kept = those_judged(false, upstream, downstream, candidates, limit_ns)
+  kept = those_judged(false, upstream, downstream, candidates, limit_ns, correction?.stretch_ns)
+  if correction is some(asked) {
+    return overflows_a_stretch(refused, upstream, downstream, kept, asked)
+  }
+
   names_one_of(refused, kept) and any other in kept {
     overflows(upstream, downstream, refused, other.upstream, other.downstream)
   }
+}
+
+// Whether the refused candidate's own timestamps are over 146 years apart.
+pub spec fn is_far_apart(
+  refused: TimesTooFarApart,
+  upstream: [Message],
+  downstream: [Message],
+  correction: DriftCorrection?,
+) -> Bool {
+  is_over_146_years(time_difference(upstream, downstream, refused.upstream, refused.downstream))
+    and (correction is not none or is_146_years_apart(upstream, downstream, refused))
 }
 
 spec fn names_one_of<K: Copy>(refused: TimesTooFarApart, matches: [Match<K>]) -> Bool {

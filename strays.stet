@@ -1,10 +1,15 @@
 // Sets aside the matches that are too fast to be believed, before one of them can set the offset.
 
+part proofs/median_lemmas
+
 import ./capture { Message }
 import ./drift { Point }
 import ./matching { Match }
 import ./offset { TimesTooFarApart, differences_of, is_out_of_range, time_difference }
-import ./stretches { StretchLength, cut, plot, stretch_number }
+import ./stretches {
+  StretchLength, are_runs_of, cut, every_point_has_a_run, is_plot_of, number_of, plot, points_in,
+  run_has_own_points, runs_ignore_order, stretch_number, stretch_of, time_of,
+}
 
 // How many nanoseconds a match's time difference may be below the typical one.
 pub type StrayLimit = Int where 0 <= it
@@ -34,6 +39,61 @@ pub spec fn time_differences<K: Copy>(
   matches.map(found => time_difference(upstream, downstream, found.upstream, found.downstream))
 }
 
+// Whether this is the lowest of the medians of three lists, skipping any that's empty.
+pub spec fn is_lowest_median(typical: Int, before: [Int], own: [Int], after: [Int]) -> Bool {
+  (is_median_in(typical, before) or is_median_in(typical, own) or is_median_in(typical, after))
+    and has_no_median_below(typical, before)
+    and has_no_median_below(typical, own)
+    and has_no_median_below(typical, after)
+}
+
+spec fn is_median_in(median: Int, values: [Int]) -> Bool {
+  values.has(median) and is_lower_median(median, values)
+}
+
+spec fn has_no_median_below(least: Int, values: [Int]) -> Bool {
+  every value in values {
+    if is_lower_median(value, values) { least <= value }
+  }
+}
+
+// The time differences of the candidates in the stretch that has this number.
+pub spec fn differences_in<K: Copy>(
+  number: Int,
+  upstream: [Message],
+  downstream: [Message],
+  candidates: [Match<K>],
+  length: StretchLength,
+) -> [Int] {
+  time_differences(
+    upstream,
+    downstream,
+    candidates.filter(found => stretch_of(time_of(upstream, found.upstream), length) == number),
+  )
+}
+
+// Whether one of the candidates is a stray, with stretches or without.
+pub spec fn is_set_aside<K: Copy>(
+  found: Match<K>,
+  upstream: [Message],
+  downstream: [Message],
+  candidates: [Match<K>],
+  limit_ns: StrayLimit?,
+  stretch_ns: StretchLength?,
+) -> Bool {
+  difference = time_difference(upstream, downstream, found.upstream, found.downstream)
+  length = stretch_ns
+    else return is_stray(difference, time_differences(upstream, downstream, candidates), limit_ns)
+  limit = limit_ns else return false
+  number = stretch_of(time_of(upstream, found.upstream), length)
+  before = differences_in(number - 1, upstream, downstream, candidates, length)
+  own = differences_in(number, upstream, downstream, candidates, length)
+  after = differences_in(number + 1, upstream, downstream, candidates, length)
+  any typical in before + own + after {
+    is_lowest_median(typical, before, own, after) and typical - difference > limit
+  }
+}
+
 // The candidates that are strays, or with `false`, those that aren't.
 pub spec fn those_judged<K: Copy>(
   are_strays: Bool,
@@ -41,14 +101,11 @@ pub spec fn those_judged<K: Copy>(
   downstream: [Message],
   candidates: [Match<K>],
   limit_ns: StrayLimit?,
+  stretch_ns: StretchLength?,
 ) -> [Match<K>] {
-  differences = time_differences(upstream, downstream, candidates)
   candidates.filter(
-    found => are_strays == is_stray(
-      time_difference(upstream, downstream, found.upstream, found.downstream),
-      differences,
-      limit_ns,
-    )
+    found => are_strays
+      == is_set_aside(found, upstream, downstream, candidates, limit_ns, stretch_ns)
   )
 }
 
@@ -65,11 +122,17 @@ pub fn set_aside_strays<K: Copy + Owned>(
   }
 
   claim if succeeds {
-    identical(result.strays, those_judged(true, upstream, downstream, old candidates, limit_ns))
+    identical(
+      result.strays,
+      those_judged(true, upstream, downstream, old candidates, limit_ns, stretch_ns),
+    )
   }
 
   claim if succeeds {
-    identical(result.kept, those_judged(false, upstream, downstream, old candidates, limit_ns))
+    identical(
+      result.kept,
+      those_judged(false, upstream, downstream, old candidates, limit_ns, stretch_ns),
+    )
   }
 
   claim if fails TimesTooFarApart(refused) {
@@ -78,17 +141,45 @@ pub fn set_aside_strays<K: Copy + Owned>(
     }
   }
 
+  spec all = candidates
   limit = limit_ns else return Sifted { kept: candidates, strays: [] }
   differences = differences_of(upstream, downstream, candidates)
   typicals = if stretch_ns is some(length) {
-    typicals_by_stretch(plot(upstream, downstream, candidates), length)
+    points = plot(upstream, downstream, candidates)
+    proof typicals_decide_strays(points, upstream, downstream, all, limit, length)
+    typicals_by_stretch(points, length)
   } else {
     median = lower_median(differences) else return Sifted { kept: [], strays: [] }
+    prove differences == time_differences(upstream, downstream, all)
+
+    // There's only one lower median, so `is_stray` can mean no other.
+    prove every other in differences {
+      if is_lower_median(other, differences) { other == median }
+    }
+
     List.filled(differences.size, median)
+  }
+
+  prove every at, found in all {
+    is_set_aside(found, upstream, downstream, all, limit_ns, stretch_ns)
+      == (typicals[at] - differences[at] > limit)
   }
 
   var kept = List<Match<K>>(), strays = List<Match<K>>()
   for at, found in take candidates {
+    invariant identical(
+      strays,
+      all[..at].filter(
+        done => true == is_set_aside(done, upstream, downstream, all, limit_ns, stretch_ns)
+      ),
+    )
+    invariant identical(
+      kept,
+      all[..at].filter(
+        done => false == is_set_aside(done, upstream, downstream, all, limit_ns, stretch_ns)
+      ),
+    )
+
     // This can be below the smallest Int.
     least_believable = i128(typicals[at]) - limit
     if differences[at] < least_believable { strays.push(found) } else { kept.push(found) }
@@ -101,28 +192,50 @@ pub fn set_aside_strays<K: Copy + Owned>(
 // and the two that touch it. A burst of slow pairs can fill most of one stretch, and the sound
 // pairs there mustn't be judged by it.
 fn typicals_by_stretch(take points: List<Point>, length: StretchLength) -> List<Int> {
-  proved require every point in points { point.at < points.size }
+  proved require every at, point in points { point.at == at }
 
+  claim result.size == (old points).size
+  claim every at, point in old points {
+    is_typical_of(result[at], stretch_of(point.time_ns, length), old points, length)
+  }
+
+  spec all = points
   points.sort_by_int(point => point.time_ns)
   runs = cut(points, length)
+  proof runs_ignore_order(runs, points, all, length)
   medians = runs.map(run => lower_median(run.map(point => point.difference_ns)) else never)
+  prove every at, run in runs {
+    is_median_in(medians[at], run.map(point => point.difference_ns))
+  }
+
   var typicals = List.filled(points.size, 0)
   for at, run in runs {
+    invariant typicals.size == all.size
+    invariant every i in 0..at {
+      every point in runs[i] {
+        typicals.get(point.at) is some(done)
+          and is_typical_of(done, number_of(runs[i], length), all, length)
+      }
+    }
+
     var typical = medians[at]
     if at > 0 and touches(runs[at - 1], run, length) { typical = min(typical, medians[at - 1]) }
     if at + 1 < runs.size and touches(run, runs[at + 1], length) {
       typical = min(typical, medians[at + 1])
     }
 
+    proof neighbors_give_typical(typical, runs, medians, at, all, length)
+    proof run_has_own_points(runs, at, all, length)
     for point in run { typicals[point.at] = typical }
   }
 
+  proof every_point_has_a_run(runs, all, length)
   typicals
 }
 
 // Whether the later run's stretch starts where the earlier one's ends.
 fn touches(earlier: [Point], later: [Point], length: StretchLength) -> Bool {
-  proved require not earlier.is_empty(), not later.is_empty()
+  require not earlier.is_empty(), not later.is_empty()
 
   i128(stretch_number(earlier[0].time_ns, length)) + 1 == stretch_number(later[0].time_ns, length)
 }

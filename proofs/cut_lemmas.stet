@@ -111,3 +111,17 @@ proof fn run_is_short(runs: [[Point]], at: Int, points: [Point], length: Stretch
     stretch_of(point.time_ns, length) == stretch_of(runs[at][0].time_ns, length)
   }
 }
+
+pub proof fn every_point_has_a_run(runs: [[Point]], points: [Point], length: StretchLength) {
+  require are_runs_of(runs, points, length)
+
+  claim every point in points {
+    any run in runs {
+      run.has(point) and number_of(run, length) == stretch_of(point.time_ns, length)
+    }
+  }
+
+  prove every point in points {
+    points_in(points, stretch_of(point.time_ns, length), length).has(point)
+  }
+}

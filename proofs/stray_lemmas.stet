@@ -10,15 +10,16 @@ proof fn no_key_is_dropped<Id: Key + Copy>(
   downstream_keys: [MessageKey<Id>?],
   policy: DuplicatePolicy,
   limit_ns: StrayLimit?,
+  correction: DriftCorrection?,
 ) {
   require keeps_every_rule(
-    report, upstream, upstream_keys, downstream, downstream_keys, policy, limit_ns,
+    report, upstream, upstream_keys, downstream, downstream_keys, policy, limit_ns, correction,
   )
 
   claim mentions_all(report, upstream_keys) and mentions_all(report, downstream_keys)
 
   prove every candidates: List<Match<MessageKey<Id>>> {
-    if shares_out(report, candidates, upstream, downstream, limit_ns) {
+    if shares_out(report, candidates, upstream, downstream, limit_ns, correction) {
       every found in candidates {
         report.pairs.any(pair => pair.key == found.key)
           or report.strays.any(stray => stray.key == found.key)
@@ -35,20 +36,27 @@ proof fn strays_do_no_harm<Id: Key + Copy>(
   downstream_keys: [MessageKey<Id>?],
   policy: DuplicatePolicy,
   limit_ns: StrayLimit?,
+  correction: DriftCorrection?,
 ) {
   require keeps_every_rule(
-    report, upstream, upstream_keys, downstream, downstream_keys, policy, limit_ns,
+    report, upstream, upstream_keys, downstream, downstream_keys, policy, limit_ns, correction,
   )
 
-  claim lists_strays_once(report) and keeps_most(report)
-  claim if limit_ns is some(limit) { keeps_half_within(report, limit) }
+  claim lists_strays_once(report)
+  claim if correction is none {
+    keeps_most(report) and hides_nothing_slow(report, upstream, downstream)
+  }
+
+  claim if correction is none and limit_ns is some(limit) { keeps_half_within(report, limit) }
 
   prove every candidates: List<Match<MessageKey<Id>>> {
     if are_candidates(candidates, upstream, upstream_keys, downstream, downstream_keys, policy)
-        and shares_out(report, candidates, upstream, downstream, limit_ns) {
+        and shares_out(report, candidates, upstream, downstream, limit_ns, correction) {
       lists_strays_once(report)
-        and keeps_most(report)
-        and if limit_ns is some(limit) { keeps_half_within(report, limit) }
+        and (if correction is none {
+          keeps_most(report) and hides_nothing_slow(report, upstream, downstream)
+        })
+        and if correction is none and limit_ns is some(limit) { keeps_half_within(report, limit) }
     }
   } by {
     prove every i, a in candidates {
@@ -73,7 +81,7 @@ proof fn strays_do_no_harm<Id: Key + Copy>(
     }
 
     differences = time_differences(upstream, downstream, candidates)
-    if limit_ns is some(limit) and candidates.size > 0 {
+    if correction is none and limit_ns is some(limit) and candidates.size > 0 {
       median_exists(differences)
       if differences.first_where(typical => is_lower_median(typical, differences))
           is some(typical) {
@@ -114,7 +122,7 @@ proof fn counts_around_median<Id: Key + Copy>(
 ) {
   spec differences = time_differences(upstream, downstream, candidates)
 
-  require shares_out(report, candidates, upstream, downstream, limit)
+  require shares_out(report, candidates, upstream, downstream, limit, none)
   require is_corrected(report, upstream, downstream)
   require differences.has(typical), is_lower_median(typical, differences)
 
@@ -124,7 +132,7 @@ proof fn counts_around_median<Id: Key + Copy>(
     if is_lower_median(other, differences) { other == typical }
   }
 
-  kept = those_judged(false, upstream, downstream, candidates, limit)
+  kept = those_judged(false, upstream, downstream, candidates, limit, none)
   prove report.strays.size <= differences.count(difference => difference < typical)
 
   prove report.pairs.count(pair => pair.latency_ns > limit) <= kept.count(

@@ -179,3 +179,15 @@ proof fn near_times_never_overflow<K: Copy>(
     slide_is_small(point.time_ns - earliest.time_ns, drift_ppb)
   }
 }
+
+pub proof fn latencies_are_not_negative<K: Copy>(
+  stretches: [Stretch],
+  pairs: [Pair<K>],
+  upstream: [Message],
+  downstream: [Message],
+  correction: DriftCorrection,
+) {
+  require is_corrected_by(stretches, pairs, upstream, downstream, correction)
+
+  claim every pair in pairs { pair.latency_ns >= 0 }
+}
