@@ -4,8 +4,9 @@
 // The claims aren't on `compare` itself, because the prover then refuses to use any claim to show
 // that the package can't panic.
 
-part proofs/stray_lemmas
+part proofs/drift_harm_lemmas, proofs/stray_lemmas
 
+import ./drift { Point }
 import ./feedlatency {
   Channel, DriftCorrection, DuplicatePolicy, Message, MessageKey, Percent, Report, SequenceField,
   StrayLimit, TimesTooFarApart, compare, sequence_number,
@@ -17,8 +18,13 @@ import ./rules {
   splits_by_channel,
 }
 import ./sequences { number_in }
-import ./strays { is_lower_median, those_judged, time_differences }
-import ./stretches { latencies_are_not_negative }
+import ./strays {
+  differences_in, is_lowest_median, is_set_aside, is_lower_median, those_judged, time_differences,
+}
+import ./stretches {
+  are_stretches_of, has_latency, is_corrected_by, is_plot_of, latencies_are_not_negative,
+  latency_of, matches_of, points_in, slide_of, stretch_of, time_of, StretchLength, Stretch,
+}
 
 // This has to return `compare`'s answer untouched. It's proved for each extractor that's passed
 // below.
@@ -87,6 +93,20 @@ fn proved_compare<Id: Key + Copy + Owned, E>(
 
   claim if succeeds and stray_limit_ns is none { result.strays.size == 0 }
 
+  // What drift correction mustn't do: take out more than the clocks could have drifted, inflate a
+  // whole stretch's latencies, or set aside a stretch's slow pairs or most of its pairs.
+  claim if succeeds and drift_correction is some(correction) {
+    removes_only_drift(result, upstream, downstream, correction)
+  }
+
+  claim if succeeds and drift_correction is some(correction) {
+    has_zero_in_each_stretch(result, upstream, correction.stretch_ns)
+  }
+
+  claim if succeeds and drift_correction is some(correction) {
+    spares_each_stretch(result, upstream, downstream, correction.stretch_ns)
+  }
+
   report = compare(upstream, downstream, identify, duplicates, stray_limit_ns, drift_correction)
   prove every pair in report.pairs { pair.latency_ns >= 0 } by {
     if drift_correction is some(correction) {
@@ -100,6 +120,10 @@ fn proved_compare<Id: Key + Copy + Owned, E>(
     drift_correction,
   )
   proof strays_do_no_harm(
+    report, upstream, upstream_keys, downstream, downstream_keys, duplicates, stray_limit_ns,
+    drift_correction,
+  )
+  proof drift_correction_does_no_harm(
     report, upstream, upstream_keys, downstream, downstream_keys, duplicates, stray_limit_ns,
     drift_correction,
   )
@@ -258,4 +282,73 @@ spec fn keeps_most<Id: Key + Copy>(report: Report<Id>) -> Bool {
 // Whether no more than half of the candidates are given a latency over the limit.
 spec fn keeps_half_within<Id: Key + Copy>(report: Report<Id>, limit: Int) -> Bool {
   2 * report.pairs.count(pair => pair.latency_ns > limit) <= report.pairs.size + report.strays.size
+}
+
+// The number of the stretch that holds an upstream message.
+spec fn stretch_at(upstream: [Message], at: Int, length: StretchLength) -> Int {
+  stretch_of(time_of(upstream, at), length)
+}
+
+// Whether the amounts taken off two pairs of one stretch differ by at most the drift limit times
+// the time between them, rounded up.
+spec fn removes_only_drift<Id: Key + Copy>(
+  report: Report<Id>,
+  upstream: [Message],
+  downstream: [Message],
+  correction: DriftCorrection,
+) -> Bool {
+  length = correction.stretch_ns
+  every a in report.pairs {
+    every b in report.pairs {
+      if stretch_at(upstream, a.upstream, length) == stretch_at(upstream, b.upstream, length) {
+        could_have_drifted(
+          (time_difference(upstream, downstream, a.upstream, a.downstream) - a.latency_ns)
+            - (time_difference(upstream, downstream, b.upstream, b.downstream) - b.latency_ns),
+          time_of(upstream, a.upstream) - time_of(upstream, b.upstream),
+          correction.limit_ppb,
+        )
+      }
+    }
+  }
+}
+
+spec fn could_have_drifted(amount_ns: Int, elapsed_ns: Int, limit_ppb: Int) -> Bool {
+  opaque
+
+  (amount_ns.abs() - 1) * 1_000_000_000 < limit_ppb * elapsed_ns.abs()
+}
+
+// Whether every pair shares its stretch with one whose latency is 0.
+spec fn has_zero_in_each_stretch<Id: Key + Copy>(
+  report: Report<Id>,
+  upstream: [Message],
+  length: StretchLength,
+) -> Bool {
+  every pair in report.pairs {
+    any fastest in report.pairs {
+      fastest.latency_ns == 0
+        and stretch_at(upstream, fastest.upstream, length)
+          == stretch_at(upstream, pair.upstream, length)
+    }
+  }
+}
+
+// Whether every stray is faster than every pair of its stretch, which has more pairs than strays.
+spec fn spares_each_stretch<Id: Key + Copy>(
+  report: Report<Id>,
+  upstream: [Message],
+  downstream: [Message],
+  length: StretchLength,
+) -> Bool {
+  every stray in report.strays {
+    number = stretch_at(upstream, stray.upstream, length)
+    (every pair in report.pairs {
+      if stretch_at(upstream, pair.upstream, length) == number {
+        time_difference(upstream, downstream, stray.upstream, stray.downstream)
+          < time_difference(upstream, downstream, pair.upstream, pair.downstream)
+      }
+    })
+      and report.strays.count(other => stretch_at(upstream, other.upstream, length) == number)
+        < report.pairs.count(pair => stretch_at(upstream, pair.upstream, length) == number)
+  }
 }

@@ -1,0 +1,188 @@
+// Why the rules leave no room for the harms that proved.stet says drift correction never does.
+
+part of proved
+
+proof fn drift_correction_does_no_harm<Id: Key + Copy>(
+  report: Report<Id>,
+  upstream: [Message],
+  upstream_keys: [MessageKey<Id>?],
+  downstream: [Message],
+  downstream_keys: [MessageKey<Id>?],
+  policy: DuplicatePolicy,
+  limit_ns: StrayLimit?,
+  correction: DriftCorrection?,
+) {
+  require keeps_every_rule(
+    report, upstream, upstream_keys, downstream, downstream_keys, policy, limit_ns, correction,
+  )
+
+  claim if correction is some(asked) {
+    removes_only_drift(report, upstream, downstream, asked)
+      and has_zero_in_each_stretch(report, upstream, asked.stretch_ns)
+      and spares_each_stretch(report, upstream, downstream, asked.stretch_ns)
+  }
+
+  asked = correction else return
+  prove every points: List<Point> {
+    if is_plot_of(points, upstream, downstream, matches_of(report.pairs))
+        and are_stretches_of(report.stretches, points, asked)
+        and (every at, point in points {
+          has_latency(point, report.pairs[at].latency_ns, report.stretches, asked.stretch_ns)
+        }) {
+      removes_only_drift(report, upstream, downstream, asked)
+        and has_zero_in_each_stretch(report, upstream, asked.stretch_ns)
+    }
+  } by {
+    stretches_do_no_harm(report, points, upstream, downstream, asked)
+  }
+
+  prove every candidates: List<Match<MessageKey<Id>>> {
+    if shares_out(report, candidates, upstream, downstream, limit_ns, correction) {
+      spares_each_stretch(report, upstream, downstream, asked.stretch_ns)
+    }
+  } by {
+    if limit_ns is some(limit) {
+      strays_spare_stretches(report, candidates, upstream, downstream, limit, asked)
+    }
+  }
+}
+
+proof fn stretches_do_no_harm<Id: Key + Copy>(
+  report: Report<Id>,
+  points: [Point],
+  upstream: [Message],
+  downstream: [Message],
+  correction: DriftCorrection,
+) {
+  spec length = correction.stretch_ns
+
+  require is_plot_of(points, upstream, downstream, matches_of(report.pairs))
+  require are_stretches_of(report.stretches, points, correction)
+  require every at, point in points {
+    has_latency(point, report.pairs[at].latency_ns, report.stretches, length)
+  }
+
+  claim removes_only_drift(report, upstream, downstream, correction)
+  claim has_zero_in_each_stretch(report, upstream, length)
+
+  prove every stretch in report.stretches {
+    every at, point in points {
+      if stretch_of(point.time_ns, length) == stretch_of(stretch.earliest_ns, length) {
+        report.pairs[at].latency_ns == latency_of(point, stretch)
+      }
+    }
+  }
+
+  prove every stretch in report.stretches {
+    every a in points {
+      every b in points {
+        could_have_drifted(
+          slide_of(a.time_ns - stretch.earliest_ns, stretch.drift_ppb)
+            - slide_of(b.time_ns - stretch.earliest_ns, stretch.drift_ppb),
+          a.time_ns - b.time_ns,
+          correction.limit_ppb,
+        )
+      }
+    }
+  } by {
+    slides_keep_to_limit(
+      a.time_ns - stretch.earliest_ns,
+      b.time_ns - stretch.earliest_ns,
+      stretch.drift_ppb,
+      correction.limit_ppb,
+    )
+  }
+
+  prove every stretch in report.stretches {
+    any at, point in points {
+      stretch_of(point.time_ns, length) == stretch_of(stretch.earliest_ns, length)
+        and report.pairs[at].latency_ns == 0
+    }
+  } by {
+    own = points_in(points, stretch_of(stretch.earliest_ns, length), length)
+    if own.first_where(point => latency_of(point, stretch) == 0) is some(fastest) {
+      prove points.has(fastest)
+      prove points[fastest.at] == fastest and report.pairs[fastest.at].latency_ns == 0
+    }
+  }
+
+  prove every at, pair in report.pairs {
+    points[at].time_ns == time_of(upstream, pair.upstream)
+      and points[at].difference_ns
+        == time_difference(upstream, downstream, pair.upstream, pair.downstream)
+  }
+}
+
+proof fn slides_keep_to_limit(a: Int, b: Int, drift_ppb: Int, limit_ppb: Int) {
+  require drift_ppb.abs() <= limit_ppb
+
+  claim could_have_drifted(slide_of(a, drift_ppb) - slide_of(b, drift_ppb), a - b, limit_ppb)
+
+  prove (a * drift_ppb - b * drift_ppb).abs() <= limit_ppb * (a - b).abs()
+}
+
+proof fn strays_spare_stretches<Id: Key + Copy>(
+  report: Report<Id>,
+  candidates: [Match<MessageKey<Id>>],
+  upstream: [Message],
+  downstream: [Message],
+  limit: StrayLimit,
+  correction: DriftCorrection,
+) {
+  spec length = correction.stretch_ns
+
+  require shares_out(report, candidates, upstream, downstream, limit, correction)
+
+  claim spares_each_stretch(report, upstream, downstream, length)
+
+  kept = those_judged(false, upstream, downstream, candidates, limit, length)
+  prove every stray in report.strays {
+    number = stretch_at(upstream, stray.upstream, length)
+    report.strays.count(other => stretch_at(upstream, other.upstream, length) == number)
+      < report.pairs.count(pair => stretch_at(upstream, pair.upstream, length) == number)
+  } by {
+    number = stretch_at(upstream, stray.upstream, length)
+    own = differences_in(number, upstream, downstream, candidates, length)
+    prove candidates.has(stray)
+    prove own.size > 0
+    median_exists(own)
+    if own.first_where(median => is_lower_median(median, own)) is some(median) {
+      strays_are_below_median(median, number, candidates, upstream, downstream, limit, length)
+    }
+
+    prove report.pairs.count(pair => stretch_at(upstream, pair.upstream, length) == number)
+      == kept.count(found => stretch_at(upstream, found.upstream, length) == number)
+  }
+}
+
+proof fn strays_are_below_median<K: Copy>(
+  median: Int,
+  number: Int,
+  candidates: [Match<K>],
+  upstream: [Message],
+  downstream: [Message],
+  limit: StrayLimit,
+  length: StretchLength,
+) {
+  spec own = differences_in(number, upstream, downstream, candidates, length)
+  spec strays = those_judged(true, upstream, downstream, candidates, limit, length)
+  spec kept = those_judged(false, upstream, downstream, candidates, limit, length)
+
+  require own.has(median), is_lower_median(median, own)
+
+  claim strays.count(found => stretch_at(upstream, found.upstream, length) == number)
+    < kept.count(found => stretch_at(upstream, found.upstream, length) == number)
+
+  prove every found in candidates {
+    if stretch_at(upstream, found.upstream, length) == number
+        and is_set_aside(found, upstream, downstream, candidates, limit, length) {
+      time_difference(upstream, downstream, found.upstream, found.downstream) < median
+    }
+  }
+
+  prove strays.count(found => stretch_at(upstream, found.upstream, length) == number)
+    <= own.count(difference => difference < median)
+  prove strays.count(found => stretch_at(upstream, found.upstream, length) == number)
+      + kept.count(found => stretch_at(upstream, found.upstream, length) == number)
+    == own.size
+}
