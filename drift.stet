@@ -63,6 +63,8 @@ pub fn estimate_drift(points: [Point], limit_ppb: DriftLimit) -> Drift {
   var low: Drift = -limit_ppb, high: Drift = limit_ppb
   while low < high {
     invariant -limit_ppb <= low <= high <= limit_ppb
+
+    // The best slope is neither below `low` nor above `high`.
     invariant low == -limit_ppb or should_rise(low - 1, points, earliest_ns, latest_ns)
     invariant high == limit_ppb or not should_rise(high, points, earliest_ns, latest_ns)
 

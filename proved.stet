@@ -18,12 +18,10 @@ import ./rules {
   splits_by_channel,
 }
 import ./sequences { number_in }
-import ./strays {
-  differences_in, is_lowest_median, is_set_aside, is_lower_median, those_judged, time_differences,
-}
+import ./strays { differences_in, is_lower_median, is_set_aside, those_judged, time_differences }
 import ./stretches {
-  are_stretches_of, has_latency, is_corrected_by, is_plot_of, latencies_are_not_negative,
-  latency_of, matches_of, points_in, slide_of, stretch_of, time_of, StretchLength, Stretch,
+  StretchLength, are_stretches_of, has_latency, is_plot_of, latencies_are_not_negative, latency_of,
+  matches_of, points_in, slide_of, stretch_of, time_of,
 }
 
 // This has to return `compare`'s answer untouched. It's proved for each extractor that's passed

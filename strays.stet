@@ -8,7 +8,7 @@ import ./matching { Match }
 import ./offset { TimesTooFarApart, differences_of, is_out_of_range, time_difference }
 import ./stretches {
   StretchLength, are_runs_of, cut, every_point_has_a_run, is_plot_of, number_of, plot, points_in,
-  run_has_own_points, runs_ignore_order, stretch_number, stretch_of, time_of,
+  run_has_own_points, stretch_number, stretch_of, time_of,
 }
 
 // How many nanoseconds a match's time difference may be below the typical one.
@@ -169,14 +169,12 @@ pub fn set_aside_strays<K: Copy + Owned>(
   for at, found in take candidates {
     invariant identical(
       strays,
-      all[..at].filter(
-        done => true == is_set_aside(done, upstream, downstream, all, limit_ns, stretch_ns)
-      ),
+      all[..at].filter(done => is_set_aside(done, upstream, downstream, all, limit_ns, stretch_ns)),
     )
     invariant identical(
       kept,
       all[..at].filter(
-        done => false == is_set_aside(done, upstream, downstream, all, limit_ns, stretch_ns)
+        done => not is_set_aside(done, upstream, downstream, all, limit_ns, stretch_ns)
       ),
     )
 
@@ -202,15 +200,10 @@ fn typicals_by_stretch(take points: List<Point>, length: StretchLength) -> List<
   spec all = points
   points.sort_by_int(point => point.time_ns)
   runs = cut(points, length)
-  proof runs_ignore_order(runs, points, all, length)
   medians = runs.map(run => lower_median(run.map(point => point.difference_ns)) else never)
-  prove every at, run in runs {
-    is_median_in(medians[at], run.map(point => point.difference_ns))
-  }
 
   var typicals = List.filled(points.size, 0)
   for at, run in runs {
-    invariant typicals.size == all.size
     invariant every i in 0..at {
       every point in runs[i] {
         typicals.get(point.at) is some(done)

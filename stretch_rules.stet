@@ -138,6 +138,9 @@ pub spec fn slide_of(elapsed_ns: Int, drift_ppb: Int) -> Int {
   if exact >= 0 { exact / 1_000_000_000 } else { -1 - (-1 - exact) / 1_000_000_000 }
 }
 
+// A day at the largest drift.
+const most_slide_ns = 86_400_000_000
+
 spec fn reports_jumps(stretches: [Stretch], correction: DriftCorrection) -> Bool {
   every at, stretch in stretches {
     stretch.jumps

@@ -113,25 +113,18 @@ pub fn correct_by_stretch<K: Copy + Owned>(
   spec all = points
   points.sort_by_int(point => point.time_ns)
   runs = cut(points, correction.stretch_ns)
-  proof runs_ignore_order(runs, points, all, correction.stretch_ns)
   var latencies = List.filled(matches.size, 0)
   var stretches = List<Stretch>()
   for at, run in runs {
     invariant latencies.size == matches.size and stretches.size == at
-    invariant every i in 0..at {
-      stretch_of(stretches[i].earliest_ns, correction.stretch_ns)
-        == number_of(runs[i], correction.stretch_ns)
-    }
-
     invariant every i in 0..at { fits(stretches[i], runs[i], correction.limit_ppb) }
+
+    // No run overwrites an earlier one's latencies.
     invariant every i in 0..at {
       every point in runs[i] { latencies.get(point.at) == latency_of(point, stretches[i]) }
     }
 
-    invariant reports_jumps(stretches, correction)
-
     proof run_has_own_points(runs, at, all, correction.stretch_ns)
-    proof run_is_short(runs, at, all, correction.stretch_ns)
     proof overflow_is_in_stretch(run, all, upstream, downstream, matches, correction)
     proof near_times_never_overflow(run, all, upstream, downstream, matches, correction)
     stretch = correct_stretch(run, matches, correction.limit_ppb, edit latencies)
@@ -192,8 +185,6 @@ fn correct_stretch<K>(
   drift_ppb = estimate_drift(run, limit_ppb)
   prove every point in run {
     slide_of(point.time_ns - earliest_ns, drift_ppb).abs() <= most_slide_ns
-  } by {
-    slide_is_small(point.time_ns - earliest_ns, drift_ppb)
   }
 
   proof overflow_is_among(run, drift_ppb, limit_ppb)

@@ -66,14 +66,6 @@ proof fn stretches_do_no_harm<Id: Key + Copy>(
   claim has_zero_in_each_stretch(report, upstream, length)
 
   prove every stretch in report.stretches {
-    every at, point in points {
-      if stretch_of(point.time_ns, length) == stretch_of(stretch.earliest_ns, length) {
-        report.pairs[at].latency_ns == latency_of(point, stretch)
-      }
-    }
-  }
-
-  prove every stretch in report.stretches {
     every a in points {
       every b in points {
         could_have_drifted(
@@ -102,14 +94,7 @@ proof fn stretches_do_no_harm<Id: Key + Copy>(
     own = points_in(points, stretch_of(stretch.earliest_ns, length), length)
     if own.first_where(point => latency_of(point, stretch) == 0) is some(fastest) {
       prove points.has(fastest)
-      prove points[fastest.at] == fastest and report.pairs[fastest.at].latency_ns == 0
     }
-  }
-
-  prove every at, pair in report.pairs {
-    points[at].time_ns == time_of(upstream, pair.upstream)
-      and points[at].difference_ns
-        == time_difference(upstream, downstream, pair.upstream, pair.downstream)
   }
 }
 
@@ -117,8 +102,6 @@ proof fn slides_keep_to_limit(a: Int, b: Int, drift_ppb: Int, limit_ppb: Int) {
   require drift_ppb.abs() <= limit_ppb
 
   claim could_have_drifted(slide_of(a, drift_ppb) - slide_of(b, drift_ppb), a - b, limit_ppb)
-
-  prove (a * drift_ppb - b * drift_ppb).abs() <= limit_ppb * (a - b).abs()
 }
 
 proof fn strays_spare_stretches<Id: Key + Copy>(
@@ -135,7 +118,6 @@ proof fn strays_spare_stretches<Id: Key + Copy>(
 
   claim spares_each_stretch(report, upstream, downstream, length)
 
-  kept = those_judged(false, upstream, downstream, candidates, limit, length)
   prove every stray in report.strays {
     number = stretch_at(upstream, stray.upstream, length)
     report.strays.count(other => stretch_at(upstream, other.upstream, length) == number)
@@ -143,15 +125,10 @@ proof fn strays_spare_stretches<Id: Key + Copy>(
   } by {
     number = stretch_at(upstream, stray.upstream, length)
     own = differences_in(number, upstream, downstream, candidates, length)
-    prove candidates.has(stray)
-    prove own.size > 0
     median_exists(own)
     if own.first_where(median => is_lower_median(median, own)) is some(median) {
       strays_are_below_median(median, number, candidates, upstream, downstream, limit, length)
     }
-
-    prove report.pairs.count(pair => stretch_at(upstream, pair.upstream, length) == number)
-      == kept.count(found => stretch_at(upstream, found.upstream, length) == number)
   }
 }
 

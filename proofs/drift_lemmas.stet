@@ -33,22 +33,7 @@ proof fn peak_wins(peak: Int, other: Int, points: [Point], earliest_ns: Int, lat
   if points.first_where(point => line_height(point, neighbor, earliest_ns, latest_ns) == height)
       is some(lowest) {
     lever = earliest_ns + latest_ns - 2 * lowest.time_ns
-    prove line_height(lowest, peak, earliest_ns, latest_ns) >= height
-    prove if other > peak { lever <= 0 }
-    prove if other < peak { lever >= 0 }
     prove (other - neighbor) * lever <= 0
-    prove line_height(lowest, other, earliest_ns, latest_ns) == height + (other - neighbor) * lever
-    prove if other < peak and peak > 0 {
-      lowest_height(points, peak, earliest_ns, latest_ns) > height
-    }
-
-    prove if other > peak and peak < 0 {
-      lowest_height(points, peak, earliest_ns, latest_ns) > height
-    }
-
-    prove lowest_height(points, peak, earliest_ns, latest_ns)
-      >= line_height(lowest, other, earliest_ns, latest_ns)
-        + if other.abs() < peak.abs() { 1 } else { 0 }
   }
 }
 
@@ -57,8 +42,6 @@ pub proof fn drift_ignores_order(slope: Int, a: [Point], b: [Point], limit_ppb: 
 
   claim is_drift_of(slope, b, limit_ppb)
 
-  prove every point in a { b.has(point) }
-  prove every point in b { a.has(point) }
   prove every earliest in a {
     every latest in a {
       every other in -limit_ppb..limit_ppb + 1 {

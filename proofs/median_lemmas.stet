@@ -53,14 +53,12 @@ proof fn neighbors_give_typical(
   if at > 0 and number_of(runs[at - 1], length) == number - 1 {
     median_of_run(medians[at - 1], runs[at - 1], points, length)
   } else {
-    prove every run in runs { number_of(run, length) != number - 1 }
     prove points_in(points, number - 1, length).size == 0
   }
 
   if at + 1 < runs.size and number_of(runs[at + 1], length) == number + 1 {
     median_of_run(medians[at + 1], runs[at + 1], points, length)
   } else {
-    prove every run in runs { number_of(run, length) != number + 1 }
     prove points_in(points, number + 1, length).size == 0
   }
 }

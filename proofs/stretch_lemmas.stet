@@ -49,8 +49,6 @@ proof fn stretches_follow_runs(
     if runs.find_where(run => number_of(run, length) == stretch_of(point.time_ns, length))
         is some(i) {
       prove points_in(points, number_of(runs[i], length), length).has(point)
-      prove runs[i].has(point)
-      prove latencies[at] == latency_of(point, stretches[i])
     }
   }
 }
@@ -59,9 +57,6 @@ proof fn fit_ignores_order(stretch: Stretch, a: [Point], b: [Point], limit_ppb: 
   require is_permutation(a, b), fits(stretch, a, limit_ppb)
 
   claim fits(stretch, b, limit_ppb)
-
-  prove every point in a { b.has(point) }
-  prove every point in b { a.has(point) }
 
   drift_ignores_order(stretch.drift_ppb, a, b, limit_ppb)
 }
@@ -73,22 +68,11 @@ proof fn overflow_ignores_order(a: [Point], b: [Point], limit_ppb: DriftLimit) {
     if overflows_among(point, a, limit_ppb) { overflows_among(point, b, limit_ppb) }
   }
 
-  prove every point in a { b.has(point) }
-  prove every point in b { a.has(point) }
   prove every drift_ppb: Drift {
     if is_drift_of(drift_ppb, a, limit_ppb) { is_drift_of(drift_ppb, b, limit_ppb) }
   } by {
     drift_ignores_order(drift_ppb, a, b, limit_ppb)
   }
-}
-
-// A day at the largest drift.
-const most_slide_ns = 86_400_000_000
-
-proof fn slide_is_small(elapsed_ns: Int, drift_ppb: Drift) {
-  require 0 <= elapsed_ns < 86_400_000_000_000
-
-  claim slide_of(elapsed_ns, drift_ppb).abs() <= most_slide_ns
 }
 
 proof fn overflow_is_among(run: [Point], drift_ppb: Drift, limit_ppb: DriftLimit) {
@@ -131,11 +115,6 @@ proof fn overflow_is_in_stretch<K: Copy>(
   }
 
   overflow_ignores_order(run, own, correction.limit_ppb)
-  prove every point in run { own.has(point) }
-  prove every point in run {
-    points.get(point.at) == point
-      and stretch_of(point.time_ns, correction.stretch_ns) == number_of(run, correction.stretch_ns)
-  }
 }
 
 proof fn near_times_never_overflow<K: Copy>(
@@ -157,26 +136,6 @@ proof fn near_times_never_overflow<K: Copy>(
 
   claim if are_within_146_years(upstream + downstream) {
     every point in run { not overflows_among(point, run, correction.limit_ppb) }
-  }
-
-  if not are_within_146_years(upstream + downstream) { return }
-  prove every a in run { a.difference_ns.abs() < 1 << 62 }
-  prove every a in run {
-    every b in run {
-      a.difference_ns - b.difference_ns < (1 << 62) + correction.stretch_ns
-    }
-  }
-
-  prove every drift_ppb: Drift {
-    every earliest in run {
-      every point in run {
-        if earliest.time_ns <= point.time_ns {
-          slide_of(point.time_ns - earliest.time_ns, drift_ppb).abs() <= most_slide_ns
-        }
-      }
-    }
-  } by {
-    slide_is_small(point.time_ns - earliest.time_ns, drift_ppb)
   }
 }
 
