@@ -1,5 +1,5 @@
 # feedlatency
-A Stet package for a feed that was captured at two points, such as where it enters your network (*upstream*) and where an application reads it (*downstream*). It pairs the messages by identity, estimates the offset between the two clocks, and reports each channel's latency percentiles, the messages that one side missed, and any duplicates.
+A Stet package for a feed that was captured at two points, such as where it enters your network (*upstream*) and where an application reads it (*downstream*). It pairs the messages by identity, estimates the offset between the two clocks (and their drift, if you ask), and reports each channel's latency percentiles, the messages that one side missed, and any duplicates.
 
 Add it with `stet add PATH/TO/THIS/FOLDER feeds/feedlatency`, and then:
 
@@ -43,23 +43,24 @@ A message is named by its position in its capture. The captures can be in any or
 
 | Field | What it holds |
 |-|-|
-| `offset_ns` | The smallest downstream time less upstream time of any pair, or none if there are no pairs |
+| `offset_ns` | The smallest downstream time less upstream time of any pair, or none if there are no pairs. With drift correction, the first stretch's offset |
 | `pairs` | Each pair's `key`, its `upstream` and `downstream` positions, and its corrected `latency_ns` |
 | `strays` | The `key` and the `upstream` and `downstream` positions of each pair that a stray limit set aside |
+| `stretches` | With drift correction, each stretch that has pairs, in time order: its earliest pair's upstream time `earliest_ns`, its `pair_count`, `offset_ns` and `drift_ppb`, and whether it `jumps` |
 | `channels` | A Map from each channel that has a pair to its latencies, with `percentile_ns(99.9)`, `min_ns()`, `max_ns()`, `count()` and `sorted_ns` |
 | `upstream.unmatched` | The `key` and `position` of each message that downstream missed |
 | `upstream.duplicates` | The warnings: a Map from each key that upstream saw more than once to the positions of its copies |
 | `upstream.unidentified` | The positions of the messages that had no id |
 | `downstream.…` | The same three, for the other side |
 
-- **Latencies are relative to the fastest pair,** which gets 0. Traffic in one direction can't tell a clock's offset from the least time in transit, so if you know that time, add it to each figure.
-- **One offset covers everything.** If the clocks drift apart, the drift shows up as latency, so compare long captures a stretch at a time.
+- **Latencies are relative to the fastest pair,** which gets 0, or with drift correction to each stretch's fastest. Traffic in one direction can't tell a clock's offset from the least time in transit, so if you know that time, add it to each figure.
+- **One offset covers everything, unless you ask for drift correction.** Without it, any drift between the clocks shows up as latency, with no warning.
 - **A repeated key is paired by its earliest copy on each side.** If one side missed the first copy, that pair can be false, set the offset and inflate every latency. Pass `duplicates: :leave_unpaired` to `compare` to keep repeated keys out of the pairs. That can't help where each side saw just one copy, and they're different ones, but a stray limit can.
-- **Sequence numbers mustn't wrap or restart within a capture.** A reused number looks like a repeat, so the later message isn't measured, and its loss isn't reported. The only sign is the warning about repeated keys. Two bytes wrap after 65,536 messages, so put more of the message in its id, or compare a stretch at a time.
+- **Sequence numbers mustn't wrap or restart within a capture.** A reused number looks like a repeat, so the later message isn't measured, and its loss isn't reported. The only sign is the warning about repeated keys. Two bytes wrap after 65,536 messages, so put more of the message in its id, or compare shorter captures.
 - **Percentiles are by nearest rank,** so each is a latency that a message really had.
-- **A timestamp can be any Int.** `compare` fails with `TimesTooFarApart` if a pair's time difference or latency doesn't fit in one, which takes 292 years. It names the pair to blame, whose own two timestamps are over 146 years apart. With no stray limit, a smaller error isn't noticed: one downstream timestamp that was left at 0 can set the offset, and add decades to every other latency.
+- **A timestamp can be any Int.** `compare` fails with `TimesTooFarApart` if a pair's time difference, an offset or a latency doesn't fit in one, which takes 292 years. It names the pair to blame, whose own two timestamps are over 146 years apart. With no stray limit, a smaller error isn't noticed: one downstream timestamp that was left at 0 can set the offset, and add decades to every other latency.
 
-Ten million messages a side take about 5 seconds on one core, and under 3 GB with the captures themselves, if the ids are numbers and few are repeated (test/large.stet). With every key seen twice that's 3.5 GB, and with ids that are lists of eight bytes it's 9 seconds and 4.7 GB. A stray limit adds about a second.
+Ten million messages a side take about 5 seconds on one core, and under 3 GB with the captures themselves, if the ids are numbers and few are repeated (test/large.stet). With every key seen twice that's 3.5 GB, and with ids that are lists of eight bytes it's 9 seconds and 4.7 GB. A stray limit adds about a second. With drift correction too, and captures that are out of order, it's 6 to 9 seconds and 3.1 GB, for stretches from a nanosecond to a day.
 
 ## Strays
 The fastest pair sets the offset, so one that's too fast to be true inflates every other latency. That happens if a timestamp is corrupt, or if upstream missed a message and saw only its resend. To set such pairs aside, give a limit in nanoseconds, from 0 to the largest Int:
@@ -67,29 +68,64 @@ The fastest pair sets the offset, so one that's too fast to be true inflates eve
 ```stet
 report = compare(upstream, downstream, identify, stray_limit_ns: 1_000_000)
 ```
-The *candidates* are the pairs that would be made with no limit. The *typical difference* is the median of their downstream times less upstream times, over all channels, and of two middle values it's the lower. A candidate that's more than the limit below that is a *stray*. It's listed in `strays`, and counted in the summary's last line, as in `warning: set aside 1 stray pair`. It isn't among the pairs, has no part in the offset or in any channel's figures, and isn't missed. No other copy of its key is paired in its place.
+The *candidates* are the pairs that would be made with no limit. The *typical difference* is the median of their downstream times less upstream times, over all channels, and of two middle values it's the lower. (With drift correction it's taken by stretch, as [Drift](#drift) says.) A candidate that's more than the limit below that is a *stray*. It's listed in `strays`, and counted in the summary's last line, as in `warning: set aside 1 stray pair`. It isn't among the pairs, has no part in the offset or in any channel's figures, and isn't missed. No other copy of its key is paired in its place.
 
-A slow pair is never a stray, so an upstream timestamp that was left at 0 still shows as one huge latency. A candidate whose own time difference doesn't fit in an Int is still refused.
+A slow pair is never a stray, so without drift correction an upstream timestamp that was left at 0 still shows as one huge latency. A candidate whose own time difference doesn't fit in an Int is still refused.
 
-**Choosing a limit.** Make it well above the most by which a sound message could beat the typical one, and well below the smallest accident that you want caught. For the first, take the p50 of your slowest channel in a capture that you trust, and add any drift between the clocks. If that's 1 µs and a resend comes 20 ms later, 100 µs would do. A wrong pair that's within the limit can still set the offset, and add up to the limit to every latency.
+**Choosing a limit.** Make it well above the most by which a sound message could beat the typical one, and well below the smallest accident that you want caught. For the first, take the p50 of your slowest channel in a capture that you trust, and add any drift between the clocks: over the whole capture, or with drift correction, over one stretch. If that's 1 µs and a resend comes 20 ms later, 100 µs would do. A wrong pair that's within the limit can still set the offset, and add up to the limit to every latency.
 
 **Where the rule fails.**
 - **When half or more of the candidates are wrong,** the typical difference may be a wrong one. If they're too fast, they stay and set the offset, and there may be no warning. If they're too slow, and more than half, the sound pairs can be the ones set aside.
 - **When a sound channel is faster than the rest by more than the limit,** and has under half of the candidates, its pairs are set aside, and it may have no figures at all. Raise the limit, or compare that channel by itself.
 
+## Drift
+Free-running clocks drift apart, and 10 ppm adds 600 µs to the latencies in a minute. To take that out, give a *stretch length*, from 1 ns to a day, and a *drift limit*, from 0 to 1,000,000 ppb (nanoseconds per second):
+
+```stet
+correction = DriftCorrection { stretch_ns: 1_000_000_000, limit_ppb: 50_000 }
+report = compare(upstream, downstream, identify, drift_correction: correction)
+```
+Upstream time is cut into *stretches* at every multiple of the length, and each is corrected by itself. Pairing, misses, repeated keys and percentiles still go by the whole captures.
+
+- **Drift.** Plot a stretch's pairs, from all channels, by upstream time and time difference. Of the straight lines that pass above no pair, with a whole number of ppb within the limit as their slope, take the one that's highest halfway between the earliest and latest pairs. Its slope is the stretch's *drift*. A tie goes to the slope nearest 0.
+- **Latencies.** A pair's *slide* is the drift times the time since its stretch's earliest pair, rounded toward minus infinity. The stretch's *offset* is the smallest difference less slide. A latency is the difference less the slide and that offset.
+- **Jumps.** A stretch *jumps* if its offset differs from that of the previous stretch with pairs by more than the drift limit times the time from the earlier one's start to this one's end.
+- **Strays.** A stretch's typical difference is the lowest of three medians: its own candidates', and those of the two stretches that touch it, skipping any that's empty. So a burst of slow pairs doesn't make strays of sound ones.
+
+The summary's second line is then like `clock drift: -40 to 10121 ppb, over 60 stretches`, and any jumps add a line like `warning: 2 jumps in the offset`.
+
+**Choosing a length.** Make it long enough that both halves of every stretch have messages that didn't queue, which takes hundreds of pairs and a time well beyond your longest burst. Keep it short enough that the clocks' rates are steady within it, since they change with temperature and whenever NTP or PTP adjusts one. A second suits a busy feed, and a quiet one may need a minute.
+
+**Choosing a drift limit.** Add the two clocks' tolerances, where 1 ppm is 1,000 ppb, or take the drifts in a capture that you trust and leave some margin. Two ordinary crystals can differ by 100,000 ppb, and disciplined clocks by far less. If the limit is too low, the drifts sit at it, the rest stays in the latencies, and you may see false jumps. If it's too high, real changes in latency are taken out as drift, and small steps aren't reported.
+
+**The stray limit must allow for one stretch's drift,** since strays are picked before any is taken out. Add the drift limit times the length to it, which is 50 µs in the example. Otherwise sound pairs at one end of a stretch can be set aside.
+
+**Limits.**
+- **A stretch with few pairs understates their latencies.** Its fastest pair gets 0, however slow it was. A lone pair always does, and two often both do. Look at `pair_count`.
+- **A slow real change passes for drift.** Within a stretch, up to the drift limit is taken out. Neighboring offsets may differ by two stretches' drift, so over many stretches a steady change of up to twice the limit vanishes with no jump.
+- **A jump's cause can't be told.** It may be a clock step, a lasting change in real latency, or a wrong pair. The latencies on its two sides can't be compared. A step partway through a stretch also spoils that stretch's latencies, and if it's in the first or last one there may be no jump.
+- **A pair that's alone in its stretch is never a stray.** So an upstream timestamp that was left at 0 gets its own stretch and a latency of 0, and sets the report's offset. The sign is a jump.
+
 ## What's proved
-These are proved of a whole call of `compare`, from the messages' bytes to the report, for captures of any size (proved.stet and rules.stet):
+These are proved of a whole call of `compare`, from the messages' bytes to the report, for captures of any size (proved.stet, rules.stet and stretch_rules.stet):
 - No message is in more than one pair. A pair joins two messages with equal keys, and each is the earliest copy on its side.
 - Every key that both sides saw is a candidate, except that `:leave_unpaired` leaves out exactly the repeated ones.
 - Every candidate is either a pair or a listed stray, never both. It's a stray exactly when its time difference is more than the limit below the typical one, so with no limit there are none.
-- Every stray is faster than every pair, and if there are strays, there are more pairs. With a limit, no more than half of the candidates get a latency that's over it.
-- Each latency is its pair's time difference less the offset. None is negative, and the smallest is 0, so the offset is a pair's and never a stray's.
+- Without drift correction:
+  - Every stray is faster than every pair, and if there are strays, there are more pairs. With a limit, no more than half of the candidates get a latency that's over it.
+  - Each latency is its pair's time difference less the offset. None is negative, and the smallest is 0, so the offset is a pair's and never a stray's. There are no stretches.
+- With drift correction:
+  - Every stray is faster than every pair of its stretch, and that stretch has more pairs than strays.
+  - The report lists just the stretches that have pairs, in time order. Each one's time, count, drift and offset are those that [Drift](#drift) defines, from its pairs alone, so no stray has a part in them. The report's offset is the first stretch's.
+  - Each latency is its pair's time difference less its slide and its stretch's offset. None is negative, and each stretch has one of 0.
+  - Within a stretch, the amounts taken off two pairs differ by at most the drift limit times the time between them, rounded up.
+  - Every stretch that jumps is marked, and no other is.
 - A channel's latencies are exactly those of its pairs, and none is a stray's. Each percentile is the one of the nearest rank, so it lies between the smallest and the largest.
 - Each side's lists hold exactly the keys that the other side never saw, the keys that it saw more than once, and the messages with no id. So every key is paired, set aside, missed or warned about, and no message of a pair or a stray is called missed.
 - Pairs, strays and missed messages are listed in the order in which their keys first appear.
-- If the extractor fails on any message, so does `compare`. Otherwise it fails only with `TimesTooFarApart`, when a candidate's time difference or a pair's latency doesn't fit in an Int. The candidate that it names has a part in that overflow, and its own timestamps are over 146 years apart. A stray never makes a latency overflow. That failure never happens if all the timestamps are within 146 years of each other.
+- If the extractor fails on any message, so does `compare`. Otherwise it fails only with `TimesTooFarApart`, when a candidate's time difference, a stretch's offset or a pair's latency doesn't fit in an Int. The candidate that it names has a part in that overflow, and its own timestamps are over 146 years apart. A stray never makes an offset or a latency overflow. That failure never happens if all the timestamps are within 146 years of each other.
 
-It's also proved that `sequence_number` returns the number in the channel's field, in the field's byte order, and returns none just when there's no such field. The package's own code never panics, though it can run out of memory. Your own code panics if it makes a `Percent`, a `Width` or a `StrayLimit` that's out of range, or `Latencies` from an empty list.
+It's also proved that `sequence_number` returns the number in the channel's field, in the field's byte order, and returns none just when there's no such field. The package's own code never panics, though it can run out of memory. Your own code panics if it makes a `Percent`, a `Width`, a `StrayLimit`, a `StretchLength`, a `DriftLimit` or a `Drift` that's out of range, or `Latencies` from an empty list.
 
 **Where the proofs stop.** They're checked for two extractors. One is `sequence_number`, with any table of fields. The other looks up each message's channel and bytes in any table of answers, where an answer is an id made of bytes, no id or a failure. That stands for any extractor that always gives the same answer for the same channel and bytes. Nothing can show that your extractor picks the right id, or that two messages with one key really are the same message.
 
@@ -97,10 +133,10 @@ It's also proved that `sequence_number` returns the number in the channel's fiel
 An extractor that would change the captures, their bytes or the table of sequence fields doesn't compile. test/readonly.sh checks that such extractors are still refused, and that ones which only read are accepted.
 
 ## What's only tested
-- The text of `summarize` and of `TimesTooFarApart`.
+- The text of `summarize`, including its warning about jumps, and of `TimesTooFarApart`.
 - Other types of id.
 - That a candidate whose own time difference doesn't fit in an Int is always refused.
 - That the extractor is called just once for each message, and that the failure `compare` passes on is the extractor's own.
-- That `duplicates` is `:pair_earliest`, there's no stray limit, and a field's `order` is `:big_endian`, if you leave them out.
+- That `duplicates` is `:pair_earliest`, there's no stray limit or drift correction, and a field's `order` is `:big_endian`, if you leave them out.
 
-Whole reports are also tested against a plain model, and test/large.stet runs a million messages a side. No rule above relies on a check at run time.
+Whole reports are also tested against plain models, with drift correction and without, and test/large.stet runs a million messages a side. No rule above relies on a check at run time.

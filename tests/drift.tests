@@ -202,3 +202,30 @@ test "with no candidates there's no offset and no stretch" {
   expect report.offset_ns is none and report.stretches.is_empty()
   expect summarize(report) == "clock offset: unknown, since no messages were paired"
 }
+
+// README.md gives these three as limits of the method.
+test "a steady rise of up to twice the drift limit makes no jump" {
+  rise = each(2000, 2001)
+  report = report_on(
+    List.filled_by(60, n => n * second),
+    List.filled_by(60, n => n * rise),
+    correcting(second, 1000),
+  )
+  expect latencies(report) == List.filled(60, 0)
+  expect report.stretches.count(stretch => stretch.jumps) == if rise == 2000 { 0 } else { 59 }
+}
+
+test "a step partway through a stretch stays in its latencies, and the next one jumps" {
+  report = report_on([0, 600 * ms, 900 * ms, second], [0, 0, 500_000, 500_000])
+  expect latencies(report) == [0, 0, 500_000, 0]
+  expect report.stretches == [stretch(0, 3, 0, 0), stretch(second, 1, 500_000, 0, jumps: true)]
+}
+
+test "an upstream timestamp that was left at 0 gets a stretch of its own" {
+  base = 1_799_000_000 * second
+  report = report_on([base, 0, base + ms], [5000, base + 5000, 5000], stray_limit_ns: 1000)
+  expect report.offset_ns == base + 5000
+    and report.strays.is_empty()
+    and latencies(report) == [0, 0, 0]
+  expect report.stretches == [stretch(0, 1, base + 5000, 0), stretch(base, 2, 5000, 0, jumps: true)]
+}
