@@ -1,35 +1,39 @@
 # Notes
 
 ## Open questions
-- Should jumps be judged over more than two stretches? Each stretch is only compared with the one before, and may differ by two stretches' drift. So a real latency that rises steadily at up to *twice* the drift limit is taken out with no warning. With 1 s stretches, a limit of 1000 ppb and a difference that grows by 2000 ns a second, a minute loses about 120 µs, where the clocks could have drifted 60 µs. For now a jump is just what rule 12 says, and README.md gives this as a limit.
+- What should happen when a channel's delay is more than one of its latencies? Just taking it off would leave that latency negative, which rule 3 forbids. So delays come off the time differences first, and offsets and drifts are estimated from what's left. With differences of 5000 on channel 1 and 5100 on channel 2, whose delay is 750, the offset is 4350 and the latencies are 650 and 0, not 0 and −650. That's right if the delay is. One that's given too large raises the other channels' latencies with no warning, and README.md says so.
 
 ## Rules that must always hold
 1. No message is in more than one pair.
 2. A pair always joins two messages with equal keys.
-3. No reported latency is negative, and each is its pair's time difference less the one offset. With drift correction, it's the difference less the pair's slide and its stretch's offset, and each stretch has a latency of 0.
+3. No reported latency is negative, and each is its pair's *net difference* less the one offset. That's its time difference less its channel's delay. With drift correction, a latency is the net difference less the pair's slide and its stretch's offset, and each stretch has a latency of 0.
 4. A channel's percentiles come from its own corrected latencies, and each lies between the smallest and the largest of them.
 5. Extracting keys never alters the captures or the table of sequence fields.
 6. A message is reported as missed exactly when the other side never saw its key.
 7. Every key that one side saw more than once is warned about, and no other is.
-8. Every candidate is either a pair or a listed stray, never both. The *candidates* are the pairs that would be made with no stray limit. One is a *stray* exactly when the caller gave a limit, and its time difference is more than that below the median of all the candidates' differences, over all channels. Of two middle values, the median is the lower. With drift correction, the lowest of three medians takes its place: those of the candidate's own stretch and of the two that touch it, skipping any that's empty.
+8. Every candidate is either a pair or a listed stray, never both. The *candidates* are the pairs that would be made with no stray limit. One is a *stray* exactly when the caller gave a limit, and its net difference is more than that below the median of all the candidates' net differences, over all channels. Of two middle values, the median is the lower. With drift correction, the lowest of three medians takes its place: those of the candidate's own stretch and of the two that touch it, skipping any that's empty.
 9. A stray's timestamps are in no reported figure: not an offset, a latency, a channel's count or percentiles, or a stretch's time, count, drift or jump.
 10. Without drift correction, there are no stretches, and one offset covers the whole capture.
-11. Within a stretch, the amounts taken off two pairs differ by at most the drift limit times the time between them, rounded up.
+11. Within a stretch, the amounts taken off two pairs, apart from their delays, differ by at most the drift limit times the time between them, rounded up.
 12. Every jump is reported. A stretch *jumps* exactly when its offset differs from that of the previous stretch with pairs by more than the drift limit times the time from the earlier one's start to this one's end.
+13. A delay never changes which messages are candidates, missed or repeated.
+14. With no delays, or only delays of 0, the report is the one that leaving out the table gives.
 
 ## Other rules
 - The earliest copy of a repeated key is paired by default.
 - A sequence number that wraps or restarts is a repeat, and README.md has to say so.
+- A *delay* is from 0 to 1,000,000,000 ns, and is 0 for a channel that isn't in the table. An entry for a channel with no candidates changes nothing in the report.
 - An offset is the largest that leaves none of its pairs' latencies negative. With drift correction, the report's own is the first stretch's.
 - Drift correction takes a stretch length, from 1 ns to a day, and a drift limit, from 0 to 1,000,000 ppb.
 - Upstream time is cut into stretches at every multiple of the length, negative ones too. A stretch includes its start but not its end. Pairing, misses, repeated keys and percentiles go by the whole captures.
-- A stretch's *drift* is the slope of the line that passes above none of its pairs, and is highest halfway between the earliest and the latest. It's a whole number of ppb within the limit, and a tie goes to the one nearest 0.
+- A stretch's *drift* is the slope of the line that passes above none of its pairs' net differences, and is highest halfway between the earliest and the latest. It's a whole number of ppb within the limit, and a tie goes to the one nearest 0.
 - A pair's *slide* is the drift times the time since its stretch's earliest pair, rounded toward minus infinity.
-- Only a difference, an offset or a latency that doesn't fit in an Int is refused. Everything else gets the exact answer.
+- Only a time difference, an offset or a latency that doesn't fit in an Int is refused. Everything else gets the exact answer, even if a net difference doesn't fit.
 - If there are stretches, the summary's second line gives the range of their drifts, and any jumps are counted after every warning but the strays'. Counts have commas, as in `over 3,600 stretches`, and drifts don't.
+- In the summary, the line of a channel whose delay isn't 0 ends like `max 1000 ns (750 ns of delay taken off)`, with no commas in the number.
 - A stray limit is in nanoseconds, from 0 to the largest Int, and each gives the exact answer.
 - Strays are picked once, and the median isn't taken again. No other copy of a stray's key is paired in its place.
-- A candidate whose own time difference overflows is refused, with a limit or without. A stray can't make another pair's latency overflow.
+- A candidate whose own time difference overflows is refused, with a limit or without, and whatever its delay. A stray can't make another pair's latency overflow.
 - If there are strays, the summary's last line counts them, as in `warning: set aside 1,200 stray pairs`.
 - If two copies of a key have the same timestamp, the one that's first in its capture is the earliest.
 - A key that the other side missed is listed once, by its earliest copy, however often it was repeated.
