@@ -2,6 +2,8 @@
 
 part proofs/drift_lemmas
 
+import ./delays { NetDifference }
+
 // The most that the clocks can drift apart, in ppb, which is nanoseconds per second.
 pub type DriftLimit = Int where 0 <= it <= 1_000_000
 
@@ -10,8 +12,8 @@ pub type Drift = Int where -1_000_000 <= it <= 1_000_000
 
 pub const ns_per_second = 1_000_000_000
 
-// A match's place in its list, its upstream time, and its downstream time less that.
-pub data Point { at: Size, time_ns: Int, difference_ns: Int }
+// A match's place in its list, its upstream time, and its net difference.
+pub data Point { at: Size, time_ns: Int, difference_ns: NetDifference }
 
 // Twice the height, halfway between two times, of the line of this slope through the point. It's in
 // billionths of a nanosecond.
@@ -101,7 +103,7 @@ fn height_halfway(points: [Point], slope: Drift) -> i128 {
       }
 
     twice_to_halfway = i128(earliest_ns) + latest_ns - 2 * i128(point.time_ns)
-    lowest = min(lowest, i128(point.difference_ns) * (2 * ns_per_second) + twice_to_halfway * slope)
+    lowest = min(lowest, point.difference_ns * (2 * ns_per_second) + twice_to_halfway * slope)
   }
 
   lowest

@@ -6,6 +6,7 @@ pub module
 must not panic
 
 import ./capture
+import ./delays
 import ./drift
 import ./matching
 import ./offset
@@ -24,6 +25,7 @@ pub type StrayLimit = strays.StrayLimit
 pub type DriftCorrection = stretches.DriftCorrection
 pub type StretchLength = stretches.StretchLength
 pub type DriftLimit = drift.DriftLimit
+pub type Delay = delays.Delay
 
 pub type Report<Id: Key> = report.Report<Id>
 pub type Side<K: Key> = report.Side<K>
@@ -52,6 +54,9 @@ pub type Width = sequences.Width
 //
 // With a `drift_correction`, upstream time is cut into stretches, and each gets its own offset and
 // its own estimate of the drift between the clocks. Strays are then judged by the stretches too.
+//
+// `delays_ns` gives the fixed time by which downstream stamps a channel's messages late. It's taken
+// off that channel's time differences before any stray, offset or drift is found from them.
 pub fn compare<Id: Key + Copy + Owned, E>(
   upstream: [Message],
   downstream: [Message],
@@ -59,12 +64,13 @@ pub fn compare<Id: Key + Copy + Owned, E>(
   duplicates: DuplicatePolicy = :pair_earliest,
   stray_limit_ns: StrayLimit? = none,
   drift_correction: DriftCorrection? = none,
+  delays_ns: Map<Channel, Delay> = Map(),
 ) -> Report<Id> fails TimesTooFarApart | E {
   upstream_keys = extract_keys(upstream, identify)
   downstream_keys = extract_keys(downstream, identify)
   report.build_report(
     upstream, upstream_keys, downstream, downstream_keys, duplicates, stray_limit_ns,
-    drift_correction,
+    drift_correction, delays_ns,
   )
 }
 

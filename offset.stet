@@ -1,6 +1,7 @@
 // Estimates the offset between the two clocks, and takes it out of each pair's latency.
 
 import ./capture { Message }
+import ./delays { Delays, NetDifference }
 import ./matching { Match }
 import ./stretches { Stretch }
 
@@ -25,11 +26,12 @@ pub spec fn time_difference(upstream: [Message], downstream: [Message], from: In
   (downstream.get(to)?.time_ns else 0) - (upstream.get(from)?.time_ns else 0)
 }
 
-// The offset is the smallest time difference of any match. A larger one would make that match's
+// The offset is the smallest net difference of any match. A larger one would make that match's
 // latency negative, and nothing in the captures is evidence for a smaller one.
 pub fn correct<K: Copy + Owned>(
   upstream: [Message],
   downstream: [Message],
+  delays: Delays,
   matches: [Match<K>],
 ) -> Corrected<K> fails TimesTooFarApart {
   proved require every found in matches {
@@ -70,13 +72,13 @@ pub fn correct<K: Copy + Owned>(
 
   claim if fails TimesTooFarApart(refused) { is_146_years_apart(upstream, downstream, refused) }
 
-  differences = differences_of(upstream, downstream, matches)
+  differences = differences_of(upstream, downstream, delays, matches)
   fastest = differences.find_min_by(difference => difference)
     else return Corrected { offset_ns: none, pairs: [] }
-  offset_ns = differences[fastest]
+  offset_ns = Int.of(differences[fastest]) else fail too_far_apart(matches[fastest])
   var pairs = List<Pair<K>>()
   for at, found in matches {
-    latency_ns = differences[at].checked_sub(offset_ns) else {
+    latency_ns = Int.of(differences[at] - offset_ns) else {
       // Either pair may be the corrupt one, so blame the one whose timestamps are further apart.
       fail too_far_apart(if differences[at] + offset_ns >= 0 { found } else { matches[fastest] })
     }
@@ -92,19 +94,22 @@ pub fn correct<K: Copy + Owned>(
   Corrected { offset_ns, pairs }
 }
 
-// Returns each match's downstream time less its upstream time.
+// Returns each match's downstream time less its upstream time and its channel's delay.
 pub fn differences_of<K>(
   upstream: [Message],
   downstream: [Message],
+  delays: Delays,
   matches: [Match<K>],
-) -> List<Int> fails TimesTooFarApart {
+) -> List<NetDifference> fails TimesTooFarApart {
   proved require every found in matches {
     found.upstream < upstream.size and found.downstream < downstream.size
   }
 
   matches.map(found => {
-    downstream[found.downstream].time_ns.checked_sub(upstream[found.upstream].time_ns)
-      else fail too_far_apart(found)
+    sent = upstream[found.upstream]
+    difference =
+      downstream[found.downstream].time_ns.checked_sub(sent.time_ns) else fail too_far_apart(found)
+    NetDifference(i128(difference) - (delays.get(sent.channel) else 0))
   })
 }
 

@@ -3,6 +3,7 @@ fn corrected(times: [(Int, Int)]) -> Corrected<Int> {
   correct(
     times.map(((time_ns, _)) => Message { channel: 1, time_ns, bytes: "" }),
     times.map(((_, time_ns)) => Message { channel: 1, time_ns, bytes: "" }),
+    Map(),
     List.filled_by(times.size, at => Match { key: at, upstream: at, downstream: at }),
   )
 }

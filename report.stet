@@ -2,6 +2,7 @@
 // here, for any keys at all, so that they don't depend on the extractor.
 
 import ./capture { Channel, Message, MessageKey, CaptureIndex, index_capture }
+import ./delays { Delays }
 import ./matching { DuplicatePolicy, Match, Unmatched, match_keys, unmatched_keys }
 import ./offset { Pair, TimesTooFarApart, are_within_146_years, correct }
 import ./percentiles { Latencies }
@@ -46,6 +47,7 @@ pub fn build_report<Id: Key + Copy + Owned>(
   policy: DuplicatePolicy,
   stray_limit_ns: StrayLimit?,
   drift_correction: DriftCorrection?,
+  delays: Delays,
 ) -> Report<Id> fails TimesTooFarApart {
   require upstream_keys.size == upstream.size, downstream_keys.size == downstream.size
 
@@ -69,12 +71,18 @@ pub fn build_report<Id: Key + Copy + Owned>(
   candidates = match_keys(upstream_index, downstream_index, policy)
   spec all = candidates
   prove are_candidates(all, upstream, upstream_keys, downstream, downstream_keys, policy)
-  var sifted =
-    set_aside_strays(upstream, downstream, candidates, stray_limit_ns, drift_correction?.stretch_ns)
+  var sifted = set_aside_strays(
+    upstream,
+    downstream,
+    delays,
+    candidates,
+    stray_limit_ns,
+    drift_correction?.stretch_ns,
+  )
   corrected = if drift_correction is some(correction) {
-    correct_by_stretch(upstream, downstream, sifted.kept, correction)
+    correct_by_stretch(upstream, downstream, delays, sifted.kept, correction)
   } else {
-    correct(upstream, downstream, sifted.kept)
+    correct(upstream, downstream, delays, sifted.kept)
   }
 
   sifted.kept = []  // Freeing the matches here lowers the peak memory.

@@ -3,6 +3,7 @@
 part proofs/median_lemmas
 
 import ./capture { Message }
+import ./delays { Delays, NetDifference }
 import ./drift { Point }
 import ./matching { Match }
 import ./offset { TimesTooFarApart, differences_of, is_out_of_range, time_difference }
@@ -11,7 +12,7 @@ import ./stretches {
   run_has_own_points, stretch_number, stretch_of, time_of,
 }
 
-// How many nanoseconds a match's time difference may be below the typical one.
+// How many nanoseconds a match's net difference may be below the typical one.
 pub type StrayLimit = Int where 0 <= it
 
 // Both lists keep the order of the candidates.
@@ -113,6 +114,7 @@ pub spec fn those_judged<K: Copy>(
 pub fn set_aside_strays<K: Copy + Owned>(
   upstream: [Message],
   downstream: [Message],
+  delays: Delays,
   take candidates: List<Match<K>>,
   limit_ns: StrayLimit?,
   stretch_ns: StretchLength?,
@@ -143,9 +145,9 @@ pub fn set_aside_strays<K: Copy + Owned>(
 
   spec all = candidates
   limit = limit_ns else return Sifted { kept: candidates, strays: [] }
-  differences = differences_of(upstream, downstream, candidates)
+  differences = differences_of(upstream, downstream, delays, candidates)
   typicals = if stretch_ns is some(length) {
-    points = plot(upstream, downstream, candidates)
+    points = plot(upstream, downstream, delays, candidates)
     proof typicals_decide_strays(points, upstream, downstream, all, limit, length)
     typicals_by_stretch(points, length)
   } else {
@@ -178,8 +180,7 @@ pub fn set_aside_strays<K: Copy + Owned>(
       ),
     )
 
-    // This can be below the smallest Int.
-    least_believable = i128(typicals[at]) - limit
+    least_believable = typicals[at] - limit
     if differences[at] < least_believable { strays.push(found) } else { kept.push(found) }
   }
 
@@ -189,7 +190,7 @@ pub fn set_aside_strays<K: Copy + Owned>(
 // Returns each candidate's typical difference, which is the lowest of the medians of its stretch
 // and the two that touch it. A burst of slow pairs can fill most of one stretch, and the sound
 // pairs there mustn't be judged by it.
-fn typicals_by_stretch(take points: List<Point>, length: StretchLength) -> List<Int> {
+fn typicals_by_stretch(take points: List<Point>, length: StretchLength) -> List<NetDifference> {
   proved require every at, point in points { point.at == at }
 
   claim result.size == (old points).size
@@ -202,7 +203,7 @@ fn typicals_by_stretch(take points: List<Point>, length: StretchLength) -> List<
   runs = cut(points, length)
   medians = runs.map(run => lower_median(run.map(point => point.difference_ns)) else never)
 
-  var typicals = List.filled(points.size, 0)
+  var typicals = List<NetDifference>.filled(points.size, 0)
   for at, run in runs {
     invariant every i in 0..at {
       every point in runs[i] {
@@ -233,7 +234,7 @@ fn touches(earlier: [Point], later: [Point], length: StretchLength) -> Bool {
   i128(stretch_number(earlier[0].time_ns, length)) + 1 == stretch_number(later[0].time_ns, length)
 }
 
-fn lower_median(values: [Int]) -> Int? {
+fn lower_median(values: [NetDifference]) -> NetDifference? {
   claim (result is none) == values.is_empty()
   claim if result is some(median) { values.has(median) and is_lower_median(median, values) }
 

@@ -3,6 +3,7 @@ fn sifted(differences: [Int], limit_ns: StrayLimit?) -> Sifted<Int> {
   set_aside_strays(
     differences.map(_ => Message { channel: 1, time_ns: 0, bytes: "" }),
     differences.map(time_ns => Message { channel: 1, time_ns, bytes: "" }),
+    Map(),
     List.filled_by(differences.size, at => Match { key: at, upstream: at, downstream: at }),
     limit_ns,
     none,
@@ -61,6 +62,7 @@ fn stray_times(points: [(Int, Int)], stretch_ns: StretchLength = 100) -> List<In
       time_ns: sent + difference,
       bytes: "",
     }),
+    Map(),
     List.filled_by(points.size, at => Match { key: at, upstream: at, downstream: at }),
     10,
     stretch_ns,

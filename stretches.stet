@@ -4,6 +4,7 @@
 part stretch_rules, proofs/cut_lemmas, proofs/stretch_lemmas
 
 import ./capture { Message }
+import ./delays { Delays }
 import ./drift {
   Drift, DriftLimit, Point, drift_ignores_order, estimate_drift, is_drift_of, is_in_time_order,
   ns_per_second,
@@ -25,7 +26,7 @@ pub data Stretch {
   // The upstream time of its earliest pair, from which each pair's slide is measured.
   earliest_ns: Int,
   pair_count: Size,
-  // The smallest of its pairs' time differences, each less its slide.
+  // The smallest of its pairs' net differences, each less its slide.
   offset_ns: Int,
   drift_ppb: Drift,
   // Whether the offset is further from the previous stretch's than the drift limit can explain.
@@ -39,8 +40,12 @@ pub fn stretch_number(time_ns: Int, length: StretchLength) -> Int {
 }
 
 // Returns a point for each match.
-pub fn plot<K: Copy>(upstream: [Message], downstream: [Message], matches: [Match<K>]) -> List<Point>
-    fails TimesTooFarApart {
+pub fn plot<K: Copy>(
+  upstream: [Message],
+  downstream: [Message],
+  delays: Delays,
+  matches: [Match<K>],
+) -> List<Point> fails TimesTooFarApart {
   proved require every found in matches {
     found.upstream < upstream.size and found.downstream < downstream.size
   }
@@ -52,7 +57,7 @@ pub fn plot<K: Copy>(upstream: [Message], downstream: [Message], matches: [Match
     }
   }
 
-  differences = differences_of(upstream, downstream, matches)
+  differences = differences_of(upstream, downstream, delays, matches)
   List.filled_by(matches.size, at => Point {
     at,
     time_ns: upstream[matches[at].upstream].time_ns,
@@ -73,6 +78,7 @@ pub fn cut(points: [Point], length: StretchLength) -> List<[Point]> {
 pub fn correct_by_stretch<K: Copy + Owned>(
   upstream: [Message],
   downstream: [Message],
+  delays: Delays,
   matches: [Match<K>],
   correction: DriftCorrection,
 ) -> Corrected<K> fails TimesTooFarApart {
@@ -109,7 +115,7 @@ pub fn correct_by_stretch<K: Copy + Owned>(
     }
   }
 
-  var points = plot(upstream, downstream, matches)
+  var points = plot(upstream, downstream, delays, matches)
   spec all = points
   points.sort_by_int(point => point.time_ns)
   runs = cut(points, correction.stretch_ns)
@@ -195,7 +201,7 @@ fn correct_stretch<K>(
   for point in run {
     latencies[point.at] = Int.of(less_slide(point, earliest_ns, drift_ppb) - offset_ns) else {
       // Either pair may be the corrupt one, so blame the one whose timestamps are further apart.
-      blamed = if i128(point.difference_ns) + fastest.difference_ns >= 0 { point } else { fastest }
+      blamed = if point.difference_ns + fastest.difference_ns >= 0 { point } else { fastest }
       fail too_far_apart(matches[blamed.at])
     }
   }
@@ -203,7 +209,7 @@ fn correct_stretch<K>(
   Stretch { earliest_ns, pair_count: run.size, offset_ns, drift_ppb }
 }
 
-// A point's time difference less its slide. That may not fit in an Int even if its latency does.
+// A point's net difference less its slide. That may not fit in an Int even if its latency does.
 fn less_slide(point: Point, earliest_ns: Int, drift_ppb: Drift) -> i128 {
   claim result == point.difference_ns - slide_of(point.time_ns - earliest_ns, drift_ppb)
 

@@ -16,6 +16,7 @@ fn corrected(
       time_ns: sent + difference,
       bytes: "",
     }),
+    Map(),
     List.filled_by(points.size, at => Match { key: at, upstream: at, downstream: at }),
     DriftCorrection { stretch_ns, limit_ppb },
   )

@@ -1,0 +1,173 @@
+// What a caller sees with a table of delays.
+import feedlatency {
+  Channel, Delay, DriftCorrection, Message, Report, StrayLimit, Stretch, TimesTooFarApart, compare,
+}
+
+const second = 1_000_000_000
+const least = Int.min_value()
+const most = Int.max_value()
+const ids: List<Text> = ["1", "2", "3", "4", "5", "6"]
+const level = DriftCorrection { stretch_ns: second, limit_ppb: 0 }
+const drifting = DriftCorrection { stretch_ns: 10 * second, limit_ppb: 20_000 }
+
+fn number_in(_channel: Channel, bytes: [u8]) -> Int? { bytes.to_int() }
+
+// Each message is a channel and a time difference. They have ids 1, 2, 3… and are sent from time 0.
+fn captures_of(messages: [(Channel, Int)], gap_ns: Int = 1000) -> (List<Message>, List<Message>) {
+  upstream = List.filled_by(messages.size, at => Message {
+    channel: messages[at].0,
+    time_ns: at * gap_ns,
+    bytes: ids[at],
+  })
+
+  downstream = List.filled_by(messages.size, at => Message {
+    ..upstream[at],
+    time_ns: at * gap_ns + messages[at].1,
+  })
+
+  (upstream, downstream)
+}
+
+fn report_on(
+  messages: [(Channel, Int)],
+  delays: [(Channel, Delay)],
+  limit: StrayLimit? = none,
+  correction: DriftCorrection? = none,
+  gap_ns: Int = 1000,
+) -> Report<Int> {
+  (upstream, downstream) = captures_of(messages, gap_ns)
+  compare(upstream, downstream, number_in, :pair_earliest, limit, correction, Map.of_pairs(delays))
+}
+
+fn latencies(report: Report<Int>) -> List<Int> { report.pairs.map(pair => pair.latency_ns) }
+
+fn stray_ids(report: Report<Int>) -> List<Int> { report.strays.map(stray => stray.key.id) }
+
+const feed: List<(Channel, Int)> = [(1, 5000), (1, 5120), (2, 5800), (2, 5900), (2, 6750)]
+
+test "a delay comes off its own channel's pairs and percentiles" {
+  report = report_on(feed, [(2, 750)])
+  expect report.offset_ns == 5000 and latencies(report) == [0, 120, 50, 150, 1000]
+  expect report.channels[1].sorted_ns == [0, 120]
+  expect report.channels[2].sorted_ns == [50, 150, 1000]
+}
+
+test "a delay of 0 does nothing, and nor does one for a channel with no messages" {
+  report = report_on(feed, [(2, 0), (9, 750)])
+  expect latencies(report) == [0, 120, 800, 900, 1750]
+
+  (upstream, downstream) = captures_of(feed)
+  expect report == compare(upstream, downstream, number_in)
+}
+
+test "a delay can be a whole second" {
+  report = report_on(feed + [(3, 1_000_005_040)], [(2, 750), (3, second)])
+  expect report.offset_ns == 5000 and latencies(report) == [0, 120, 50, 150, 1000, 40]
+  expect Delay.of(second + 1) is none and Delay.of(-1) is none
+}
+
+const far_feed: List<(Channel, Int)> = [
+  (1, 5000),
+  (1, 5120),
+  (2, 2_005_050),
+  (2, 2_005_150),
+  (2, 2_006_000),
+]
+
+test "a delayed channel makes no strays of the others' pairs" {
+  correction = each(none, some(level))
+  expect stray_ids(report_on(far_feed, [], 100_000, correction)) == [1, 2]
+
+  report = report_on(far_feed, [(2, 2_000_000)], 100_000, correction)
+  expect report.strays.is_empty()
+  expect report.offset_ns == 5000 and latencies(report) == [0, 120, 50, 150, 1000]
+}
+
+test "a real stray is still set aside, and a delay doesn't hide one on its own channel" {
+  wrong = each((1, -20_000_000), (2, 5000))
+  report = report_on(far_feed + [wrong], [(2, 2_000_000)], 100_000, each(none, some(level)))
+  expect stray_ids(report) == [6]
+  expect report.offset_ns == 5000 and latencies(report) == [0, 120, 50, 150, 1000]
+}
+
+const drifting_feed: List<(Channel, Int)> = [
+  (1, 5000),
+  (2, 16_050),
+  (1, 25_000),
+  (2, 35_800),
+  (1, 45_000),
+]
+
+test "a delay comes off with drift correction too" {
+  report = report_on(drifting_feed, [(2, 750)], none, drifting, second)
+  expect report.offset_ns == 5000 and latencies(report) == [0, 300, 0, 50, 0]
+}
+
+test "a delay that's more than a latency lowers the offset, so that none is negative" {
+  report = report_on([(1, 5000), (2, 5100)], [(2, 750)], none, each(none, some(level)))
+  expect report.offset_ns == 4350 and latencies(report) == [650, 0]
+}
+
+test "a delay on every channel changes the offset and no latency" {
+  report = report_on(feed, [(1, 750), (2, 750)], none, each(none, some(level)))
+  expect report.offset_ns == 4250 and latencies(report) == [0, 120, 800, 900, 1750]
+}
+
+test "a delayed channel that starts late passes for neither drift nor a jump" {
+  messages = [(1, 5000), (1, 5000), (2, 55_000), (2, 55_000)]
+  whole = report_on(messages, [(2, 50_000)], none, drifting, second)
+  expect latencies(whole) == [0, 0, 0, 0]
+  expect whole.stretches
+    == [Stretch { earliest_ns: 0, pair_count: 4, offset_ns: 5000, drift_ppb: 0 }]
+
+  apart = report_on(messages, [(2, 50_000)], none, level, second)
+  expect apart.stretches.map(stretch => (stretch.offset_ns, stretch.jumps))
+    == List.filled(4, (5000, false))
+}
+
+test "an offset that a delay takes below the smallest Int is refused" {
+  correction = each(none, some(level))
+  messages = [(1, least + 9), (2, least + 750)]
+  expect report_on(messages, [(2, 750)], none, correction).offset_ns == least
+  expect report_on(messages, [(2, 751)], none, correction) fails TimesTooFarApart {
+    upstream: 1,
+    downstream: 1,
+  }
+}
+
+test "a latency has to fit once the delays are off, and not before" {
+  correction = each(none, some(level))
+  messages = [(1, -750), (2, most)]
+  expect latencies(report_on(messages, [(2, 750)], none, correction, 0)) == [0, most]
+  expect report_on(messages, [(1, 1), (2, 750)], none, correction, 0) fails TimesTooFarApart {
+    upstream: 1,
+    downstream: 1,
+  }
+}
+
+test "a time difference that overflows is refused, even if its delay would bring it back" {
+  expect compare(
+    [Message { channel: 2, time_ns: -1, bytes: "1" }],
+    [Message { channel: 2, time_ns: most, bytes: "1" }],
+    number_in,
+    stray_limit_ns: each(none, some(1000)),
+    drift_correction: each(none, some(level)),
+    delays_ns: Map.of_pairs([(2, 750)]),
+  ) fails TimesTooFarApart { upstream: 0, downstream: 0 }
+}
+
+test "a stray is judged exactly, even if its delay takes it below the smallest Int" {
+  correction = each(none, some(level))
+  messages = [(1, least), (1, least), (2, least)]
+  expect stray_ids(report_on(messages, [(2, 750)], 749, correction)) == [3]
+  expect report_on(messages, [(2, 750)], 750, correction) fails TimesTooFarApart {
+    upstream: 2,
+    downstream: 2,
+  }
+}
+
+test "a pair's net difference needn't fit, if its slide brings it back" {
+  report = report_on([(1, least + 100), (2, least)], [(2, 750)], none, drifting, second)
+  expect report.offset_ns == least + 100 and latencies(report) == [0, 0]
+  expect report.stretches[0].drift_ppb == -850
+}
