@@ -74,8 +74,8 @@ pub fn compare<Id: Key + Copy + Owned, E>(
   )
 }
 
-// Returns a few lines for a person to read: the offset, any drift, each channel's percentiles, how
-// many messages each side missed, and any warnings.
+// Returns a few lines for a person to read: the offset, any drift, each channel's percentiles and
+// delay, how many messages each side missed, and any warnings.
 pub fn summarize<Id: Key>(result: Report<Id>) -> Text { summary.summarize(result) }
 
 // A ready-made extractor, which reads the field that the table gives for the message's channel. It

@@ -27,6 +27,8 @@ pub data Report<Id: Key> {
   strays: List<Match<MessageKey<Id>>> = [],
   // With drift correction, each stretch that has pairs, in order of time.
   stretches: List<Stretch> = [],
+  // The delay that was taken off each channel that has a pair, unless it's 0.
+  delays_ns: Delays = Map(),
 }
 
 // What was out of the ordinary in one capture. Each number is a position in that capture.
@@ -87,6 +89,7 @@ pub fn build_report<Id: Key + Copy + Owned>(
 
   sifted.kept = []  // Freeing the matches here lowers the peak memory.
   channels = latencies_by_channel(corrected.pairs)
+  delays_ns = delays_taken_off(delays, channels)
   report = Report {
     offset_ns: corrected.offset_ns,
     pairs: corrected.pairs,
@@ -95,6 +98,7 @@ pub fn build_report<Id: Key + Copy + Owned>(
     downstream: side_of(downstream_index, upstream_index),
     strays: sifted.strays,
     stretches: corrected.stretches,
+    delays_ns,
   }
 
   proof pairs_follow_candidates(
@@ -119,6 +123,12 @@ fn latencies_by_channel<Id: Copy>(pairs: [Pair<MessageKey<Id>>]) -> Map<Channel,
   var channels = Map<Channel, Latencies>()
   for channel, group in groups { channels[channel] = Latencies(group) }
   channels
+}
+
+fn delays_taken_off(delays: Delays, channels: Map<Channel, Latencies>) -> Delays {
+  var taken_off = copy delays
+  taken_off.retain((channel, delay_ns) => delay_ns > 0 and channels.has(channel))
+  taken_off
 }
 
 fn side_of<K: Key + Copy + Owned>(index: CaptureIndex<K>, other: CaptureIndex<K>) -> Side<K> {

@@ -1,6 +1,7 @@
 // Puts a report into words.
 
 import ./capture { Channel, MessageKey }
+import ./delays { Delay }
 import ./percentiles { Latencies }
 import ./report { Report, Side }
 import ./stretches { Stretch }
@@ -17,7 +18,7 @@ pub fn summarize<Id: Key>(report: Report<Id>) -> Text {
 
   if drift_line(report.stretches) is some(line) { lines.push(line) }
   for channel in report.channels.keys().sorted() {
-    lines.push(channel_line(channel, report.channels[channel]))
+    lines.push(channel_line(channel, report.channels[channel], report.delays_ns.get(channel)))
   }
 
   // What one side missed is what the other has no match for.
@@ -45,7 +46,7 @@ fn drift_line(stretches: [Stretch]) -> Text? {
   "clock drift: {range} ppb, over {stretches.size.with_noun("stretch", "stretches")}"
 }
 
-fn channel_line(channel: Channel, latencies: Latencies) -> Text {
+fn channel_line(channel: Channel, latencies: Latencies, delay_ns: Delay?) -> Text {
   figures = [
     "min {latencies.min_ns()}",
     "p50 {latencies.percentile_ns(50)}",
@@ -55,7 +56,9 @@ fn channel_line(channel: Channel, latencies: Latencies) -> Text {
     "max {latencies.max_ns()}",
   ]
 
-  "channel {channel}: {latencies.count().with_noun("pair", "pairs")}, {figures.join(", ")} ns"
+  pairs = latencies.count().with_noun("pair", "pairs")
+  note = if delay_ns is some(delay) { " ({delay} ns of delay taken off)" } else { "" }
+  "channel {channel}: {pairs}, {figures.join(", ")} ns{note}"
 }
 
 fn missed_lines<Id: Key>(name: Str, other_side: Side<MessageKey<Id>>) -> List<Text> {

@@ -1,6 +1,7 @@
 // What a caller sees with a table of delays.
 import feedlatency {
   Channel, Delay, DriftCorrection, Message, Report, StrayLimit, Stretch, TimesTooFarApart, compare,
+  summarize,
 }
 
 const second = 1_000_000_000
@@ -50,11 +51,22 @@ test "a delay comes off its own channel's pairs and percentiles" {
   expect report.offset_ns == 5000 and latencies(report) == [0, 120, 50, 150, 1000]
   expect report.channels[1].sorted_ns == [0, 120]
   expect report.channels[2].sorted_ns == [50, 150, 1000]
+  expect report.delays_ns.keys() == [2] and report.delays_ns[2] == 750
+  expect summarize(report) == """
+    clock offset: 5000 ns
+    channel 1: 2 pairs, min 0, p50 0, p90 120, p99 120, p99.9 120, max 120 ns
+    channel 2: 3 pairs, min 50, p50 150, p90 1000, p99 1000, p99.9 1000, max 1000 ns (750 ns of delay taken off)
+    """
 }
 
 test "a delay of 0 does nothing, and nor does one for a channel with no messages" {
   report = report_on(feed, [(2, 0), (9, 750)])
   expect latencies(report) == [0, 120, 800, 900, 1750]
+  expect summarize(report) == """
+    clock offset: 5000 ns
+    channel 1: 2 pairs, min 0, p50 0, p90 120, p99 120, p99.9 120, max 120 ns
+    channel 2: 3 pairs, min 800, p50 900, p90 1750, p99 1750, p99.9 1750, max 1750 ns
+    """
 
   (upstream, downstream) = captures_of(feed)
   expect report == compare(upstream, downstream, number_in)
@@ -63,7 +75,25 @@ test "a delay of 0 does nothing, and nor does one for a channel with no messages
 test "a delay can be a whole second" {
   report = report_on(feed + [(3, 1_000_005_040)], [(2, 750), (3, second)])
   expect report.offset_ns == 5000 and latencies(report) == [0, 120, 50, 150, 1000, 40]
+  expect summarize(report)
+    == summarize(report_on(feed, [(2, 750)]))
+      + "\nchannel 3: 1 pair, min 40, p50 40, p90 40, p99 40, p99.9 40, max 40 ns (1000000000 ns of delay taken off)"
   expect Delay.of(second + 1) is none and Delay.of(-1) is none
+}
+
+test "a delay hides no miss or repeat, and a channel with no pairs gets no line" {
+  (upstream, downstream) = captures_of(feed)
+  report = compare(
+    upstream + [Message { channel: 4, time_ns: 5000, bytes: "6" }],
+    downstream + [Message { channel: 2, time_ns: 9000, bytes: "3" }],
+    number_in,
+    delays_ns: Map.of_pairs([(2, 750), (4, 300)]),
+  )
+
+  expect report.delays_ns.keys() == [2]
+  expect summarize(report)
+    == summarize(report_on(feed, [(2, 750)]))
+      + "\ndownstream missed 1 message on channel 4\nwarning: downstream saw 1 key more than once"
 }
 
 const far_feed: List<(Channel, Int)> = [
@@ -101,6 +131,12 @@ const drifting_feed: List<(Channel, Int)> = [
 test "a delay comes off with drift correction too" {
   report = report_on(drifting_feed, [(2, 750)], none, drifting, second)
   expect report.offset_ns == 5000 and latencies(report) == [0, 300, 0, 50, 0]
+  expect summarize(report) == """
+    clock offset: 5000 ns
+    clock drift: 10000 ppb, over 1 stretch
+    channel 1: 3 pairs, min 0, p50 0, p90 0, p99 0, p99.9 0, max 0 ns
+    channel 2: 2 pairs, min 50, p50 50, p90 300, p99 300, p99.9 300, max 300 ns (750 ns of delay taken off)
+    """
 }
 
 test "a delay that's more than a latency lowers the offset, so that none is negative" {
