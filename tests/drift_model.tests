@@ -1,9 +1,10 @@
 // Compares drift correction with a slow, plain reading of its rules, which tries every slope. All
 // its arithmetic is in i128, so it also says just which captures are refused.
-import feedlatency { DriftCorrection, Message, Report, StrayLimit, Stretch, compare }
+import feedlatency { Delay, DriftCorrection, Message, Report, StrayLimit, Stretch, compare }
 
 const second = 1_000_000_000
 
+// The difference has its channel's delay taken off.
 data Candidate { id: Size, time: i128, difference: i128 }
 
 // The report's figures, before they have to fit in an Int.
@@ -72,7 +73,12 @@ fn fits(value: i128) -> Bool { Int.of(value) is not none }
 
 // Each message has an upstream time and a downstream time. They take turns on two channels, and
 // downstream has them in the opposite order.
-fn expect_agreement(times: [(Int, Int)], correction: DriftCorrection, limit: StrayLimit?) {
+fn expect_agreement(
+  times: [(Int, Int)],
+  correction: DriftCorrection,
+  limit: StrayLimit?,
+  delays: [Delay; 2],
+) {
   ids = List.filled_by(times.size, id => "{id}")
   upstream = List.filled_by(ids.size, id => Message {
     channel: id % 2,
@@ -82,14 +88,15 @@ fn expect_agreement(times: [(Int, Int)], correction: DriftCorrection, limit: Str
 
   downstream =
     List.filled_by(ids.size, id => Message { ..upstream[id], time_ns: times[id].1 }).reversed()
+  differences = times.map(((sent, received)) => i128(received) - sent)
   candidates = List.filled_by(ids.size, id => Candidate {
     id,
     time: times[id].0,
-    difference: i128(times[id].1) - times[id].0,
+    difference: differences[id] - delays[id % 2],
   })
 
   expected = model(candidates, correction, limit)
-  all_fit = candidates.all(candidate => fits(candidate.difference))
+  all_fit = differences.all(fits)
     and expected.stretches.all(stretch => fits(stretch.offset))
     and expected.latencies.all((_, latency) => fits(latency))
 
@@ -100,10 +107,11 @@ fn expect_agreement(times: [(Int, Int)], correction: DriftCorrection, limit: Str
     :pair_earliest,
     limit,
     correction,
+    Map.of_pairs([(0, delays[0]), (1, delays[1])]),
   ) catch refused {
     expect not all_fit
     expect refused.downstream == ids.size - 1 - refused.upstream
-    expect candidates[refused.upstream].difference.abs() > 146 * 31_557_600 * second
+    expect differences[refused.upstream].abs() > 146 * 31_557_600 * second
     return
   }
 
@@ -145,11 +153,13 @@ test "drift correction agrees with a plain model" (
   points: List<(Near, Small)>,
   limit_ppb: Few,
   stray_limit: Few?,
+  delays: [Few; 2],
 ) {
   expect_agreement(
     points.map(((sent, difference)) => (sent.time_ns(), sent.time_ns() + difference)),
     DriftCorrection { stretch_ns: each(1, second / 2, second, 3 * second), limit_ppb },
     stray_limit,
+    if each(false, true) { [delays[0], delays[1]] } else { [0, 0] },
   )
 }
 
@@ -169,6 +179,7 @@ test "the model agrees on what's refused, and on the answers near the ends of In
   points: List<(Near, Era, Small)>,
   limit_ppb: Few,
   stray_limit: StrayLimit?,
+  delays: [Delay; 2],
 ) {
   expect_agreement(
     points.map(((sent, era, difference)) => {
@@ -176,5 +187,6 @@ test "the model agrees on what's refused, and on the answers near the ends of In
     }),
     DriftCorrection { stretch_ns: each(1, second, 86_400 * second), limit_ppb },
     stray_limit,
+    if each(false, true) { delays } else { [0, 0] },
   )
 }

@@ -1,13 +1,14 @@
 // Compares the package with a slow, plain reading of the spec, on small captures whose keys and
 // times often collide.
 import feedlatency {
-  DriftCorrection, DuplicatePolicy, Message, MessageKey, Percent, Report, Side, StrayLimit, compare,
-  summarize,
+  Channel, Delay, DriftCorrection, DuplicatePolicy, Message, MessageKey, Percent, Report, Side,
+  StrayLimit, compare, summarize,
 }
 
 type Few = Int where 0 <= it <= 2
 type Time = Int where -20 <= it <= 20
 type Limit = Int where 0 <= it <= 20
+type Lag = Int where 0 <= it <= 20
 data Seen { channel: Few, id: Few, time: Time }
 
 // An id of 0 stands for a message that has none.
@@ -20,6 +21,7 @@ fn report_on(
   limit: StrayLimit?,
   clock_shift: Int = 0,
   drift_correction: DriftCorrection? = none,
+  delays: Map<Channel, Delay> = Map(),
 ) -> Report<Int> {
   compare(
     capture_of(upstream, 0),
@@ -28,7 +30,14 @@ fn report_on(
     policy,
     limit,
     drift_correction,
+    delays,
   )
+}
+
+fn table_of(lags: [(Few, Lag)]) -> Map<Channel, Delay> {
+  var delays = Map<Channel, Delay>()
+  for (channel, lag) in lags { delays[channel] = lag }
+  delays
 }
 
 fn capture_of(side: [Seen], clock_shift: Int) -> List<Message> {
@@ -85,6 +94,10 @@ fn model_is_stray(difference: Int, differences: [Int], limit: Limit?) -> Bool {
     and typical - difference > allowed
 }
 
+fn model_difference(sent: Seen, received: Seen, delays: Map<Channel, Delay>) -> Int {
+  received.time - (delays.get(received.channel) else 0) - sent.time
+}
+
 fn expect_side(actual: Side<MessageKey<Int>>, side: [Seen], other: [Seen]) {
   firsts = positions(side).filter(at => copies(side, side[at]).first() == at).map(at => side[at])
   expect actual.unmatched.map(missed => missed.position)
@@ -104,11 +117,14 @@ test "the report agrees with a plain model" (
   policy: DuplicatePolicy,
   stray_limit: Limit,
   percent: Percent,
+  lags: List<(Few, Lag)>,
 ) {
+  delays = table_of(if each(false, true) { lags } else { [] })
   limit = each(none, some(stray_limit))
-  report = report_on(upstream, downstream, policy, limit)
+  report = report_on(upstream, downstream, policy, limit, delays: delays)
   candidates = model_candidates(upstream, downstream, policy)
-  all_differences = candidates.map(((from, to)) => downstream[to].time - upstream[from].time)
+  all_differences =
+    candidates.map(((from, to)) => model_difference(upstream[from], downstream[to], delays))
   var pairs = List<(Int, Int)>(), strays = List<(Int, Int)>()
   for at, candidate in candidates {
     if model_is_stray(all_differences[at], all_differences, limit) {
@@ -125,7 +141,7 @@ test "the report agrees with a plain model" (
   expect_side(report.upstream, upstream, downstream)
   expect_side(report.downstream, downstream, upstream)
 
-  differences = pairs.map(((from, to)) => downstream[to].time - upstream[from].time)
+  differences = pairs.map(((from, to)) => model_difference(upstream[from], downstream[to], delays))
   expect report.offset_ns == differences.min() and report.stretches.is_empty()
   expect report.pairs.map(pair => pair.latency_ns)
     == differences.map(difference => difference - differences.sorted()[0])
@@ -176,6 +192,62 @@ test "stretches change nothing about pairing, misses or repeated keys" (
   expect report.upstream == plain.upstream and report.downstream == plain.downstream
   expect report.pairs.map(pair => (pair.key, pair.upstream, pair.downstream))
     == plain.pairs.map(pair => (pair.key, pair.upstream, pair.downstream))
+}
+
+test "delays change nothing about candidates, misses or repeated keys" (
+  upstream: List<Seen>,
+  downstream: List<Seen>,
+  policy: DuplicatePolicy,
+  limit: Limit?,
+  correction: DriftCorrection?,
+  lags: List<(Few, Lag)>,
+) {
+  plain = report_on(upstream, downstream, policy, none)
+  report = report_on(upstream, downstream, policy, limit, 0, correction, table_of(lags))
+  expect report.upstream == plain.upstream and report.downstream == plain.downstream
+
+  paired = report.pairs.map(pair => (pair.upstream, pair.downstream))
+  set_aside = report.strays.map(stray => (stray.upstream, stray.downstream))
+  expect (paired + set_aside).sorted()
+    == plain.pairs.map(pair => (pair.upstream, pair.downstream)).sorted()
+}
+
+test "a delay that's given exactly undoes one in the capture" (
+  upstream: List<Seen>,
+  downstream: List<Seen>,
+  policy: DuplicatePolicy,
+  limit: Limit?,
+  correction: DriftCorrection?,
+  by_channel: [Delay; 3],
+) {
+  late = capture_of(downstream, 0)
+    .map(message => Message { ..message, time_ns: message.time_ns + by_channel[message.channel] })
+
+  report = compare(
+    capture_of(upstream, 0),
+    late,
+    (_, bytes) => bytes.to_int(),
+    policy,
+    limit,
+    correction,
+    Map.of_pairs([(0, by_channel[0]), (1, by_channel[1]), (2, by_channel[2])]),
+  )
+
+  expect Report { ..report, delays_ns: Map() }
+    == report_on(upstream, downstream, policy, limit, 0, correction)
+}
+
+test "delays of 0, and those of silent channels, change nothing" (
+  upstream: List<Seen>,
+  downstream: List<Seen>,
+  policy: DuplicatePolicy,
+  limit: Limit?,
+  correction: DriftCorrection?,
+  unused: Delay,
+) {
+  delays = Map<Channel, Delay>.of_pairs([(0, 0), (2, 0), (9, unused)])
+  expect report_on(upstream, downstream, policy, limit, 0, correction, delays)
+    == report_on(upstream, downstream, policy, limit, 0, correction)
 }
 
 // The proofs are checked for two types of id, and neither of them is a record.
