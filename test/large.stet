@@ -1,8 +1,8 @@
 // Compares large captures whose answers are known, and prints how long that took. An argument sets
 // the number of messages, which has to be a multiple of 1,000.
 import feedlatency {
-  DriftCorrection, Message, Report, SequenceField, StrayLimit, StretchLength, compare,
-  sequence_number,
+  Channel, Delay, DriftCorrection, Message, Report, SequenceField, StrayLimit, StretchLength,
+  compare, sequence_number,
 }
 
 const channel_count = 4
@@ -21,6 +21,7 @@ fn timed(
   downstream: [Message],
   stray_limit_ns: StrayLimit? = none,
   drift_correction: DriftCorrection? = none,
+  delays_ns: Map<Channel, Delay> = Map(),
 ) -> Report<u64> {
   fields = Map.of_pairs(
     List.filled_by(channel_count, channel => (channel, SequenceField { offset: 0, width: 8 }))
@@ -32,6 +33,7 @@ fn timed(
     (channel, bytes) => sequence_number(fields, channel, bytes),
     stray_limit_ns: stray_limit_ns,
     drift_correction: drift_correction,
+    delays_ns: delays_ns,
   )
   Console.print(
     "{name}: {upstream.size} and {downstream.size} messages in {Clock.monotonic() - start}"
@@ -143,6 +145,39 @@ fn check_drift(count: Int, stretch_ns: StretchLength) {
   }
 }
 
+// Three of the four channels are stamped late, by far more than the stray limit. The time
+// differences are scattered, as they are with the resends.
+fn check_delays(name: Str, count: Int, correction: DriftCorrection?) {
+  delays = Map<Channel, Delay>.of_pairs([(0, 1_000_000_000), (1, 20_000_000), (2, 5_000_000)])
+  var buffer = List<u8>()
+  for n in 0..count { buffer.put_be64(u64(n / channel_count)) }
+
+  var upstream = List<Message>(), downstream = List<Message>()
+  for n in 0..count {
+    sent = Message {
+      channel: n % channel_count,
+      time_ns: start_ns + 100 * n,
+      bytes: buffer[8 * n..8 * n + 8],
+    }
+
+    late_ns = scattered_latency(n) + (delays.get(sent.channel) else 0)
+    upstream.push(sent)
+    downstream.push(Message { ..sent, time_ns: sent.time_ns + offset_ns + late_ns })
+  }
+
+  report = timed(name, upstream, downstream, 1_000_000, correction, delays)
+  check(report.offset_ns == offset_ns and report.pairs.size == count, "pairs with delays")
+  check(
+    report.pairs.all(pair => pair.latency_ns == scattered_latency(pair.upstream)),
+    "latencies without the delays",
+  )
+}
+
+// One message in 101 doesn't queue, so that the floor of the latencies is level.
+fn scattered_latency(n: Int) -> Int {
+  if n % 101 == 0 { 0 } else { n * 7919 % 1_000_000 }
+}
+
 // A stuck sequence number mustn't make the work quadratic.
 fn check_one_key(count: Int) {
   capture =
@@ -161,6 +196,12 @@ fn main() {
 
   check_lossy_feed(count)
   check_resends(count)
+  check_delays("delays", count, none)
+  check_delays("delays in stretches", count, DriftCorrection {
+    stretch_ns: 1_000_000_000,
+    limit_ppb: 50_000,
+  })
+
   check_one_key(count)
   for stretch_ns in [1, 400_000, 1_000_000_000, 86_400_000_000_000] {
     check_drift(count, stretch_ns)
