@@ -71,7 +71,7 @@ pub fn estimate_drift(points: [Point], limit_ppb: DriftLimit) -> Drift {
     invariant high == limit_ppb or not should_rise(high, points, earliest_ns, latest_ns)
 
     slope = low + (high - low) / 2
-    rise = height_halfway(points, slope + 1) - height_halfway(points, slope)
+    rise = rise_halfway(points, slope)
     if rise > 0 or (rise == 0 and slope < 0) { low = slope + 1 } else { high = slope }
   }
 
@@ -84,27 +84,32 @@ pub fn estimate_drift(points: [Point], limit_ppb: DriftLimit) -> Drift {
   low
 }
 
-// The height of the highest line of this slope that passes above no point. It's in units of half a
-// billionth of a nanosecond, so that nothing is rounded.
-fn height_halfway(points: [Point], slope: Drift) -> i128 {
+// How much higher, halfway, the highest line that passes above no point is at the next slope up
+// than at this one. It's in units of half a billionth of a nanosecond, so that nothing is rounded.
+// Both heights are found in one pass, since a long stretch's points don't fit in the cache.
+fn rise_halfway(points: [Point], slope: Drift) -> i128 {
   require not points.is_empty()
 
-  claim result == lowest_height(points, slope, points[0].time_ns, points[points.size - 1].time_ns)
+  claim result
+    == lowest_height(points, slope + 1, points[0].time_ns, points[points.size - 1].time_ns)
+      - lowest_height(points, slope, points[0].time_ns, points[points.size - 1].time_ns)
 
   earliest_ns = points[0].time_ns
   latest_ns = points[points.size - 1].time_ns
-  var lowest = i128.max_value()
+  var lowest = i128.max_value(), next_lowest = i128.max_value()
   for at, point in points {
-    invariant lowest
-      == if at == 0 {
-        i128.max_value()
-      } else {
-        lowest_height(points[..at], slope, earliest_ns, latest_ns)
-      }
+    invariant if at == 0 {
+      lowest == next_lowest == i128.max_value()
+    } else {
+      lowest == lowest_height(points[..at], slope, earliest_ns, latest_ns)
+        and next_lowest == lowest_height(points[..at], slope + 1, earliest_ns, latest_ns)
+    }
 
     twice_to_halfway = i128(earliest_ns) + latest_ns - 2 * i128(point.time_ns)
-    lowest = min(lowest, point.difference_ns * (2 * ns_per_second) + twice_to_halfway * slope)
+    height = point.difference_ns * (2 * ns_per_second) + twice_to_halfway * slope
+    lowest = min(lowest, height)
+    next_lowest = min(next_lowest, height + twice_to_halfway)
   }
 
-  lowest
+  next_lowest - lowest
 }
