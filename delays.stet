@@ -2,7 +2,7 @@
 
 import ./capture { Channel }
 
-const longest_delay_ns = 1_000_000_000
+pub const longest_delay_ns = 1_000_000_000
 
 pub type Delay = Int where 0 <= it <= longest_delay_ns
 

@@ -26,6 +26,18 @@ pub spec fn time_difference(upstream: [Message], downstream: [Message], from: In
   (downstream.get(to)?.time_ns else 0) - (upstream.get(from)?.time_ns else 0)
 }
 
+// That difference less the delay of the message's channel.
+pub spec fn net_difference(
+  upstream: [Message],
+  downstream: [Message],
+  delays: Delays,
+  from: Int,
+  to: Int,
+) -> Int {
+  delay = if upstream.get(from) is some(sent) { delays.get(sent.channel) else 0 } else { 0 }
+  time_difference(upstream, downstream, from, to) - delay
+}
+
 // The offset is the smallest net difference of any match. A larger one would make that match's
 // latency negative, and nothing in the captures is evidence for a smaller one.
 pub fn correct<K: Copy + Owned>(
@@ -53,11 +65,11 @@ pub fn correct<K: Copy + Owned>(
     (every pair in result.pairs {
       0
         <= pair.latency_ns
-        == time_difference(upstream, downstream, pair.upstream, pair.downstream) - offset
+        == net_difference(upstream, downstream, delays, pair.upstream, pair.downstream) - offset
     }) and any pair in result.pairs { pair.latency_ns == 0 }
   }
 
-  claim if are_within_146_years(upstream + downstream) { succeeds }
+  claim if are_within_146_years(upstream + downstream, delays) { succeeds }
   claim if fails TimesTooFarApart(refused) {
     any found in matches {
       found.upstream == refused.upstream and found.downstream == refused.downstream
@@ -66,11 +78,13 @@ pub fn correct<K: Copy + Owned>(
 
   claim if fails TimesTooFarApart(refused) {
     any other in matches {
-      overflows(upstream, downstream, refused, other.upstream, other.downstream)
+      overflows(upstream, downstream, delays, refused, other.upstream, other.downstream)
     }
   }
 
-  claim if fails TimesTooFarApart(refused) { is_146_years_apart(upstream, downstream, refused) }
+  claim if fails TimesTooFarApart(refused) {
+    is_146_years_apart(upstream, downstream, delays, refused)
+  }
 
   differences = differences_of(upstream, downstream, delays, matches)
   fastest = differences.find_min_by(difference => difference)
@@ -127,32 +141,40 @@ pub spec fn is_out_of_range(
   not (Int.min_value() <= difference <= Int.max_value())
 }
 
-// Whether the refused pair's time difference doesn't fit in an Int, or it's so far from that of the
-// pair at `from` and `to` that the slower one's latency wouldn't.
+// Whether the refused pair's time difference doesn't fit in an Int, or its net difference is too
+// low for an offset that does, or so far from that of the pair at `from` and `to` that the slower
+// one's latency wouldn't.
 pub spec fn overflows(
   upstream: [Message],
   downstream: [Message],
+  delays: Delays,
   refused: TimesTooFarApart,
   from: Int,
   to: Int,
 ) -> Bool {
-  difference = time_difference(upstream, downstream, refused.upstream, refused.downstream)
+  difference = net_difference(upstream, downstream, delays, refused.upstream, refused.downstream)
   is_out_of_range(upstream, downstream, refused)
-    or (difference - time_difference(upstream, downstream, from, to)).abs() > Int.max_value()
+    or difference < Int.min_value()
+    or (difference - net_difference(upstream, downstream, delays, from, to)).abs() > Int.max_value()
 }
 
-// Whether the refused pair's own two timestamps are 2^62 ns or more apart, in either direction.
+// Whether the refused pair's own two timestamps are 2^62 ns or more apart, in either direction,
+// once its delay is taken off.
 pub spec fn is_146_years_apart(
   upstream: [Message],
   downstream: [Message],
+  delays: Delays,
   refused: TimesTooFarApart,
 ) -> Bool {
-  time_difference(upstream, downstream, refused.upstream, refused.downstream).abs() >= 1 << 62
+  net_difference(upstream, downstream, delays, refused.upstream, refused.downstream).abs()
+    >= 1 << 62
 }
 
-// Whether no two timestamps are 2^62 ns or more apart.
-pub spec fn are_within_146_years(messages: [Message]) -> Bool {
+// Whether no two timestamps are 2^62 ns or more apart, even with a delay added to the gap.
+pub spec fn are_within_146_years(messages: [Message], delays: Delays) -> Bool {
   every a in messages {
-    every b in messages { a.time_ns - b.time_ns < 1 << 62 }
+    every b in messages {
+      a.time_ns - b.time_ns + (delays.get(a.channel) else 0) < 1 << 62
+    }
   }
 }

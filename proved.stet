@@ -6,19 +6,20 @@
 
 part proofs/drift_harm_lemmas, proofs/stray_lemmas
 
+import ./delays { Delays }
 import ./drift { Point }
 import ./feedlatency {
   Channel, DriftCorrection, DuplicatePolicy, Message, MessageKey, Percent, Report, SequenceField,
   StrayLimit, TimesTooFarApart, compare, sequence_number,
 }
 import ./matching { Match }
-import ./offset { are_within_146_years, time_difference }
+import ./offset { are_within_146_years, net_difference }
 import ./rules {
   are_candidates, is_corrected, is_far_apart, is_justified, keeps_every_rule, shares_out,
   splits_by_channel,
 }
 import ./sequences { number_in }
-import ./strays { differences_in, is_lower_median, is_set_aside, those_judged, time_differences }
+import ./strays { differences_in, is_lower_median, is_set_aside, those_judged, net_differences }
 import ./stretches {
   StretchLength, are_stretches_of, has_latency, is_plot_of, latencies_are_not_negative, latency_of,
   matches_of, points_in, slide_of, stretch_of, time_of,
@@ -33,6 +34,7 @@ fn proved_compare<Id: Key + Copy + Owned, E>(
   duplicates: DuplicatePolicy,
   stray_limit_ns: StrayLimit?,
   drift_correction: DriftCorrection?,
+  delays: Delays,
 ) -> Report<Id> fails TimesTooFarApart | E {
   spec upstream_keys = keys_of(upstream, identify)
   spec downstream_keys = keys_of(downstream, identify)
@@ -41,24 +43,24 @@ fn proved_compare<Id: Key + Copy + Owned, E>(
   claim if succeeds {
     keeps_every_rule(
       result, upstream, upstream_keys, downstream, downstream_keys, duplicates, stray_limit_ns,
-      drift_correction,
+      drift_correction, delays,
     )
   }
 
   // An extractor's failure is never swallowed, and sound captures are never refused.
   claim if not is_readable { fails }
-  claim if is_readable and are_within_146_years(upstream + downstream) { succeeds }
+  claim if is_readable and are_within_146_years(upstream + downstream, delays) { succeeds }
   claim if is_readable and fails {
     fails TimesTooFarApart(refused)
       and is_justified(
         refused, upstream, upstream_keys, downstream, downstream_keys, duplicates, stray_limit_ns,
-        drift_correction,
+        drift_correction, delays,
       )
   }
 
   // A refusal never sends the user to two messages whose timestamps are sound.
   claim if is_readable and fails TimesTooFarApart(refused) {
-    is_far_apart(refused, upstream, downstream, drift_correction)
+    is_far_apart(refused, upstream, downstream, delays, drift_correction)
   }
 
   // What would mislead a user, whatever the rules say: a figure that no message had, a key that the
@@ -80,7 +82,7 @@ fn proved_compare<Id: Key + Copy + Owned, E>(
   // out most of the feed, or let a few wrong pairs inflate the typical latency past the limit.
   claim if succeeds { lists_strays_once(result) }
   claim if succeeds and drift_correction is none {
-    hides_nothing_slow(result, upstream, downstream)
+    hides_nothing_slow(result, upstream, downstream, delays)
   }
 
   claim if succeeds and drift_correction is none { keeps_most(result) }
@@ -94,7 +96,7 @@ fn proved_compare<Id: Key + Copy + Owned, E>(
   // What drift correction mustn't do: take out more than the clocks could have drifted, inflate a
   // whole stretch's latencies, or set aside a stretch's slow pairs or most of its pairs.
   claim if succeeds and drift_correction is some(correction) {
-    removes_only_drift(result, upstream, downstream, correction)
+    removes_only_drift(result, upstream, downstream, delays, correction)
   }
 
   claim if succeeds and drift_correction is some(correction) {
@@ -102,28 +104,31 @@ fn proved_compare<Id: Key + Copy + Owned, E>(
   }
 
   claim if succeeds and drift_correction is some(correction) {
-    spares_each_stretch(result, upstream, downstream, correction.stretch_ns)
+    spares_each_stretch(result, upstream, downstream, delays, correction.stretch_ns)
   }
 
-  report = compare(upstream, downstream, identify, duplicates, stray_limit_ns, drift_correction)
+  report =
+    compare(upstream, downstream, identify, duplicates, stray_limit_ns, drift_correction, delays)
   prove every pair in report.pairs { pair.latency_ns >= 0 } by {
     if drift_correction is some(correction) {
-      latencies_are_not_negative(report.stretches, report.pairs, upstream, downstream, correction)
+      latencies_are_not_negative(
+        report.stretches, report.pairs, upstream, downstream, delays, correction,
+      )
     }
   }
 
   proof percentiles_come_from_pairs(report)
   proof no_key_is_dropped(
     report, upstream, upstream_keys, downstream, downstream_keys, duplicates, stray_limit_ns,
-    drift_correction,
+    drift_correction, delays,
   )
   proof strays_do_no_harm(
     report, upstream, upstream_keys, downstream, downstream_keys, duplicates, stray_limit_ns,
-    drift_correction,
+    drift_correction, delays,
   )
   proof drift_correction_does_no_harm(
     report, upstream, upstream_keys, downstream, downstream_keys, duplicates, stray_limit_ns,
-    drift_correction,
+    drift_correction, delays,
   )
   report
 }
@@ -135,8 +140,9 @@ pub fn compare_by_sequence(
   duplicates: DuplicatePolicy,
   stray_limit_ns: StrayLimit?,
   drift_correction: DriftCorrection?,
+  delays: Delays,
 ) -> Report<u64> {
-  claim if are_within_146_years(upstream + downstream) { succeeds }
+  claim if are_within_146_years(upstream + downstream, delays) { succeeds }
 
   // A pair never joins two channels, or two different sequence numbers.
   claim if succeeds {
@@ -156,6 +162,7 @@ pub fn compare_by_sequence(
     duplicates,
     stray_limit_ns,
     drift_correction,
+    delays,
   )
 }
 
@@ -171,6 +178,7 @@ pub fn compare_by_table(
   duplicates: DuplicatePolicy,
   stray_limit_ns: StrayLimit?,
   drift_correction: DriftCorrection?,
+  delays: Delays,
 ) -> Report<List<u8>> {
   proved_compare(
     upstream,
@@ -179,6 +187,7 @@ pub fn compare_by_table(
     duplicates,
     stray_limit_ns,
     drift_correction,
+    delays,
   )
 }
 
@@ -258,16 +267,17 @@ spec fn lists_strays_once<Id: Key + Copy>(report: Report<Id>) -> Bool {
   }
 }
 
-// Whether every stray is faster than every pair.
+// Whether every stray is faster than every pair, once their delays are off.
 spec fn hides_nothing_slow<Id: Key + Copy>(
   report: Report<Id>,
   upstream: [Message],
   downstream: [Message],
+  delays: Delays,
 ) -> Bool {
   every stray in report.strays {
     every pair in report.pairs {
-      time_difference(upstream, downstream, stray.upstream, stray.downstream)
-        < time_difference(upstream, downstream, pair.upstream, pair.downstream)
+      net_difference(upstream, downstream, delays, stray.upstream, stray.downstream)
+        < net_difference(upstream, downstream, delays, pair.upstream, pair.downstream)
     }
   }
 }
@@ -287,12 +297,13 @@ spec fn stretch_at(upstream: [Message], at: Int, length: StretchLength) -> Int {
   stretch_of(time_of(upstream, at), length)
 }
 
-// Whether the amounts taken off two pairs of one stretch differ by at most the drift limit times
-// the time between them, rounded up.
+// Whether the amounts taken off two pairs of one stretch, apart from their delays, differ by at
+// most the drift limit times the time between them, rounded up.
 spec fn removes_only_drift<Id: Key + Copy>(
   report: Report<Id>,
   upstream: [Message],
   downstream: [Message],
+  delays: Delays,
   correction: DriftCorrection,
 ) -> Bool {
   length = correction.stretch_ns
@@ -300,8 +311,10 @@ spec fn removes_only_drift<Id: Key + Copy>(
     every b in report.pairs {
       if stretch_at(upstream, a.upstream, length) == stretch_at(upstream, b.upstream, length) {
         could_have_drifted(
-          (time_difference(upstream, downstream, a.upstream, a.downstream) - a.latency_ns)
-            - (time_difference(upstream, downstream, b.upstream, b.downstream) - b.latency_ns),
+          (net_difference(upstream, downstream, delays, a.upstream, a.downstream) - a.latency_ns)
+            - (
+              net_difference(upstream, downstream, delays, b.upstream, b.downstream) - b.latency_ns
+            ),
           time_of(upstream, a.upstream) - time_of(upstream, b.upstream),
           correction.limit_ppb,
         )
@@ -336,14 +349,15 @@ spec fn spares_each_stretch<Id: Key + Copy>(
   report: Report<Id>,
   upstream: [Message],
   downstream: [Message],
+  delays: Delays,
   length: StretchLength,
 ) -> Bool {
   every stray in report.strays {
     number = stretch_at(upstream, stray.upstream, length)
     (every pair in report.pairs {
       if stretch_at(upstream, pair.upstream, length) == number {
-        time_difference(upstream, downstream, stray.upstream, stray.downstream)
-          < time_difference(upstream, downstream, pair.upstream, pair.downstream)
+        net_difference(upstream, downstream, delays, stray.upstream, stray.downstream)
+          < net_difference(upstream, downstream, delays, pair.upstream, pair.downstream)
       }
     })
       and report.strays.count(other => stretch_at(upstream, other.upstream, length) == number)

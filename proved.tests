@@ -10,7 +10,7 @@ test "the table's ids, gaps and failures all reach compare" {
   answers = Map.of_pairs([(1, on_channel)])
   upstream = [seen(1, "\x01"), seen(1, "\x03"), seen(1, "\x05"), seen(2, "\x01")]
 
-  report = compare_by_table(upstream, [seen(1, "\x02")], answers, :pair_earliest, none, none)
+  report = compare_by_table(upstream, [seen(1, "\x02")], answers, :pair_earliest, none, none, Map())
   expect report.pairs.map(pair => (pair.upstream, pair.key.id)) == [(0, [7])]
   expect report.upstream.unmatched.map(missed => missed.key.id) == [[8]]
   expect report.upstream.unidentified == [2, 3]
@@ -21,6 +21,7 @@ test "the table's ids, gaps and failures all reach compare" {
     :pair_earliest,
     none,
     none,
+    Map(),
   ) fails Unreadable {}
 }
 

@@ -53,18 +53,18 @@ pub fn build_report<Id: Key + Copy + Owned>(
 ) -> Report<Id> fails TimesTooFarApart {
   require upstream_keys.size == upstream.size, downstream_keys.size == downstream.size
 
-  claim if are_within_146_years(upstream + downstream) { succeeds }
+  claim if are_within_146_years(upstream + downstream, delays) { succeeds }
   claim if fails TimesTooFarApart(refused) {
     is_justified(
       refused, upstream, upstream_keys, downstream, downstream_keys, policy, stray_limit_ns,
-      drift_correction,
-    ) and is_far_apart(refused, upstream, downstream, drift_correction)
+      drift_correction, delays,
+    ) and is_far_apart(refused, upstream, downstream, delays, drift_correction)
   }
 
   claim if succeeds {
     keeps_every_rule(
       result, upstream, upstream_keys, downstream, downstream_keys, policy, stray_limit_ns,
-      drift_correction,
+      drift_correction, delays,
     )
   }
 
@@ -103,7 +103,7 @@ pub fn build_report<Id: Key + Copy + Owned>(
 
   proof pairs_follow_candidates(
     report, all, upstream, upstream_keys, downstream, downstream_keys, policy, stray_limit_ns,
-    drift_correction,
+    drift_correction, delays,
   )
   report
 }

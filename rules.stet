@@ -2,9 +2,11 @@
 // `compare`, so a rule that's added there is proved of what users get. Nothing here runs.
 
 import ./capture { Channel, Message, MessageKey, in_order_of_appearance, is_earliest, positions_of }
+import ./delays { Delays }
 import ./matching { DuplicatePolicy, Match }
 import ./offset {
-  Pair, TimesTooFarApart, is_146_years_apart, is_out_of_range, overflows, time_difference,
+  Pair, TimesTooFarApart, is_146_years_apart, is_out_of_range, net_difference, overflows,
+  time_difference,
 }
 import ./percentiles { Latencies }
 import ./report { Report, Side }
@@ -21,6 +23,7 @@ pub spec fn keeps_every_rule<Id: Key + Copy>(
   policy: DuplicatePolicy,
   limit_ns: StrayLimit?,
   correction: DriftCorrection?,
+  delays: Delays,
 ) -> Bool {
   uses_no_message_twice(report.pairs)
     and (every pair in report.pairs {
@@ -30,13 +33,13 @@ pub spec fn keeps_every_rule<Id: Key + Copy>(
     })
     and (any candidates: List<Match<MessageKey<Id>>> {
       are_candidates(candidates, upstream, upstream_keys, downstream, downstream_keys, policy)
-        and shares_out(report, candidates, upstream, downstream, limit_ns, correction)
+        and shares_out(report, candidates, upstream, downstream, delays, limit_ns, correction)
     })
     and in_order_of_appearance(report.pairs.map(pair => pair.key), upstream_keys)
     and (if correction is some(asked) {
-      is_corrected_for_drift(report, upstream, downstream, asked)
+      is_corrected_for_drift(report, upstream, downstream, delays, asked)
     } else {
-      is_corrected(report, upstream, downstream) and report.stretches.size == 0
+      is_corrected(report, upstream, downstream, delays) and report.stretches.size == 0
     })
     and splits_by_channel(report.channels, report.pairs)
     and describes(report.upstream, upstream, upstream_keys, downstream_keys)
@@ -54,9 +57,10 @@ pub proof fn pairs_follow_candidates<Id: Key + Copy>(
   policy: DuplicatePolicy,
   limit_ns: StrayLimit?,
   correction: DriftCorrection?,
+  delays: Delays,
 ) {
   require are_candidates(candidates, upstream, upstream_keys, downstream, downstream_keys, policy)
-  require shares_out(report, candidates, upstream, downstream, limit_ns, correction)
+  require shares_out(report, candidates, upstream, downstream, delays, limit_ns, correction)
 
   claim every pair in report.pairs {
     is_earliest(upstream, upstream_keys, pair.key, pair.upstream)
@@ -96,13 +100,15 @@ pub spec fn shares_out<Id: Key + Copy>(
   candidates: [Match<MessageKey<Id>>],
   upstream: [Message],
   downstream: [Message],
+  delays: Delays,
   limit_ns: StrayLimit?,
   correction: DriftCorrection?,
 ) -> Bool {
-  kept = those_judged(false, upstream, downstream, candidates, limit_ns, correction?.stretch_ns)
+  kept =
+    those_judged(false, upstream, downstream, delays, candidates, limit_ns, correction?.stretch_ns)
   identical(
     report.strays,
-    those_judged(true, upstream, downstream, candidates, limit_ns, correction?.stretch_ns),
+    those_judged(true, upstream, downstream, delays, candidates, limit_ns, correction?.stretch_ns),
   )
     and report.pairs.size == kept.size
     and every at, pair in report.pairs {
@@ -144,12 +150,13 @@ pub spec fn is_corrected<Id: Key + Copy>(
   report: Report<Id>,
   upstream: [Message],
   downstream: [Message],
+  delays: Delays,
 ) -> Bool {
   offset = report.offset_ns else return report.pairs.size == 0
   (every pair in report.pairs {
     pair.latency_ns >= 0
       and pair.latency_ns + offset
-        == time_difference(upstream, downstream, pair.upstream, pair.downstream)
+        == net_difference(upstream, downstream, delays, pair.upstream, pair.downstream)
   }) and any pair in report.pairs { pair.latency_ns == 0 }
 }
 
@@ -158,9 +165,10 @@ pub spec fn is_corrected_for_drift<Id: Key + Copy>(
   report: Report<Id>,
   upstream: [Message],
   downstream: [Message],
+  delays: Delays,
   correction: DriftCorrection,
 ) -> Bool {
-  is_corrected_by(report.stretches, report.pairs, upstream, downstream, correction)
+  is_corrected_by(report.stretches, report.pairs, upstream, downstream, delays, correction)
     and report.offset_ns == report.stretches.first()?.offset_ns
 }
 
@@ -216,10 +224,11 @@ pub spec fn is_justified<K: Key + Copy>(
   policy: DuplicatePolicy,
   limit_ns: StrayLimit?,
   correction: DriftCorrection?,
+  delays: Delays,
 ) -> Bool {
   any candidates: List<Match<K>> {
     are_candidates(candidates, upstream, upstream_keys, downstream, downstream_keys, policy)
-      and is_to_blame(refused, candidates, upstream, downstream, limit_ns, correction)
+      and is_to_blame(refused, candidates, upstream, downstream, delays, limit_ns, correction)
   }
 }
 
@@ -228,17 +237,19 @@ pub spec fn is_to_blame<K: Key + Copy>(
   candidates: [Match<K>],
   upstream: [Message],
   downstream: [Message],
+  delays: Delays,
   limit_ns: StrayLimit?,
   correction: DriftCorrection?,
 ) -> Bool {
   if is_out_of_range(upstream, downstream, refused) { return names_one_of(refused, candidates) }
-  kept = those_judged(false, upstream, downstream, candidates, limit_ns, correction?.stretch_ns)
+  kept =
+    those_judged(false, upstream, downstream, delays, candidates, limit_ns, correction?.stretch_ns)
   if correction is some(asked) {
-    return overflows_a_stretch(refused, upstream, downstream, kept, asked)
+    return overflows_a_stretch(refused, upstream, downstream, delays, kept, asked)
   }
 
   names_one_of(refused, kept) and any other in kept {
-    overflows(upstream, downstream, refused, other.upstream, other.downstream)
+    overflows(upstream, downstream, delays, refused, other.upstream, other.downstream)
   }
 }
 
@@ -247,10 +258,11 @@ pub spec fn is_far_apart(
   refused: TimesTooFarApart,
   upstream: [Message],
   downstream: [Message],
+  delays: Delays,
   correction: DriftCorrection?,
 ) -> Bool {
   is_over_146_years(time_difference(upstream, downstream, refused.upstream, refused.downstream))
-    and (correction is not none or is_146_years_apart(upstream, downstream, refused))
+    and (correction is not none or is_146_years_apart(upstream, downstream, delays, refused))
 }
 
 spec fn names_one_of<K: Copy>(refused: TimesTooFarApart, matches: [Match<K>]) -> Bool {

@@ -6,7 +6,7 @@ import ./capture { Message }
 import ./delays { Delays, NetDifference }
 import ./drift { Point }
 import ./matching { Match }
-import ./offset { TimesTooFarApart, differences_of, is_out_of_range, time_difference }
+import ./offset { TimesTooFarApart, differences_of, is_out_of_range, net_difference }
 import ./stretches {
   StretchLength, are_runs_of, cut, every_point_has_a_run, is_plot_of, number_of, plot, points_in,
   run_has_own_points, stretch_number, stretch_of, time_of,
@@ -18,7 +18,7 @@ pub type StrayLimit = Int where 0 <= it
 // Both lists keep the order of the candidates.
 pub data Sifted<K> { kept: List<Match<K>>, strays: List<Match<K>> }
 
-// Whether a time difference is more than the limit below the median of all the candidates'.
+// Whether a net difference is more than the limit below the median of all the candidates'.
 pub spec fn is_stray(difference: Int, differences: [Int], limit_ns: StrayLimit?) -> Bool {
   limit = limit_ns else return false
   any typical in differences {
@@ -32,12 +32,15 @@ pub spec fn is_lower_median(median: Int, values: [Int]) -> Bool {
     and values.size <= 2 * values.count(value => value <= median)
 }
 
-pub spec fn time_differences<K: Copy>(
+pub spec fn net_differences<K: Copy>(
   upstream: [Message],
   downstream: [Message],
+  delays: Delays,
   matches: [Match<K>],
 ) -> [Int] {
-  matches.map(found => time_difference(upstream, downstream, found.upstream, found.downstream))
+  matches.map(
+    found => net_difference(upstream, downstream, delays, found.upstream, found.downstream)
+  )
 }
 
 // Whether this is the lowest of the medians of three lists, skipping any that's empty.
@@ -58,17 +61,19 @@ spec fn has_no_median_below(least: Int, values: [Int]) -> Bool {
   }
 }
 
-// The time differences of the candidates in the stretch that has this number.
+// The net differences of the candidates in the stretch that has this number.
 pub spec fn differences_in<K: Copy>(
   number: Int,
   upstream: [Message],
   downstream: [Message],
+  delays: Delays,
   candidates: [Match<K>],
   length: StretchLength,
 ) -> [Int] {
-  time_differences(
+  net_differences(
     upstream,
     downstream,
+    delays,
     candidates.filter(found => stretch_of(time_of(upstream, found.upstream), length) == number),
   )
 }
@@ -78,18 +83,22 @@ pub spec fn is_set_aside<K: Copy>(
   found: Match<K>,
   upstream: [Message],
   downstream: [Message],
+  delays: Delays,
   candidates: [Match<K>],
   limit_ns: StrayLimit?,
   stretch_ns: StretchLength?,
 ) -> Bool {
-  difference = time_difference(upstream, downstream, found.upstream, found.downstream)
-  length = stretch_ns
-    else return is_stray(difference, time_differences(upstream, downstream, candidates), limit_ns)
+  difference = net_difference(upstream, downstream, delays, found.upstream, found.downstream)
+  length = stretch_ns else return is_stray(
+    difference,
+    net_differences(upstream, downstream, delays, candidates),
+    limit_ns,
+  )
   limit = limit_ns else return false
   number = stretch_of(time_of(upstream, found.upstream), length)
-  before = differences_in(number - 1, upstream, downstream, candidates, length)
-  own = differences_in(number, upstream, downstream, candidates, length)
-  after = differences_in(number + 1, upstream, downstream, candidates, length)
+  before = differences_in(number - 1, upstream, downstream, delays, candidates, length)
+  own = differences_in(number, upstream, downstream, delays, candidates, length)
+  after = differences_in(number + 1, upstream, downstream, delays, candidates, length)
   any typical in before + own + after {
     is_lowest_median(typical, before, own, after) and typical - difference > limit
   }
@@ -100,13 +109,14 @@ pub spec fn those_judged<K: Copy>(
   are_strays: Bool,
   upstream: [Message],
   downstream: [Message],
+  delays: Delays,
   candidates: [Match<K>],
   limit_ns: StrayLimit?,
   stretch_ns: StretchLength?,
 ) -> [Match<K>] {
   candidates.filter(
     found => are_strays
-      == is_set_aside(found, upstream, downstream, candidates, limit_ns, stretch_ns)
+      == is_set_aside(found, upstream, downstream, delays, candidates, limit_ns, stretch_ns)
   )
 }
 
@@ -126,14 +136,14 @@ pub fn set_aside_strays<K: Copy + Owned>(
   claim if succeeds {
     identical(
       result.strays,
-      those_judged(true, upstream, downstream, old candidates, limit_ns, stretch_ns),
+      those_judged(true, upstream, downstream, delays, old candidates, limit_ns, stretch_ns),
     )
   }
 
   claim if succeeds {
     identical(
       result.kept,
-      those_judged(false, upstream, downstream, old candidates, limit_ns, stretch_ns),
+      those_judged(false, upstream, downstream, delays, old candidates, limit_ns, stretch_ns),
     )
   }
 
@@ -148,11 +158,11 @@ pub fn set_aside_strays<K: Copy + Owned>(
   differences = differences_of(upstream, downstream, delays, candidates)
   typicals = if stretch_ns is some(length) {
     points = plot(upstream, downstream, delays, candidates)
-    proof typicals_decide_strays(points, upstream, downstream, all, limit, length)
+    proof typicals_decide_strays(points, upstream, downstream, delays, all, limit, length)
     typicals_by_stretch(points, length)
   } else {
     median = lower_median(differences) else return Sifted { kept: [], strays: [] }
-    prove differences == time_differences(upstream, downstream, all)
+    prove differences == net_differences(upstream, downstream, delays, all)
 
     // There's only one lower median, so `is_stray` can mean no other.
     prove every other in differences {
@@ -163,7 +173,7 @@ pub fn set_aside_strays<K: Copy + Owned>(
   }
 
   prove every at, found in all {
-    is_set_aside(found, upstream, downstream, all, limit_ns, stretch_ns)
+    is_set_aside(found, upstream, downstream, delays, all, limit_ns, stretch_ns)
       == (typicals[at] - differences[at] > limit)
   }
 
@@ -171,12 +181,14 @@ pub fn set_aside_strays<K: Copy + Owned>(
   for at, found in take candidates {
     invariant identical(
       strays,
-      all[..at].filter(done => is_set_aside(done, upstream, downstream, all, limit_ns, stretch_ns)),
+      all[..at].filter(
+        done => is_set_aside(done, upstream, downstream, delays, all, limit_ns, stretch_ns)
+      ),
     )
     invariant identical(
       kept,
       all[..at].filter(
-        done => not is_set_aside(done, upstream, downstream, all, limit_ns, stretch_ns)
+        done => not is_set_aside(done, upstream, downstream, delays, all, limit_ns, stretch_ns)
       ),
     )
 

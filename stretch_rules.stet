@@ -20,13 +20,19 @@ pub spec fn is_plot_of<K: Copy>(
   points: [Point],
   upstream: [Message],
   downstream: [Message],
+  delays: Delays,
   matches: [Match<K>],
 ) -> Bool {
   points.size == matches.size and every at, point in points {
     point.at == at
       and point.time_ns == time_of(upstream, matches[at].upstream)
-      and point.difference_ns
-        == time_difference(upstream, downstream, matches[at].upstream, matches[at].downstream)
+      and point.difference_ns == net_difference(
+        upstream,
+        downstream,
+        delays,
+        matches[at].upstream,
+        matches[at].downstream,
+      )
   }
 }
 
@@ -58,10 +64,11 @@ pub spec fn is_corrected_by<K: Copy>(
   pairs: [Pair<K>],
   upstream: [Message],
   downstream: [Message],
+  delays: Delays,
   correction: DriftCorrection,
 ) -> Bool {
   any points: List<Point> {
-    is_plot_of(points, upstream, downstream, matches_of(pairs))
+    is_plot_of(points, upstream, downstream, delays, matches_of(pairs))
       and are_stretches_of(stretches, points, correction)
       and every at, point in points {
         has_latency(point, pairs[at].latency_ns, stretches, correction.stretch_ns)
@@ -175,6 +182,7 @@ pub spec fn overflows_a_stretch<K: Copy>(
   refused: TimesTooFarApart,
   upstream: [Message],
   downstream: [Message],
+  delays: Delays,
   matches: [Match<K>],
   correction: DriftCorrection,
 ) -> Bool {
@@ -182,7 +190,7 @@ pub spec fn overflows_a_stretch<K: Copy>(
 
   length = correction.stretch_ns
   any points: List<Point> {
-    is_plot_of(points, upstream, downstream, matches) and any at, point in points {
+    is_plot_of(points, upstream, downstream, delays, matches) and any at, point in points {
       matches[at].upstream == refused.upstream
         and matches[at].downstream == refused.downstream
         and overflows_among(

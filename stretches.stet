@@ -4,7 +4,7 @@
 part stretch_rules, proofs/cut_lemmas, proofs/stretch_lemmas
 
 import ./capture { Message }
-import ./delays { Delays }
+import ./delays { Delays, longest_delay_ns }
 import ./drift {
   Drift, DriftLimit, Point, drift_ignores_order, estimate_drift, is_drift_of, is_in_time_order,
   ns_per_second,
@@ -12,7 +12,7 @@ import ./drift {
 import ./matching { Match }
 import ./offset {
   Corrected, Pair, TimesTooFarApart, are_within_146_years, differences_of, is_out_of_range,
-  time_difference, too_far_apart,
+  net_difference, time_difference, too_far_apart,
 }
 
 // From a nanosecond to a day.
@@ -50,7 +50,7 @@ pub fn plot<K: Copy>(
     found.upstream < upstream.size and found.downstream < downstream.size
   }
 
-  claim if succeeds { is_plot_of(result, upstream, downstream, matches) }
+  claim if succeeds { is_plot_of(result, upstream, downstream, delays, matches) }
   claim if fails TimesTooFarApart(refused) {
     is_out_of_range(upstream, downstream, refused) and any found in matches {
       found.upstream == refused.upstream and found.downstream == refused.downstream
@@ -97,10 +97,10 @@ pub fn correct_by_stretch<K: Copy + Owned>(
   }
 
   claim if succeeds {
-    is_corrected_by(result.stretches, result.pairs, upstream, downstream, correction)
+    is_corrected_by(result.stretches, result.pairs, upstream, downstream, delays, correction)
   }
 
-  claim if are_within_146_years(upstream + downstream) { succeeds }
+  claim if are_within_146_years(upstream + downstream, delays) { succeeds }
   claim if fails TimesTooFarApart(refused) {
     is_over_146_years(time_difference(upstream, downstream, refused.upstream, refused.downstream))
   }
@@ -111,7 +111,7 @@ pub fn correct_by_stretch<K: Copy + Owned>(
         found.upstream == refused.upstream and found.downstream == refused.downstream
       }
     } else {
-      overflows_a_stretch(refused, upstream, downstream, matches, correction)
+      overflows_a_stretch(refused, upstream, downstream, delays, matches, correction)
     }
   }
 
@@ -131,8 +131,8 @@ pub fn correct_by_stretch<K: Copy + Owned>(
     }
 
     proof run_has_own_points(runs, at, all, correction.stretch_ns)
-    proof overflow_is_in_stretch(run, all, upstream, downstream, matches, correction)
-    proof near_times_never_overflow(run, all, upstream, downstream, matches, correction)
+    proof overflow_is_in_stretch(run, all, upstream, downstream, delays, matches, correction)
+    proof near_times_never_overflow(run, all, upstream, downstream, delays, matches, correction)
     stretch = correct_stretch(run, matches, correction.limit_ppb, edit latencies)
     jumps = stretches.last() is some(previous) and is_jump(previous, stretch, correction)
     stretches.push(Stretch { ..stretch, jumps })
@@ -146,7 +146,7 @@ pub fn correct_by_stretch<K: Copy + Owned>(
     latency_ns: latencies[at],
   })
 
-  prove is_plot_of(all, upstream, downstream, matches_of(pairs))
+  prove is_plot_of(all, upstream, downstream, delays, matches_of(pairs))
   Corrected { offset_ns: stretches.first()?.offset_ns, pairs, stretches }
 }
 
@@ -183,7 +183,7 @@ fn correct_stretch<K>(
       matches[point.at].upstream == refused.upstream
         and matches[point.at].downstream == refused.downstream
         and overflows_among(point, run, limit_ppb)
-        and is_over_146_years(point.difference_ns)
+        and is_over_146_years(point.difference_ns.abs() - longest_delay_ns)
     }
   }
 

@@ -11,38 +11,40 @@ proof fn drift_correction_does_no_harm<Id: Key + Copy>(
   policy: DuplicatePolicy,
   limit_ns: StrayLimit?,
   correction: DriftCorrection?,
+  delays: Delays,
 ) {
   require keeps_every_rule(
     report, upstream, upstream_keys, downstream, downstream_keys, policy, limit_ns, correction,
+    delays,
   )
 
   claim if correction is some(asked) {
-    removes_only_drift(report, upstream, downstream, asked)
+    removes_only_drift(report, upstream, downstream, delays, asked)
       and has_zero_in_each_stretch(report, upstream, asked.stretch_ns)
-      and spares_each_stretch(report, upstream, downstream, asked.stretch_ns)
+      and spares_each_stretch(report, upstream, downstream, delays, asked.stretch_ns)
   }
 
   asked = correction else return
   prove every points: List<Point> {
-    if is_plot_of(points, upstream, downstream, matches_of(report.pairs))
+    if is_plot_of(points, upstream, downstream, delays, matches_of(report.pairs))
         and are_stretches_of(report.stretches, points, asked)
         and (every at, point in points {
           has_latency(point, report.pairs[at].latency_ns, report.stretches, asked.stretch_ns)
         }) {
-      removes_only_drift(report, upstream, downstream, asked)
+      removes_only_drift(report, upstream, downstream, delays, asked)
         and has_zero_in_each_stretch(report, upstream, asked.stretch_ns)
     }
   } by {
-    stretches_do_no_harm(report, points, upstream, downstream, asked)
+    stretches_do_no_harm(report, points, upstream, downstream, delays, asked)
   }
 
   prove every candidates: List<Match<MessageKey<Id>>> {
-    if shares_out(report, candidates, upstream, downstream, limit_ns, correction) {
-      spares_each_stretch(report, upstream, downstream, asked.stretch_ns)
+    if shares_out(report, candidates, upstream, downstream, delays, limit_ns, correction) {
+      spares_each_stretch(report, upstream, downstream, delays, asked.stretch_ns)
     }
   } by {
     if limit_ns is some(limit) {
-      strays_spare_stretches(report, candidates, upstream, downstream, limit, asked)
+      strays_spare_stretches(report, candidates, upstream, downstream, delays, limit, asked)
     }
   }
 }
@@ -52,17 +54,18 @@ proof fn stretches_do_no_harm<Id: Key + Copy>(
   points: [Point],
   upstream: [Message],
   downstream: [Message],
+  delays: Delays,
   correction: DriftCorrection,
 ) {
   spec length = correction.stretch_ns
 
-  require is_plot_of(points, upstream, downstream, matches_of(report.pairs))
+  require is_plot_of(points, upstream, downstream, delays, matches_of(report.pairs))
   require are_stretches_of(report.stretches, points, correction)
   require every at, point in points {
     has_latency(point, report.pairs[at].latency_ns, report.stretches, length)
   }
 
-  claim removes_only_drift(report, upstream, downstream, correction)
+  claim removes_only_drift(report, upstream, downstream, delays, correction)
   claim has_zero_in_each_stretch(report, upstream, length)
 
   prove every stretch in report.stretches {
@@ -109,14 +112,15 @@ proof fn strays_spare_stretches<Id: Key + Copy>(
   candidates: [Match<MessageKey<Id>>],
   upstream: [Message],
   downstream: [Message],
+  delays: Delays,
   limit: StrayLimit,
   correction: DriftCorrection,
 ) {
   spec length = correction.stretch_ns
 
-  require shares_out(report, candidates, upstream, downstream, limit, correction)
+  require shares_out(report, candidates, upstream, downstream, delays, limit, correction)
 
-  claim spares_each_stretch(report, upstream, downstream, length)
+  claim spares_each_stretch(report, upstream, downstream, delays, length)
 
   prove every stray in report.strays {
     number = stretch_at(upstream, stray.upstream, length)
@@ -124,10 +128,12 @@ proof fn strays_spare_stretches<Id: Key + Copy>(
       < report.pairs.count(pair => stretch_at(upstream, pair.upstream, length) == number)
   } by {
     number = stretch_at(upstream, stray.upstream, length)
-    own = differences_in(number, upstream, downstream, candidates, length)
+    own = differences_in(number, upstream, downstream, delays, candidates, length)
     median_exists(own)
     if own.first_where(median => is_lower_median(median, own)) is some(median) {
-      strays_are_below_median(median, number, candidates, upstream, downstream, limit, length)
+      strays_are_below_median(
+        median, number, candidates, upstream, downstream, delays, limit, length,
+      )
     }
   }
 }
@@ -138,12 +144,13 @@ proof fn strays_are_below_median<K: Copy>(
   candidates: [Match<K>],
   upstream: [Message],
   downstream: [Message],
+  delays: Delays,
   limit: StrayLimit,
   length: StretchLength,
 ) {
-  spec own = differences_in(number, upstream, downstream, candidates, length)
-  spec strays = those_judged(true, upstream, downstream, candidates, limit, length)
-  spec kept = those_judged(false, upstream, downstream, candidates, limit, length)
+  spec own = differences_in(number, upstream, downstream, delays, candidates, length)
+  spec strays = those_judged(true, upstream, downstream, delays, candidates, limit, length)
+  spec kept = those_judged(false, upstream, downstream, delays, candidates, limit, length)
 
   require own.has(median), is_lower_median(median, own)
 
@@ -152,8 +159,8 @@ proof fn strays_are_below_median<K: Copy>(
 
   prove every found in candidates {
     if stretch_at(upstream, found.upstream, length) == number
-        and is_set_aside(found, upstream, downstream, candidates, limit, length) {
-      time_difference(upstream, downstream, found.upstream, found.downstream) < median
+        and is_set_aside(found, upstream, downstream, delays, candidates, limit, length) {
+      net_difference(upstream, downstream, delays, found.upstream, found.downstream) < median
     }
   }
 

@@ -83,24 +83,25 @@ proof fn typicals_decide_strays<K: Copy>(
   points: [Point],
   upstream: [Message],
   downstream: [Message],
+  delays: Delays,
   candidates: [Match<K>],
   limit: StrayLimit,
   length: StretchLength,
 ) {
-  require is_plot_of(points, upstream, downstream, candidates)
+  require is_plot_of(points, upstream, downstream, delays, candidates)
 
   claim every at, point in points {
-    every typical: Int {
+    every typical: NetDifference {
       if is_typical_of(typical, stretch_of(point.time_ns, length), points, length) {
-        is_set_aside(candidates[at], upstream, downstream, candidates, limit, length)
+        is_set_aside(candidates[at], upstream, downstream, delays, candidates, limit, length)
           == (typical - point.difference_ns > limit)
       }
     }
   } by {
     number = stretch_of(point.time_ns, length)
-    plot_has_same_differences(number - 1, points, upstream, downstream, candidates, length)
-    plot_has_same_differences(number, points, upstream, downstream, candidates, length)
-    plot_has_same_differences(number + 1, points, upstream, downstream, candidates, length)
+    plot_has_same_differences(number - 1, points, upstream, downstream, delays, candidates, length)
+    plot_has_same_differences(number, points, upstream, downstream, delays, candidates, length)
+    plot_has_same_differences(number + 1, points, upstream, downstream, delays, candidates, length)
   }
 }
 
@@ -109,14 +110,15 @@ proof fn plot_has_same_differences<K: Copy>(
   points: [Point],
   upstream: [Message],
   downstream: [Message],
+  delays: Delays,
   candidates: [Match<K>],
   length: StretchLength,
 ) {
-  require is_plot_of(points, upstream, downstream, candidates)
+  require is_plot_of(points, upstream, downstream, delays, candidates)
   decreases points.size
 
   claim differences_at(number, points, length)
-    == differences_in(number, upstream, downstream, candidates, length)
+    == differences_in(number, upstream, downstream, delays, candidates, length)
 
   if points.size > 0 {
     last = points.size - 1
@@ -125,6 +127,7 @@ proof fn plot_has_same_differences<K: Copy>(
       points[..last],
       upstream,
       downstream,
+      delays,
       candidates[..last],
       length,
     )

@@ -11,15 +11,17 @@ proof fn no_key_is_dropped<Id: Key + Copy>(
   policy: DuplicatePolicy,
   limit_ns: StrayLimit?,
   correction: DriftCorrection?,
+  delays: Delays,
 ) {
   require keeps_every_rule(
     report, upstream, upstream_keys, downstream, downstream_keys, policy, limit_ns, correction,
+    delays,
   )
 
   claim mentions_all(report, upstream_keys) and mentions_all(report, downstream_keys)
 
   prove every candidates: List<Match<MessageKey<Id>>> {
-    if shares_out(report, candidates, upstream, downstream, limit_ns, correction) {
+    if shares_out(report, candidates, upstream, downstream, delays, limit_ns, correction) {
       every found in candidates {
         report.pairs.any(pair => pair.key == found.key)
           or report.strays.any(stray => stray.key == found.key)
@@ -37,24 +39,26 @@ proof fn strays_do_no_harm<Id: Key + Copy>(
   policy: DuplicatePolicy,
   limit_ns: StrayLimit?,
   correction: DriftCorrection?,
+  delays: Delays,
 ) {
   require keeps_every_rule(
     report, upstream, upstream_keys, downstream, downstream_keys, policy, limit_ns, correction,
+    delays,
   )
 
   claim lists_strays_once(report)
   claim if correction is none {
-    keeps_most(report) and hides_nothing_slow(report, upstream, downstream)
+    keeps_most(report) and hides_nothing_slow(report, upstream, downstream, delays)
   }
 
   claim if correction is none and limit_ns is some(limit) { keeps_half_within(report, limit) }
 
   prove every candidates: List<Match<MessageKey<Id>>> {
     if are_candidates(candidates, upstream, upstream_keys, downstream, downstream_keys, policy)
-        and shares_out(report, candidates, upstream, downstream, limit_ns, correction) {
+        and shares_out(report, candidates, upstream, downstream, delays, limit_ns, correction) {
       lists_strays_once(report)
         and (if correction is none {
-          keeps_most(report) and hides_nothing_slow(report, upstream, downstream)
+          keeps_most(report) and hides_nothing_slow(report, upstream, downstream, delays)
         })
         and if correction is none and limit_ns is some(limit) { keeps_half_within(report, limit) }
     }
@@ -80,12 +84,12 @@ proof fn strays_do_no_harm<Id: Key + Copy>(
         and report.downstream.unmatched.all(missed => missed.position != stray.downstream)
     }
 
-    differences = time_differences(upstream, downstream, candidates)
+    differences = net_differences(upstream, downstream, delays, candidates)
     if correction is none and limit_ns is some(limit) and candidates.size > 0 {
       median_exists(differences)
       if differences.first_where(typical => is_lower_median(typical, differences))
           is some(typical) {
-        counts_around_median(report, candidates, upstream, downstream, limit, typical)
+        counts_around_median(report, candidates, upstream, downstream, delays, limit, typical)
       }
     }
   }
@@ -117,13 +121,14 @@ proof fn counts_around_median<Id: Key + Copy>(
   candidates: [Match<MessageKey<Id>>],
   upstream: [Message],
   downstream: [Message],
+  delays: Delays,
   limit: StrayLimit,
   typical: Int,
 ) {
-  spec differences = time_differences(upstream, downstream, candidates)
+  spec differences = net_differences(upstream, downstream, delays, candidates)
 
-  require shares_out(report, candidates, upstream, downstream, limit, none)
-  require is_corrected(report, upstream, downstream)
+  require shares_out(report, candidates, upstream, downstream, delays, limit, none)
+  require is_corrected(report, upstream, downstream, delays)
   require differences.has(typical), is_lower_median(typical, differences)
 
   claim keeps_most(report) and keeps_half_within(report, limit)
@@ -132,13 +137,15 @@ proof fn counts_around_median<Id: Key + Copy>(
     if is_lower_median(other, differences) { other == typical }
   }
 
-  kept = those_judged(false, upstream, downstream, candidates, limit, none)
+  kept = those_judged(false, upstream, downstream, delays, candidates, limit, none)
   prove report.strays.size <= differences.count(difference => difference < typical)
 
   prove report.pairs.count(pair => pair.latency_ns > limit) <= kept.count(
-    found => time_difference(upstream, downstream, found.upstream, found.downstream) > typical
+    found => net_difference(upstream, downstream, delays, found.upstream, found.downstream)
+      > typical
   )
   prove kept.count(
-    found => time_difference(upstream, downstream, found.upstream, found.downstream) > typical
+    found => net_difference(upstream, downstream, delays, found.upstream, found.downstream)
+      > typical
   ) <= differences.count(difference => difference > typical)
 }

@@ -92,12 +92,13 @@ proof fn overflow_is_in_stretch<K: Copy>(
   points: [Point],
   upstream: [Message],
   downstream: [Message],
+  delays: Delays,
   matches: [Match<K>],
   correction: DriftCorrection,
 ) {
   spec own = points_in(points, number_of(run, correction.stretch_ns), correction.stretch_ns)
 
-  require is_plot_of(points, upstream, downstream, matches),
+  require is_plot_of(points, upstream, downstream, delays, matches),
     is_permutation(run, own),
     points.size <= 1 << 48
 
@@ -108,6 +109,7 @@ proof fn overflow_is_in_stretch<K: Copy>(
           TimesTooFarApart { upstream: found.upstream, downstream: found.downstream },
           upstream,
           downstream,
+          delays,
           matches,
           correction,
         )
@@ -122,10 +124,11 @@ proof fn near_times_never_overflow<K: Copy>(
   points: [Point],
   upstream: [Message],
   downstream: [Message],
+  delays: Delays,
   matches: [Match<K>],
   correction: DriftCorrection,
 ) {
-  require is_plot_of(points, upstream, downstream, matches), is_in_time_order(run)
+  require is_plot_of(points, upstream, downstream, delays, matches), is_in_time_order(run)
   require every found in matches {
     found.upstream < upstream.size and found.downstream < downstream.size
   }
@@ -134,7 +137,7 @@ proof fn near_times_never_overflow<K: Copy>(
     points.get(point.at) == point and point.time_ns - run[0].time_ns < correction.stretch_ns
   }
 
-  claim if are_within_146_years(upstream + downstream) {
+  claim if are_within_146_years(upstream + downstream, delays) {
     every point in run { not overflows_among(point, run, correction.limit_ppb) }
   }
 }
@@ -144,9 +147,10 @@ pub proof fn latencies_are_not_negative<K: Copy>(
   pairs: [Pair<K>],
   upstream: [Message],
   downstream: [Message],
+  delays: Delays,
   correction: DriftCorrection,
 ) {
-  require is_corrected_by(stretches, pairs, upstream, downstream, correction)
+  require is_corrected_by(stretches, pairs, upstream, downstream, delays, correction)
 
   claim every pair in pairs { pair.latency_ns >= 0 }
 }
