@@ -13,7 +13,7 @@ import ./feedlatency {
   StrayLimit, TimesTooFarApart, compare, sequence_number,
 }
 import ./matching { Match }
-import ./offset { are_within_146_years, net_difference }
+import ./offset { are_within_146_years, net_difference, time_difference }
 import ./rules {
   are_candidates, is_corrected, is_far_apart, is_justified, keeps_every_rule, shares_out,
   splits_by_channel,
@@ -105,6 +105,16 @@ fn proved_compare<Id: Key + Copy + Owned, E>(
 
   claim if succeeds and drift_correction is some(correction) {
     spares_each_stretch(result, upstream, downstream, delays, correction.stretch_ns)
+  }
+
+  // What delays mustn't do: take off a pair anything but what the report gives for its channel, or
+  // move the offset when just taking them off the latencies would have left none negative.
+  claim if succeeds {
+    takes_off_listed_delays(result, upstream, downstream, delays)
+  }
+
+  claim if succeeds and drift_correction is none {
+    moves_offset_only_if_needed(result, upstream, downstream)
   }
 
   report =
@@ -362,5 +372,41 @@ spec fn spares_each_stretch<Id: Key + Copy>(
     })
       and report.strays.count(other => stretch_at(upstream, other.upstream, length) == number)
         < report.pairs.count(pair => stretch_at(upstream, pair.upstream, length) == number)
+  }
+}
+
+// The delay that the report gives for the channel in a pair's key.
+spec fn listed_delay<Id: Key + Copy>(report: Report<Id>, key: MessageKey<Id>) -> Int {
+  report.delays_ns.get(key.channel) else 0
+}
+
+// Whether the net difference that the rules go by is each pair's time difference less its listed
+// delay.
+spec fn takes_off_listed_delays<Id: Key + Copy>(
+  report: Report<Id>,
+  upstream: [Message],
+  downstream: [Message],
+  delays: Delays,
+) -> Bool {
+  every pair in report.pairs {
+    net_difference(upstream, downstream, delays, pair.upstream, pair.downstream)
+      == time_difference(upstream, downstream, pair.upstream, pair.downstream)
+        - listed_delay(report, pair.key)
+  }
+}
+
+// Whether the offset is still the smallest time difference of any pair, unless some pair's is above
+// that by less than its delay.
+spec fn moves_offset_only_if_needed<Id: Key + Copy>(
+  report: Report<Id>,
+  upstream: [Message],
+  downstream: [Message],
+) -> Bool {
+  every fastest in report.pairs {
+    smallest = time_difference(upstream, downstream, fastest.upstream, fastest.downstream)
+    (report.offset_ns is some(offset) and offset == smallest) or any pair in report.pairs {
+      time_difference(upstream, downstream, pair.upstream, pair.downstream) - smallest
+        < listed_delay(report, pair.key)
+    }
   }
 }

@@ -7,7 +7,7 @@ import ./matching { DuplicatePolicy, Match, Unmatched, match_keys, unmatched_key
 import ./offset { Pair, TimesTooFarApart, are_within_146_years, correct }
 import ./percentiles { Latencies }
 import ./rules {
-  are_candidates, is_far_apart, is_justified, keeps_every_rule, latencies_on,
+  are_candidates, is_far_apart, is_justified, keeps_every_rule, latencies_on, lists_delays,
   pairs_follow_candidates, shares_out, splits_by_channel,
 }
 import ./strays { StrayLimit, set_aside_strays }
@@ -126,6 +126,8 @@ fn latencies_by_channel<Id: Copy>(pairs: [Pair<MessageKey<Id>>]) -> Map<Channel,
 }
 
 fn delays_taken_off(delays: Delays, channels: Map<Channel, Latencies>) -> Delays {
+  claim lists_delays(result, channels, delays)
+
   var taken_off = copy delays
   taken_off.retain((channel, delay_ns) => delay_ns > 0 and channels.has(channel))
   taken_off

@@ -42,6 +42,7 @@ pub spec fn keeps_every_rule<Id: Key + Copy>(
       is_corrected(report, upstream, downstream, delays) and report.stretches.size == 0
     })
     and splits_by_channel(report.channels, report.pairs)
+    and lists_delays(report.delays_ns, report.channels, delays)
     and describes(report.upstream, upstream, upstream_keys, downstream_keys)
     and describes(report.downstream, downstream, downstream_keys, upstream_keys)
 }
@@ -186,6 +187,21 @@ pub spec fn splits_by_channel<Id: Copy>(
     and every channel, latencies in channels {
       is_permutation(latencies.sorted_ns, latencies_on(pairs, channel))
     }
+}
+
+// Whether just the channels that have a pair and a delay are listed, each with its own delay.
+pub spec fn lists_delays(
+  listed: Delays,
+  channels: Map<Channel, Latencies>,
+  delays: Delays,
+) -> Bool {
+  every channel: Channel {
+    if channels.has(channel) and delays.get(channel) is some(delay) and delay != 0 {
+      listed.get(channel) == delay
+    } else {
+      not listed.has(channel)
+    }
+  }
 }
 
 // Whether a Side lists all that it should of a capture, and nothing else.
