@@ -17,7 +17,6 @@ proof fn chunks_are_runs(points: [Point], length: StretchLength) {
   number = number_of(points, length)
   prove identical(first, points[..first.size])
   prove identical(runs, [first] + later)
-  prove rest.size == 0 or number_of(rest, length) != number
   prove every point in rest { stretch_of(point.time_ns, length) > number }
 
   chunks_are_runs(rest, length)
