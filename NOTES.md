@@ -23,6 +23,7 @@
 - The earliest copy of a repeated key is paired by default.
 - A sequence number that wraps or restarts is a repeat, and README.md has to say so.
 - A *delay* is from 0 to 1,000,000,000 ns, and is 0 for a channel that isn't in the table. An entry for a channel with no candidates changes nothing in the report.
+- A delay that brings a latency to exactly 0 can change its stretch's drift, since slides are rounded and the line isn't.
 - An offset is the largest that leaves none of its pairs' latencies negative. With drift correction, the report's own is the first stretch's.
 - Drift correction takes a stretch length, from 1 ns to a day, and a drift limit, from 0 to 1,000,000 ppb.
 - Upstream time is cut into stretches at every multiple of the length, negative ones too. A stretch includes its start but not its end. Pairing, misses, repeated keys and percentiles go by the whole captures.

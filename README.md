@@ -43,11 +43,12 @@ A message is named by its position in its capture. The captures can be in any or
 
 | Field | What it holds |
 |-|-|
-| `offset_ns` | The smallest downstream time less upstream time of any pair, or none if there are no pairs. With drift correction, the first stretch's offset |
+| `offset_ns` | The smallest downstream time less upstream time of any pair, with any [delays](#delays) taken off, or none if there are no pairs. With drift correction, the first stretch's offset |
 | `pairs` | Each pair's `key`, its `upstream` and `downstream` positions, and its corrected `latency_ns` |
 | `strays` | The `key` and the `upstream` and `downstream` positions of each pair that a stray limit set aside |
 | `stretches` | With drift correction, each stretch that has pairs, in time order: its earliest pair's upstream time `earliest_ns`, its `pair_count`, `offset_ns` and `drift_ppb`, and whether it `jumps` |
 | `channels` | A Map from each channel that has a pair to its latencies, with `percentile_ns(99.9)`, `min_ns()`, `max_ns()`, `count()` and `sorted_ns` |
+| `delays_ns` | A Map from each channel that has a pair to the delay that was taken off it, unless that's 0 |
 | `upstream.unmatched` | The `key` and `position` of each message that downstream missed |
 | `upstream.duplicates` | The warnings: a Map from each key that upstream saw more than once to the positions of its copies |
 | `upstream.unidentified` | The positions of the messages that had no id |
@@ -60,7 +61,7 @@ A message is named by its position in its capture. The captures can be in any or
 - **Percentiles are by nearest rank,** so each is a latency that a message really had.
 - **A timestamp can be any Int.** `compare` fails with `TimesTooFarApart` if a pair's time difference, an offset or a latency doesn't fit in one, which takes 292 years. It names the pair to blame, whose own two timestamps are over 146 years apart. With no stray limit, a smaller error isn't noticed: one downstream timestamp that was left at 0 can set the offset, and add decades to every other latency.
 
-Ten million messages a side take about 5 seconds on one core, and under 3 GB with the captures themselves, if the ids are numbers and few are repeated (test/large.stet). With every key seen twice that's 3.5 GB, and with ids that are lists of eight bytes it's 9 seconds and 4.7 GB. A stray limit adds about a second. With drift correction too, and captures that are out of order, it's 6 to 9 seconds and 3.1 GB, for stretches from a nanosecond to a day.
+Ten million messages a side take about 5 seconds on one core, and under 3 GB with the captures themselves, if the ids are numbers and few are repeated (test/large.stet). With every key seen twice that's 3.5 GB, and with ids that are lists of eight bytes it's 9 seconds and 4.7 GB. A stray limit adds about a second. With drift correction too, and captures that are out of order, it's 7 to 9 seconds and 3.2 GB, for stretches from a nanosecond to a day. Giving delays adds no time to speak of.
 
 ## Strays
 The fastest pair sets the offset, so one that's too fast to be true inflates every other latency. That happens if a timestamp is corrupt, or if upstream missed a message and saw only its resend. To set such pairs aside, give a limit in nanoseconds, from 0 to the largest Int:
@@ -106,26 +107,46 @@ The summary's second line is then like `clock drift: -40 to 10121 ppb, over 60 s
 - **A jump's cause can't be told.** It may be a clock step, a lasting change in real latency, or a wrong pair. The latencies on its two sides can't be compared. A step partway through a stretch also spoils that stretch's latencies, and if it's in the first or last one there may be no jump.
 - **A pair that's alone in its stretch is never a stray.** So an upstream timestamp that was left at 0 gets its own stretch and a latency of 0, and sets the report's offset. The sign is a jump.
 
+## Delays
+A channel that reaches the downstream capture through a longer fibre or a packet broker has all its messages stamped late by a fixed time. If you know that *delay*, give it in nanoseconds, from 0 to 1,000,000,000:
+
+```stet
+import feeds/feedlatency { Channel, Delay, compare }
+
+delays = Map<Channel, Delay>.of_pairs([(2, 750), (3, 2_000_000)])
+report = compare(upstream, downstream, identify, delays_ns: delays)
+```
+A channel that isn't in the table has a delay of 0, and an entry for a channel with no messages does nothing. The delay is taken off each of its channel's latencies, in `pairs` and in `channels`, with drift correction or without. That channel's line in the summary then ends like `max 1000 ns (750 ns of delay taken off)`.
+
+Delays come off first. A pair's *net difference* is its time difference less its channel's delay, and that's what strays, offsets and drifts are found from, in place of the time difference in the sections above. So a delayed channel doesn't make strays of the others' pairs, or pass for drift or a jump. A delay never changes which messages are candidates, missed or repeated.
+
+- **No latency goes negative.** If a delay is more than one of its channel's latencies, that channel had the fastest pair after all. The offset goes down until that pair gets 0, and the other channels' latencies go up by as much. With drift correction, that stretch's drift can change too. With time differences of 5000 on channel 1 and 5100 on channel 2, whose delay is 750, the offset is 4350 and the latencies are 650 and 0.
+- **A delay that every channel shares only moves the offset,** since latencies are relative to the fastest pair. That goes for a feed with one channel too, and for a stretch that has only one channel's pairs.
+- **A wrong delay isn't noticed.** One that's too large can raise every other channel's latencies by up to the error. If the error is more than a stray limit, sound pairs can be set aside.
+- **A net difference doesn't have to fit in an Int.** The time difference, the offset and the latency still do.
+
 ## What's proved
-These are proved of a whole call of `compare`, from the messages' bytes to the report, for captures of any size (proved.stet, rules.stet and stretch_rules.stet):
+These are proved of a whole call of `compare`, from the messages' bytes to the report, for captures of any size and any table of delays (proved.stet, rules.stet and stretch_rules.stet). A pair is *faster* if its net difference is smaller, and with no delay that's just its time difference.
 - No message is in more than one pair. A pair joins two messages with equal keys, and each is the earliest copy on its side.
 - Every key that both sides saw is a candidate, except that `:leave_unpaired` leaves out exactly the repeated ones.
-- Every candidate is either a pair or a listed stray, never both. It's a stray exactly when its time difference is more than the limit below the typical one, so with no limit there are none.
+- Every candidate is either a pair or a listed stray, never both. It's a stray exactly when its net difference is more than the limit below the typical one, so with no limit there are none.
 - Without drift correction:
   - Every stray is faster than every pair, and if there are strays, there are more pairs. With a limit, no more than half of the candidates get a latency that's over it.
-  - Each latency is its pair's time difference less the offset. None is negative, and the smallest is 0, so the offset is a pair's and never a stray's. There are no stretches.
+  - Each latency is its pair's net difference less the offset. None is negative, and the smallest is 0, so the offset is a pair's and never a stray's. There are no stretches.
+  - Delays leave the offset at the pairs' smallest time difference, unless a latency would then be negative.
 - With drift correction:
   - Every stray is faster than every pair of its stretch, and that stretch has more pairs than strays.
-  - The report lists just the stretches that have pairs, in time order. Each one's time, count, drift and offset are those that [Drift](#drift) defines, from its pairs alone, so no stray has a part in them. The report's offset is the first stretch's.
-  - Each latency is its pair's time difference less its slide and its stretch's offset. None is negative, and each stretch has one of 0.
-  - Within a stretch, the amounts taken off two pairs differ by at most the drift limit times the time between them, rounded up.
+  - The report lists just the stretches that have pairs, in time order. Each one's time, count, drift and offset are those that [Drift](#drift) defines, from its pairs' upstream times and net differences alone, so no stray has a part in them. The report's offset is the first stretch's.
+  - Each latency is its pair's net difference less its slide and its stretch's offset. None is negative, and each stretch has one of 0.
+  - Within a stretch, the amounts taken off two pairs, apart from their delays, differ by at most the drift limit times the time between them, rounded up.
   - Every stretch that jumps is marked, and no other is.
+- The report lists the delay of just the channels that have a pair and a delay that isn't 0, and that's the one taken off each of their pairs. Delays have no part in which messages are candidates, missed or repeated.
 - A channel's latencies are exactly those of its pairs, and none is a stray's. Each percentile is the one of the nearest rank, so it lies between the smallest and the largest.
 - Each side's lists hold exactly the keys that the other side never saw, the keys that it saw more than once, and the messages with no id. So every key is paired, set aside, missed or warned about, and no message of a pair or a stray is called missed.
 - Pairs, strays and missed messages are listed in the order in which their keys first appear.
-- If the extractor fails on any message, so does `compare`. Otherwise it fails only with `TimesTooFarApart`, when a candidate's time difference, a stretch's offset or a pair's latency doesn't fit in an Int. The candidate that it names has a part in that overflow, and its own timestamps are over 146 years apart. A stray never makes an offset or a latency overflow. That failure never happens if all the timestamps are within 146 years of each other.
+- If the extractor fails on any message, so does `compare`. Otherwise it fails only with `TimesTooFarApart`, when a candidate's time difference, an offset or a pair's latency doesn't fit in an Int. The candidate that it names has a part in that overflow, and its own timestamps are over 146 years apart. A stray never makes an offset or a latency overflow. That failure never happens if all the timestamps are within 146 years of each other.
 
-It's also proved that `sequence_number` returns the number in the channel's field, in the field's byte order, and returns none just when there's no such field. The package's own code never panics, though it can run out of memory. Your own code panics if it makes a `Percent`, a `Width`, a `StrayLimit`, a `StretchLength`, a `DriftLimit` or a `Drift` that's out of range, or `Latencies` from an empty list.
+It's also proved that `sequence_number` returns the number in the channel's field, in the field's byte order, and returns none just when there's no such field. The package's own code never panics, though it can run out of memory. Your own code panics if it makes a `Percent`, a `Width`, a `StrayLimit`, a `StretchLength`, a `DriftLimit`, a `Drift` or a `Delay` that's out of range, or `Latencies` from an empty list.
 
 **Where the proofs stop.** They're checked for two extractors. One is `sequence_number`, with any table of fields. The other looks up each message's channel and bytes in any table of answers, where an answer is an id made of bytes, no id or a failure. That stands for any extractor that always gives the same answer for the same channel and bytes. Nothing can show that your extractor picks the right id, or that two messages with one key really are the same message.
 
@@ -133,10 +154,11 @@ It's also proved that `sequence_number` returns the number in the channel's fiel
 An extractor that would change the captures, their bytes or the table of sequence fields doesn't compile. test/readonly.sh checks that such extractors are still refused, and that ones which only read are accepted.
 
 ## What's only tested
-- The text of `summarize`, including its warning about jumps, and of `TimesTooFarApart`.
+- The text of `summarize`, including its warning about jumps and its note of a delay, and of `TimesTooFarApart`.
 - Other types of id.
 - That a candidate whose own time difference doesn't fit in an Int is always refused.
+- That two calls give the same report if they differ only in delays of 0 or those of silent channels, and the same figures if one's downstream capture is late by just the delays that it's given.
 - That the extractor is called just once for each message, and that the failure `compare` passes on is the extractor's own.
-- That `duplicates` is `:pair_earliest`, there's no stray limit or drift correction, and a field's `order` is `:big_endian`, if you leave them out.
+- That `duplicates` is `:pair_earliest`, there's no stray limit, drift correction or delay, and a field's `order` is `:big_endian`, if you leave them out.
 
-Whole reports are also tested against plain models, with drift correction and without, and test/large.stet runs a million messages a side. No rule above relies on a check at run time.
+Whole reports are also tested against plain models, with and without drift correction and delays, and test/large.stet runs a million messages a side. No rule above relies on a check at run time.
