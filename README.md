@@ -61,7 +61,7 @@ A message is named by its position in its capture. The captures can be in any or
 - **Percentiles are by nearest rank,** so each is a latency that a message really had.
 - **A timestamp can be any Int.** `compare` fails with `TimesTooFarApart` if a pair's time difference, an offset or a latency doesn't fit in one, which takes 292 years. It names the pair to blame, whose own two timestamps are over 146 years apart. With no stray limit, a smaller error isn't noticed: one downstream timestamp that was left at 0 can set the offset, and add decades to every other latency.
 
-Ten million messages a side take about 5 seconds on one core, and under 3 GB with the captures themselves, if the ids are numbers and few are repeated (test/large.stet). With every key seen twice that's 3.5 GB, and with ids that are lists of eight bytes it's 9 seconds and 4.7 GB. A stray limit adds about a second. With drift correction too, and captures that are out of order, it's 7 to 9 seconds and 3.2 GB, for stretches from a nanosecond to a day. Giving delays adds no time to speak of.
+Ten million messages a side take about 5 seconds on one core, and under 3 GB with the captures themselves, if the ids are numbers and few are repeated (test/large.stet). With every key seen twice that's 3.5 GB, and with ids that are lists of eight bytes it's 9 seconds and 4.7 GB. A stray limit adds about a second. With drift correction too, and captures that are out of order, it's 7 to 10 seconds and 3.2 GB, for stretches from a nanosecond to a day. Giving delays adds no time to speak of.
 
 ## Strays
 The fastest pair sets the offset, so one that's too fast to be true inflates every other latency. That happens if a timestamp is corrupt, or if upstream missed a message and saw only its resend. To set such pairs aside, give a limit in nanoseconds, from 0 to the largest Int:
