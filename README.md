@@ -73,7 +73,7 @@ The *candidates* are the pairs that would be made with no limit. The *typical di
 
 A slow pair is never a stray, so without drift correction an upstream timestamp that was left at 0 still shows as one huge latency. A candidate whose own time difference doesn't fit in an Int is still refused.
 
-**Choosing a limit.** Make it well above the most by which a sound message could beat the typical one, and well below the smallest accident that you want caught. For the first, take the p50 of your slowest channel in a capture that you trust, and add any drift between the clocks: over the whole capture, or with drift correction, over one stretch. If that's 1 µs and a resend comes 20 ms later, 100 µs would do. A wrong pair that's within the limit can still set the offset, and add up to the limit to every latency.
+**Choosing a limit.** Make it well above the most by which a sound message could beat the typical one, and well below the smallest accident that you want caught. For the first, take the p50 of your slowest channel in a capture that you trust, and add any drift between the clocks: over the whole capture, or with drift correction, over one stretch. If that's 1 µs and a resend comes 20 ms later, 100 µs would do. A wrong pair that's within the limit can still set the offset, and add up to the limit to every latency. With drift correction it can also change its stretch's drift, and add more than that.
 
 **Where the rule fails.**
 - **When half or more of the candidates are wrong,** the typical difference may be a wrong one. If they're too fast, they stay and set the offset, and there may be no warning. If they're too slow, and more than half, the sound pairs can be the ones set aside.
@@ -106,6 +106,7 @@ The summary's second line is then like `clock drift: -40 to 10121 ppb, over 60 s
 - **A slow real change passes for drift.** Within a stretch, up to the drift limit is taken out. Neighboring offsets may differ by two stretches' drift, so over many stretches a steady change of up to twice the limit vanishes with no jump.
 - **A jump's cause can't be told.** It may be a clock step, a lasting change in real latency, or a wrong pair. The latencies on its two sides can't be compared. A step partway through a stretch also spoils that stretch's latencies, and if it's in the first or last one there may be no jump.
 - **A pair that's alone in its stretch is never a stray.** So an upstream timestamp that was left at 0 gets its own stretch and a latency of 0, and sets the report's offset. The sign is a jump.
+- **A stretch whose median is too fast hides the strays in the two that touch it.** One resend that's alone in a capture's last stretch is enough. A resend in the stretch before it is then kept, and inflates that stretch's latencies. There may be no jump.
 
 ## Delays
 A channel that reaches the downstream capture through a longer fibre or a packet broker has all its messages stamped late by a fixed time. If you know that *delay*, give it in nanoseconds, from 0 to 1,000,000,000:
@@ -122,40 +123,48 @@ Delays come off first. A pair's *net difference* is its time difference less its
 
 - **No latency goes negative.** If a delay is more than one of its channel's latencies, that channel had the fastest pair after all. The offset goes down until that pair gets 0, and the other channels' latencies go up by as much. With drift correction, that stretch's drift can change too. With time differences of 5000 on channel 1 and 5100 on channel 2, whose delay is 750, the offset is 4350 and the latencies are 650 and 0.
 - **A delay that every channel shares only moves the offset,** since latencies are relative to the fastest pair. That goes for a feed with one channel too, and for a stretch that has only one channel's pairs.
-- **A wrong delay isn't noticed.** One that's too large can raise every other channel's latencies by up to the error. If the error is more than a stray limit, sound pairs can be set aside.
+- **A wrong delay isn't noticed.** One that's too large can raise every other channel's latencies by up to the error, or with drift correction by several times that, since it can change a stretch's drift. If the error is more than a stray limit, sound pairs can be set aside.
 - **A net difference doesn't have to fit in an Int.** The time difference, the offset and the latency still do.
 
 ## What's proved
 These are proved of a whole call of `compare`, from the messages' bytes to the report, for captures of any size and any table of delays (proved.stet, rules.stet and stretch_rules.stet). A pair is *faster* if its net difference is smaller, and with no delay that's just its time difference.
 - No message is in more than one pair. A pair joins two messages with equal keys, and each is the earliest copy on its side.
 - Every key that both sides saw is a candidate, except that `:leave_unpaired` leaves out exactly the repeated ones.
-- Every candidate is either a pair or a listed stray, never both. It's a stray exactly when its net difference is more than the limit below the typical one, so with no limit there are none.
+- Every candidate is either a pair or a listed stray, never both. It's a stray exactly when its net difference is more than the stray limit below the typical one, so with no limit there are none.
 - Without drift correction:
-  - Every stray is faster than every pair, and if there are strays, there are more pairs. With a limit, no more than half of the candidates get a latency that's over it.
+  - Every stray is faster than every pair, and if there are strays, there are more pairs than strays.
+  - With a stray limit, at most half of the candidates get a latency that's over that limit.
   - Each latency is its pair's net difference less the offset. None is negative, and the smallest is 0, so the offset is a pair's and never a stray's. There are no stretches.
-  - Delays leave the offset at the pairs' smallest time difference, unless a latency would then be negative.
+  - The offset is the pairs' smallest time difference, unless taking off the delays would then make a latency negative.
 - With drift correction:
   - Every stray is faster than every pair of its stretch, and that stretch has more pairs than strays.
   - The report lists just the stretches that have pairs, in time order. Each one's time, count, drift and offset are those that [Drift](#drift) defines, from its pairs' upstream times and net differences alone, so no stray has a part in them. The report's offset is the first stretch's.
   - Each latency is its pair's net difference less its slide and its stretch's offset. None is negative, and each stretch has one of 0.
   - Within a stretch, the amounts taken off two pairs, apart from their delays, differ by at most the drift limit times the time between them, rounded up.
   - Every stretch that jumps is marked, and no other is.
-- The report lists the delay of just the channels that have a pair and a delay that isn't 0, and that's the one taken off each of their pairs. Delays have no part in which messages are candidates, missed or repeated.
+- The report lists a channel's delay exactly when the channel has a pair and the delay isn't 0. That's the delay that comes off each of its time differences.
+- Delays have no part in which messages are candidates, missed or repeated.
 - A channel's latencies are exactly those of its pairs, and none is a stray's. Each percentile is the one of the nearest rank, so it lies between the smallest and the largest.
 - Each side's lists hold exactly the keys that the other side never saw, the keys that it saw more than once, and the messages with no id. So every key is paired, set aside, missed or warned about, and no message of a pair or a stray is called missed.
 - Pairs, strays and missed messages are listed in the order in which their keys first appear.
-- If the extractor fails on any message, so does `compare`. Otherwise it fails only with `TimesTooFarApart`, when a candidate's time difference, an offset or a pair's latency doesn't fit in an Int. The candidate that it names has a part in that overflow, and its own timestamps are over 146 years apart. A stray never makes an offset or a latency overflow. That failure never happens if all the timestamps are within 146 years of each other.
+- If the extractor fails on any message, so does `compare`.
+- Its only other failure is `TimesTooFarApart`, when a candidate's time difference, an offset or a pair's latency doesn't fit in an Int.
+  - That never happens if all the timestamps are within 146 years of each other.
+  - The candidate that it names has a part in the overflow, and its own two timestamps are over 146 years apart.
+  - A stray never makes an offset or a latency overflow.
 
-It's also proved that `sequence_number` returns the number in the channel's field, in the field's byte order, and returns none just when there's no such field. The package's own code never panics, though it can run out of memory. Your own code panics if it makes a `Percent`, a `Width`, a `StrayLimit`, a `StretchLength`, a `DriftLimit`, a `Drift` or a `Delay` that's out of range, or `Latencies` from an empty list.
+It's also proved that `sequence_number` returns the number in the channel's field, in the field's byte order, and returns none just when the channel isn't in the table or the message is too short. The package's own code never panics, though it can run out of memory. Your own code panics if it makes a `Percent`, a `Width`, a `StrayLimit`, a `StretchLength`, a `DriftLimit`, a `Drift` or a `Delay` that's out of range, or `Latencies` from an empty list.
 
-**Where the proofs stop.** They're checked for two extractors. One is `sequence_number`, with any table of fields. The other looks up each message's channel and bytes in any table of answers, where an answer is an id made of bytes, no id or a failure. That stands for any extractor that always gives the same answer for the same channel and bytes. Nothing can show that your extractor picks the right id, or that two messages with one key really are the same message.
+**Where the proofs stop.** They cover two kinds of extractor: `sequence_number`, with any table of fields, and any extractor whose ids are lists of bytes and whose answer depends only on the message's channel and bytes. With your own extractor and another type of id, such as an Int or a Text, the same code runs, but it's only tested.
+
+Nothing can show that your extractor picks the right id, or that two messages with one key really are the same message. And the proofs say that the rules for strays, drift and delays are followed, not that the latencies are the true ones. Those three sections say where each rule can mislead.
 
 ## What the compiler enforces
 An extractor that would change the captures, their bytes or the table of sequence fields doesn't compile. test/readonly.sh checks that such extractors are still refused, and that ones which only read are accepted.
 
 ## What's only tested
 - The text of `summarize`, including its warning about jumps and its note of a delay, and of `TimesTooFarApart`.
-- Other types of id.
+- Your own extractor, if its ids aren't lists of bytes.
 - That a candidate whose own time difference doesn't fit in an Int is always refused.
 - That two calls give the same report if they differ only in delays of 0 or those of silent channels, and the same figures if one's downstream capture is late by just the delays that it's given.
 - That the extractor is called just once for each message, and that the failure `compare` passes on is the extractor's own.
