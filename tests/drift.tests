@@ -1,7 +1,7 @@
 // What a caller sees with drift correction.
 import feedlatency {
-  Channel, Drift, DriftCorrection, DriftLimit, Message, Report, StrayLimit, Stretch, StretchLength,
-  TimesTooFarApart, compare, summarize,
+  Channel, Delay, Drift, DriftCorrection, DriftLimit, Message, Report, StrayLimit, Stretch,
+  StretchLength, TimesTooFarApart, compare, summarize,
 }
 
 const ms = 1_000_000
@@ -16,19 +16,25 @@ fn correcting(
   DriftCorrection { stretch_ns, limit_ppb }
 }
 
-// Compares two captures of channel 1, with ids 1, 2, 3… in that order.
+// Compares two captures with ids 1, 2, 3… in that order, on channel 1 unless `channels` is given.
 fn report_on(
   times: [Int],
   differences: [Int],
   drift_correction: DriftCorrection? = correcting(),
   stray_limit_ns: StrayLimit? = none,
+  channels: [Channel] = [],
+  delays: Map<Channel, Delay> = Map(),
 ) -> Report<Int> {
   ids = List.filled_by(times.size, at => "{at + 1}")
-  upstream =
-    List.filled_by(ids.size, at => Message { channel: 1, time_ns: times[at], bytes: ids[at] })
+  upstream = List.filled_by(ids.size, at => Message {
+    channel: if channels.is_empty() { 1 } else { channels[at] },
+    time_ns: times[at],
+    bytes: ids[at],
+  })
+
   downstream =
     List.filled_by(ids.size, at => Message { ..upstream[at], time_ns: times[at] + differences[at] })
-  compare(upstream, downstream, number_in, :pair_earliest, stray_limit_ns, drift_correction)
+  compare(upstream, downstream, number_in, :pair_earliest, stray_limit_ns, drift_correction, delays)
 }
 
 fn latencies(report: Report<Int>) -> List<Int> { report.pairs.map(pair => pair.latency_ns) }
@@ -153,6 +159,71 @@ test "a lower drift limit makes a jump of that burst" {
     warning: 1 jump in the offset
     warning: set aside 2 stray pairs
     """
+}
+
+const up_to_50_ppm = DriftCorrection { stretch_ns: second, limit_ppb: 50_000 }
+
+test "a burst that fills most of thirty stretches keeps its latencies, and makes no strays" {
+  report = report_on(
+    List.filled_by(120_000, n => n * ms),
+    List.filled_by(120_000, n => if 20_000 <= n < 50_000 and n % 10 >= 3 {
+      5_005_000
+    } else {
+      5000
+    }),
+    up_to_50_ppm,
+    150_000,
+  )
+
+  expect summarize(report) == """
+    clock offset: 5000 ns
+    clock drift: 0 ppb, over 120 stretches
+    channel 1: 120,000 pairs, min 0, p50 0, p90 5000000, p99 5000000, p99.9 5000000, max 5000000 ns
+    """
+}
+
+// Three calm messages, and a minute later one with this difference and two that are 1 ms slow.
+fn late_burst(fourth: Int, first_channel: Channel = 1) -> Report<Int> {
+  report_on(
+    [0, ms, 2 * ms, 60_000 * ms, 60_001 * ms, 60_002 * ms],
+    [5000, 5000, 5000, fourth, 1_005_000, 1_005_000],
+    up_to_50_ppm,
+    150_000,
+    [first_channel, 1, 1, 1, 1, 1],
+    Map.of_pairs([(2, 1)]),
+  )
+}
+
+test "a burst after a quiet time keeps its latencies, and makes no strays" {
+  report = late_burst(5000)
+  expect report.strays.is_empty() and latencies(report) == [0, 0, 0, 0, 999_950, 999_900]
+  expect summarize(report) == """
+    clock offset: 5000 ns
+    clock drift: 0 to 50000 ppb, over 2 stretches
+    channel 1: 6 pairs, min 0, p50 0, p90 999950, p99 999950, p99.9 999950, max 999950 ns
+    """
+}
+
+test "a stray is more than the limit below the previous stretch's smallest net difference" {
+  kept = late_burst(-145_000)
+  expect kept.strays.is_empty() and latencies(kept) == [0, 0, 0, 0, 1_149_950, 1_149_900]
+
+  set_aside = late_burst(-145_001)
+  expect stray_ids(set_aside) == [4] and latencies(set_aside) == [0, 0, 0, 0, 0]
+
+  delayed = late_burst(-145_001, first_channel: 2)
+  expect delayed.strays.is_empty() and delayed.pairs.size == 6
+}
+
+test "a stray doesn't hide those of the next stretch" {
+  report = report_on(
+    List.filled_by(12, at => at / 4 * second + at % 4 * 300 * ms),
+    List.filled_by(12, at => if at % 4 == 1 { -19_995_000 } else { 5000 }),
+    up_to_50_ppm,
+    150_000,
+  )
+
+  expect stray_ids(report) == [2, 6, 10] and latencies(report) == List.filled(9, 0)
 }
 
 test "a minute of feed that drifts by 10 ppm" {
