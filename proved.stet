@@ -107,6 +107,11 @@ fn proved_compare<Id: Key + Copy + Owned, E>(
     spares_each_stretch(result, upstream, downstream, delays, correction.stretch_ns)
   }
 
+  // Nor may a burst, however long, make strays of candidates that match the last pairs before them.
+  claim if succeeds and drift_correction is some(correction) and stray_limit_ns is some(limit) {
+    strays_beat_previous_pairs(result, upstream, downstream, delays, limit, correction.stretch_ns)
+  }
+
   // What delays mustn't do: take off a pair anything but what the report gives for its channel, or
   // move the offset when just taking them off the latencies would have left none negative.
   claim if succeeds {
@@ -372,6 +377,31 @@ spec fn spares_each_stretch<Id: Key + Copy>(
     })
       and report.strays.count(other => stretch_at(upstream, other.upstream, length) == number)
         < report.pairs.count(pair => stretch_at(upstream, pair.upstream, length) == number)
+  }
+}
+
+// Whether every stray is more than the limit faster than every pair of the previous stretch with
+// pairs.
+spec fn strays_beat_previous_pairs<Id: Key + Copy>(
+  report: Report<Id>,
+  upstream: [Message],
+  downstream: [Message],
+  delays: Delays,
+  limit: StrayLimit,
+  length: StretchLength,
+) -> Bool {
+  every stray in report.strays {
+    number = stretch_at(upstream, stray.upstream, length)
+    every pair in report.pairs {
+      earlier = stretch_at(upstream, pair.upstream, length)
+      if earlier < number
+          and (every other in report.pairs {
+            not (earlier < stretch_at(upstream, other.upstream, length) < number)
+          }) {
+        net_difference(upstream, downstream, delays, stray.upstream, stray.downstream) + limit
+          < net_difference(upstream, downstream, delays, pair.upstream, pair.downstream)
+      }
+    }
   }
 }
 
