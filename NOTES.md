@@ -11,13 +11,14 @@
 5. Extracting keys never alters the captures or the table of sequence fields.
 6. A message is reported as missed exactly when the other side never saw its key.
 7. Every key that one side saw more than once is warned about, and no other is.
-8. Every candidate is either a pair or a listed stray, never both. The *candidates* are the pairs that would be made with no stray limit. One is a *stray* exactly when the caller gave a limit, and its net difference is more than that below the median of all the candidates' net differences, over all channels. Of two middle values, the median is the lower. With drift correction, the lowest of three medians takes its place: those of the candidate's own stretch and of the two that touch it, skipping any that's empty.
+8. Every candidate is either a pair or a listed stray, never both. The *candidates* are the pairs that would be made with no stray limit. One is a *stray* exactly when the caller gave a limit, and its net difference is more than that below the median of all the candidates' net differences, over all channels. Of two middle values, the median is the lower. With drift correction, the lowest of these takes its place, skipping any that doesn't exist: the median of the candidates in its own stretch, the median of those in the stretch that begins where that ends, and the smallest net difference among the pairs of the previous stretch with pairs, however far back that is.
 9. A stray's timestamps are in no reported figure: not an offset, a latency, a channel's count or percentiles, or a stretch's time, count, drift or jump.
 10. Without drift correction, there are no stretches, and one offset covers the whole capture.
 11. Within a stretch, the amounts taken off two pairs, apart from their delays, differ by at most the drift limit times the time between them, rounded up.
 12. Every jump is reported. A stretch *jumps* exactly when its offset differs from that of the previous stretch with pairs by more than the drift limit times the time from the earlier one's start to this one's end.
 13. A delay never changes which messages are candidates, missed or repeated.
 14. With no delays, or only delays of 0, the report is the one that leaving out the table gives.
+15. With drift correction, a candidate is never a stray unless it's more than the stray limit faster than every pair of the previous stretch with pairs.
 
 ## Other rules
 - The earliest copy of a repeated key is paired by default.

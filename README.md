@@ -91,7 +91,10 @@ Upstream time is cut into *stretches* at every multiple of the length, and each 
 - **Drift.** Plot a stretch's pairs, from all channels, by upstream time and time difference. Of the straight lines that pass above no pair, with a whole number of ppb within the limit as their slope, take the one that's highest halfway between the earliest and latest pairs. Its slope is the stretch's *drift*. A tie goes to the slope nearest 0.
 - **Latencies.** A pair's *slide* is the drift times the time since its stretch's earliest pair, rounded toward minus infinity. The stretch's *offset* is the smallest difference less slide. A latency is the difference less the slide and that offset.
 - **Jumps.** A stretch *jumps* if its offset differs from that of the previous stretch with pairs by more than the drift limit times the time from the earlier one's start to this one's end.
-- **Strays.** A stretch's typical difference is the lowest of three medians: its own candidates', and those of the two stretches that touch it, skipping any that's empty. So a burst of slow pairs doesn't make strays of sound ones.
+- **Strays.** A stretch's typical difference is the lowest of these, skipping any that doesn't exist:
+  - the median of its own candidates;
+  - the median of the candidates in the stretch that begins where it ends;
+  - the smallest difference among the pairs of the previous stretch with pairs, however far back that is. Its strays don't count.
 
 The summary's second line is then like `clock drift: -40 to 10121 ppb, over 60 stretches`, and any jumps add a line like `warning: 2 jumps in the offset`.
 
@@ -106,7 +109,9 @@ The summary's second line is then like `clock drift: -40 to 10121 ppb, over 60 s
 - **A slow real change passes for drift.** Within a stretch, up to the drift limit is taken out. Neighboring offsets may differ by two stretches' drift, so over many stretches a steady change of up to twice the limit vanishes with no jump.
 - **A jump's cause can't be told.** It may be a clock step, a lasting change in real latency, or a wrong pair. The latencies on its two sides can't be compared. A step partway through a stretch also spoils that stretch's latencies, and if it's in the first or last one there may be no jump.
 - **A pair that's alone in its stretch is never a stray.** So an upstream timestamp that was left at 0 gets its own stretch and a latency of 0, and sets the report's offset. The sign is a jump.
-- **A stretch whose median is too fast hides the strays in the two that touch it.** One resend that's alone in a capture's last stretch is enough. A resend in the stretch before it is then kept, and inflates that stretch's latencies. There may be no jump.
+- **A burst of slow pairs can make strays of sound ones** where a capture begins, or after a stretch whose pairs are all slow. The burst's own latencies can then read as 0. A stretch that loses its sound pairs has only slow ones left, so this can go on for as long as the burst does.
+- **A wrong pair that's kept can hide strays in the next stretch with pairs,** and so on for as long as each has one.
+- **A stretch whose median is too fast hides the strays in the one that ends where it begins.** One resend that's alone in a capture's last stretch is enough. A resend in the stretch before it is then kept, and inflates that stretch's latencies. There may be no jump.
 
 ## Delays
 A channel that reaches the downstream capture through a longer fibre or a packet broker has all its messages stamped late by a fixed time. If you know that *delay*, give it in nanoseconds, from 0 to 1,000,000,000:
@@ -138,6 +143,7 @@ These are proved of a whole call of `compare`, from the messages' bytes to the r
   - The offset is the pairs' smallest time difference, unless taking off the delays would then make a latency negative.
 - With drift correction:
   - Every stray is faster than every pair of its stretch, and that stretch has more pairs than strays.
+  - Every stray is more than the stray limit faster than every pair of the previous stretch with pairs.
   - The report lists just the stretches that have pairs, in time order. Each one's time, count, drift and offset are those that [Drift](#drift) defines, from its pairs' upstream times and net differences alone, so no stray has a part in them. The report's offset is the first stretch's.
   - Each latency is its pair's net difference less its slide and its stretch's offset. None is negative, and each stretch has one of 0.
   - Within a stretch, the amounts taken off two pairs, apart from their delays, differ by at most the drift limit times the time between them, rounded up.

@@ -19,7 +19,10 @@ import ./rules {
   splits_by_channel,
 }
 import ./sequences { number_in }
-import ./strays { differences_in, is_lower_median, is_set_aside, those_judged, net_differences }
+import ./strays {
+  differences_in, is_lower_median, is_set_aside, is_stray_among, net_differences, pairs_before,
+  those_judged,
+}
 import ./stretches {
   StretchLength, are_stretches_of, has_latency, is_plot_of, latencies_are_not_negative, latency_of,
   matches_of, points_in, slide_of, stretch_of, time_of,

@@ -43,22 +43,18 @@ pub spec fn net_differences<K: Copy>(
   )
 }
 
-// Whether this is the lowest of the medians of three lists, skipping any that's empty.
-pub spec fn is_lowest_median(typical: Int, before: [Int], own: [Int], after: [Int]) -> Bool {
-  (is_median_in(typical, before) or is_median_in(typical, own) or is_median_in(typical, after))
-    and has_no_median_below(typical, before)
-    and has_no_median_below(typical, own)
-    and has_no_median_below(typical, after)
-}
-
-spec fn is_median_in(median: Int, values: [Int]) -> Bool {
-  values.has(median) and is_lower_median(median, values)
-}
-
-spec fn has_no_median_below(least: Int, values: [Int]) -> Bool {
-  every value in values {
-    if is_lower_median(value, values) { least <= value }
-  }
+// Whether a net difference is more than the limit below its stretch's typical one, and so below all
+// of these: its stretch's median, the next stretch's if there is one, and each previous pair.
+pub spec fn is_stray_among(
+  difference: Int,
+  previous_pairs: [Int],
+  own: [Int],
+  next: [Int],
+  limit: StrayLimit,
+) -> Bool {
+  is_stray(difference, own, limit)
+    and (next.size == 0 or is_stray(difference, next, limit))
+    and every pair in previous_pairs { pair - difference > limit }
 }
 
 // The net differences of the candidates in the stretch that has this number.
@@ -76,6 +72,28 @@ pub spec fn differences_in<K: Copy>(
     delays,
     candidates.filter(found => stretch_of(time_of(upstream, found.upstream), length) == number),
   )
+}
+
+// The net differences of the pairs in the last stretch before this one that has any.
+pub spec fn pairs_before<K: Copy>(
+  number: Int,
+  upstream: [Message],
+  downstream: [Message],
+  delays: Delays,
+  candidates: [Match<K>],
+  limit: StrayLimit,
+  length: StretchLength,
+) -> [Int] {
+  opaque
+
+  decreases number - Int.min_value()
+
+  if number <= Int.min_value() { return [] }
+  earlier = pairs_before(number - 1, upstream, downstream, delays, candidates, limit, length)
+  own = differences_in(number - 1, upstream, downstream, delays, candidates, length)
+  next = differences_in(number, upstream, downstream, delays, candidates, length)
+  pairs = own.filter(difference => not is_stray_among(difference, earlier, own, next, limit))
+  if pairs.size > 0 { pairs } else { earlier }
 }
 
 // Whether one of the candidates is a stray, with stretches or without.
@@ -96,12 +114,13 @@ pub spec fn is_set_aside<K: Copy>(
   )
   limit = limit_ns else return false
   number = stretch_of(time_of(upstream, found.upstream), length)
-  before = differences_in(number - 1, upstream, downstream, delays, candidates, length)
-  own = differences_in(number, upstream, downstream, delays, candidates, length)
-  after = differences_in(number + 1, upstream, downstream, delays, candidates, length)
-  any typical in before + own + after {
-    is_lowest_median(typical, before, own, after) and typical - difference > limit
-  }
+  is_stray_among(
+    difference,
+    pairs_before(number, upstream, downstream, delays, candidates, limit, length),
+    differences_in(number, upstream, downstream, delays, candidates, length),
+    differences_in(number + 1, upstream, downstream, delays, candidates, length),
+    limit,
+  )
 }
 
 // The candidates that are strays, or with `false`, those that aren't.
@@ -157,9 +176,7 @@ pub fn set_aside_strays<K: Copy + Owned>(
   limit = limit_ns else return Sifted { kept: candidates, strays: [] }
   differences = differences_of(upstream, downstream, delays, candidates)
   typicals = if stretch_ns is some(length) {
-    points = plot(upstream, downstream, delays, candidates)
-    proof typicals_decide_strays(points, upstream, downstream, delays, all, limit, length)
-    typicals_by_stretch(points, length)
+    typicals_by_stretch(upstream, downstream, delays, candidates, limit, length)
   } else {
     median = lower_median(differences) else return Sifted { kept: [], strays: [] }
     prove differences == net_differences(upstream, downstream, delays, all)
@@ -199,44 +216,105 @@ pub fn set_aside_strays<K: Copy + Owned>(
   Sifted { kept, strays }
 }
 
-// Returns each candidate's typical difference, which is the lowest of the medians of its stretch
-// and the two that touch it. A burst of slow pairs can fill most of one stretch, and the sound
-// pairs there mustn't be judged by it.
-fn typicals_by_stretch(take points: List<Point>, length: StretchLength) -> List<NetDifference> {
-  proved require every at, point in points { point.at == at }
-
-  claim result.size == (old points).size
-  claim every at, point in old points {
-    is_typical_of(result[at], stretch_of(point.time_ns, length), old points, length)
+// Returns each candidate's typical difference, which is the lowest of its stretch's median, the
+// median of the stretch that begins where it ends, and the fastest pair of the previous stretch
+// with pairs. A burst can raise the medians of many stretches in a row, so the sound pairs in it
+// mustn't be judged by medians alone.
+fn typicals_by_stretch<K: Copy>(
+  upstream: [Message],
+  downstream: [Message],
+  delays: Delays,
+  candidates: [Match<K>],
+  limit: StrayLimit,
+  length: StretchLength,
+) -> List<NetDifference> fails TimesTooFarApart {
+  proved require every found in candidates {
+    found.upstream < upstream.size and found.downstream < downstream.size
   }
 
+  claim if succeeds {
+    result.size == candidates.size and every at, found in candidates {
+      difference = net_difference(upstream, downstream, delays, found.upstream, found.downstream)
+      is_set_aside(found, upstream, downstream, delays, candidates, limit, length)
+        == (result[at] - difference > limit)
+    }
+  }
+
+  claim if fails TimesTooFarApart(refused) {
+    is_out_of_range(upstream, downstream, refused) and any found in candidates {
+      found.upstream == refused.upstream and found.downstream == refused.downstream
+    }
+  }
+
+  var points = plot(upstream, downstream, delays, candidates)
   spec all = points
   points.sort_by_int(point => point.time_ns)
   runs = cut(points, length)
   medians = runs.map(run => lower_median(run.map(point => point.difference_ns)) else never)
 
   var typicals = List<NetDifference>.filled(points.size, 0)
+  var previous_fastest: NetDifference? = none
+  proof nothing_is_before_first_run(
+    runs, all, upstream, downstream, delays, candidates, limit, length,
+  )
   for at, run in runs {
+    invariant typicals.size == candidates.size
     invariant every i in 0..at {
+      number = number_of(runs[i], length)
       every point in runs[i] {
         typicals.get(point.at) is some(done)
-          and is_typical_of(done, number_of(runs[i], length), all, length)
+          and is_typical_of(done, number, upstream, downstream, delays, candidates, limit, length)
       }
     }
 
+    invariant if at < runs.size {
+      number = number_of(runs[at], length)
+      previous = pairs_before(number, upstream, downstream, delays, candidates, limit, length)
+      is_smallest(previous_fastest, previous)
+    }
+
     var typical = medians[at]
-    if at > 0 and touches(runs[at - 1], run, length) { typical = min(typical, medians[at - 1]) }
+    if previous_fastest is some(fastest) { typical = min(typical, fastest) }
     if at + 1 < runs.size and touches(run, runs[at + 1], length) {
       typical = min(typical, medians[at + 1])
     }
 
-    proof neighbors_give_typical(typical, runs, medians, at, all, length)
+    proof neighbors_give_typical(
+      typical, previous_fastest, runs, medians, at, all, upstream, downstream, delays, candidates,
+      limit, length,
+    )
     proof run_has_own_points(runs, at, all, length)
     for point in run { typicals[point.at] = typical }
+
+    // A stretch's median is never a stray, so every run has a pair.
+    previous_fastest = fastest_from(typical - limit, run)
+    proof pairs_are_before_next_run(
+      previous_fastest, typical, runs, at, all, upstream, downstream, delays, candidates, limit,
+      length,
+    )
   }
 
   proof every_point_has_a_run(runs, all, length)
+  proof typicals_decide_strays(
+    typicals, all, upstream, downstream, delays, candidates, limit, length,
+  )
   typicals
+}
+
+// The smallest of the net differences that are at least `least`.
+fn fastest_from(least: i128, points: [Point]) -> NetDifference? {
+  claim is_fastest_from(result, least, points)
+
+  var fastest: NetDifference? = none
+  for at, point in points {
+    invariant is_fastest_from(fastest, least, points[..at])
+
+    if point.difference_ns >= least {
+      fastest = min(fastest else point.difference_ns, point.difference_ns)
+    }
+  }
+
+  fastest
 }
 
 // Whether the later run's stretch starts where the earlier one's ends.

@@ -72,21 +72,45 @@ fn stray_times(points: [(Int, Int)], stretch_ns: StretchLength = 100) -> List<In
 const burst: List<(Int, Int)> = [(0, 50), (1, 900), (2, 900)]
 
 test "each stretch has its own median, and strays keep the candidates' order" {
-  expect stray_times([(500, 7000), (501, 9000), (502, 9000)] + burst) == [500, 0]
+  expect stray_times([(500, -9000), (501, -7000), (502, -7000)] + burst) == [500, 0]
 }
 
-test "a lower median in a stretch that touches, on either side, is the typical one" {
-  time_ns = each(-100, -1, 100, 199)
+test "a lower median in the stretch that begins where this one ends is the typical one" {
+  time_ns = each(100, 199)
+  expect stray_times(burst + [(time_ns, 60), (time_ns, 900)]).is_empty()
+  expect stray_times(burst + [(time_ns, 61), (time_ns, 55), (time_ns, 900)]) == [0]
+}
+
+test "a later stretch that doesn't touch has no say" {
+  expect stray_times(burst + [(200, 50)]) == [0]
+}
+
+test "a low median reaches the stretch before it, and no further" {
+  expect stray_times(burst + [(100, 50), (101, 900), (102, 900), (200, 50)]) == [0]
+}
+
+test "a faster pair in the previous stretch with pairs is the typical one, however far back" {
+  time_ns = each(-1, -100, -101, Int.min_value())
   expect stray_times(burst + [(time_ns, 60)]).is_empty()
   expect stray_times(burst + [(time_ns, 61)]) == [0]
 }
 
-test "a stretch that doesn't touch has no say" {
-  expect stray_times(burst + [(each(-101, 200), 50)]) == [0]
+test "it's the previous stretch's fastest pair that counts, and not its median or a stray" {
+  before: List<(Int, Int)> = [(-9, 70), (-8, -500), (-7, 70), (-6, 70)]
+  expect stray_times(before + [(-5, 60)] + burst) == [-8]
+  expect stray_times(before + [(-5, 61)] + burst) == [-8, 0]
 }
 
-test "a low median reaches its neighbors, and no further" {
-  expect stray_times([(-200, 50), (-100, 50), (-99, 900), (-98, 900)] + burst) == [0]
+// README.md gives these two as limits of the rule.
+test "a burst makes strays after a stretch whose pairs are all slow" {
+  expect stray_times([(-200, 50), (-100, 900)] + burst) == [0]
+}
+
+test "a wrong pair that's kept hides strays for as long as each stretch has one" {
+  wrong: List<(Int, Int)> = [(-500, -9000), (-300, -9000), (-299, 50), (-298, 50)]
+  last = [(100, -9000), (101, 50), (102, 50)]
+  expect stray_times(wrong + last).is_empty()
+  expect stray_times(wrong + [(-100, 50)] + last) == [100]
 }
 
 test "a stretch's only candidate is never a stray" {

@@ -24,6 +24,10 @@ proof fn drift_correction_does_no_harm<Id: Key + Copy>(
       and spares_each_stretch(report, upstream, downstream, delays, asked.stretch_ns)
   }
 
+  claim if correction is some(asked) and limit_ns is some(limit) {
+    strays_beat_previous_pairs(report, upstream, downstream, delays, limit, asked.stretch_ns)
+  }
+
   asked = correction else return
   prove every points: List<Point> {
     if is_plot_of(points, upstream, downstream, delays, matches_of(report.pairs))
@@ -46,6 +50,15 @@ proof fn drift_correction_does_no_harm<Id: Key + Copy>(
     if limit_ns is some(limit) {
       strays_spare_stretches(report, candidates, upstream, downstream, delays, limit, asked)
     }
+  }
+
+  limit = limit_ns else return
+  prove every candidates: List<Match<MessageKey<Id>>> {
+    if shares_out(report, candidates, upstream, downstream, delays, limit, asked) {
+      strays_beat_previous_pairs(report, upstream, downstream, delays, limit, asked.stretch_ns)
+    }
+  } by {
+    strays_look_back(report, candidates, upstream, downstream, delays, limit, asked)
   }
 }
 
@@ -169,4 +182,89 @@ proof fn strays_are_below_median<K: Copy>(
   prove strays.count(found => stretch_at(upstream, found.upstream, length) == number)
       + kept.count(found => stretch_at(upstream, found.upstream, length) == number)
     == own.size
+}
+
+proof fn strays_look_back<Id: Key + Copy>(
+  report: Report<Id>,
+  candidates: [Match<MessageKey<Id>>],
+  upstream: [Message],
+  downstream: [Message],
+  delays: Delays,
+  limit: StrayLimit,
+  correction: DriftCorrection,
+) {
+  spec length = correction.stretch_ns
+
+  require shares_out(report, candidates, upstream, downstream, delays, limit, correction)
+
+  claim strays_beat_previous_pairs(report, upstream, downstream, delays, limit, length)
+
+  kept = those_judged(false, upstream, downstream, delays, candidates, limit, length)
+  prove every stray in report.strays {
+    every pair in kept {
+      if stretch_at(upstream, pair.upstream, length) < stretch_at(upstream, stray.upstream, length)
+          and (every other in kept {
+            not (stretch_at(upstream, pair.upstream, length)
+              < stretch_at(upstream, other.upstream, length)
+              < stretch_at(upstream, stray.upstream, length))
+          }) {
+        net_difference(upstream, downstream, delays, stray.upstream, stray.downstream) + limit
+          < net_difference(upstream, downstream, delays, pair.upstream, pair.downstream)
+      }
+    }
+  } by {
+    pair_is_before(
+      pair,
+      stretch_at(upstream, stray.upstream, length),
+      upstream,
+      downstream,
+      delays,
+      candidates,
+      limit,
+      length,
+    )
+  }
+}
+
+// A pair counts for every later stretch, up to the next that has pairs.
+proof fn pair_is_before<K: Copy>(
+  pair: Match<K>,
+  number: Int,
+  upstream: [Message],
+  downstream: [Message],
+  delays: Delays,
+  candidates: [Match<K>],
+  limit: StrayLimit,
+  length: StretchLength,
+) {
+  spec earlier = stretch_at(upstream, pair.upstream, length)
+  spec kept = those_judged(false, upstream, downstream, delays, candidates, limit, length)
+
+  require earlier < number, any found in kept { identical(found, pair) }
+  require every other in kept {
+    not (earlier < stretch_at(upstream, other.upstream, length) < number)
+  }
+
+  decreases number - earlier
+
+  claim pairs_before(number, upstream, downstream, delays, candidates, limit, length)
+    .has(net_difference(upstream, downstream, delays, pair.upstream, pair.downstream))
+
+  previous_pairs = pairs_before(number - 1, upstream, downstream, delays, candidates, limit, length)
+  own = differences_in(number - 1, upstream, downstream, delays, candidates, length)
+  next = differences_in(number, upstream, downstream, delays, candidates, length)
+  difference = net_difference(upstream, downstream, delays, pair.upstream, pair.downstream)
+  if earlier == number - 1 {
+    prove own.has(difference)
+    prove not is_stray_among(difference, previous_pairs, own, next, limit)
+  } else {
+    pair_is_before(pair, number - 1, upstream, downstream, delays, candidates, limit, length)
+    prove every found in candidates {
+      if stretch_at(upstream, found.upstream, length) == number - 1 {
+        is_set_aside(found, upstream, downstream, delays, candidates, limit, length)
+      }
+    }
+
+    prove every other in own { is_stray_among(other, previous_pairs, own, next, limit) }
+  }
 }

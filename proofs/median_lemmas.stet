@@ -1,4 +1,4 @@
-// Why the medians of neighboring runs give each stretch's typical difference.
+// Why going through the runs in order gives each stretch's typical difference.
 
 part of strays
 
@@ -6,80 +6,51 @@ spec fn differences_at(number: Int, points: [Point], length: StretchLength) -> [
   points_in(points, number, length).map(point => point.difference_ns)
 }
 
-spec fn is_typical_of(typical: Int, number: Int, points: [Point], length: StretchLength) -> Bool {
+// Whether the stretch's strays are just those that are more than the limit below `typical`.
+spec fn is_typical_of<K: Copy>(
+  typical: Int,
+  number: Int,
+  upstream: [Message],
+  downstream: [Message],
+  delays: Delays,
+  candidates: [Match<K>],
+  limit: StrayLimit,
+  length: StretchLength,
+) -> Bool {
   opaque
 
-  is_lowest_median(
-    typical,
-    differences_at(number - 1, points, length),
-    differences_at(number, points, length),
-    differences_at(number + 1, points, length),
-  )
+  previous_pairs = pairs_before(number, upstream, downstream, delays, candidates, limit, length)
+  own = differences_in(number, upstream, downstream, delays, candidates, length)
+  next = differences_in(number + 1, upstream, downstream, delays, candidates, length)
+  every difference in own {
+    is_stray_among(difference, previous_pairs, own, next, limit) == (typical - difference > limit)
+  }
 }
 
-proof fn neighbors_give_typical(
+spec fn is_median_in(median: Int, values: [Int]) -> Bool {
+  values.has(median) and is_lower_median(median, values)
+}
+
+spec fn is_smallest(smallest: NetDifference?, values: [Int]) -> Bool {
+  least = smallest else return values.size == 0
+  values.has(least) and every value in values { least <= value }
+}
+
+spec fn is_fastest_from(fastest: NetDifference?, least: Int, points: [Point]) -> Bool {
+  smallest = fastest else return every point in points { point.difference_ns < least }
+  least <= smallest
+    and (any point in points { point.difference_ns == smallest })
+    and every point in points {
+      point.difference_ns < least or smallest <= point.difference_ns
+    }
+}
+
+proof fn neighbors_give_typical<K: Copy>(
   typical: Int,
+  previous_fastest: NetDifference?,
   runs: [[Point]],
   medians: [Int],
   at: Int,
-  points: [Point],
-  length: StretchLength,
-) {
-  require are_runs_of(runs, points, length), 0 <= at < runs.size, medians.size == runs.size
-  require every i, run in runs {
-    is_median_in(medians[i], run.map(point => point.difference_ns))
-  }
-
-  require typical == min(
-    medians[at],
-    min(
-      if at > 0 and number_of(runs[at - 1], length) == number_of(runs[at], length) - 1 {
-        medians[at - 1]
-      } else {
-        medians[at]
-      },
-      if at + 1 < runs.size and number_of(runs[at + 1], length) == number_of(runs[at], length) + 1 {
-        medians[at + 1]
-      } else {
-        medians[at]
-      },
-    ),
-  )
-
-  claim is_typical_of(typical, number_of(runs[at], length), points, length)
-
-  number = number_of(runs[at], length)
-  median_of_run(medians[at], runs[at], points, length)
-  if at > 0 and number_of(runs[at - 1], length) == number - 1 {
-    median_of_run(medians[at - 1], runs[at - 1], points, length)
-  } else {
-    prove points_in(points, number - 1, length).size == 0
-  }
-
-  if at + 1 < runs.size and number_of(runs[at + 1], length) == number + 1 {
-    median_of_run(medians[at + 1], runs[at + 1], points, length)
-  } else {
-    prove points_in(points, number + 1, length).size == 0
-  }
-}
-
-proof fn median_of_run(median: Int, run: [Point], points: [Point], length: StretchLength) {
-  spec own = differences_at(number_of(run, length), points, length)
-
-  require is_permutation(run, points_in(points, number_of(run, length), length))
-  require is_median_in(median, run.map(point => point.difference_ns))
-
-  claim is_median_in(median, own) and has_no_median_below(median, own)
-
-  permutation_map(
-    run,
-    points_in(points, number_of(run, length), length),
-    point => point.difference_ns,
-  )
-  prove is_median_in(median, own)
-}
-
-proof fn typicals_decide_strays<K: Copy>(
   points: [Point],
   upstream: [Message],
   downstream: [Message],
@@ -89,19 +60,271 @@ proof fn typicals_decide_strays<K: Copy>(
   length: StretchLength,
 ) {
   require is_plot_of(points, upstream, downstream, delays, candidates)
+  require are_runs_of(runs, points, length), 0 <= at < runs.size, medians.size == runs.size
+  require every i, run in runs {
+    is_median_in(medians[i], run.map(point => point.difference_ns))
+  }
+
+  require is_smallest(
+    previous_fastest,
+    pairs_before(
+      number_of(runs[at], length),
+      upstream,
+      downstream,
+      delays,
+      candidates,
+      limit,
+      length,
+    ),
+  )
+  require typical == min(
+    if previous_fastest is some(fastest) { min(medians[at], fastest) } else { medians[at] },
+    if at + 1 < runs.size and number_of(runs[at + 1], length) == number_of(runs[at], length) + 1 {
+      medians[at + 1]
+    } else {
+      medians[at]
+    },
+  )
+
+  claim is_typical_of(
+    typical,
+    number_of(runs[at], length),
+    upstream,
+    downstream,
+    delays,
+    candidates,
+    limit,
+    length,
+  )
+  claim any point in runs[at] { typical <= point.difference_ns }
+
+  number = number_of(runs[at], length)
+  plot_has_same_differences(number, points, upstream, downstream, delays, candidates, length)
+  plot_has_same_differences(number + 1, points, upstream, downstream, delays, candidates, length)
+  median_of_run(medians[at], runs[at], points, length)
+  median_decides_strays(
+    medians[at],
+    differences_at(number, points, length),
+    differences_at(number, points, length),
+    limit,
+  )
+  if at + 1 < runs.size and number_of(runs[at + 1], length) == number + 1 {
+    median_of_run(medians[at + 1], runs[at + 1], points, length)
+    median_decides_strays(
+      medians[at + 1],
+      differences_at(number + 1, points, length),
+      differences_at(number, points, length),
+      limit,
+    )
+  } else {
+    prove points_in(points, number + 1, length).size == 0
+  }
+}
+
+proof fn median_of_run(median: Int, run: [Point], points: [Point], length: StretchLength) {
+  require is_permutation(run, points_in(points, number_of(run, length), length))
+  require is_median_in(median, run.map(point => point.difference_ns))
+
+  claim is_median_in(median, differences_at(number_of(run, length), points, length))
+
+  permutation_map(
+    run,
+    points_in(points, number_of(run, length), length),
+    point => point.difference_ns,
+  )
+}
+
+proof fn median_decides_strays(median: Int, values: [Int], judged: [Int], limit: StrayLimit) {
+  require is_median_in(median, values)
+
+  claim every difference in judged {
+    is_stray(difference, values, limit) == (median - difference > limit)
+  }
+
+  prove every other in values {
+    if is_lower_median(other, values) { other == median }
+  }
+}
+
+proof fn nothing_is_before_first_run<K: Copy>(
+  runs: [[Point]],
+  points: [Point],
+  upstream: [Message],
+  downstream: [Message],
+  delays: Delays,
+  candidates: [Match<K>],
+  limit: StrayLimit,
+  length: StretchLength,
+) {
+  require is_plot_of(points, upstream, downstream, delays, candidates)
+  require are_runs_of(runs, points, length)
+
+  claim runs.size == 0
+    or pairs_before(
+      number_of(runs[0], length),
+      upstream,
+      downstream,
+      delays,
+      candidates,
+      limit,
+      length,
+    ).size == 0
+
+  if runs.size == 0 { return }
+  empty_stretches_change_nothing(
+    Int.min_value(),
+    number_of(runs[0], length),
+    points,
+    upstream,
+    downstream,
+    delays,
+    candidates,
+    limit,
+    length,
+  )
+}
+
+proof fn pairs_are_before_next_run<K: Copy>(
+  fastest: NetDifference?,
+  typical: Int,
+  runs: [[Point]],
+  at: Int,
+  points: [Point],
+  upstream: [Message],
+  downstream: [Message],
+  delays: Delays,
+  candidates: [Match<K>],
+  limit: StrayLimit,
+  length: StretchLength,
+) {
+  require is_plot_of(points, upstream, downstream, delays, candidates)
+  require are_runs_of(runs, points, length), 0 <= at < runs.size
+  require is_typical_of(
+    typical,
+    number_of(runs[at], length),
+    upstream,
+    downstream,
+    delays,
+    candidates,
+    limit,
+    length,
+  )
+  require any point in runs[at] { typical <= point.difference_ns }
+  require is_fastest_from(fastest, typical - limit, runs[at])
+
+  claim at + 1 == runs.size
+    or is_smallest(
+      fastest,
+      pairs_before(
+        number_of(runs[at + 1], length),
+        upstream,
+        downstream,
+        delays,
+        candidates,
+        limit,
+        length,
+      ),
+    )
+
+  if at + 1 == runs.size { return }
+  number = number_of(runs[at], length)
+  plot_has_same_differences(number, points, upstream, downstream, delays, candidates, length)
+  own = differences_in(number, upstream, downstream, delays, candidates, length)
+  prove every point in runs[at] { own.has(point.difference_ns) }
+  prove every difference in own {
+    any point in runs[at] { point.difference_ns == difference }
+  }
+
+  prove is_smallest(
+    fastest,
+    pairs_before(number + 1, upstream, downstream, delays, candidates, limit, length),
+  )
+  empty_stretches_change_nothing(
+    number + 1,
+    number_of(runs[at + 1], length),
+    points,
+    upstream,
+    downstream,
+    delays,
+    candidates,
+    limit,
+    length,
+  )
+}
+
+proof fn empty_stretches_change_nothing<K: Copy>(
+  from: Int,
+  to: Int,
+  points: [Point],
+  upstream: [Message],
+  downstream: [Message],
+  delays: Delays,
+  candidates: [Match<K>],
+  limit: StrayLimit,
+  length: StretchLength,
+) {
+  require is_plot_of(points, upstream, downstream, delays, candidates),
+    Int.min_value() <= from <= to
+  require every point in points { not (from <= stretch_of(point.time_ns, length) < to) }
+  decreases to - from
+
+  claim identical(
+    pairs_before(to, upstream, downstream, delays, candidates, limit, length),
+    pairs_before(from, upstream, downstream, delays, candidates, limit, length),
+  )
+
+  if from == to { return }
+  plot_has_same_differences(to - 1, points, upstream, downstream, delays, candidates, length)
+  prove points_in(points, to - 1, length).size == 0
+  empty_stretches_change_nothing(
+    from,
+    to - 1,
+    points,
+    upstream,
+    downstream,
+    delays,
+    candidates,
+    limit,
+    length,
+  )
+}
+
+proof fn typicals_decide_strays<K: Copy>(
+  typicals: [Int],
+  points: [Point],
+  upstream: [Message],
+  downstream: [Message],
+  delays: Delays,
+  candidates: [Match<K>],
+  limit: StrayLimit,
+  length: StretchLength,
+) {
+  require is_plot_of(points, upstream, downstream, delays, candidates), typicals.size == points.size
+  require every at, point in points {
+    is_typical_of(
+      typicals[at],
+      stretch_of(point.time_ns, length),
+      upstream,
+      downstream,
+      delays,
+      candidates,
+      limit,
+      length,
+    )
+  }
 
   claim every at, point in points {
-    every typical: NetDifference {
-      if is_typical_of(typical, stretch_of(point.time_ns, length), points, length) {
-        is_set_aside(candidates[at], upstream, downstream, delays, candidates, limit, length)
-          == (typical - point.difference_ns > limit)
-      }
-    }
+    is_set_aside(candidates[at], upstream, downstream, delays, candidates, limit, length)
+      == (typicals[at] - point.difference_ns > limit)
   } by {
-    number = stretch_of(point.time_ns, length)
-    plot_has_same_differences(number - 1, points, upstream, downstream, delays, candidates, length)
-    plot_has_same_differences(number, points, upstream, downstream, delays, candidates, length)
-    plot_has_same_differences(number + 1, points, upstream, downstream, delays, candidates, length)
+    prove differences_in(
+      stretch_of(point.time_ns, length),
+      upstream,
+      downstream,
+      delays,
+      candidates,
+      length,
+    ).has(point.difference_ns)
   }
 }
 

@@ -138,22 +138,23 @@ test "drift makes no strays of sound pairs, and a stray has no part in its stret
 const burst_times: List<Int> = [1000 * ms, 1200 * ms, 1400 * ms, 1600 * ms, 1900 * ms]
 const burst: List<Int> = [0, 0, 0, 50_000, 60_000, 70_000, 0]
 
-test "a burst of slow pairs makes no strays, if a calm stretch touches it" {
-  report = report_on([0, 500 * ms] + burst_times, burst, stray_limit_ns: 1000)
+test "a burst of slow pairs makes no strays after a calm stretch, whether they touch or not" {
+  calm_ns = each(0, -second)
+  report = report_on([calm_ns, calm_ns + 500 * ms] + burst_times, burst, stray_limit_ns: 1000)
   expect report.strays.is_empty() and latencies(report) == burst
-  expect report.stretches == [stretch(0, 2, 0, 0), stretch(second, 5, 0, 0)]
+  expect report.stretches == [stretch(calm_ns, 2, 0, 0), stretch(second, 5, 0, 0)]
 }
 
-test "a burst that no stretch touches is judged by its own median" {
-  report = report_on([-second, -500 * ms] + burst_times, burst, stray_limit_ns: 1000)
+test "a burst that begins a capture, and that no stretch touches, is judged by its own median" {
+  report = report_on([3000 * ms, 3500 * ms] + burst_times, burst, stray_limit_ns: 1000)
   expect stray_ids(report) == [3, 7] and latencies(report) == [0, 0, 0, 6000, 12_000]
-  expect report.stretches == [stretch(-second, 2, 0, 0), stretch(1200 * ms, 3, 50_000, 20_000)]
+  expect report.stretches == [stretch(1200 * ms, 3, 50_000, 20_000), stretch(3 * second, 2, 0, 0)]
 }
 
 test "a lower drift limit makes a jump of that burst" {
-  report = report_on([-second, -500 * ms] + burst_times, burst, correcting(second, 10_000), 1000)
+  report = report_on([3000 * ms, 3500 * ms] + burst_times, burst, correcting(second, 10_000), 1000)
   expect summarize(report) == """
-    clock offset: 0 ns
+    clock offset: 50000 ns
     clock drift: 0 to 10000 ppb, over 2 stretches
     channel 1: 5 pairs, min 0, p50 0, p90 16000, p99 16000, p99.9 16000, max 16000 ns
     warning: 1 jump in the offset

@@ -13,6 +13,12 @@ data Expected { strays: List<Size>, latencies: Map<Size, i128>, stretches: List<
 
 fn start_of(time: i128, length: Int) -> i128 { time - time.floor_mod(length) }
 
+fn starts_of(candidates: [Candidate], length: Int) -> List<i128> {
+  var starts = candidates.map(candidate => start_of(candidate.time, length)).sorted()
+  starts.dedup()
+  starts
+}
+
 fn those_from(start: i128, length: Int, candidates: [Candidate]) -> List<Candidate> {
   candidates.filter(candidate => start <= candidate.time < start + length)
 }
@@ -22,12 +28,29 @@ fn median(candidates: [Candidate]) -> i128? {
   all.filter(value => 2 * all.count(other => other <= value) >= all.size).min()
 }
 
-fn is_stray(candidate: Candidate, all: [Candidate], length: Int, limit: StrayLimit?) -> Bool {
-  start = start_of(candidate.time, length)
-  medians = [start - length, start, start + length].filter_map(
-    near => median(those_from(near, length, all))
-  )
-  limit is some(allowed) and medians.sorted()[0] - candidate.difference > allowed
+// Judges the stretches in order of time, since each looks back at the last one that has pairs.
+fn strays_among(all: [Candidate], length: Int, limit: StrayLimit?) -> List<Size> {
+  allowed = limit else return []
+  var strays = List<Size>(), previous_pairs = List<Candidate>()
+  for start in starts_of(all, length) {
+    own = those_from(start, length, all)
+    typical = [
+      median(own),
+      median(those_from(start + length, length, all)),
+      previous_pairs.map(pair => pair.difference).min(),
+    ]
+      .filter_map(value => value)
+      .sorted()[0]
+
+    for candidate in own {
+      if typical - candidate.difference > allowed { strays.push(candidate.id) }
+    }
+
+    pairs = own.filter(candidate => not strays.has(candidate.id))
+    if not pairs.is_empty() { previous_pairs = pairs }
+  }
+
+  strays.sorted()
 }
 
 // The height of the highest line of this slope that passes above no pair, at the earliest pair's
@@ -46,10 +69,9 @@ fn drift_of(pairs: [Candidate], limit: Int) -> Int {
 
 fn model(candidates: [Candidate], correction: DriftCorrection, limit: StrayLimit?) -> Expected {
   length = correction.stretch_ns
-  strays = candidates.filter(each => is_stray(each, candidates, length, limit)).map(each => each.id)
+  strays = strays_among(candidates, length, limit)
   pairs = candidates.filter(candidate => not strays.has(candidate.id))
-  var starts = pairs.map(pair => start_of(pair.time, length)).sorted()
-  starts.dedup()
+  starts = starts_of(pairs, length)
 
   var latencies = Map<Size, i128>(), stretches = List<Fitted>()
   for at, start in starts {
