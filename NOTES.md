@@ -1,7 +1,7 @@
 # Notes
 
 ## Open questions
-- What should happen when a channel's delay is more than one of its latencies? Just taking it off would leave that latency negative, which rule 3 forbids. So delays come off the time differences first, and offsets and drifts are estimated from what's left. With differences of 5000 on channel 1 and 5100 on channel 2, whose delay is 750, the offset is 4350 and the latencies are 650 and 0, not 0 and −650. That's right if the delay is. One that's given too large raises the other channels' latencies with no warning, and README.md says so.
+There are none.
 
 ## Rules that must always hold
 1. No message is in more than one pair.
@@ -19,6 +19,8 @@
 13. A delay never changes which messages are candidates, missed or repeated.
 14. With no delays, or only delays of 0, the report is the one that leaving out the table gives.
 15. With drift correction, a candidate is never a stray unless it's more than the stray limit faster than every pair of the previous stretch with pairs.
+16. Every stretch that's *at its limit* is marked, and no other is. One is at its limit if the drift limit isn't 0, and its drift equals that limit, up or down.
+17. Every key that both sides saw, but that was left unpaired for being repeated, is counted, and no other is. Each counts once, whichever sides repeated it.
 
 ## Other rules
 - The earliest copy of a repeated key is paired by default.
@@ -31,7 +33,8 @@
 - A stretch's *drift* is the slope of the line that passes above none of its pairs' net differences, and is highest halfway between the earliest and the latest. It's a whole number of ppb within the limit, and a tie goes to the one nearest 0.
 - A pair's *slide* is the drift times the time since its stretch's earliest pair, rounded toward minus infinity.
 - Only a time difference, an offset or a latency that doesn't fit in an Int is refused. Everything else gets the exact answer, even if a net difference doesn't fit.
-- If there are stretches, the summary's second line gives the range of their drifts, and any jumps are counted after every warning but the strays'. Counts have commas, as in `over 3,600 stretches`, and drifts don't.
+- If there are stretches, the summary's second line gives the range of their drifts. Counts have commas, as in `over 3,600 stretches`, and drifts don't.
+- The summary's warnings are in this order: those about each side, keys left unpaired, drift at its limit, jumps and strays. One whose count is 0 is left out.
 - In the summary, the line of a channel whose delay isn't 0 ends like `max 1000 ns (750 ns of delay taken off)`, with no commas in the number.
 - A stray limit is in nanoseconds, from 0 to the largest Int, and each gives the exact answer.
 - Strays are picked once, and the median isn't taken again. No other copy of a stray's key is paired in its place.
@@ -40,7 +43,7 @@
 - If two copies of a key have the same timestamp, the one that's first in its capture is the earliest.
 - A key that the other side missed is listed once, by its earliest copy, however often it was repeated.
 - A repeated key that both sides saw is never listed as missed, even if it's left unpaired or one side has fewer copies.
-- If a key is left unpaired because one side repeated it, only that side's warning names it. It needs no list beyond that, so the other side's single copy is in none.
+- If a key is left unpaired because one side repeated it, only that side's warning names it. It's counted, but needs no list beyond that, so the other side's single copy is in none.
 - Pairs, strays and missed messages are listed in the order in which their keys first appear, and for pairs and strays that's upstream.
 - A message from before one capture began, or after it ended, counts as missed like any other.
 - A percentage is from 0 to 100, with up to four decimal places. The 0th percentile is the smallest latency.
