@@ -46,7 +46,7 @@ A message is named by its position in its capture. The captures can be in any or
 | `offset_ns` | The smallest downstream time less upstream time of any pair, with any [delays](#delays) taken off, or none if there are no pairs. With drift correction, the first stretch's offset |
 | `pairs` | Each pair's `key`, its `upstream` and `downstream` positions, and its corrected `latency_ns` |
 | `strays` | The `key` and the `upstream` and `downstream` positions of each pair that a stray limit set aside |
-| `stretches` | With drift correction, each stretch that has pairs, in time order: its earliest pair's upstream time `earliest_ns`, its `pair_count`, `offset_ns` and `drift_ppb`, and whether it `jumps` |
+| `stretches` | With drift correction, each stretch that has pairs, in time order: its earliest pair's upstream time `earliest_ns`, its `pair_count`, `offset_ns` and `drift_ppb`, whether it `jumps`, and whether its drift `is_at_limit` |
 | `channels` | A Map from each channel that has a pair to its latencies, with `percentile_ns(99.9)`, `min_ns()`, `max_ns()`, `count()` and `sorted_ns` |
 | `delays_ns` | A Map from each channel that has a pair to the delay that was taken off it, unless that's 0 |
 | `upstream.unmatched` | The `key` and `position` of each message that downstream missed |
@@ -90,13 +90,16 @@ Upstream time is cut into *stretches* at every multiple of the length, and each 
 
 - **Drift.** Plot a stretch's pairs, from all channels, by upstream time and time difference. Of the straight lines that pass above no pair, with a whole number of ppb within the limit as their slope, take the one that's highest halfway between the earliest and latest pairs. Its slope is the stretch's *drift*. A tie goes to the slope nearest 0.
 - **Latencies.** A pair's *slide* is the drift times the time since its stretch's earliest pair, rounded toward minus infinity. The stretch's *offset* is the smallest difference less slide. A latency is the difference less the slide and that offset.
+- **At its limit.** A stretch is *at its limit* if the drift limit isn't 0, and its drift equals that limit, up or down.
 - **Jumps.** A stretch *jumps* if its offset differs from that of the previous stretch with pairs by more than the drift limit times the time from the earlier one's start to this one's end.
 - **Strays.** A stretch's typical difference is the lowest of these, skipping any that doesn't exist:
   - the median of its own candidates;
   - the median of the candidates in the stretch that begins where it ends;
   - the smallest difference among the pairs of the previous stretch with pairs, however far back that is. Its strays don't count.
 
-The summary's second line is then like `clock drift: -40 to 10121 ppb, over 60 stretches`, and any jumps add a line like `warning: 2 jumps in the offset`.
+The summary's second line is then like `clock drift: -40 to 10121 ppb, over 60 stretches`. Any stretches at their limit add a line like `warning: drift is at its limit in 1 stretch`, and any jumps one like `warning: 2 jumps in the offset`.
+
+**Don't trust a stretch that's at its limit** until you know why it is. The clocks may really drift by that much or more. Or its line was tilted by something else: a clock step or a lasting change in latency, a wrong pair that was kept, a wrong delay, or a half of the stretch that has only slow pairs, from a burst or a slow channel. A few pairs close together in time can do it with ordinary jitter. **Wrong figures don't always bring the warning.** The same causes can tilt the line by less than the limit, or not at all, and with a drift limit of 0 no stretch is marked.
 
 **Choosing a length.** Make it long enough that both halves of every stretch have messages that didn't queue, which takes hundreds of pairs and a time well beyond your longest burst. Keep it short enough that the clocks' rates are steady within it, since they change with temperature and whenever NTP or PTP adjusts one. A second suits a busy feed, and a quiet one may need a minute.
 
@@ -105,6 +108,7 @@ The summary's second line is then like `clock drift: -40 to 10121 ppb, over 60 s
 **The stray limit must allow for one stretch's drift,** since strays are picked before any is taken out. Add the drift limit times the length to it, which is 50 µs in the example. Otherwise sound pairs at one end of a stretch can be set aside.
 
 **Limits.**
+- **Drift correction can add latency that no message had.** If one half of a stretch has only slow pairs, the line tilts toward them. That lowers their latencies, and raises those of the fast pairs by up to the drift limit times the length, even if the clocks don't drift.
 - **A stretch with few pairs understates their latencies.** Its fastest pair gets 0, however slow it was. A lone pair always does, and two often both do. Look at `pair_count`.
 - **A slow real change passes for drift.** Within a stretch, up to the drift limit is taken out. Neighboring offsets may differ by two stretches' drift, so over many stretches a steady change of up to twice the limit vanishes with no jump.
 - **A jump's cause can't be told.** It may be a clock step, a lasting change in real latency, or a wrong pair. The latencies on its two sides can't be compared. A step partway through a stretch also spoils that stretch's latencies, and if it's in the first or last one there may be no jump.
@@ -147,7 +151,7 @@ These are proved of a whole call of `compare`, from the messages' bytes to the r
   - The report lists just the stretches that have pairs, in time order. Each one's time, count, drift and offset are those that [Drift](#drift) defines, from its pairs' upstream times and net differences alone, so no stray has a part in them. The report's offset is the first stretch's.
   - Each latency is its pair's net difference less its slide and its stretch's offset. None is negative, and each stretch has one of 0.
   - Within a stretch, the amounts taken off two pairs, apart from their delays, differ by at most the drift limit times the time between them, rounded up.
-  - Every stretch that jumps is marked, and no other is.
+  - Every stretch that jumps is marked, and no other is. The same goes for every stretch that's at its limit.
 - The report lists a channel's delay exactly when the channel has a pair and the delay isn't 0. That's the delay that comes off each of its time differences.
 - Delays have no part in which messages are candidates, missed or repeated.
 - A channel's latencies are exactly those of its pairs, and none is a stray's. Each percentile is the one of the nearest rank, so it lies between the smallest and the largest.
@@ -169,7 +173,7 @@ Nothing can show that your extractor picks the right id, or that two messages wi
 An extractor that would change the captures, their bytes or the table of sequence fields doesn't compile. test/readonly.sh checks that such extractors are still refused, and that ones which only read are accepted.
 
 ## What's only tested
-- The text of `summarize`, including its warning about jumps and its note of a delay, and of `TimesTooFarApart`.
+- The text of `summarize`, including its warnings and its note of a delay, and of `TimesTooFarApart`.
 - Your own extractor, if its ids aren't lists of bytes.
 - That a candidate whose own time difference doesn't fit in an Int is always refused.
 - That two calls give the same report if they differ only in delays of 0 or those of silent channels, and the same figures if one's downstream capture is late by just the delays that it's given.

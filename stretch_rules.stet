@@ -110,6 +110,8 @@ spec fn are_in_order(stretches: [Stretch], length: StretchLength) -> Bool {
 pub spec fn fits(stretch: Stretch, points: [Point], limit_ppb: DriftLimit) -> Bool {
   stretch.pair_count == points.size
     and is_drift_of(stretch.drift_ppb, points, limit_ppb)
+    and stretch.is_at_limit
+      == (limit_ppb != 0 and (stretch.drift_ppb == limit_ppb or stretch.drift_ppb == -limit_ppb))
     and (every point in points {
       stretch.earliest_ns <= point.time_ns and latency_of(point, stretch) >= 0
     })

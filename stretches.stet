@@ -31,6 +31,9 @@ pub data Stretch {
   drift_ppb: Drift,
   // Whether the offset is further from the previous stretch's than the drift limit can explain.
   jumps: Bool = false,
+  // Whether the drift equals the drift limit, up or down, and that isn't 0. If so, the stretch's
+  // latencies may be badly wrong.
+  is_at_limit: Bool = false,
 }
 
 pub fn stretch_number(time_ns: Int, length: StretchLength) -> Int {
@@ -206,7 +209,8 @@ fn correct_stretch<K>(
     }
   }
 
-  Stretch { earliest_ns, pair_count: run.size, offset_ns, drift_ppb }
+  is_at_limit = limit_ppb > 0 and drift_ppb.abs() == limit_ppb
+  Stretch { earliest_ns, pair_count: run.size, offset_ns, drift_ppb, is_at_limit }
 }
 
 // A point's net difference less its slide. That may not fit in an Int even if its latency does.

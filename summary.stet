@@ -26,6 +26,11 @@ pub fn summarize<Id: Key>(report: Report<Id>) -> Text {
   lines.append(missed_lines("downstream", report.upstream))
   lines.append(warnings("upstream", report.upstream))
   lines.append(warnings("downstream", report.downstream))
+  at_limit = report.stretches.count(stretch => stretch.is_at_limit)
+  if at_limit > 0 {
+    lines.push("warning: drift is at its limit in {at_limit.with_noun("stretch", "stretches")}")
+  }
+
   jumps = report.stretches.count(stretch => stretch.jumps)
   if jumps > 0 {
     lines.push("warning: {jumps.with_noun("jump", "jumps")} in the offset")

@@ -41,14 +41,19 @@ fn latencies(report: Report<Int>) -> List<Int> { report.pairs.map(pair => pair.l
 
 fn stray_ids(report: Report<Int>) -> List<Int> { report.strays.map(stray => stray.key.id) }
 
+fn at_limit(report: Report<Int>) -> List<Bool> {
+  report.stretches.map(stretch => stretch.is_at_limit)
+}
+
 fn stretch(
   earliest_ns: Int,
   pair_count: Size,
   offset_ns: Int,
   drift_ppb: Drift,
   jumps: Bool = false,
+  is_at_limit: Bool = false,
 ) -> Stretch {
-  Stretch { earliest_ns, pair_count, offset_ns, drift_ppb, jumps }
+  Stretch { earliest_ns, pair_count, offset_ns, drift_ppb, jumps, is_at_limit }
 }
 
 const five_seconds: List<Int> = [0, second, 2 * second, 3 * second, 4 * second]
@@ -82,7 +87,7 @@ test "channels share one drift, and the order of a capture doesn't matter" {
 
 test "drift beyond the limit stays in the latencies" {
   report = report_on(five_seconds, drifting, correcting(10 * second, 4000))
-  expect report.stretches == [stretch(0, 5, 5000, 4000)]
+  expect report.stretches == [stretch(0, 5, 5000, 4000, is_at_limit: true)]
   expect latencies(report) == [0, 6300, 12_000, 18_050, 24_000]
 
   plain = report_on(five_seconds, drifting, none)
@@ -148,7 +153,8 @@ test "a burst of slow pairs makes no strays after a calm stretch, whether they t
 test "a burst that begins a capture, and that no stretch touches, is judged by its own median" {
   report = report_on([3000 * ms, 3500 * ms] + burst_times, burst, stray_limit_ns: 1000)
   expect stray_ids(report) == [3, 7] and latencies(report) == [0, 0, 0, 6000, 12_000]
-  expect report.stretches == [stretch(1200 * ms, 3, 50_000, 20_000), stretch(3 * second, 2, 0, 0)]
+  expect report.stretches
+    == [stretch(1200 * ms, 3, 50_000, 20_000, is_at_limit: true), stretch(3 * second, 2, 0, 0)]
 }
 
 test "a lower drift limit makes a jump of that burst" {
@@ -157,6 +163,7 @@ test "a lower drift limit makes a jump of that burst" {
     clock offset: 50000 ns
     clock drift: 0 to 10000 ppb, over 2 stretches
     channel 1: 5 pairs, min 0, p50 0, p90 16000, p99 16000, p99.9 16000, max 16000 ns
+    warning: drift is at its limit in 1 stretch
     warning: 1 jump in the offset
     warning: set aside 2 stray pairs
     """
@@ -202,6 +209,7 @@ test "a burst after a quiet time keeps its latencies, and makes no strays" {
     clock offset: 5000 ns
     clock drift: 0 to 50000 ppb, over 2 stretches
     channel 1: 6 pairs, min 0, p50 0, p90 999950, p99 999950, p99.9 999950, max 999950 ns
+    warning: drift is at its limit in 1 stretch
     """
 }
 
@@ -225,6 +233,73 @@ test "a stray doesn't hide those of the next stretch" {
   )
 
   expect stray_ids(report) == [2, 6, 10] and latencies(report) == List.filled(9, 0)
+}
+
+test "a stretch is marked if its drift equals the limit, up or down, unless that's 0" {
+  sign = each(1, -1)
+  (limit_ppb, drift_ppb, is_at_limit) =
+    each((10_000, 10_000, true), (10_001, 10_000, false), (0, 0, false))
+  report = report_on([0, 500 * ms], [5000, 5000 + sign * 5000], correcting(second, limit_ppb))
+  expect report.stretches[0].drift_ppb == sign * drift_ppb and at_limit(report) == [is_at_limit]
+
+  warnings: List<Str> = if is_at_limit {
+    ["warning: drift is at its limit in 1 stretch"]
+  } else {
+    []
+  }
+
+  expect summarize(report).lines()[3..] == warnings
+}
+
+test "resends that spoil a stretch bring a warning" {
+  report = report_on(
+    [0, ms, 2 * ms, 999 * ms, 1001 * ms],
+    [5000, 5000, 5000, -19_995_000, -19_995_000],
+    up_to_50_ppm,
+    100_000,
+  )
+
+  expect at_limit(report) == [true, false]
+  expect summarize(report) == """
+    clock offset: -19945050 ns
+    clock drift: -50000 to 0 ppb, over 2 stretches
+    channel 1: 5 pairs, min 0, p50 19950050, p90 19950150, p99 19950150, p99.9 19950150, max 19950150 ns
+    warning: drift is at its limit in 1 stretch
+    """
+}
+
+test "a clock step halfway through the last stretch brings a warning" {
+  report = report_on(
+    List.filled_by(2000, n => n * ms),
+    List.filled_by(2000, n => if n < 1500 { 5000 } else { 1_005_000 }),
+    up_to_50_ppm,
+  )
+
+  expect report.channels[1].percentile_ns(90) == 989_950 and at_limit(report) == [false, true]
+  expect summarize(report).lines()[3..] == ["warning: drift is at its limit in 1 stretch"]
+}
+
+test "a slow channel that tilts every stretch brings a warning" {
+  var times = List<Int>(), channels = List<Channel>()
+  for start in 0..60 {
+    times.push(start * second)
+    channels.push(2)
+    times.append(List.filled_by(4000, n => start * second + 600 * ms + n * 100_000))
+    channels.grow_by(4000, 1)
+  }
+
+  differences = channels.map(channel => if channel == 2 { 105_000 } else { 5000 })
+  report = report_on(times, differences, up_to_50_ppm, channels: channels)
+  expect report.stretches.all(stretch => stretch.drift_ppb == -50_000 and stretch.is_at_limit)
+  expect report.channels[1].percentile_ns(50) == 9995
+    and report.channels[2].percentile_ns(50) == 70_000
+  expect summarize(report).lines()[4..] == ["warning: drift is at its limit in 60 stretches"]
+}
+
+test "the count of stretches at their limit has commas" {
+  times = List.filled_by(7200, n => n * 500 * ms)
+  report = report_on(times, times.map(time_ns => time_ns / 50_000))
+  expect summarize(report).lines()[3..] == ["warning: drift is at its limit in 3,600 stretches"]
 }
 
 test "a minute of feed that drifts by 10 ppm" {

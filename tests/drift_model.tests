@@ -8,7 +8,15 @@ const second = 1_000_000_000
 data Candidate { id: Size, time: i128, difference: i128 }
 
 // The report's figures, before they have to fit in an Int.
-data Fitted { earliest: i128, count: Size, offset: i128, drift: Int, jumps: Bool }
+data Fitted {
+  earliest: i128,
+  count: Size,
+  offset: i128,
+  drift: Int,
+  jumps: Bool,
+  is_at_limit: Bool,
+}
+
 data Expected { strays: List<Size>, latencies: Map<Size, i128>, stretches: List<Fitted> }
 
 fn start_of(time: i128, length: Int) -> i128 { time - time.floor_mod(length) }
@@ -85,7 +93,8 @@ fn model(candidates: [Candidate], correction: DriftCorrection, limit: StrayLimit
     jumps = at > 0
       and (offset - stretches[at - 1].offset).abs() * second
         > (start + length - starts[at - 1]) * correction.limit_ppb
-    stretches.push(Fitted { earliest, count: own.size, offset, drift, jumps })
+    is_at_limit = drift != 0 and [-correction.limit_ppb, correction.limit_ppb].has(drift)
+    stretches.push(Fitted { earliest, count: own.size, offset, drift, jumps, is_at_limit })
   }
 
   Expected { strays, latencies, stretches }
@@ -159,6 +168,7 @@ fn fitted(stretch: Stretch) -> Fitted {
     offset: stretch.offset_ns,
     drift: stretch.drift_ppb,
     jumps: stretch.jumps,
+    is_at_limit: stretch.is_at_limit,
   }
 }
 
