@@ -49,6 +49,7 @@ A message is named by its position in its capture. The captures can be in any or
 | `stretches` | With drift correction, each stretch that has pairs, in time order: its earliest pair's upstream time `earliest_ns`, its `pair_count`, `offset_ns` and `drift_ppb`, whether it `jumps`, and whether its drift `is_at_limit` |
 | `channels` | A Map from each channel that has a pair to its latencies, with `percentile_ns(99.9)`, `min_ns()`, `max_ns()`, `count()` and `sorted_ns` |
 | `delays_ns` | A Map from each channel that has a pair to the delay that was taken off it, unless that's 0 |
+| `left_unpaired_count` | How many keys both sides saw, but `:leave_unpaired` kept out of the pairs. Each counts once, whichever sides repeated it |
 | `upstream.unmatched` | The `key` and `position` of each message that downstream missed |
 | `upstream.duplicates` | The warnings: a Map from each key that upstream saw more than once to the positions of its copies |
 | `upstream.unidentified` | The positions of the messages that had no id |
@@ -57,6 +58,7 @@ A message is named by its position in its capture. The captures can be in any or
 - **Latencies are relative to the fastest pair,** which gets 0, or with drift correction to each stretch's fastest. Traffic in one direction can't tell a clock's offset from the least time in transit, so if you know that time, add it to each figure.
 - **One offset covers everything, unless you ask for drift correction.** Without it, any drift between the clocks shows up as latency, with no warning.
 - **A repeated key is paired by its earliest copy on each side.** If one side missed the first copy, that pair can be false, set the offset and inflate every latency. Pass `duplicates: :leave_unpaired` to `compare` to keep repeated keys out of the pairs. That can't help where each side saw just one copy, and they're different ones, but a stray limit can.
+- **The keys that are left unpaired may be the slowest messages,** since a late message is often one that was sent again. Leaving them out can remove a feed's whole tail from the percentiles. The summary counts them, as in `warning: left 1,200 repeated keys unpaired`.
 - **Sequence numbers mustn't wrap or restart within a capture.** A reused number looks like a repeat, so the later message isn't measured, and its loss isn't reported. The only sign is the warning about repeated keys. Two bytes wrap after 65,536 messages, so put more of the message in its id, or compare shorter captures.
 - **Percentiles are by nearest rank,** so each is a latency that a message really had.
 - **A timestamp can be any Int.** `compare` fails with `TimesTooFarApart` if a pair's time difference, an offset or a latency doesn't fit in one, which takes 292 years. It names the pair to blame, whose own two timestamps are over 146 years apart. With no stray limit, a smaller error isn't noticed: one downstream timestamp that was left at 0 can set the offset, and add decades to every other latency.

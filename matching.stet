@@ -54,6 +54,18 @@ pub fn match_keys<K: Key + Copy + Owned>(
   matches
 }
 
+// Counts the keys that both sides saw, but that the policy leaves unpaired for being repeated.
+pub fn count_left_unpaired<K: Key + Copy + Owned>(
+  upstream: CaptureIndex<K>,
+  downstream: CaptureIndex<K>,
+  policy: DuplicatePolicy,
+) -> Size {
+  if policy is :pair_earliest { return 0 }
+  upstream.duplicates.count((key, _) => downstream.earliest.has(key)) + downstream.duplicates.count(
+    (key, _) => upstream.earliest.has(key) and not upstream.duplicates.has(key)
+  )
+}
+
 // Returns the keys that this side saw and the other didn't, in the order in which they first
 // appear.
 pub fn unmatched_keys<K: Key + Copy + Owned>(

@@ -22,6 +22,13 @@ test "a key that either side repeats can be left unpaired" {
     == [Match { key: 9, upstream: 3, downstream: 3 }]
 }
 
+test "a key that's left unpaired counts once, whichever sides repeat it, unless it was missed" {
+  upstream = index_of([1, 1, 1, 2, 3, 3, 4, 4, 6, none, none])
+  downstream = index_of([1, 1, 2, 2, 3, 5, 5, 6, none, none])
+  expect count_left_unpaired(upstream, downstream, :leave_unpaired) == 3
+  expect count_left_unpaired(upstream, downstream, :pair_earliest) == 0
+}
+
 test "messages with no key don't match each other" {
   expect match_keys(index_of([none]), index_of([none]), each(DuplicatePolicy.all)).is_empty()
 }

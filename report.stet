@@ -3,7 +3,9 @@
 
 import ./capture { Channel, Message, MessageKey, CaptureIndex, index_capture }
 import ./delays { Delays }
-import ./matching { DuplicatePolicy, Match, Unmatched, match_keys, unmatched_keys }
+import ./matching {
+  DuplicatePolicy, Match, Unmatched, count_left_unpaired, match_keys, unmatched_keys,
+}
 import ./offset { Pair, TimesTooFarApart, are_within_146_years, correct }
 import ./percentiles { Latencies }
 import ./rules {
@@ -29,6 +31,8 @@ pub data Report<Id: Key> {
   stretches: List<Stretch> = [],
   // The delay that was taken off each channel that has a pair, unless it's 0.
   delays_ns: Delays = Map(),
+  // How many keys both sides saw, but `:leave_unpaired` kept out of the pairs for being repeated.
+  left_unpaired_count: Size = 0,
 }
 
 // What was out of the ordinary in one capture. Each number is a position in that capture.
@@ -99,6 +103,7 @@ pub fn build_report<Id: Key + Copy + Owned>(
     strays: sifted.strays,
     stretches: corrected.stretches,
     delays_ns,
+    left_unpaired_count: count_left_unpaired(upstream_index, downstream_index, policy),
   }
 
   proof pairs_follow_candidates(

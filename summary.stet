@@ -26,6 +26,11 @@ pub fn summarize<Id: Key>(report: Report<Id>) -> Text {
   lines.append(missed_lines("downstream", report.upstream))
   lines.append(warnings("upstream", report.upstream))
   lines.append(warnings("downstream", report.downstream))
+  if report.left_unpaired_count > 0 {
+    keys = report.left_unpaired_count.with_noun("repeated key", "repeated keys")
+    lines.push("warning: left {keys} unpaired")
+  }
+
   at_limit = report.stretches.count(stretch => stretch.is_at_limit)
   if at_limit > 0 {
     lines.push("warning: drift is at its limit in {at_limit.with_noun("stretch", "stretches")}")

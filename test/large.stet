@@ -1,8 +1,8 @@
 // Compares large captures whose answers are known, and prints how long that took. An argument sets
 // the number of messages, which has to be a multiple of 1,000.
 import feedlatency {
-  Channel, Delay, DriftCorrection, Message, Report, SequenceField, StrayLimit, StretchLength,
-  compare, sequence_number,
+  Channel, Delay, DriftCorrection, DuplicatePolicy, Message, Report, SequenceField, StrayLimit,
+  StretchLength, compare, sequence_number,
 }
 
 const channel_count = 4
@@ -22,6 +22,7 @@ fn timed(
   stray_limit_ns: StrayLimit? = none,
   drift_correction: DriftCorrection? = none,
   delays_ns: Map<Channel, Delay> = Map(),
+  duplicates: DuplicatePolicy = :pair_earliest,
 ) -> Report<u64> {
   fields = Map.of_pairs(
     List.filled_by(channel_count, channel => (channel, SequenceField { offset: 0, width: 8 }))
@@ -31,6 +32,7 @@ fn timed(
     upstream,
     downstream,
     (channel, bytes) => sequence_number(fields, channel, bytes),
+    duplicates: duplicates,
     stray_limit_ns: stray_limit_ns,
     drift_correction: drift_correction,
     delays_ns: delays_ns,
@@ -187,6 +189,21 @@ fn check_one_key(count: Int) {
   check(report.upstream.duplicates.value_at(0).size == count, "copies")
 }
 
+// Both sides see every message twice, so every key is left unpaired.
+fn check_repeats(count: Int) {
+  var buffer = List<u8>()
+  for n in 0..count { buffer.put_be64(u64(n / 2)) }
+
+  capture = List.filled_by(count, n => Message {
+    channel: 0,
+    time_ns: start_ns + n,
+    bytes: buffer[8 * n..8 * n + 8],
+  })
+
+  report = timed("every key twice", capture, capture, duplicates: :leave_unpaired)
+  check(report.pairs.is_empty() and report.left_unpaired_count == count / 2, "keys left unpaired")
+}
+
 fn main() {
   count = if Env.args() is [word] {
     word.to_int() else panic("expected a number of messages")
@@ -203,6 +220,7 @@ fn main() {
   })
 
   check_one_key(count)
+  check_repeats(count)
   for stretch_ns in [1, 400_000, 1_000_000_000, 86_400_000_000_000] {
     check_drift(count, stretch_ns)
   }

@@ -140,6 +140,8 @@ test "the report agrees with a plain model" (
   expect report.pairs.all(pair => pair.key == key_of(upstream[pair.upstream]))
   expect_side(report.upstream, upstream, downstream)
   expect_side(report.downstream, downstream, upstream)
+  expect report.left_unpaired_count
+    == model_candidates(upstream, downstream, :pair_earliest).size - candidates.size
 
   differences = pairs.map(((from, to)) => model_difference(upstream[from], downstream[to], delays))
   expect report.offset_ns == differences.min() and report.stretches.is_empty()

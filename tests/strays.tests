@@ -72,7 +72,8 @@ test "no other copy of a stray's key is paired in its place" {
   unpaired = compare(upstream, downstream, number_in, :leave_unpaired, 1000)
   expect unpaired.strays.is_empty()
   expect unpaired.offset_ns == 500 and latencies(unpaired) == [0, 100, 50]
-  expect summarize(unpaired).lines()[2..] == ["warning: downstream saw 1 key more than once"]
+  expect summarize(unpaired).lines()[2..]
+    == ["warning: downstream saw 1 key more than once", "warning: left 1 repeated key unpaired"]
 }
 
 test "a stray can't make another pair's latency overflow" {

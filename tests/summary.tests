@@ -100,3 +100,74 @@ test "the drifts run from lowest to highest, and jumps are counted after the oth
     warning: 2 jumps in the offset
     """
 }
+
+// A capture of channel 1, whose times are 0, 10, 20 and so on.
+fn capture_of(ids: [Str]) -> List<Message> {
+  List.filled_by(ids.size, at => seen(1, 10 * at, ids[at]))
+}
+
+test "repeated keys that are left unpaired are counted, but not one that was missed" {
+  upstream = capture_of(["1", "1", "2", "3", "3", "4", "4", "5"])
+  downstream = capture_of(["1", "1", "2", "2", "4", "5"])
+  report = compare(upstream, downstream, (_, bytes) => bytes.to_int(), :leave_unpaired)
+  expect report.left_unpaired_count == 3
+  expect summarize(report) == """
+    clock offset: -20 ns
+    channel 1: 1 pair, min 0, p50 0, p90 0, p99 0, p99.9 0, max 0 ns
+    downstream missed 1 message on channel 1
+    warning: upstream saw 3 keys more than once
+    warning: downstream saw 2 keys more than once
+    warning: left 3 repeated keys unpaired
+    """
+
+  by_default = compare(upstream, downstream, (_, bytes) => bytes.to_int())
+  expect by_default.left_unpaired_count == 0
+  expect summarize(by_default) == """
+    clock offset: -20 ns
+    channel 1: 4 pairs, min 0, p50 10, p90 20, p99 20, p99.9 20, max 20 ns
+    downstream missed 1 message on channel 1
+    warning: upstream saw 3 keys more than once
+    warning: downstream saw 2 keys more than once
+    """
+}
+
+test "leaving a feed's whole tail unpaired brings a warning" {
+  ids = List.filled_by(24_000, id => "{id}")
+  upstream = List.filled_by(24_000, at => seen(7, 0, ids[at]))
+  downstream =
+    List.filled_by(24_000, at => seen(7, if at % 20 == 0 { 20_000_000 } else { 0 }, ids[at]))
+  with_copies = downstream + downstream.filter(message => message.time_ns > 0)
+  expect compare(upstream, with_copies, (_, bytes) => bytes.to_int()).channels[7].percentile_ns(99)
+    == 20_000_000
+
+  report = compare(upstream, with_copies, (_, bytes) => bytes.to_int(), :leave_unpaired)
+  expect summarize(report) == """
+    clock offset: 0 ns
+    channel 7: 22,800 pairs, min 0, p50 0, p90 0, p99 0, p99.9 0, max 0 ns
+    warning: downstream saw 1,200 keys more than once
+    warning: left 1,200 repeated keys unpaired
+    """
+}
+
+test "the warnings are about each side, then keys left unpaired, drift, jumps and strays" {
+  times = [0, 100, 500_000_000, 1_000_000_000, 1_000_000_000]
+  differences = [0, -900_000, 10_000, 900_000, 900_000]
+  ids = ["1", "2", "3", "4", "5"]
+  report = compare(
+    List.filled_by(5, at => seen(7, times[at], ids[at])) + [seen(7, 0, "5")],
+    List.filled_by(5, at => seen(7, times[at] + differences[at], ids[at])) + [seen(7, 0, "beat")],
+    (_, bytes) => bytes.to_int(),
+    :leave_unpaired,
+    100_000,
+    DriftCorrection { stretch_ns: 1_000_000_000, limit_ppb: 20_000 },
+  )
+
+  expect summarize(report).lines()[3..] == [
+    "warning: upstream saw 1 key more than once",
+    "warning: downstream saw 1 message with no id",
+    "warning: left 1 repeated key unpaired",
+    "warning: drift is at its limit in 1 stretch",
+    "warning: 1 jump in the offset",
+    "warning: set aside 1 stray pair",
+  ]
+}
