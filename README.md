@@ -140,7 +140,7 @@ Delays come off first. A pair's *net difference* is its time difference less its
 ## What's proved
 These are proved of a whole call of `compare`, from the messages' bytes to the report, for captures of any size and any table of delays (proved.stet, rules.stet and stretch_rules.stet). A pair is *faster* if its net difference is smaller, and with no delay that's just its time difference.
 - No message is in more than one pair. A pair joins two messages with equal keys, and each is the earliest copy on its side.
-- Every key that both sides saw is a candidate, except that `:leave_unpaired` leaves out exactly the repeated ones.
+- Every key that both sides saw is a candidate, except that `:leave_unpaired` leaves out exactly the repeated ones. The report counts each of those once, and no other key, so if the count is 0, every key that both sides saw is a pair or a stray.
 - Every candidate is either a pair or a listed stray, never both. It's a stray exactly when its net difference is more than the stray limit below the typical one, so with no limit there are none.
 - Without drift correction:
   - Every stray is faster than every pair, and if there are strays, there are more pairs than strays.
@@ -154,6 +154,7 @@ These are proved of a whole call of `compare`, from the messages' bytes to the r
   - Each latency is its pair's net difference less its slide and its stretch's offset. None is negative, and each stretch has one of 0.
   - Within a stretch, the amounts taken off two pairs, apart from their delays, differ by at most the drift limit times the time between them, rounded up.
   - Every stretch that jumps is marked, and no other is. The same goes for every stretch that's at its limit.
+  - Unless the drift limit is 0, a stretch that isn't at its limit would have the same drift with the highest limit of all.
 - The report lists a channel's delay exactly when the channel has a pair and the delay isn't 0. That's the delay that comes off each of its time differences.
 - Delays have no part in which messages are candidates, missed or repeated.
 - A channel's latencies are exactly those of its pairs, and none is a stray's. Each percentile is the one of the nearest rank, so it lies between the smallest and the largest.

@@ -60,10 +60,26 @@ pub fn count_left_unpaired<K: Key + Copy + Owned>(
   downstream: CaptureIndex<K>,
   policy: DuplicatePolicy,
 ) -> Size {
+  proved require every key, _ in upstream.duplicates { upstream.earliest.has(key) }
+  proved require every key, _ in downstream.duplicates { downstream.earliest.has(key) }
+
+  claim any counted: List<K> {
+    counted.size == result and are_left_unpaired(counted, upstream, downstream, policy)
+  }
+
   if policy is :pair_earliest { return 0 }
-  upstream.duplicates.count((key, _) => downstream.earliest.has(key)) + downstream.duplicates.count(
+
+  spec keys = upstream.duplicates.keys().filter(key => downstream.earliest.has(key))
+    + downstream.duplicates.keys()
+      .filter(key => upstream.earliest.has(key) and not upstream.duplicates.has(key))
+  prove are_left_unpaired(keys, upstream, downstream, policy)
+  proof pigeonhole(keys, key => key, upstream.earliest.keys())
+
+  repeated_upstream = upstream.duplicates.count((key, _) => downstream.earliest.has(key))
+  repeated_only_downstream = downstream.duplicates.count(
     (key, _) => upstream.earliest.has(key) and not upstream.duplicates.has(key)
   )
+  repeated_upstream + repeated_only_downstream
 }
 
 // Returns the keys that this side saw and the other didn't, in the order in which they first
@@ -92,6 +108,22 @@ pub fn unmatched_keys<K: Key + Copy + Owned>(
   }
 
   unmatched
+}
+
+// Whether each key that's left unpaired is listed once, and no other is.
+spec fn are_left_unpaired<K: Key + Copy>(
+  keys: [K],
+  upstream: CaptureIndex<K>,
+  downstream: CaptureIndex<K>,
+  policy: DuplicatePolicy,
+) -> Bool {
+  keys.all_distinct(key => key) and every key: K {
+    keys.has(key)
+      == (policy is :leave_unpaired
+        and upstream.earliest.has(key)
+        and downstream.earliest.has(key)
+        and (upstream.duplicates.has(key) or downstream.duplicates.has(key)))
+  }
 }
 
 // Whether any two of the listed keys are in the same order as they are in `all`.

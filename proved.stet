@@ -7,7 +7,7 @@
 part proofs/drift_harm_lemmas, proofs/stray_lemmas
 
 import ./delays { Delays }
-import ./drift { Point }
+import ./drift { Point, drift_within_limit_is_best, is_drift_of }
 import ./feedlatency {
   Channel, DriftCorrection, DuplicatePolicy, Message, MessageKey, Percent, Report, SequenceField,
   StrayLimit, TimesTooFarApart, compare, sequence_number,
@@ -81,6 +81,11 @@ fn proved_compare<Id: Key + Copy + Owned, E>(
     }
   }
 
+  // Nor may a key that both sides saw be missing from the figures with no warning.
+  claim if succeeds and result.left_unpaired_count == 0 {
+    measures_shared_keys(result, upstream_keys, downstream_keys)
+  }
+
   // What a stray limit mustn't do: count a message twice or call it lost, hide a slow pair, throw
   // out most of the feed, or let a few wrong pairs inflate the typical latency past the limit.
   claim if succeeds { lists_strays_once(result) }
@@ -113,6 +118,11 @@ fn proved_compare<Id: Key + Copy + Owned, E>(
   // Nor may a burst, however long, make strays of candidates that match the last pairs before them.
   claim if succeeds and drift_correction is some(correction) and stray_limit_ns is some(limit) {
     strays_beat_previous_pairs(result, upstream, downstream, delays, limit, correction.stretch_ns)
+  }
+
+  // Nor may the drift limit hold back a stretch's drift with no warning.
+  claim if succeeds and drift_correction is some(correction) and correction.limit_ppb > 0 {
+    unmarked_drifts_ignore_limit(result, upstream, downstream, delays, correction.stretch_ns)
   }
 
   // What delays mustn't do: take off a pair anything but what the report gives for its channel, or
@@ -271,6 +281,19 @@ spec fn mentions_all<Id: Key + Copy>(report: Report<Id>, keys: [MessageKey<Id>?]
   }
 }
 
+// Whether every key that both sides saw is paired or set aside.
+spec fn measures_shared_keys<Id: Key + Copy>(
+  report: Report<Id>,
+  upstream_keys: [MessageKey<Id>?],
+  downstream_keys: [MessageKey<Id>?],
+) -> Bool {
+  every found in upstream_keys {
+    if found is some(key) and downstream_keys.has(found) {
+      report.pairs.any(pair => pair.key == key) or report.strays.any(stray => stray.key == key)
+    }
+  }
+}
+
 // Whether neither of a stray's messages is in a pair or another stray, or is called missed.
 spec fn lists_strays_once<Id: Key + Copy>(report: Report<Id>) -> Bool {
   every at, stray in report.strays {
@@ -405,6 +428,23 @@ spec fn strays_beat_previous_pairs<Id: Key + Copy>(
           < net_difference(upstream, downstream, delays, pair.upstream, pair.downstream)
       }
     }
+  }
+}
+
+// Whether every stretch that isn't marked would have the same drift under the highest limit of all.
+spec fn unmarked_drifts_ignore_limit<Id: Key + Copy>(
+  report: Report<Id>,
+  upstream: [Message],
+  downstream: [Message],
+  delays: Delays,
+  length: StretchLength,
+) -> Bool {
+  any points: List<Point> {
+    is_plot_of(points, upstream, downstream, delays, matches_of(report.pairs))
+      and every stretch in report.stretches {
+        own = points_in(points, stretch_of(stretch.earliest_ns, length), length)
+        stretch.is_at_limit or is_drift_of(stretch.drift_ppb, own, 1_000_000)
+      }
   }
 }
 

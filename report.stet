@@ -9,8 +9,8 @@ import ./matching {
 import ./offset { Pair, TimesTooFarApart, are_within_146_years, correct }
 import ./percentiles { Latencies }
 import ./rules {
-  are_candidates, is_far_apart, is_justified, keeps_every_rule, latencies_on, lists_delays,
-  pairs_follow_candidates, shares_out, splits_by_channel,
+  are_candidates, counts_left_unpaired, is_far_apart, is_justified, keeps_every_rule, latencies_on,
+  lists_delays, pairs_follow_candidates, shares_out, splits_by_channel,
 }
 import ./strays { StrayLimit, set_aside_strays }
 import ./stretches { DriftCorrection, Stretch, correct_by_stretch }
@@ -77,6 +77,8 @@ pub fn build_report<Id: Key + Copy + Owned>(
   candidates = match_keys(upstream_index, downstream_index, policy)
   spec all = candidates
   prove are_candidates(all, upstream, upstream_keys, downstream, downstream_keys, policy)
+  left_unpaired_count = count_left_unpaired(upstream_index, downstream_index, policy)
+  prove counts_left_unpaired(left_unpaired_count, upstream_keys, downstream_keys, policy)
   var sifted = set_aside_strays(
     upstream,
     downstream,
@@ -103,7 +105,7 @@ pub fn build_report<Id: Key + Copy + Owned>(
     strays: sifted.strays,
     stretches: corrected.stretches,
     delays_ns,
-    left_unpaired_count: count_left_unpaired(upstream_index, downstream_index, policy),
+    left_unpaired_count,
   }
 
   proof pairs_follow_candidates(

@@ -43,6 +43,7 @@ pub spec fn keeps_every_rule<Id: Key + Copy>(
     })
     and splits_by_channel(report.channels, report.pairs)
     and lists_delays(report.delays_ns, report.channels, delays)
+    and counts_left_unpaired(report.left_unpaired_count, upstream_keys, downstream_keys, policy)
     and describes(report.upstream, upstream, upstream_keys, downstream_keys)
     and describes(report.downstream, downstream, downstream_keys, upstream_keys)
 }
@@ -143,6 +144,23 @@ spec fn may_pair<K: Key + Copy>(
 ) -> Bool {
   policy is :pair_earliest
     or (positions_of(upstream_keys, key).size <= 1 and positions_of(downstream_keys, key).size <= 1)
+}
+
+// Whether this is the number of different keys that both sides saw, but that may not be paired.
+pub spec fn counts_left_unpaired<K: Key + Copy>(
+  count: Int,
+  upstream_keys: [K?],
+  downstream_keys: [K?],
+  policy: DuplicatePolicy,
+) -> Bool {
+  any counted: List<K> {
+    counted.size == count and counted.all_distinct(key => key) and every key: K {
+      counted.has(key)
+        == (upstream_keys.has(some(key))
+          and downstream_keys.has(some(key))
+          and not may_pair(key, upstream_keys, downstream_keys, policy))
+    }
+  }
 }
 
 // Whether all the latencies are corrected by one offset, which is the largest that leaves none of

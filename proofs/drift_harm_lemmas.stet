@@ -28,7 +28,29 @@ proof fn drift_correction_does_no_harm<Id: Key + Copy>(
     strays_beat_previous_pairs(report, upstream, downstream, delays, limit, asked.stretch_ns)
   }
 
+  claim if correction is some(asked) and asked.limit_ppb > 0 {
+    unmarked_drifts_ignore_limit(report, upstream, downstream, delays, asked.stretch_ns)
+  }
+
   asked = correction else return
+  prove every points: List<Point> {
+    if asked.limit_ppb > 0
+        and is_plot_of(points, upstream, downstream, delays, matches_of(report.pairs))
+        and are_stretches_of(report.stretches, points, asked) {
+      unmarked_drifts_ignore_limit(report, upstream, downstream, delays, asked.stretch_ns)
+    }
+  } by {
+    prove every stretch in report.stretches {
+      own = points_in(points, stretch_of(stretch.earliest_ns, asked.stretch_ns), asked.stretch_ns)
+      if not stretch.is_at_limit { is_drift_of(stretch.drift_ppb, own, 1_000_000) }
+    } by {
+      own = points_in(points, stretch_of(stretch.earliest_ns, asked.stretch_ns), asked.stretch_ns)
+      if not stretch.is_at_limit {
+        drift_within_limit_is_best(stretch.drift_ppb, own, asked.limit_ppb, 1_000_000)
+      }
+    }
+  }
+
   prove every points: List<Point> {
     if is_plot_of(points, upstream, downstream, delays, matches_of(report.pairs))
         and are_stretches_of(report.stretches, points, asked)

@@ -52,3 +52,28 @@ pub proof fn drift_ignores_order(slope: Int, a: [Point], b: [Point], limit_ppb: 
     }
   }
 }
+
+// A drift that's short of its limit has beaten both its neighbors.
+pub proof fn drift_within_limit_is_best(
+  slope: Int,
+  points: [Point],
+  limit_ppb: Int,
+  higher_ppb: Int,
+) {
+  require is_drift_of(slope, points, limit_ppb), slope.abs() < limit_ppb <= higher_ppb
+
+  claim is_drift_of(slope, points, higher_ppb)
+
+  prove every earliest in points {
+    every latest in points {
+      every other in -higher_ppb..higher_ppb + 1 {
+        if wins(slope, slope - 1, points, earliest.time_ns, latest.time_ns)
+            and wins(slope, slope + 1, points, earliest.time_ns, latest.time_ns) {
+          wins(slope, other, points, earliest.time_ns, latest.time_ns)
+        }
+      }
+    }
+  } by {
+    peak_wins(slope, other, points, earliest.time_ns, latest.time_ns)
+  }
+}

@@ -19,6 +19,9 @@ proof fn no_key_is_dropped<Id: Key + Copy>(
   )
 
   claim mentions_all(report, upstream_keys) and mentions_all(report, downstream_keys)
+  claim if report.left_unpaired_count == 0 {
+    measures_shared_keys(report, upstream_keys, downstream_keys)
+  }
 
   prove every candidates: List<Match<MessageKey<Id>>> {
     if shares_out(report, candidates, upstream, downstream, delays, limit_ns, correction) {
