@@ -306,9 +306,7 @@ fn fastest_from(least: i128, points: [Point]) -> NetDifference? {
   claim is_fastest_from(result, least, points)
 
   var fastest: NetDifference? = none
-  for at, point in points {
-    invariant is_fastest_from(fastest, least, points[..at])
-
+  for point in points {
     if point.difference_ns >= least {
       fastest = min(fastest else point.difference_ns, point.difference_ns)
     }

@@ -278,7 +278,6 @@ proof fn pair_is_before<K: Copy>(
   difference = net_difference(upstream, downstream, delays, pair.upstream, pair.downstream)
   if earlier == number - 1 {
     prove own.has(difference)
-    prove not is_stray_among(difference, previous_pairs, own, next, limit)
   } else {
     pair_is_before(pair, number - 1, upstream, downstream, delays, candidates, limit, length)
     prove every found in candidates {

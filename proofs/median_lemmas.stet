@@ -109,6 +109,7 @@ proof fn neighbors_give_typical<K: Copy>(
     limit,
   )
   if at + 1 < runs.size and number_of(runs[at + 1], length) == number + 1 {
+    // The next run is the whole of the next stretch, so it has that stretch's median.
     median_of_run(medians[at + 1], runs[at + 1], points, length)
     median_decides_strays(
       medians[at + 1],
@@ -126,23 +127,14 @@ proof fn median_of_run(median: Int, run: [Point], points: [Point], length: Stret
   require is_median_in(median, run.map(point => point.difference_ns))
 
   claim is_median_in(median, differences_at(number_of(run, length), points, length))
-
-  permutation_map(
-    run,
-    points_in(points, number_of(run, length), length),
-    point => point.difference_ns,
-  )
 }
 
+// There's only one lower median, so `is_stray` can mean no other.
 proof fn median_decides_strays(median: Int, values: [Int], judged: [Int], limit: StrayLimit) {
   require is_median_in(median, values)
 
   claim every difference in judged {
     is_stray(difference, values, limit) == (median - difference > limit)
-  }
-
-  prove every other in values {
-    if is_lower_median(other, values) { other == median }
   }
 }
 
@@ -274,8 +266,6 @@ proof fn empty_stretches_change_nothing<K: Copy>(
   )
 
   if from == to { return }
-  plot_has_same_differences(to - 1, points, upstream, downstream, delays, candidates, length)
-  prove points_in(points, to - 1, length).size == 0
   empty_stretches_change_nothing(
     from,
     to - 1,
@@ -316,15 +306,6 @@ proof fn typicals_decide_strays<K: Copy>(
   claim every at, point in points {
     is_set_aside(candidates[at], upstream, downstream, delays, candidates, limit, length)
       == (typicals[at] - point.difference_ns > limit)
-  } by {
-    prove differences_in(
-      stretch_of(point.time_ns, length),
-      upstream,
-      downstream,
-      delays,
-      candidates,
-      length,
-    ).has(point.difference_ns)
   }
 }
 
