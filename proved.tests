@@ -1,3 +1,5 @@
+import ./tests/helpers { seen }
+
 // The claims take `look_up` as they find it. If it never gave an id or a failure, they'd still be
 // proved, but only for captures in which nothing is paired.
 test "the table's ids, gaps and failures all reach compare" {
@@ -8,15 +10,16 @@ test "the table's ids, gaps and failures all reach compare" {
     ([4], :unreadable),
   ])
   answers = Map.of_pairs([(1, on_channel)])
-  upstream = [seen(1, "\x01"), seen(1, "\x03"), seen(1, "\x05"), seen(2, "\x01")]
+  upstream = [seen(1, 0, "\x01"), seen(1, 0, "\x03"), seen(1, 0, "\x05"), seen(2, 0, "\x01")]
 
-  report = compare_by_table(upstream, [seen(1, "\x02")], answers, :pair_earliest, none, none, Map())
+  report =
+    compare_by_table(upstream, [seen(1, 0, "\x02")], answers, :pair_earliest, none, none, Map())
   expect report.pairs.map(pair => (pair.upstream, pair.key.id)) == [(0, [7])]
   expect report.upstream.unmatched.map(missed => missed.key.id) == [[8]]
   expect report.upstream.unidentified == [2, 3]
   expect compare_by_table(
     upstream,
-    [seen(1, "\x04")],
+    [seen(1, 0, "\x04")],
     answers,
     :pair_earliest,
     none,
@@ -24,5 +27,3 @@ test "the table's ids, gaps and failures all reach compare" {
     Map(),
   ) fails Unreadable {}
 }
-
-fn seen(channel: Channel, bytes: [u8]) -> Message { Message { channel, time_ns: 0, bytes } }

@@ -1,21 +1,15 @@
 // These tests see only what the package's users do.
 import feedlatency {
-  Channel, Message, MessageKey, Pair, SequenceField, TimesTooFarApart, Unmatched, compare,
-  sequence_number,
+  Channel, MessageKey, Pair, SequenceField, TimesTooFarApart, Unmatched, compare, sequence_number,
 }
-
-fn seen(channel: Channel, time_ns: Int, bytes: [u8]) -> Message {
-  Message { channel, time_ns, bytes }
-}
-
-fn number_in(_channel: Channel, bytes: [u8]) -> Int? { bytes.to_int() }
+import ./helpers { decimal_id, seen }
 
 fn key(channel: Channel, id: Int) -> MessageKey<Int> { MessageKey { channel, id } }
 
 test "captures with drops, duplicates, reordering and a heartbeat" {
   upstream = [seen(1, 9000, "1"), seen(1, 9010, "2"), seen(1, 9020, "3"), seen(1, 9030, "beat")]
   downstream = [seen(1, 120, "3"), seen(1, 125, "1"), seen(1, 130, "1"), seen(1, 140, "4")]
-  report = compare(upstream, downstream, number_in)
+  report = compare(upstream, downstream, decimal_id)
 
   expect report.offset_ns == -8900
   expect report.pairs == [
@@ -31,7 +25,7 @@ test "captures with drops, duplicates, reordering and a heartbeat" {
 }
 
 test "the same id on two channels is two messages" {
-  report = compare([seen(1, 0, "5"), seen(2, 1, "5")], [seen(3, 9, "5")], number_in)
+  report = compare([seen(1, 0, "5"), seen(2, 1, "5")], [seen(3, 9, "5")], decimal_id)
   expect report.pairs.is_empty() and report.upstream.duplicates.is_empty()
   expect report.upstream.unmatched.size == 2 and report.downstream.unmatched.size == 1
 }
@@ -39,7 +33,7 @@ test "the same id on two channels is two messages" {
 test "channels share one offset, and each has its own percentiles" {
   upstream = [seen(1, 0, "1"), seen(2, 0, "1"), seen(2, 0, "2"), seen(1, 0, "2"), seen(3, 0, "1")]
   downstream = [seen(1, 104, "1"), seen(2, 170, "1"), seen(2, 150, "2"), seen(1, 100, "2")]
-  report = compare(upstream, downstream, number_in)
+  report = compare(upstream, downstream, decimal_id)
 
   expect report.channels.keys() == [1, 2]
   expect report.channels[1].sorted_ns == [0, 4] and report.channels[2].sorted_ns == [50, 70]
@@ -50,16 +44,16 @@ test "leaving duplicates unpaired keeps a missed first copy from spoiling the of
   // Message 1 is sent again much later, and the upstream capture has only that second copy.
   upstream = [seen(1, 10, "2"), seen(1, 20, "3"), seen(1, 9000, "1")]
   downstream = [seen(1, 5, "1"), seen(1, 15, "2"), seen(1, 27, "3"), seen(1, 9005, "1")]
-  expect compare(upstream, downstream, number_in).channels[1].sorted_ns == [0, 9000, 9002]
+  expect compare(upstream, downstream, decimal_id).channels[1].sorted_ns == [0, 9000, 9002]
 
-  report = compare(upstream, downstream, number_in, duplicates: :leave_unpaired)
+  report = compare(upstream, downstream, decimal_id, duplicates: :leave_unpaired)
   expect report.offset_ns == 5 and report.channels[1].sorted_ns == [0, 2]
   expect report.downstream.duplicates.keys() == [key(1, 1)]
   expect report.upstream.unmatched.is_empty() and report.downstream.unmatched.is_empty()
 }
 
 test "empty captures give an empty report" {
-  report = compare([], [], number_in)
+  report = compare([], [], decimal_id)
   expect report.offset_ns is none and report.pairs.is_empty() and report.channels.is_empty()
 }
 
@@ -113,7 +107,7 @@ test "a corrupt timestamp is refused, with its pair's positions" {
   upstream = [seen(1, 0, "beat"), seen(1, 0, "1"), seen(1, Int.min_value(), "2")]
   downstream = [seen(1, 5, "2"), seen(1, 5, "1")]
   refusal = TimesTooFarApart { upstream: 2, downstream: 0 }
-  expect compare(upstream, downstream, number_in) fails TimesTooFarApart {
+  expect compare(upstream, downstream, decimal_id) fails TimesTooFarApart {
     upstream: 2,
     downstream: 0,
   }
@@ -125,7 +119,7 @@ test "a corrupt timestamp is refused, with its pair's positions" {
 test "a corrupt timestamp that makes its pair the fastest isn't blamed on a sound pair" {
   upstream = [seen(1, 100, "1"), seen(1, Int.max_value(), "2"), seen(1, 300, "3")]
   downstream = [seen(1, 5100, "1"), seen(1, 5300, "3"), seen(1, 200, "2")]
-  expect compare(upstream, downstream, number_in) fails TimesTooFarApart {
+  expect compare(upstream, downstream, decimal_id) fails TimesTooFarApart {
     upstream: 1,
     downstream: 2,
   }
@@ -134,7 +128,7 @@ test "a corrupt timestamp that makes its pair the fastest isn't blamed on a soun
 test "a corrupt timestamp does no harm outside a pair" {
   upstream = [seen(1, Int.min_value(), "1"), seen(1, 0, "2")]
   downstream = [seen(1, Int.max_value(), "2"), seen(1, 5, "2"), seen(1, Int.max_value(), "beat")]
-  expect compare(upstream, downstream, number_in).offset_ns == 5
+  expect compare(upstream, downstream, decimal_id).offset_ns == 5
 }
 
 test "an extractor's failure upstream reaches the caller, even with nothing to pair" {

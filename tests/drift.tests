@@ -1,13 +1,9 @@
 // What a caller sees with drift correction.
 import feedlatency {
-  Channel, Delay, Drift, DriftCorrection, DriftLimit, Message, Report, StrayLimit, Stretch,
-  StretchLength, TimesTooFarApart, compare, summarize,
+  Channel, Drift, DriftCorrection, DriftLimit, Report, Stretch, StretchLength, TimesTooFarApart,
+  compare, summarize,
 }
-
-const ms = 1_000_000
-const second = 1_000_000_000
-
-fn number_in(_channel: Channel, bytes: [u8]) -> Int? { bytes.to_int() }
+import ./helpers { decimal_id, feed_of, latencies, ms, second, seen, stray_ids }
 
 fn correcting(
   stretch_ns: StretchLength = second,
@@ -15,31 +11,6 @@ fn correcting(
 ) -> DriftCorrection {
   DriftCorrection { stretch_ns, limit_ppb }
 }
-
-// Compares two captures with ids 1, 2, 3… in that order, on channel 1 unless `channels` is given.
-fn report_on(
-  times: [Int],
-  differences: [Int],
-  drift_correction: DriftCorrection? = correcting(),
-  stray_limit_ns: StrayLimit? = none,
-  channels: [Channel] = [],
-  delays: Map<Channel, Delay> = Map(),
-) -> Report<Int> {
-  ids = List.filled_by(times.size, at => "{at + 1}")
-  upstream = List.filled_by(ids.size, at => Message {
-    channel: if channels.is_empty() { 1 } else { channels[at] },
-    time_ns: times[at],
-    bytes: ids[at],
-  })
-
-  downstream =
-    List.filled_by(ids.size, at => Message { ..upstream[at], time_ns: times[at] + differences[at] })
-  compare(upstream, downstream, number_in, :pair_earliest, stray_limit_ns, drift_correction, delays)
-}
-
-fn latencies(report: Report<Int>) -> List<Int> { report.pairs.map(pair => pair.latency_ns) }
-
-fn stray_ids(report: Report<Int>) -> List<Int> { report.strays.map(stray => stray.key.id) }
 
 fn at_limit(report: Report<Int>) -> List<Bool> {
   report.stretches.map(stretch => stretch.is_at_limit)
@@ -60,7 +31,7 @@ const five_seconds: List<Int> = [0, second, 2 * second, 3 * second, 4 * second]
 const drifting: List<Int> = [5000, 15_300, 25_000, 35_050, 45_000]
 
 test "a steady drift is taken out of the latencies" {
-  report = report_on(five_seconds, drifting, correcting(10 * second))
+  report = feed_of(five_seconds, drifting).report(correcting(10 * second))
   expect latencies(report) == [0, 300, 0, 50, 0]
   expect report.offset_ns == 5000 and report.stretches == [stretch(0, 5, 5000, 10_000)]
   expect summarize(report) == """
@@ -71,40 +42,36 @@ test "a steady drift is taken out of the latencies" {
 }
 
 test "channels share one drift, and the order of a capture doesn't matter" {
-  ids = ["1", "2", "3", "4", "5"]
-  var upstream =
-    List.filled_by(5, at => Message { channel: 1, time_ns: five_seconds[at], bytes: ids[at] })
-  upstream[1].channel = each(1, 2)
-  var downstream =
-    List.filled_by(5, at => Message { ..upstream[at], time_ns: five_seconds[at] + drifting[at] })
+  feed = feed_of(five_seconds, drifting, [1, each(1, 2), 1, 1, 1])
+  var upstream = feed.upstream(), downstream = feed.downstream()
   if each(false, true) { upstream.reverse() }
   if each(false, true) { downstream.reverse() }
 
-  report = compare(upstream, downstream, number_in, drift_correction: correcting(10 * second))
+  report = compare(upstream, downstream, decimal_id, drift_correction: correcting(10 * second))
   expect report.pairs.sorted_by(pair => pair.key.id).map(pair => pair.latency_ns)
     == [0, 300, 0, 50, 0]
 }
 
 test "drift beyond the limit stays in the latencies" {
-  report = report_on(five_seconds, drifting, correcting(10 * second, 4000))
+  report = feed_of(five_seconds, drifting).report(correcting(10 * second, 4000))
   expect report.stretches == [stretch(0, 5, 5000, 4000, is_at_limit: true)]
   expect latencies(report) == [0, 6300, 12_000, 18_050, 24_000]
 
-  plain = report_on(five_seconds, drifting, none)
+  plain = feed_of(five_seconds, drifting).report()
   expect latencies(plain) == [0, 10_300, 20_000, 30_050, 40_000] and plain.stretches.is_empty()
-  expect report_on(five_seconds, drifting, correcting(10 * second, 0)).pairs == plain.pairs
+  expect feed_of(five_seconds, drifting).report(correcting(10 * second, 0)).pairs == plain.pairs
 }
 
 test "of the slopes that tie, the one nearest 0 is the drift" {
-  level = report_on([0, second, 2 * second], [500, 100, 900], correcting(10 * second))
+  level = feed_of([0, second, 2 * second], [500, 100, 900]).report(correcting(10 * second))
   expect level.stretches == [stretch(0, 3, 100, 0)] and latencies(level) == [400, 0, 800]
 
-  rising = report_on([0, second, 2 * second], [0, 100, 900], correcting(10 * second))
+  rising = feed_of([0, second, 2 * second], [0, 100, 900]).report(correcting(10 * second))
   expect rising.stretches == [stretch(0, 3, 0, 100)] and latencies(rising) == [0, 0, 700]
 }
 
 test "a slide is rounded toward minus infinity" {
-  report = report_on([0, 500 * ms, second], [0, 10, -3], correcting(10 * second))
+  report = feed_of([0, 500 * ms, second], [0, 10, -3]).report(correcting(10 * second))
   expect report.stretches == [stretch(0, 3, 0, -3)] and latencies(report) == [0, 12, 0]
 }
 
@@ -112,7 +79,7 @@ const around_zero: List<Int> = [-1, 0, second - 1, 3 * second]
 
 test "an offset jumps if it moves by more than the clocks could have drifted" {
   last = each(6100, 6101)
-  report = report_on(around_zero, [100, 2100, 2100, last], correcting(second, 1000))
+  report = feed_of(around_zero, [100, 2100, 2100, last]).report(correcting(second, 1000))
   expect report.offset_ns == 100 and latencies(report) == [0, 0, 0, 0]
   expect report.stretches == [
     stretch(-1, 1, 100, 0),
@@ -128,7 +95,7 @@ test "drift makes no strays of sound pairs, and a stray has no part in its stret
   times = List.filled_by(12, at => at / 3 * second + at % 3 * 400 * ms)
   var differences = times.map(time_ns => time_ns / 100_000)
   differences[4] = -20_000_000
-  report = report_on(times, differences, stray_limit_ns: 5000)
+  report = feed_of(times, differences).report(correcting(), stray_limit_ns: 5000)
   expect stray_ids(report) == [5] and latencies(report) == List.filled(11, 0)
   expect report.stretches == [
     stretch(0, 3, 0, 10_000),
@@ -137,7 +104,7 @@ test "drift makes no strays of sound pairs, and a stray has no part in its stret
     stretch(3 * second, 3, 30_000, 10_000),
   ]
 
-  expect stray_ids(report_on(times, differences, none, 5000)) == [1, 2, 3, 4, 5]
+  expect stray_ids(feed_of(times, differences).report(none, 5000)) == [1, 2, 3, 4, 5]
 }
 
 const burst_times: List<Int> = [1000 * ms, 1200 * ms, 1400 * ms, 1600 * ms, 1900 * ms]
@@ -145,20 +112,23 @@ const burst: List<Int> = [0, 0, 0, 50_000, 60_000, 70_000, 0]
 
 test "a burst of slow pairs makes no strays after a calm stretch, whether they touch or not" {
   calm_ns = each(0, -second)
-  report = report_on([calm_ns, calm_ns + 500 * ms] + burst_times, burst, stray_limit_ns: 1000)
+  report = feed_of([calm_ns, calm_ns + 500 * ms] + burst_times, burst)
+    .report(correcting(), stray_limit_ns: 1000)
   expect report.strays.is_empty() and latencies(report) == burst
   expect report.stretches == [stretch(calm_ns, 2, 0, 0), stretch(second, 5, 0, 0)]
 }
 
 test "a burst that begins a capture, and that no stretch touches, is judged by its own median" {
-  report = report_on([3000 * ms, 3500 * ms] + burst_times, burst, stray_limit_ns: 1000)
+  report =
+    feed_of([3000 * ms, 3500 * ms] + burst_times, burst).report(correcting(), stray_limit_ns: 1000)
   expect stray_ids(report) == [3, 7] and latencies(report) == [0, 0, 0, 6000, 12_000]
   expect report.stretches
     == [stretch(1200 * ms, 3, 50_000, 20_000, is_at_limit: true), stretch(3 * second, 2, 0, 0)]
 }
 
 test "a lower drift limit makes a jump of that burst" {
-  report = report_on([3000 * ms, 3500 * ms] + burst_times, burst, correcting(second, 10_000), 1000)
+  report =
+    feed_of([3000 * ms, 3500 * ms] + burst_times, burst).report(correcting(second, 10_000), 1000)
   expect summarize(report) == """
     clock offset: 50000 ns
     clock drift: 0 to 10000 ppb, over 2 stretches
@@ -172,16 +142,14 @@ test "a lower drift limit makes a jump of that burst" {
 const up_to_50_ppm = DriftCorrection { stretch_ns: second, limit_ppb: 50_000 }
 
 test "a burst that fills most of thirty stretches keeps its latencies, and makes no strays" {
-  report = report_on(
+  report = feed_of(
     List.filled_by(120_000, n => n * ms),
     List.filled_by(120_000, n => if 20_000 <= n < 50_000 and n % 10 >= 3 {
       5_005_000
     } else {
       5000
     }),
-    up_to_50_ppm,
-    150_000,
-  )
+  ).report(up_to_50_ppm, 150_000)
 
   expect summarize(report) == """
     clock offset: 5000 ns
@@ -192,14 +160,11 @@ test "a burst that fills most of thirty stretches keeps its latencies, and makes
 
 // Three calm messages, and a minute later one with this difference and two that are 1 ms slow.
 fn late_burst(fourth: Int, first_channel: Channel = 1) -> Report<Int> {
-  report_on(
+  feed_of(
     [0, ms, 2 * ms, 60_000 * ms, 60_001 * ms, 60_002 * ms],
     [5000, 5000, 5000, fourth, 1_005_000, 1_005_000],
-    up_to_50_ppm,
-    150_000,
     [first_channel, 1, 1, 1, 1, 1],
-    Map.of_pairs([(2, 1)]),
-  )
+  ).report(up_to_50_ppm, 150_000, [(2, 1)])
 }
 
 test "a burst after a quiet time keeps its latencies, and makes no strays" {
@@ -225,12 +190,10 @@ test "a stray is more than the limit below the previous stretch's smallest net d
 }
 
 test "a stray doesn't hide those of the next stretch" {
-  report = report_on(
+  report = feed_of(
     List.filled_by(12, at => at / 4 * second + at % 4 * 300 * ms),
     List.filled_by(12, at => if at % 4 == 1 { -19_995_000 } else { 5000 }),
-    up_to_50_ppm,
-    150_000,
-  )
+  ).report(up_to_50_ppm, 150_000)
 
   expect stray_ids(report) == [2, 6, 10] and latencies(report) == List.filled(9, 0)
 }
@@ -239,7 +202,7 @@ test "a stretch is marked if its drift equals the limit, up or down, unless that
   sign = each(1, -1)
   (limit_ppb, drift_ppb, is_at_limit) =
     each((10_000, 10_000, true), (10_001, 10_000, false), (0, 0, false))
-  report = report_on([0, 500 * ms], [5000, 5000 + sign * 5000], correcting(second, limit_ppb))
+  report = feed_of([0, 500 * ms], [5000, 5000 + sign * 5000]).report(correcting(second, limit_ppb))
   expect report.stretches[0].drift_ppb == sign * drift_ppb and at_limit(report) == [is_at_limit]
 
   warnings: List<Str> = if is_at_limit {
@@ -252,12 +215,10 @@ test "a stretch is marked if its drift equals the limit, up or down, unless that
 }
 
 test "resends that spoil a stretch bring a warning" {
-  report = report_on(
+  report = feed_of(
     [0, ms, 2 * ms, 999 * ms, 1001 * ms],
     [5000, 5000, 5000, -19_995_000, -19_995_000],
-    up_to_50_ppm,
-    100_000,
-  )
+  ).report(up_to_50_ppm, 100_000)
 
   expect at_limit(report) == [true, false]
   expect summarize(report) == """
@@ -269,11 +230,10 @@ test "resends that spoil a stretch bring a warning" {
 }
 
 test "a clock step halfway through the last stretch brings a warning" {
-  report = report_on(
+  report = feed_of(
     List.filled_by(2000, n => n * ms),
     List.filled_by(2000, n => if n < 1500 { 5000 } else { 1_005_000 }),
-    up_to_50_ppm,
-  )
+  ).report(up_to_50_ppm)
 
   expect report.channels[1].percentile_ns(90) == 989_950 and at_limit(report) == [false, true]
   expect summarize(report).lines()[3..] == ["warning: drift is at its limit in 1 stretch"]
@@ -289,7 +249,7 @@ test "a slow channel that tilts every stretch brings a warning" {
   }
 
   differences = channels.map(channel => if channel == 2 { 105_000 } else { 5000 })
-  report = report_on(times, differences, up_to_50_ppm, channels: channels)
+  report = feed_of(times, differences, channels).report(up_to_50_ppm)
   expect report.stretches.all(stretch => stretch.drift_ppb == -50_000 and stretch.is_at_limit)
   expect report.channels[1].percentile_ns(50) == 9995
     and report.channels[2].percentile_ns(50) == 70_000
@@ -298,15 +258,15 @@ test "a slow channel that tilts every stretch brings a warning" {
 
 test "the count of stretches at their limit has commas" {
   times = List.filled_by(7200, n => n * 500 * ms)
-  report = report_on(times, times.map(time_ns => time_ns / 50_000))
+  report = feed_of(times, times.map(time_ns => time_ns / 50_000)).report(correcting())
   expect summarize(report).lines()[3..] == ["warning: drift is at its limit in 3,600 stretches"]
 }
 
 test "a minute of feed that drifts by 10 ppm" {
-  report = report_on(
+  report = feed_of(
     List.filled_by(300_000, n => 1_799_000_000 * second + 200_000 * n),
     List.filled_by(300_000, n => 5000 + 2 * n + 100 * (n % 10)),
-  )
+  ).report(correcting())
 
   expect summarize(report) == """
     clock offset: 5000 ns
@@ -317,18 +277,16 @@ test "a minute of feed that drifts by 10 ppm" {
 
 test "the first and last times that an Int holds each have a stretch" {
   ends = [Int.min_value(), Int.max_value()]
-  report = report_on(ends, [0, 0], correcting(each(86_400 * second, 1)), each(none, some(0)))
+  report = feed_of(ends, [0, 0]).report(correcting(each(86_400 * second, 1)), each(none, some(0)))
   expect report.stretches == [stretch(ends[0], 1, 0, 0), stretch(ends[1], 1, 0, 0)]
 }
 
 test "differences that are too far apart for one stretch can be in two" {
   differences = [-5_000_000_000_000_000_000, 5_000_000_000_000_000_000]
-  expect report_on([0, 0], differences, each(none, some(correcting()))) fails TimesTooFarApart {
-    upstream: 1,
-    downstream: 1,
-  }
+  expect feed_of([0, 0], differences)
+    .report(each(none, some(correcting()))) fails TimesTooFarApart { upstream: 1, downstream: 1 }
 
-  report = report_on([0, second], differences)
+  report = feed_of([0, second], differences).report(correcting())
   expect latencies(report) == [0, 0]
   expect report.stretches
     == [stretch(0, 1, differences[0], 0), stretch(second, 1, differences[1], 0, jumps: true)]
@@ -336,16 +294,16 @@ test "differences that are too far apart for one stretch can be in two" {
 
 test "a candidate whose own difference overflows is refused, with a stray limit or without" {
   expect compare(
-    [Message { channel: 1, time_ns: Int.max_value(), bytes: "1" }],
-    [Message { channel: 1, time_ns: -200, bytes: "1" }],
-    number_in,
+    [seen(1, Int.max_value(), "1")],
+    [seen(1, -200, "1")],
+    decimal_id,
     stray_limit_ns: each(none, some(1000)),
     drift_correction: correcting(),
   ) fails TimesTooFarApart { upstream: 0, downstream: 0 }
 }
 
 test "with no candidates there's no offset and no stretch" {
-  report = report_on([], [], stray_limit_ns: each(none, some(1000)))
+  report = feed_of([], []).report(correcting(), stray_limit_ns: each(none, some(1000)))
   expect report.offset_ns is none and report.stretches.is_empty()
   expect summarize(report) == "clock offset: unknown, since no messages were paired"
 }
@@ -353,24 +311,22 @@ test "with no candidates there's no offset and no stretch" {
 // README.md gives these three as limits of the method.
 test "a steady rise of up to twice the drift limit makes no jump" {
   rise = each(2000, 2001)
-  report = report_on(
-    List.filled_by(60, n => n * second),
-    List.filled_by(60, n => n * rise),
-    correcting(second, 1000),
-  )
+  report = feed_of(List.filled_by(60, n => n * second), List.filled_by(60, n => n * rise))
+    .report(correcting(second, 1000))
   expect latencies(report) == List.filled(60, 0)
   expect report.stretches.count(stretch => stretch.jumps) == if rise == 2000 { 0 } else { 59 }
 }
 
 test "a step partway through a stretch stays in its latencies, and the next one jumps" {
-  report = report_on([0, 600 * ms, 900 * ms, second], [0, 0, 500_000, 500_000])
+  report = feed_of([0, 600 * ms, 900 * ms, second], [0, 0, 500_000, 500_000]).report(correcting())
   expect latencies(report) == [0, 0, 500_000, 0]
   expect report.stretches == [stretch(0, 3, 0, 0), stretch(second, 1, 500_000, 0, jumps: true)]
 }
 
 test "an upstream timestamp that was left at 0 gets a stretch of its own" {
   base = 1_799_000_000 * second
-  report = report_on([base, 0, base + ms], [5000, base + 5000, 5000], stray_limit_ns: 1000)
+  report = feed_of([base, 0, base + ms], [5000, base + 5000, 5000])
+    .report(correcting(), stray_limit_ns: 1000)
   expect report.offset_ns == base + 5000
     and report.strays.is_empty()
     and latencies(report) == [0, 0, 0]

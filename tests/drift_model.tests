@@ -1,8 +1,7 @@
 // Compares drift correction with a slow, plain reading of its rules, which tries every slope. All
 // its arithmetic is in i128, so it also says just which captures are refused.
 import feedlatency { Delay, DriftCorrection, Message, Report, StrayLimit, Stretch, compare }
-
-const second = 1_000_000_000
+import ./helpers { decimal_id, second }
 
 // The difference has its channel's delay taken off.
 data Candidate { id: Size, time: i128, difference: i128 }
@@ -134,7 +133,7 @@ fn expect_agreement(
   report = compare(
     upstream,
     downstream,
-    (_, bytes) => bytes.to_int(),
+    decimal_id,
     :pair_earliest,
     limit,
     correction,

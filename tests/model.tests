@@ -4,6 +4,7 @@ import feedlatency {
   Channel, Delay, DriftCorrection, DuplicatePolicy, Message, MessageKey, Percent, Report, Side,
   StrayLimit, compare, summarize,
 }
+import ./helpers { decimal_id }
 
 type Few = Int where 0 <= it <= 2
 type Time = Int where -20 <= it <= 20
@@ -26,7 +27,7 @@ fn report_on(
   compare(
     capture_of(upstream, 0),
     capture_of(downstream, clock_shift),
-    (_, bytes) => bytes.to_int(),
+    decimal_id,
     policy,
     limit,
     drift_correction,
@@ -228,7 +229,7 @@ test "a delay that's given exactly undoes one in the capture" (
   report = compare(
     capture_of(upstream, 0),
     late,
-    (_, bytes) => bytes.to_int(),
+    decimal_id,
     policy,
     limit,
     correction,

@@ -1,11 +1,8 @@
-import feedlatency { Channel, DriftCorrection, Message, compare, summarize }
-
-fn seen(channel: Channel, time_ns: Int, bytes: [u8]) -> Message {
-  Message { channel, time_ns, bytes }
-}
+import feedlatency { DriftCorrection, Message, compare, summarize }
+import ./helpers { decimal_id, seen }
 
 fn summary_of(upstream: [Message], downstream: [Message]) -> Text {
-  summarize(compare(upstream, downstream, (_, bytes) => bytes.to_int()))
+  summarize(compare(upstream, downstream, decimal_id))
 }
 
 test "each figure is the percentile that it's labeled as" {
@@ -66,12 +63,7 @@ test "the strays are counted last, after every other warning" {
   ids = List.filled_by(3000, id => "{id}")
   upstream = List.filled_by(3000, at => seen(7, 0, ids[at]))
   downstream = List.filled_by(3000, at => seen(7, if at < 1200 { 0 } else { 500 }, ids[at]))
-  report = compare(
-    upstream,
-    downstream + [seen(7, 0, "beat")],
-    (_, bytes) => bytes.to_int(),
-    stray_limit_ns: 100,
-  )
+  report = compare(upstream, downstream + [seen(7, 0, "beat")], decimal_id, stray_limit_ns: 100)
 
   expect summarize(report) == """
     clock offset: 500 ns
@@ -88,7 +80,7 @@ test "the drifts run from lowest to highest, and jumps are counted after the oth
   report = compare(
     List.filled_by(5, at => seen(7, times[at], ids[at])),
     List.filled_by(5, at => seen(7, times[at] + differences[at], ids[at])) + [seen(7, 0, "beat")],
-    (_, bytes) => bytes.to_int(),
+    decimal_id,
     drift_correction: DriftCorrection { stretch_ns: 1_000_000_000, limit_ppb: 20_000 },
   )
 
@@ -109,7 +101,7 @@ fn capture_of(ids: [Str]) -> List<Message> {
 test "repeated keys that are left unpaired are counted, but not one that was missed" {
   upstream = capture_of(["1", "1", "2", "3", "3", "4", "4", "5"])
   downstream = capture_of(["1", "1", "2", "2", "4", "5"])
-  report = compare(upstream, downstream, (_, bytes) => bytes.to_int(), :leave_unpaired)
+  report = compare(upstream, downstream, decimal_id, :leave_unpaired)
   expect report.left_unpaired_count == 3
   expect summarize(report) == """
     clock offset: -20 ns
@@ -120,7 +112,7 @@ test "repeated keys that are left unpaired are counted, but not one that was mis
     warning: left 3 repeated keys unpaired
     """
 
-  by_default = compare(upstream, downstream, (_, bytes) => bytes.to_int())
+  by_default = compare(upstream, downstream, decimal_id)
   expect by_default.left_unpaired_count == 0
   expect summarize(by_default) == """
     clock offset: -20 ns
@@ -137,10 +129,9 @@ test "leaving a feed's whole tail unpaired brings a warning" {
   downstream =
     List.filled_by(24_000, at => seen(7, if at % 20 == 0 { 20_000_000 } else { 0 }, ids[at]))
   with_copies = downstream + downstream.filter(message => message.time_ns > 0)
-  expect compare(upstream, with_copies, (_, bytes) => bytes.to_int()).channels[7].percentile_ns(99)
-    == 20_000_000
+  expect compare(upstream, with_copies, decimal_id).channels[7].percentile_ns(99) == 20_000_000
 
-  report = compare(upstream, with_copies, (_, bytes) => bytes.to_int(), :leave_unpaired)
+  report = compare(upstream, with_copies, decimal_id, :leave_unpaired)
   expect summarize(report) == """
     clock offset: 0 ns
     channel 7: 22,800 pairs, min 0, p50 0, p90 0, p99 0, p99.9 0, max 0 ns
@@ -156,7 +147,7 @@ test "the warnings are about each side, then keys left unpaired, drift, jumps an
   report = compare(
     List.filled_by(5, at => seen(7, times[at], ids[at])) + [seen(7, 0, "5")],
     List.filled_by(5, at => seen(7, times[at] + differences[at], ids[at])) + [seen(7, 0, "beat")],
-    (_, bytes) => bytes.to_int(),
+    decimal_id,
     :leave_unpaired,
     100_000,
     DriftCorrection { stretch_ns: 1_000_000_000, limit_ppb: 20_000 },
