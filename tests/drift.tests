@@ -198,6 +198,31 @@ test "a stray doesn't hide those of the next stretch" {
   expect stray_ids(report) == [2, 6, 10] and latencies(report) == List.filled(9, 0)
 }
 
+test "a key that's left unpaired has no say in the next stretch's strays" {
+  feed = feed_of([0, 0, second, second, second], [5000, -995_000, -995_000, 5000, 5000])
+  downstream = feed.downstream() + [seen(1, -995_000, "2")]
+  paired = compare(
+    feed.upstream(),
+    downstream,
+    decimal_id,
+    stray_limit_ns: 150_000,
+    drift_correction: up_to_50_ppm,
+  )
+
+  expect paired.strays.is_empty() and latencies(paired) == [1_000_000, 0, 0, 1_000_000, 1_000_000]
+
+  report = compare(feed.upstream(), downstream, decimal_id, :leave_unpaired, 150_000, up_to_50_ppm)
+  expect stray_ids(report) == [3]
+  expect summarize(report) == """
+    clock offset: 5000 ns
+    clock drift: 0 ppb, over 2 stretches
+    channel 1: 3 pairs, min 0, p50 0, p90 0, p99 0, p99.9 0, max 0 ns
+    warning: downstream saw 1 key more than once
+    warning: left 1 repeated key unpaired
+    warning: set aside 1 stray pair
+    """
+}
+
 test "a stretch is marked if its drift equals the limit, up or down, unless that's 0" {
   sign = each(1, -1)
   (limit_ppb, drift_ppb, is_at_limit) =

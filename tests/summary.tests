@@ -1,5 +1,5 @@
 import feedlatency { DriftCorrection, Message, compare, summarize }
-import ./helpers { decimal_id, seen }
+import ./helpers { decimal_id, feed_of, seen }
 
 fn summary_of(upstream: [Message], downstream: [Message]) -> Text {
   summarize(compare(upstream, downstream, decimal_id))
@@ -34,6 +34,15 @@ test "channels are in order, and losses and warnings name the right side" {
     downstream missed 2 messages on channel 9
     warning: upstream saw 1 message with no id
     warning: downstream saw 1 key more than once
+    """
+}
+
+test "channels are in order of number, even a negative one, and have no commas" {
+  expect summarize(feed_of([0, 0, 0], [5000, 5010, 5020], [31_001, 9, -5]).report()) == """
+    clock offset: 5000 ns
+    channel -5: 1 pair, min 20, p50 20, p90 20, p99 20, p99.9 20, max 20 ns
+    channel 9: 1 pair, min 10, p50 10, p90 10, p99 10, p99.9 10, max 10 ns
+    channel 31001: 1 pair, min 0, p50 0, p90 0, p99 0, p99.9 0, max 0 ns
     """
 }
 
