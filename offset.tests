@@ -1,11 +1,9 @@
+import ./helpers { matched_at }
+
 // Corrects one pair for each (upstream time, downstream time).
 fn corrected(times: [(Int, Int)]) -> Corrected<Int> {
-  correct(
-    times.map(((time_ns, _)) => Message { channel: 1, time_ns, bytes: "" }),
-    times.map(((_, time_ns)) => Message { channel: 1, time_ns, bytes: "" }),
-    Map(),
-    List.filled_by(times.size, at => Match { key: at, upstream: at, downstream: at }),
-  )
+  feed = matched_at(times)
+  correct(feed.upstream, feed.downstream, Map(), feed.matches)
 }
 
 fn Corrected.latencies(self) -> List<Int> { @pairs.map(pair => pair.latency_ns) }

@@ -1,13 +1,9 @@
+import ./helpers { matched_after }
+
 // Sifts one candidate for each time difference. A candidate's key is its position.
 fn sifted(differences: [Int], limit_ns: StrayLimit?) -> Sifted<Int> {
-  set_aside_strays(
-    differences.map(_ => Message { channel: 1, time_ns: 0, bytes: "" }),
-    differences.map(time_ns => Message { channel: 1, time_ns, bytes: "" }),
-    Map(),
-    List.filled_by(differences.size, at => Match { key: at, upstream: at, downstream: at }),
-    limit_ns,
-    none,
-  )
+  feed = matched_after(differences.map(difference => (0, difference)))
+  set_aside_strays(feed.upstream, feed.downstream, Map(), feed.matches, limit_ns, none)
 }
 
 fn strays_among(differences: [Int], limit_ns: StrayLimit?) -> List<Int> {
@@ -53,20 +49,11 @@ test "the ends of Int give the exact answer" {
 }
 
 // Each candidate is an upstream time and a difference. Returns the upstream times of the strays,
-// with a limit of 10.
+// with a stray limit of 10.
 fn stray_times(points: [(Int, Int)], stretch_ns: StretchLength = 100) -> List<Int> {
-  set_aside_strays(
-    points.map(((time_ns, _)) => Message { channel: 1, time_ns, bytes: "" }),
-    points.map(((sent, difference)) => Message {
-      channel: 1,
-      time_ns: sent + difference,
-      bytes: "",
-    }),
-    Map(),
-    List.filled_by(points.size, at => Match { key: at, upstream: at, downstream: at }),
-    10,
-    stretch_ns,
-  ).strays.map(stray => points[stray.key].0)
+  feed = matched_after(points)
+  set_aside_strays(feed.upstream, feed.downstream, Map(), feed.matches, 10, stretch_ns).strays
+    .map(stray => points[stray.key].0)
 }
 
 const burst: List<(Int, Int)> = [(0, 50), (1, 900), (2, 900)]

@@ -1,3 +1,5 @@
+import ./helpers { matched_after }
+
 const second = 1_000_000_000
 const day = 86_400 * second
 const least = Int.min_value()
@@ -9,17 +11,11 @@ fn corrected(
   stretch_ns: StretchLength = second,
   limit_ppb: DriftLimit = 20_000,
 ) -> Corrected<Int> {
-  correct_by_stretch(
-    points.map(((time_ns, _)) => Message { channel: 1, time_ns, bytes: "" }),
-    points.map(((sent, difference)) => Message {
-      channel: 1,
-      time_ns: sent + difference,
-      bytes: "",
-    }),
-    Map(),
-    List.filled_by(points.size, at => Match { key: at, upstream: at, downstream: at }),
-    DriftCorrection { stretch_ns, limit_ppb },
-  )
+  feed = matched_after(points)
+  correct_by_stretch(feed.upstream, feed.downstream, Map(), feed.matches, DriftCorrection {
+    stretch_ns,
+    limit_ppb,
+  })
 }
 
 fn Corrected.latencies(self) -> List<Int> { @pairs.map(pair => pair.latency_ns) }

@@ -15,6 +15,37 @@ fn check(holds: Bool, about: Str) {
   if not holds { fail WrongAnswer { about } }
 }
 
+// The bytes of a feed's messages, end to end. Each is a sequence number of eight bytes.
+type Numbers { buffer: List<u8> }
+
+// Each number is given to this many messages in a row.
+fn Numbers.new(count: Int, copies: Int) -> Numbers {
+  var buffer = List<u8>()
+  for n in 0..count { buffer.put_be64(u64(n / copies)) }
+  Numbers { buffer }
+}
+
+fn Numbers.bytes(self, n: Int) -> [u8] { @buffer[8 * n..8 * n + 8] }
+
+// Messages that take turns on the channels, which each number theirs from 0.
+type Feed { numbers: Numbers, first_ns: Int, gap_ns: Int }
+
+fn Feed.new(count: Int, first_ns: Int = start_ns, gap_ns: Int = 100) -> Feed {
+  Feed { numbers: Numbers(count, channel_count), first_ns, gap_ns }
+}
+
+// Message n as upstream sees it.
+fn Feed.sent(self, n: Int, late_ns: Int = 0) -> Message {
+  Message {
+    channel: n % channel_count,
+    time_ns: @first_ns + @gap_ns * n + late_ns,
+    bytes: @numbers.bytes(n),
+  }
+}
+
+// Message n as downstream sees it, on its own clock.
+fn Feed.received(self, n: Int, late_ns: Int) -> Message { @sent(n, offset_ns + late_ns) }
+
 fn timed(
   name: Str,
   upstream: [Message],
@@ -45,23 +76,12 @@ fn timed(
 
 // Of each 1,000 messages, upstream misses one, and downstream misses one and sees one twice.
 fn check_lossy_feed(count: Int) {
-  var buffer = List<u8>()
-  for n in 0..count { buffer.put_be64(u64(n / channel_count)) }
-
+  feed = Feed(count)
   var upstream = List<Message>(), downstream = List<Message>()
   for n in 0..count {
-    sent = Message {
-      channel: n % channel_count,
-      time_ns: start_ns + 100 * n,
-      bytes: buffer[8 * n..8 * n + 8],
-    }
-
-    received = Message { ..sent, time_ns: sent.time_ns + offset_ns + n % 1000 }
-    if n % 1000 != 1 { upstream.push(sent) }
-    if n % 1000 != 2 { downstream.push(received) }
-    if n % 1000 == 3 {
-      downstream.push(Message { ..received, time_ns: received.time_ns + 5000 })
-    }
+    if n % 1000 != 1 { upstream.push(feed.sent(n)) }
+    if n % 1000 != 2 { downstream.push(feed.received(n, n % 1000)) }
+    if n % 1000 == 3 { downstream.push(feed.received(n, n % 1000 + 5000)) }
   }
 
   downstream.sort_by_int(message => message.time_ns)
@@ -79,25 +99,9 @@ fn check_lossy_feed(count: Int) {
 // Of each 1,000 messages, upstream sees only the resend of one, 20 ms late. The time differences
 // are scattered, so that finding their median takes real work.
 fn check_resends(count: Int) {
-  var buffer = List<u8>()
-  for n in 0..count { buffer.put_be64(u64(n / channel_count)) }
-
-  var upstream = List<Message>(), downstream = List<Message>()
-  for n in 0..count {
-    sent = Message {
-      channel: n % channel_count,
-      time_ns: start_ns + 100 * n,
-      bytes: buffer[8 * n..8 * n + 8],
-    }
-
-    is_resent = n % 1000 == 1
-    upstream.push(Message {
-      ..sent,
-      time_ns: sent.time_ns + if is_resent { 20_000_000 } else { 0 },
-    })
-
-    downstream.push(Message { ..sent, time_ns: sent.time_ns + offset_ns + n * 7919 % 1_000_000 })
-  }
+  feed = Feed(count)
+  upstream = List.filled_by(count, n => feed.sent(n, if n % 1000 == 1 { 20_000_000 } else { 0 }))
+  downstream = List.filled_by(count, n => feed.received(n, n * 7919 % 1_000_000))
 
   report = timed("resends", upstream, downstream, stray_limit_ns: 1_000_000)
   rounds = count / 1000
@@ -112,21 +116,14 @@ fn check_resends(count: Int) {
 // scrambled, so that putting them into stretches takes real work.
 fn check_drift(count: Int, stretch_ns: StretchLength) {
   gap_ns = 100_000
-  var buffer = List<u8>()
-  for n in 0..count { buffer.put_be64(u64(n / channel_count)) }
 
   // This starts at 0, so that every stretch starts with one of the fastest messages.
+  feed = Feed(count, 0, gap_ns)
   var upstream = List<Message>(), downstream = List<Message>()
   for at in 0..count {
     n = at * 1_000_000_007 % count
-    sent = Message {
-      channel: n % channel_count,
-      time_ns: gap_ns * n,
-      bytes: buffer[8 * n..8 * n + 8],
-    }
-
-    upstream.push(sent)
-    downstream.push(Message { ..sent, time_ns: sent.time_ns + offset_ns + n + n % 2 * 700 })
+    upstream.push(feed.sent(n))
+    downstream.push(feed.received(n, n + n % 2 * 700))
   }
 
   correction = DriftCorrection { stretch_ns, limit_ppb: 1_000_000 }
@@ -151,21 +148,11 @@ fn check_drift(count: Int, stretch_ns: StretchLength) {
 // differences are scattered, as they are with the resends.
 fn check_delays(name: Str, count: Int, correction: DriftCorrection?) {
   delays = Map<Channel, Delay>.of_pairs([(0, 1_000_000_000), (1, 20_000_000), (2, 5_000_000)])
-  var buffer = List<u8>()
-  for n in 0..count { buffer.put_be64(u64(n / channel_count)) }
-
-  var upstream = List<Message>(), downstream = List<Message>()
-  for n in 0..count {
-    sent = Message {
-      channel: n % channel_count,
-      time_ns: start_ns + 100 * n,
-      bytes: buffer[8 * n..8 * n + 8],
-    }
-
-    late_ns = scattered_latency(n) + (delays.get(sent.channel) else 0)
-    upstream.push(sent)
-    downstream.push(Message { ..sent, time_ns: sent.time_ns + offset_ns + late_ns })
-  }
+  feed = Feed(count)
+  upstream = List.filled_by(count, n => feed.sent(n))
+  downstream = List.filled_by(count, n => {
+    feed.received(n, scattered_latency(n) + (delays.get(upstream[n].channel) else 0))
+  })
 
   report = timed(name, upstream, downstream, 1_000_000, correction, delays)
   check(report.offset_ns == offset_ns and report.pairs.size == count, "pairs with delays")
@@ -191,13 +178,11 @@ fn check_one_key(count: Int) {
 
 // Both sides see every message twice, so every key is left unpaired.
 fn check_repeats(count: Int) {
-  var buffer = List<u8>()
-  for n in 0..count { buffer.put_be64(u64(n / 2)) }
-
+  numbers = Numbers(count, 2)
   capture = List.filled_by(count, n => Message {
     channel: 0,
     time_ns: start_ns + n,
-    bytes: buffer[8 * n..8 * n + 8],
+    bytes: numbers.bytes(n),
   })
 
   report = timed("every key twice", capture, capture, duplicates: :leave_unpaired)
