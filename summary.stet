@@ -24,27 +24,7 @@ pub fn summarize<Id: Key>(report: Report<Id>) -> Text {
   // What one side missed is what the other has no match for.
   lines.append(missed_lines("upstream", report.downstream))
   lines.append(missed_lines("downstream", report.upstream))
-  lines.append(warnings("upstream", report.upstream))
-  lines.append(warnings("downstream", report.downstream))
-  if report.left_unpaired_count > 0 {
-    keys = report.left_unpaired_count.with_noun("repeated key", "repeated keys")
-    lines.push("warning: left {keys} unpaired")
-  }
-
-  at_limit = report.stretches.count(stretch => stretch.is_at_limit)
-  if at_limit > 0 {
-    lines.push("warning: drift is at its limit in {at_limit.with_noun("stretch", "stretches")}")
-  }
-
-  jumps = report.stretches.count(stretch => stretch.jumps)
-  if jumps > 0 {
-    lines.push("warning: {jumps.with_noun("jump", "jumps")} in the offset")
-  }
-
-  if not report.strays.is_empty() {
-    lines.push("warning: set aside {report.strays.size.with_noun("stray pair", "stray pairs")}")
-  }
-
+  for warning in warnings(report) { lines.push("warning: {warning}") }
   lines.join("\n")
 }
 
@@ -79,16 +59,40 @@ fn missed_lines<Id: Key>(name: Str, other_side: Side<MessageKey<Id>>) -> List<Te
   })
 }
 
-fn warnings<K: Key>(name: Str, side: Side<K>) -> List<Text> {
+// Every warning, in the order in which the summary gives them.
+fn warnings<Id: Key>(report: Report<Id>) -> List<Text> {
+  var lines = side_warnings("upstream", report.upstream)
+  lines.append(side_warnings("downstream", report.downstream))
+  if report.left_unpaired_count > 0 {
+    keys = report.left_unpaired_count.with_noun("repeated key", "repeated keys")
+    lines.push("left {keys} unpaired")
+  }
+
+  at_limit = report.stretches.count(stretch => stretch.is_at_limit)
+  if at_limit > 0 {
+    lines.push("drift is at its limit in {at_limit.with_noun("stretch", "stretches")}")
+  }
+
+  jumps = report.stretches.count(stretch => stretch.jumps)
+  if jumps > 0 {
+    lines.push("{jumps.with_noun("jump", "jumps")} in the offset")
+  }
+
+  if not report.strays.is_empty() {
+    lines.push("set aside {report.strays.size.with_noun("stray pair", "stray pairs")}")
+  }
+
+  lines
+}
+
+fn side_warnings<K: Key>(name: Str, side: Side<K>) -> List<Text> {
   var lines = List<Text>()
   if not side.duplicates.is_empty() {
-    lines.push("warning: {name} saw {side.duplicates.size.with_noun("key", "keys")} more than once")
+    lines.push("{name} saw {side.duplicates.size.with_noun("key", "keys")} more than once")
   }
 
   if not side.unidentified.is_empty() {
-    lines.push(
-      "warning: {name} saw {side.unidentified.size.with_noun("message", "messages")} with no id"
-    )
+    lines.push("{name} saw {side.unidentified.size.with_noun("message", "messages")} with no id")
   }
 
   lines
