@@ -1,4 +1,4 @@
-// Estimates how fast the two clocks drift apart, from the floor of the pairs' time differences.
+// Estimates how fast the two clocks drift apart, from the floor of the pairs' net differences.
 
 part proofs/drift_lemmas
 
@@ -13,12 +13,12 @@ pub type Drift = Int where -1_000_000 <= it <= 1_000_000
 pub const ns_per_second = 1_000_000_000
 
 // A match's place in its list, its upstream time, and its net difference.
-pub data Point { at: Size, time_ns: Int, difference_ns: NetDifference }
+pub data Point { at: Size, time_ns: Int, net_difference_ns: NetDifference }
 
 // Twice the height, halfway between two times, of the line of this slope through the point. It's in
 // billionths of a nanosecond.
 spec fn line_height(point: Point, slope: Int, earliest_ns: Int, latest_ns: Int) -> Int {
-  2_000_000_000 * point.difference_ns + slope * (earliest_ns + latest_ns - 2 * point.time_ns)
+  2_000_000_000 * point.net_difference_ns + slope * (earliest_ns + latest_ns - 2 * point.time_ns)
 }
 
 // Whether `slope` wins against `other`. The highest line that passes above no point is the lowest
@@ -106,7 +106,7 @@ fn rise_halfway(points: [Point], slope: Drift) -> i128 {
     }
 
     twice_to_halfway = i128(earliest_ns) + latest_ns - 2 * i128(point.time_ns)
-    height = point.difference_ns * (2 * ns_per_second) + twice_to_halfway * slope
+    height = point.net_difference_ns * (2 * ns_per_second) + twice_to_halfway * slope
     lowest = min(lowest, height)
     next_lowest = min(next_lowest, height + twice_to_halfway)
   }

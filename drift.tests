@@ -1,12 +1,12 @@
 const second = 1_000_000_000
 
-// Each point is an upstream time and a difference.
+// Each point is an upstream time and a net difference.
 fn drift_of(points: [(Int, Int)], limit_ppb: DriftLimit = 20_000) -> Drift {
   estimate_drift(
     List.filled_by(points.size, at => Point {
       at,
       time_ns: points[at].0,
-      difference_ns: points[at].1,
+      net_difference_ns: points[at].1,
     }),
     limit_ppb,
   )
@@ -18,9 +18,9 @@ test "the drift follows the fastest points, up or down" {
 }
 
 test "the drift stops at the limit" {
-  limit = each(0, 1, 4000, 1_000_000)
-  expect drift_of([(0, 0), (second, second)], limit) == limit
-  expect drift_of([(0, second), (second, 0)], limit) == -limit
+  limit_ppb = each(0, 1, 4000, 1_000_000)
+  expect drift_of([(0, 0), (second, second)], limit_ppb) == limit_ppb
+  expect drift_of([(0, second), (second, 0)], limit_ppb) == -limit_ppb
 }
 
 test "a tie goes to the slope nearest 0" {

@@ -49,14 +49,15 @@ pub type Width = sequences.Width
 // message's id within that channel, or none for one that has no id, such as a heartbeat. If it
 // fails, so does this call.
 //
-// With a `stray_limit_ns`, a pair whose time difference is more than that below the median is set
+// With a `stray_limit_ns`, a pair whose net difference is more than that below the median is set
 // aside as a stray, so that it can't set the offset. README.md says how to choose one.
 //
 // With a `drift_correction`, upstream time is cut into stretches, and each gets its own offset and
 // its own estimate of the drift between the clocks. Strays are then judged by the stretches too.
 //
-// `delays_ns` gives the fixed time by which downstream stamps a channel's messages late. It's taken
-// off that channel's time differences before any stray, offset or drift is found from them.
+// `delays_ns` gives the fixed time by which downstream stamps a channel's messages late. A pair's
+// *net difference* is its downstream time less its upstream time and that delay, and it's what
+// strays, offsets and drifts are found from.
 pub fn compare<Id: Key + Copy + Owned, E>(
   upstream: [Message],
   downstream: [Message],

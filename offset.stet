@@ -86,7 +86,7 @@ pub fn correct<K: Copy + Owned>(
     is_146_years_apart(upstream, downstream, delays, refused)
   }
 
-  differences = differences_of(upstream, downstream, delays, matches)
+  differences = net_differences_of(upstream, downstream, delays, matches)
   fastest = differences.find_min_by(difference => difference)
     else return Corrected { offset_ns: none, pairs: [] }
   offset_ns = Int.of(differences[fastest]) else fail too_far_apart(matches[fastest])
@@ -109,7 +109,7 @@ pub fn correct<K: Copy + Owned>(
 }
 
 // Returns each match's downstream time less its upstream time and its channel's delay.
-pub fn differences_of<K>(
+pub fn net_differences_of<K>(
   upstream: [Message],
   downstream: [Message],
   delays: Delays,

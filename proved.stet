@@ -20,7 +20,7 @@ import ./rules {
 }
 import ./sequences { number_in }
 import ./strays {
-  differences_in, is_lower_median, is_set_aside, is_stray_among, net_differences, pairs_before,
+  net_differences_in, is_lower_median, is_set_aside, is_stray_among, net_differences, pairs_before,
   those_judged,
 }
 import ./stretches {

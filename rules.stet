@@ -21,7 +21,7 @@ pub spec fn keeps_every_rule<Id: Key + Copy>(
   downstream: [Message],
   downstream_keys: [MessageKey<Id>?],
   policy: DuplicatePolicy,
-  limit_ns: StrayLimit?,
+  stray_limit_ns: StrayLimit?,
   correction: DriftCorrection?,
   delays: Delays,
 ) -> Bool {
@@ -33,7 +33,7 @@ pub spec fn keeps_every_rule<Id: Key + Copy>(
     })
     and (any candidates: List<Match<MessageKey<Id>>> {
       are_candidates(candidates, upstream, upstream_keys, downstream, downstream_keys, policy)
-        and shares_out(report, candidates, upstream, downstream, delays, limit_ns, correction)
+        and shares_out(report, candidates, upstream, downstream, delays, stray_limit_ns, correction)
     })
     and in_order_of_appearance(report.pairs.map(pair => pair.key), upstream_keys)
     and (if correction is some(asked) {
@@ -57,12 +57,12 @@ pub proof fn pairs_follow_candidates<Id: Key + Copy>(
   downstream: [Message],
   downstream_keys: [MessageKey<Id>?],
   policy: DuplicatePolicy,
-  limit_ns: StrayLimit?,
+  stray_limit_ns: StrayLimit?,
   correction: DriftCorrection?,
   delays: Delays,
 ) {
   require are_candidates(candidates, upstream, upstream_keys, downstream, downstream_keys, policy)
-  require shares_out(report, candidates, upstream, downstream, delays, limit_ns, correction)
+  require shares_out(report, candidates, upstream, downstream, delays, stray_limit_ns, correction)
 
   claim every pair in report.pairs {
     is_earliest(upstream, upstream_keys, pair.key, pair.upstream)
@@ -92,7 +92,7 @@ pub spec fn are_candidates<K: Key + Copy>(
     is_earliest(upstream, upstream_keys, found.key, found.upstream)
       and is_earliest(downstream, downstream_keys, found.key, found.downstream)
   })
-    and pairs_shared_keys(candidates, upstream_keys, downstream_keys, policy)
+    and covers_shared_keys(candidates, upstream_keys, downstream_keys, policy)
     and in_order_of_appearance(candidates.map(found => found.key), upstream_keys)
 }
 
@@ -103,14 +103,29 @@ pub spec fn shares_out<Id: Key + Copy>(
   upstream: [Message],
   downstream: [Message],
   delays: Delays,
-  limit_ns: StrayLimit?,
+  stray_limit_ns: StrayLimit?,
   correction: DriftCorrection?,
 ) -> Bool {
-  kept =
-    those_judged(false, upstream, downstream, delays, candidates, limit_ns, correction?.stretch_ns)
+  kept = those_judged(
+    false,
+    upstream,
+    downstream,
+    delays,
+    candidates,
+    stray_limit_ns,
+    correction?.stretch_ns,
+  )
   identical(
     report.strays,
-    those_judged(true, upstream, downstream, delays, candidates, limit_ns, correction?.stretch_ns),
+    those_judged(
+      true,
+      upstream,
+      downstream,
+      delays,
+      candidates,
+      stray_limit_ns,
+      correction?.stretch_ns,
+    ),
   )
     and report.pairs.size == kept.size
     and every at, pair in report.pairs {
@@ -122,15 +137,15 @@ pub spec fn shares_out<Id: Key + Copy>(
 
 // Whether every key that both sides saw is a candidate, apart from the repeated ones if the caller
 // asked.
-spec fn pairs_shared_keys<K: Key + Copy>(
-  pairs: [Match<K>],
+spec fn covers_shared_keys<K: Key + Copy>(
+  candidates: [Match<K>],
   upstream_keys: [K?],
   downstream_keys: [K?],
   policy: DuplicatePolicy,
 ) -> Bool {
   every found in upstream_keys {
     if found is some(key) and downstream_keys.has(found) {
-      (any pair in pairs { pair.key == key })
+      (any candidate in candidates { candidate.key == key })
         == may_pair(key, upstream_keys, downstream_keys, policy)
     }
   }
@@ -256,13 +271,13 @@ pub spec fn is_justified<K: Key + Copy>(
   downstream: [Message],
   downstream_keys: [K?],
   policy: DuplicatePolicy,
-  limit_ns: StrayLimit?,
+  stray_limit_ns: StrayLimit?,
   correction: DriftCorrection?,
   delays: Delays,
 ) -> Bool {
   any candidates: List<Match<K>> {
     are_candidates(candidates, upstream, upstream_keys, downstream, downstream_keys, policy)
-      and is_to_blame(refused, candidates, upstream, downstream, delays, limit_ns, correction)
+      and is_to_blame(refused, candidates, upstream, downstream, delays, stray_limit_ns, correction)
   }
 }
 
@@ -272,12 +287,19 @@ pub spec fn is_to_blame<K: Key + Copy>(
   upstream: [Message],
   downstream: [Message],
   delays: Delays,
-  limit_ns: StrayLimit?,
+  stray_limit_ns: StrayLimit?,
   correction: DriftCorrection?,
 ) -> Bool {
   if is_out_of_range(upstream, downstream, refused) { return names_one_of(refused, candidates) }
-  kept =
-    those_judged(false, upstream, downstream, delays, candidates, limit_ns, correction?.stretch_ns)
+  kept = those_judged(
+    false,
+    upstream,
+    downstream,
+    delays,
+    candidates,
+    stray_limit_ns,
+    correction?.stretch_ns,
+  )
   if correction is some(asked) {
     return overflows_a_stretch(refused, upstream, downstream, delays, kept, asked)
   }

@@ -6,7 +6,7 @@ import ./capture { Message }
 import ./delays { Delays, NetDifference }
 import ./drift { Point }
 import ./matching { Match }
-import ./offset { TimesTooFarApart, differences_of, is_out_of_range, net_difference }
+import ./offset { TimesTooFarApart, net_differences_of, is_out_of_range, net_difference }
 import ./stretches {
   StretchLength, are_runs_of, cut, every_point_has_a_run, is_plot_of, number_of, plot, points_in,
   run_has_own_points, stretch_number, stretch_of, time_of,
@@ -19,8 +19,8 @@ pub type StrayLimit = Int where 0 <= it
 pub data Sifted<K> { kept: List<Match<K>>, strays: List<Match<K>> }
 
 // Whether a net difference is more than the limit below the median of all the candidates'.
-pub spec fn is_stray(difference: Int, differences: [Int], limit_ns: StrayLimit?) -> Bool {
-  limit = limit_ns else return false
+pub spec fn is_stray(difference: Int, differences: [Int], stray_limit_ns: StrayLimit?) -> Bool {
+  limit = stray_limit_ns else return false
   any typical in differences {
     is_lower_median(typical, differences) and typical - difference > limit
   }
@@ -58,7 +58,7 @@ pub spec fn is_stray_among(
 }
 
 // The net differences of the candidates in the stretch that has this number.
-pub spec fn differences_in<K: Copy>(
+pub spec fn net_differences_in<K: Copy>(
   number: Int,
   upstream: [Message],
   downstream: [Message],
@@ -90,8 +90,8 @@ pub spec fn pairs_before<K: Copy>(
 
   if number <= Int.min_value() { return [] }
   earlier = pairs_before(number - 1, upstream, downstream, delays, candidates, limit, length)
-  own = differences_in(number - 1, upstream, downstream, delays, candidates, length)
-  next = differences_in(number, upstream, downstream, delays, candidates, length)
+  own = net_differences_in(number - 1, upstream, downstream, delays, candidates, length)
+  next = net_differences_in(number, upstream, downstream, delays, candidates, length)
   pairs = own.filter(difference => not is_stray_among(difference, earlier, own, next, limit))
   if pairs.size > 0 { pairs } else { earlier }
 }
@@ -103,22 +103,22 @@ pub spec fn is_set_aside<K: Copy>(
   downstream: [Message],
   delays: Delays,
   candidates: [Match<K>],
-  limit_ns: StrayLimit?,
+  stray_limit_ns: StrayLimit?,
   stretch_ns: StretchLength?,
 ) -> Bool {
   difference = net_difference(upstream, downstream, delays, found.upstream, found.downstream)
   length = stretch_ns else return is_stray(
     difference,
     net_differences(upstream, downstream, delays, candidates),
-    limit_ns,
+    stray_limit_ns,
   )
-  limit = limit_ns else return false
+  limit = stray_limit_ns else return false
   number = stretch_of(time_of(upstream, found.upstream), length)
   is_stray_among(
     difference,
     pairs_before(number, upstream, downstream, delays, candidates, limit, length),
-    differences_in(number, upstream, downstream, delays, candidates, length),
-    differences_in(number + 1, upstream, downstream, delays, candidates, length),
+    net_differences_in(number, upstream, downstream, delays, candidates, length),
+    net_differences_in(number + 1, upstream, downstream, delays, candidates, length),
     limit,
   )
 }
@@ -130,12 +130,12 @@ pub spec fn those_judged<K: Copy>(
   downstream: [Message],
   delays: Delays,
   candidates: [Match<K>],
-  limit_ns: StrayLimit?,
+  stray_limit_ns: StrayLimit?,
   stretch_ns: StretchLength?,
 ) -> [Match<K>] {
   candidates.filter(
     found => are_strays
-      == is_set_aside(found, upstream, downstream, delays, candidates, limit_ns, stretch_ns)
+      == is_set_aside(found, upstream, downstream, delays, candidates, stray_limit_ns, stretch_ns)
   )
 }
 
@@ -145,7 +145,7 @@ pub fn set_aside_strays<K: Copy + Owned>(
   downstream: [Message],
   delays: Delays,
   take candidates: List<Match<K>>,
-  limit_ns: StrayLimit?,
+  stray_limit_ns: StrayLimit?,
   stretch_ns: StretchLength?,
 ) -> Sifted<K> fails TimesTooFarApart {
   proved require every found in candidates {
@@ -155,14 +155,14 @@ pub fn set_aside_strays<K: Copy + Owned>(
   claim if succeeds {
     identical(
       result.strays,
-      those_judged(true, upstream, downstream, delays, old candidates, limit_ns, stretch_ns),
+      those_judged(true, upstream, downstream, delays, old candidates, stray_limit_ns, stretch_ns),
     )
   }
 
   claim if succeeds {
     identical(
       result.kept,
-      those_judged(false, upstream, downstream, delays, old candidates, limit_ns, stretch_ns),
+      those_judged(false, upstream, downstream, delays, old candidates, stray_limit_ns, stretch_ns),
     )
   }
 
@@ -173,8 +173,8 @@ pub fn set_aside_strays<K: Copy + Owned>(
   }
 
   spec all = candidates
-  limit = limit_ns else return Sifted { kept: candidates, strays: [] }
-  differences = differences_of(upstream, downstream, delays, candidates)
+  limit = stray_limit_ns else return Sifted { kept: candidates, strays: [] }
+  differences = net_differences_of(upstream, downstream, delays, candidates)
   typicals = if stretch_ns is some(length) {
     typicals_by_stretch(upstream, downstream, delays, candidates, limit, length)
   } else {
@@ -190,7 +190,7 @@ pub fn set_aside_strays<K: Copy + Owned>(
   }
 
   prove every at, found in all {
-    is_set_aside(found, upstream, downstream, delays, all, limit_ns, stretch_ns)
+    is_set_aside(found, upstream, downstream, delays, all, stray_limit_ns, stretch_ns)
       == (typicals[at] - differences[at] > limit)
   }
 
@@ -199,13 +199,15 @@ pub fn set_aside_strays<K: Copy + Owned>(
     invariant identical(
       strays,
       all[..at].filter(
-        done => is_set_aside(done, upstream, downstream, delays, all, limit_ns, stretch_ns)
+        done => is_set_aside(done, upstream, downstream, delays, all, stray_limit_ns, stretch_ns)
       ),
     )
     invariant identical(
       kept,
       all[..at].filter(
-        done => not is_set_aside(done, upstream, downstream, delays, all, limit_ns, stretch_ns)
+        done => not is_set_aside(
+          done, upstream, downstream, delays, all, stray_limit_ns, stretch_ns,
+        )
       ),
     )
 
@@ -250,7 +252,7 @@ fn typicals_by_stretch<K: Copy>(
   spec all = points
   points.sort_by_int(point => point.time_ns)
   runs = cut(points, length)
-  medians = runs.map(run => lower_median(run.map(point => point.difference_ns)) else never)
+  medians = runs.map(run => lower_median(run.map(point => point.net_difference_ns)) else never)
 
   var typicals = List<NetDifference>.filled(points.size, 0)
   var previous_fastest: NetDifference? = none
@@ -307,8 +309,8 @@ fn fastest_from(least: i128, points: [Point]) -> NetDifference? {
 
   var fastest: NetDifference? = none
   for point in points {
-    if point.difference_ns >= least {
-      fastest = min(fastest else point.difference_ns, point.difference_ns)
+    if point.net_difference_ns >= least {
+      fastest = min(fastest else point.net_difference_ns, point.net_difference_ns)
     }
   }
 

@@ -1,13 +1,13 @@
 import ./helpers { matched_after }
 
 // Sifts one candidate for each time difference. A candidate's key is its position.
-fn sifted(differences: [Int], limit_ns: StrayLimit?) -> Sifted<Int> {
+fn sifted(differences: [Int], stray_limit_ns: StrayLimit?) -> Sifted<Int> {
   feed = matched_after(differences.map(difference => (0, difference)))
-  set_aside_strays(feed.upstream, feed.downstream, Map(), feed.matches, limit_ns, none)
+  set_aside_strays(feed.upstream, feed.downstream, Map(), feed.matches, stray_limit_ns, none)
 }
 
-fn strays_among(differences: [Int], limit_ns: StrayLimit?) -> List<Int> {
-  sifted(differences, limit_ns).strays.map(stray => differences[stray.key])
+fn strays_among(differences: [Int], stray_limit_ns: StrayLimit?) -> List<Int> {
+  sifted(differences, stray_limit_ns).strays.map(stray => differences[stray.key])
 }
 
 test lower_median {

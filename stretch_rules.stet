@@ -26,7 +26,7 @@ pub spec fn is_plot_of<K: Copy>(
   points.size == matches.size and every at, point in points {
     point.at == at
       and point.time_ns == time_of(upstream, matches[at].upstream)
-      and point.difference_ns == net_difference(
+      and point.net_difference_ns == net_difference(
         upstream,
         downstream,
         delays,
@@ -133,7 +133,7 @@ pub spec fn has_latency(
 }
 
 pub spec fn latency_of(point: Point, stretch: Stretch) -> Int {
-  point.difference_ns
+  point.net_difference_ns
     - slide_of(point.time_ns - stretch.earliest_ns, stretch.drift_ppb)
     - stretch.offset_ns
 }
@@ -224,8 +224,8 @@ spec fn overflows_after_slide(
   earliest_ns: Int,
   drift_ppb: Int,
 ) -> Bool {
-  own = blamed.difference_ns - slide_of(blamed.time_ns - earliest_ns, drift_ppb)
-  others = other.difference_ns - slide_of(other.time_ns - earliest_ns, drift_ppb)
+  own = blamed.net_difference_ns - slide_of(blamed.time_ns - earliest_ns, drift_ppb)
+  others = other.net_difference_ns - slide_of(other.time_ns - earliest_ns, drift_ppb)
   own < Int.min_value() or (own - others).abs() > Int.max_value()
 }
 

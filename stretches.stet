@@ -11,7 +11,7 @@ import ./drift {
 }
 import ./matching { Match }
 import ./offset {
-  Corrected, Pair, TimesTooFarApart, are_within_146_years, differences_of, is_out_of_range,
+  Corrected, Pair, TimesTooFarApart, are_within_146_years, net_differences_of, is_out_of_range,
   net_difference, time_difference, too_far_apart,
 }
 
@@ -60,11 +60,11 @@ pub fn plot<K: Copy>(
     }
   }
 
-  differences = differences_of(upstream, downstream, delays, matches)
+  differences = net_differences_of(upstream, downstream, delays, matches)
   List.filled_by(matches.size, at => Point {
     at,
     time_ns: upstream[matches[at].upstream].time_ns,
-    difference_ns: differences[at],
+    net_difference_ns: differences[at],
   })
 }
 
@@ -186,7 +186,7 @@ fn correct_stretch<K>(
       matches[point.at].upstream == refused.upstream
         and matches[point.at].downstream == refused.downstream
         and overflows_among(point, run, limit_ppb)
-        and is_over_146_years(point.difference_ns.abs() - longest_delay_ns)
+        and is_over_146_years(point.net_difference_ns.abs() - longest_delay_ns)
     }
   }
 
@@ -204,7 +204,12 @@ fn correct_stretch<K>(
   for point in run {
     latencies[point.at] = Int.of(less_slide(point, earliest_ns, drift_ppb) - offset_ns) else {
       // Either pair may be the corrupt one, so blame the one whose timestamps are further apart.
-      blamed = if point.difference_ns + fastest.difference_ns >= 0 { point } else { fastest }
+      blamed = if point.net_difference_ns + fastest.net_difference_ns >= 0 {
+        point
+      } else {
+        fastest
+      }
+
       fail too_far_apart(matches[blamed.at])
     }
   }
@@ -215,9 +220,10 @@ fn correct_stretch<K>(
 
 // A point's net difference less its slide. That may not fit in an Int even if its latency does.
 fn less_slide(point: Point, earliest_ns: Int, drift_ppb: Drift) -> i128 {
-  claim result == point.difference_ns - slide_of(point.time_ns - earliest_ns, drift_ppb)
+  claim result == point.net_difference_ns - slide_of(point.time_ns - earliest_ns, drift_ppb)
 
-  point.difference_ns - ((i128(point.time_ns) - earliest_ns) * drift_ppb).floor_div(ns_per_second)
+  point.net_difference_ns
+    - ((i128(point.time_ns) - earliest_ns) * drift_ppb).floor_div(ns_per_second)
 }
 
 fn is_jump(previous: Stretch, stretch: Stretch, correction: DriftCorrection) -> Bool {

@@ -9,13 +9,13 @@ proof fn drift_correction_does_no_harm<Id: Key + Copy>(
   downstream: [Message],
   downstream_keys: [MessageKey<Id>?],
   policy: DuplicatePolicy,
-  limit_ns: StrayLimit?,
+  stray_limit_ns: StrayLimit?,
   correction: DriftCorrection?,
   delays: Delays,
 ) {
   require keeps_every_rule(
-    report, upstream, upstream_keys, downstream, downstream_keys, policy, limit_ns, correction,
-    delays,
+    report, upstream, upstream_keys, downstream, downstream_keys, policy, stray_limit_ns,
+    correction, delays,
   )
 
   claim if correction is some(asked) {
@@ -24,7 +24,7 @@ proof fn drift_correction_does_no_harm<Id: Key + Copy>(
       and spares_each_stretch(report, upstream, downstream, delays, asked.stretch_ns)
   }
 
-  claim if correction is some(asked) and limit_ns is some(limit) {
+  claim if correction is some(asked) and stray_limit_ns is some(limit) {
     strays_beat_previous_pairs(report, upstream, downstream, delays, limit, asked.stretch_ns)
   }
 
@@ -65,16 +65,16 @@ proof fn drift_correction_does_no_harm<Id: Key + Copy>(
   }
 
   prove every candidates: List<Match<MessageKey<Id>>> {
-    if shares_out(report, candidates, upstream, downstream, delays, limit_ns, correction) {
+    if shares_out(report, candidates, upstream, downstream, delays, stray_limit_ns, correction) {
       spares_each_stretch(report, upstream, downstream, delays, asked.stretch_ns)
     }
   } by {
-    if limit_ns is some(limit) {
+    if stray_limit_ns is some(limit) {
       strays_spare_stretches(report, candidates, upstream, downstream, delays, limit, asked)
     }
   }
 
-  limit = limit_ns else return
+  limit = stray_limit_ns else return
   prove every candidates: List<Match<MessageKey<Id>>> {
     if shares_out(report, candidates, upstream, downstream, delays, limit, asked) {
       strays_beat_previous_pairs(report, upstream, downstream, delays, limit, asked.stretch_ns)
@@ -163,7 +163,7 @@ proof fn strays_spare_stretches<Id: Key + Copy>(
       < report.pairs.count(pair => stretch_at(upstream, pair.upstream, length) == number)
   } by {
     number = stretch_at(upstream, stray.upstream, length)
-    own = differences_in(number, upstream, downstream, delays, candidates, length)
+    own = net_differences_in(number, upstream, downstream, delays, candidates, length)
     median_exists(own)
     if own.first_where(median => is_lower_median(median, own)) is some(median) {
       strays_are_below_median(
@@ -183,7 +183,7 @@ proof fn strays_are_below_median<K: Copy>(
   limit: StrayLimit,
   length: StretchLength,
 ) {
-  spec own = differences_in(number, upstream, downstream, delays, candidates, length)
+  spec own = net_differences_in(number, upstream, downstream, delays, candidates, length)
   spec strays = those_judged(true, upstream, downstream, delays, candidates, limit, length)
   spec kept = those_judged(false, upstream, downstream, delays, candidates, limit, length)
 
@@ -273,8 +273,8 @@ proof fn pair_is_before<K: Copy>(
     .has(net_difference(upstream, downstream, delays, pair.upstream, pair.downstream))
 
   previous_pairs = pairs_before(number - 1, upstream, downstream, delays, candidates, limit, length)
-  own = differences_in(number - 1, upstream, downstream, delays, candidates, length)
-  next = differences_in(number, upstream, downstream, delays, candidates, length)
+  own = net_differences_in(number - 1, upstream, downstream, delays, candidates, length)
+  next = net_differences_in(number, upstream, downstream, delays, candidates, length)
   difference = net_difference(upstream, downstream, delays, pair.upstream, pair.downstream)
   if earlier == number - 1 {
     prove own.has(difference)

@@ -2,8 +2,8 @@
 
 part of strays
 
-spec fn differences_at(number: Int, points: [Point], length: StretchLength) -> [Int] {
-  points_in(points, number, length).map(point => point.difference_ns)
+spec fn net_differences_at(number: Int, points: [Point], length: StretchLength) -> [Int] {
+  points_in(points, number, length).map(point => point.net_difference_ns)
 }
 
 // Whether the stretch's strays are just those that are more than the limit below `typical`.
@@ -20,8 +20,8 @@ spec fn is_typical_of<K: Copy>(
   opaque
 
   previous_pairs = pairs_before(number, upstream, downstream, delays, candidates, limit, length)
-  own = differences_in(number, upstream, downstream, delays, candidates, length)
-  next = differences_in(number + 1, upstream, downstream, delays, candidates, length)
+  own = net_differences_in(number, upstream, downstream, delays, candidates, length)
+  next = net_differences_in(number + 1, upstream, downstream, delays, candidates, length)
   every difference in own {
     is_stray_among(difference, previous_pairs, own, next, limit) == (typical - difference > limit)
   }
@@ -37,11 +37,11 @@ spec fn is_smallest(smallest: NetDifference?, values: [Int]) -> Bool {
 }
 
 spec fn is_fastest_from(fastest: NetDifference?, least: Int, points: [Point]) -> Bool {
-  smallest = fastest else return every point in points { point.difference_ns < least }
+  smallest = fastest else return every point in points { point.net_difference_ns < least }
   least <= smallest
-    and (any point in points { point.difference_ns == smallest })
+    and (any point in points { point.net_difference_ns == smallest })
     and every point in points {
-      point.difference_ns < least or smallest <= point.difference_ns
+      point.net_difference_ns < least or smallest <= point.net_difference_ns
     }
 }
 
@@ -62,7 +62,7 @@ proof fn neighbors_give_typical<K: Copy>(
   require is_plot_of(points, upstream, downstream, delays, candidates)
   require are_runs_of(runs, points, length), 0 <= at < runs.size, medians.size == runs.size
   require every i, run in runs {
-    is_median_in(medians[i], run.map(point => point.difference_ns))
+    is_median_in(medians[i], run.map(point => point.net_difference_ns))
   }
 
   require is_smallest(
@@ -96,16 +96,24 @@ proof fn neighbors_give_typical<K: Copy>(
     limit,
     length,
   )
-  claim any point in runs[at] { typical <= point.difference_ns }
+  claim any point in runs[at] { typical <= point.net_difference_ns }
 
   number = number_of(runs[at], length)
-  plot_has_same_differences(number, points, upstream, downstream, delays, candidates, length)
-  plot_has_same_differences(number + 1, points, upstream, downstream, delays, candidates, length)
+  plot_has_same_net_differences(number, points, upstream, downstream, delays, candidates, length)
+  plot_has_same_net_differences(
+    number + 1,
+    points,
+    upstream,
+    downstream,
+    delays,
+    candidates,
+    length,
+  )
   median_of_run(medians[at], runs[at], points, length)
   median_decides_strays(
     medians[at],
-    differences_at(number, points, length),
-    differences_at(number, points, length),
+    net_differences_at(number, points, length),
+    net_differences_at(number, points, length),
     limit,
   )
   if at + 1 < runs.size and number_of(runs[at + 1], length) == number + 1 {
@@ -113,8 +121,8 @@ proof fn neighbors_give_typical<K: Copy>(
     median_of_run(medians[at + 1], runs[at + 1], points, length)
     median_decides_strays(
       medians[at + 1],
-      differences_at(number + 1, points, length),
-      differences_at(number, points, length),
+      net_differences_at(number + 1, points, length),
+      net_differences_at(number, points, length),
       limit,
     )
   } else {
@@ -124,9 +132,9 @@ proof fn neighbors_give_typical<K: Copy>(
 
 proof fn median_of_run(median: Int, run: [Point], points: [Point], length: StretchLength) {
   require is_permutation(run, points_in(points, number_of(run, length), length))
-  require is_median_in(median, run.map(point => point.difference_ns))
+  require is_median_in(median, run.map(point => point.net_difference_ns))
 
-  claim is_median_in(median, differences_at(number_of(run, length), points, length))
+  claim is_median_in(median, net_differences_at(number_of(run, length), points, length))
 }
 
 // There's only one lower median, so `is_stray` can mean no other.
@@ -201,7 +209,7 @@ proof fn pairs_are_before_next_run<K: Copy>(
     limit,
     length,
   )
-  require any point in runs[at] { typical <= point.difference_ns }
+  require any point in runs[at] { typical <= point.net_difference_ns }
   require is_fastest_from(fastest, typical - limit, runs[at])
 
   claim at + 1 == runs.size
@@ -220,11 +228,11 @@ proof fn pairs_are_before_next_run<K: Copy>(
 
   if at + 1 == runs.size { return }
   number = number_of(runs[at], length)
-  plot_has_same_differences(number, points, upstream, downstream, delays, candidates, length)
-  own = differences_in(number, upstream, downstream, delays, candidates, length)
-  prove every point in runs[at] { own.has(point.difference_ns) }
+  plot_has_same_net_differences(number, points, upstream, downstream, delays, candidates, length)
+  own = net_differences_in(number, upstream, downstream, delays, candidates, length)
+  prove every point in runs[at] { own.has(point.net_difference_ns) }
   prove every difference in own {
-    any point in runs[at] { point.difference_ns == difference }
+    any point in runs[at] { point.net_difference_ns == difference }
   }
 
   prove is_smallest(
@@ -305,11 +313,11 @@ proof fn typicals_decide_strays<K: Copy>(
 
   claim every at, point in points {
     is_set_aside(candidates[at], upstream, downstream, delays, candidates, limit, length)
-      == (typicals[at] - point.difference_ns > limit)
+      == (typicals[at] - point.net_difference_ns > limit)
   }
 }
 
-proof fn plot_has_same_differences<K: Copy>(
+proof fn plot_has_same_net_differences<K: Copy>(
   number: Int,
   points: [Point],
   upstream: [Message],
@@ -321,12 +329,12 @@ proof fn plot_has_same_differences<K: Copy>(
   require is_plot_of(points, upstream, downstream, delays, candidates)
   decreases points.size
 
-  claim differences_at(number, points, length)
-    == differences_in(number, upstream, downstream, delays, candidates, length)
+  claim net_differences_at(number, points, length)
+    == net_differences_in(number, upstream, downstream, delays, candidates, length)
 
   if points.size > 0 {
     last = points.size - 1
-    plot_has_same_differences(
+    plot_has_same_net_differences(
       number,
       points[..last],
       upstream,

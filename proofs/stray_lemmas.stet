@@ -9,13 +9,13 @@ proof fn no_key_is_dropped<Id: Key + Copy>(
   downstream: [Message],
   downstream_keys: [MessageKey<Id>?],
   policy: DuplicatePolicy,
-  limit_ns: StrayLimit?,
+  stray_limit_ns: StrayLimit?,
   correction: DriftCorrection?,
   delays: Delays,
 ) {
   require keeps_every_rule(
-    report, upstream, upstream_keys, downstream, downstream_keys, policy, limit_ns, correction,
-    delays,
+    report, upstream, upstream_keys, downstream, downstream_keys, policy, stray_limit_ns,
+    correction, delays,
   )
 
   claim mentions_all(report, upstream_keys) and mentions_all(report, downstream_keys)
@@ -24,7 +24,7 @@ proof fn no_key_is_dropped<Id: Key + Copy>(
   }
 
   prove every candidates: List<Match<MessageKey<Id>>> {
-    if shares_out(report, candidates, upstream, downstream, delays, limit_ns, correction) {
+    if shares_out(report, candidates, upstream, downstream, delays, stray_limit_ns, correction) {
       every found in candidates {
         report.pairs.any(pair => pair.key == found.key)
           or report.strays.any(stray => stray.key == found.key)
@@ -40,13 +40,13 @@ proof fn strays_do_no_harm<Id: Key + Copy>(
   downstream: [Message],
   downstream_keys: [MessageKey<Id>?],
   policy: DuplicatePolicy,
-  limit_ns: StrayLimit?,
+  stray_limit_ns: StrayLimit?,
   correction: DriftCorrection?,
   delays: Delays,
 ) {
   require keeps_every_rule(
-    report, upstream, upstream_keys, downstream, downstream_keys, policy, limit_ns, correction,
-    delays,
+    report, upstream, upstream_keys, downstream, downstream_keys, policy, stray_limit_ns,
+    correction, delays,
   )
 
   claim lists_strays_once(report)
@@ -54,16 +54,20 @@ proof fn strays_do_no_harm<Id: Key + Copy>(
     keeps_most(report) and hides_nothing_slow(report, upstream, downstream, delays)
   }
 
-  claim if correction is none and limit_ns is some(limit) { keeps_half_within(report, limit) }
+  claim if correction is none and stray_limit_ns is some(limit) { keeps_half_within(report, limit) }
 
   prove every candidates: List<Match<MessageKey<Id>>> {
     if are_candidates(candidates, upstream, upstream_keys, downstream, downstream_keys, policy)
-        and shares_out(report, candidates, upstream, downstream, delays, limit_ns, correction) {
+        and shares_out(
+          report, candidates, upstream, downstream, delays, stray_limit_ns, correction,
+        ) {
       lists_strays_once(report)
         and (if correction is none {
           keeps_most(report) and hides_nothing_slow(report, upstream, downstream, delays)
         })
-        and if correction is none and limit_ns is some(limit) { keeps_half_within(report, limit) }
+        and if correction is none and stray_limit_ns is some(limit) {
+          keeps_half_within(report, limit)
+        }
     }
   } by {
     prove every i, a in candidates {
@@ -88,7 +92,7 @@ proof fn strays_do_no_harm<Id: Key + Copy>(
     }
 
     differences = net_differences(upstream, downstream, delays, candidates)
-    if correction is none and limit_ns is some(limit) and candidates.size > 0 {
+    if correction is none and stray_limit_ns is some(limit) and candidates.size > 0 {
       median_exists(differences)
       if differences.first_where(typical => is_lower_median(typical, differences))
           is some(typical) {

@@ -36,8 +36,8 @@ fn median(candidates: [Candidate]) -> i128? {
 }
 
 // Judges the stretches in order of time, since each looks back at the last one that has pairs.
-fn strays_among(all: [Candidate], length: Int, limit: StrayLimit?) -> List<Size> {
-  allowed = limit else return []
+fn strays_among(all: [Candidate], length: Int, stray_limit: StrayLimit?) -> List<Size> {
+  allowed = stray_limit else return []
   var strays = List<Size>(), previous_pairs = List<Candidate>()
   for start in starts_of(all, length) {
     own = those_from(start, length, all)
@@ -68,15 +68,19 @@ fn height(slope: Int, pairs: [Candidate]) -> i128 {
   (at_zero + times[0] * slope) + (at_zero + times[times.size - 1] * slope)
 }
 
-fn drift_of(pairs: [Candidate], limit: Int) -> Int {
+fn drift_of(pairs: [Candidate], limit_ppb: Int) -> Int {
   List
-    .filled_by(2 * limit + 1, at => at - limit)
+    .filled_by(2 * limit_ppb + 1, at => at - limit_ppb)
     .sorted_by(slope => (-height(slope, pairs), slope.abs()))[0]
 }
 
-fn model(candidates: [Candidate], correction: DriftCorrection, limit: StrayLimit?) -> Expected {
+fn model(
+  candidates: [Candidate],
+  correction: DriftCorrection,
+  stray_limit: StrayLimit?,
+) -> Expected {
   length = correction.stretch_ns
-  strays = strays_among(candidates, length, limit)
+  strays = strays_among(candidates, length, stray_limit)
   pairs = candidates.filter(candidate => not strays.has(candidate.id))
   starts = starts_of(pairs, length)
 
@@ -106,7 +110,7 @@ fn fits(value: i128) -> Bool { Int.of(value) is not none }
 fn expect_agreement(
   times: [(Int, Int)],
   correction: DriftCorrection,
-  limit: StrayLimit?,
+  stray_limit: StrayLimit?,
   delays: [Delay; 2],
 ) {
   ids = List.filled_by(times.size, id => "{id}")
@@ -125,7 +129,7 @@ fn expect_agreement(
     difference: differences[id] - delays[id % 2],
   })
 
-  expected = model(candidates, correction, limit)
+  expected = model(candidates, correction, stray_limit)
   all_fit = differences.all(fits)
     and expected.stretches.all(stretch => fits(stretch.offset))
     and expected.latencies.all((_, latency) => fits(latency))
@@ -135,7 +139,7 @@ fn expect_agreement(
     downstream,
     decimal_id,
     :pair_earliest,
-    limit,
+    stray_limit,
     correction,
     Map.of_pairs([(0, delays[0]), (1, delays[1])]),
   ) catch refused {

@@ -8,7 +8,7 @@ import ./helpers { decimal_id }
 
 type Few = Int where 0 <= it <= 2
 type Time = Int where -20 <= it <= 20
-type Limit = Int where 0 <= it <= 20
+type SmallStrayLimit = Int where 0 <= it <= 20
 type Lag = Int where 0 <= it <= 20
 data Seen { channel: Few, id: Few, time: Time }
 
@@ -19,7 +19,7 @@ fn report_on(
   upstream: [Seen],
   downstream: [Seen],
   policy: DuplicatePolicy,
-  limit: StrayLimit?,
+  stray_limit: StrayLimit?,
   clock_shift: Int = 0,
   drift_correction: DriftCorrection? = none,
   delays: Map<Channel, Delay> = Map(),
@@ -29,7 +29,7 @@ fn report_on(
     capture_of(downstream, clock_shift),
     decimal_id,
     policy,
-    limit,
+    stray_limit,
     drift_correction,
     delays,
   )
@@ -82,15 +82,15 @@ fn model_candidates(
 fn model_percentile(latencies: [Int], percent: Percent) -> Int? {
   latencies
     .filter(
-      limit => 1_000_000 * latencies.count(other => other <= limit)
+      bound => 1_000_000 * latencies.count(other => other <= bound)
         >= percent.units * latencies.size
     )
     .min()
 }
 
 // The 50th percentile by nearest rank is the lower of two middle values.
-fn model_is_stray(difference: Int, differences: [Int], limit: Limit?) -> Bool {
-  limit is some(allowed)
+fn model_is_stray(difference: Int, differences: [Int], stray_limit: SmallStrayLimit?) -> Bool {
+  stray_limit is some(allowed)
     and model_percentile(differences, 50) is some(typical)
     and typical - difference > allowed
 }
@@ -116,19 +116,19 @@ test "the report agrees with a plain model" (
   upstream: List<Seen>,
   downstream: List<Seen>,
   policy: DuplicatePolicy,
-  stray_limit: Limit,
+  drawn_limit: SmallStrayLimit,
   percent: Percent,
   lags: List<(Few, Lag)>,
 ) {
   delays = table_of(if each(false, true) { lags } else { [] })
-  limit = each(none, some(stray_limit))
-  report = report_on(upstream, downstream, policy, limit, delays: delays)
+  stray_limit = each(none, some(drawn_limit))
+  report = report_on(upstream, downstream, policy, stray_limit, delays: delays)
   candidates = model_candidates(upstream, downstream, policy)
   all_differences =
     candidates.map(((from, to)) => model_difference(upstream[from], downstream[to], delays))
   var pairs = List<(Int, Int)>(), strays = List<(Int, Int)>()
   for at, candidate in candidates {
-    if model_is_stray(all_differences[at], all_differences, limit) {
+    if model_is_stray(all_differences[at], all_differences, stray_limit) {
       strays.push(candidate)
     } else {
       pairs.push(candidate)
@@ -165,11 +165,11 @@ test "setting a clock wrong changes the offset and nothing else" (
   upstream: List<Seen>,
   downstream: List<Seen>,
   policy: DuplicatePolicy,
-  limit: Limit?,
+  stray_limit: SmallStrayLimit?,
   shift: i32,
 ) {
-  report = report_on(upstream, downstream, policy, limit)
-  expect report_on(upstream, downstream, policy, limit, shift)
+  report = report_on(upstream, downstream, policy, stray_limit)
+  expect report_on(upstream, downstream, policy, stray_limit, shift)
     == Report { ..report, offset_ns: report.offset_ns.map(offset => offset + shift) }
 }
 
@@ -177,10 +177,10 @@ test "the order of a capture doesn't change a latency" (
   upstream: List<Seen>,
   downstream: List<Seen>,
   policy: DuplicatePolicy,
-  limit: Limit?,
+  stray_limit: SmallStrayLimit?,
 ) {
-  report = report_on(upstream, downstream, policy, limit)
-  reversed = report_on(upstream.reversed(), downstream.reversed(), policy, limit)
+  report = report_on(upstream, downstream, policy, stray_limit)
+  reversed = report_on(upstream.reversed(), downstream.reversed(), policy, stray_limit)
   expect reversed.offset_ns == report.offset_ns and reversed.channels == report.channels
 }
 
@@ -201,12 +201,12 @@ test "delays change nothing about candidates, misses or repeated keys" (
   upstream: List<Seen>,
   downstream: List<Seen>,
   policy: DuplicatePolicy,
-  limit: Limit?,
+  stray_limit: SmallStrayLimit?,
   correction: DriftCorrection?,
   lags: List<(Few, Lag)>,
 ) {
   plain = report_on(upstream, downstream, policy, none)
-  report = report_on(upstream, downstream, policy, limit, 0, correction, table_of(lags))
+  report = report_on(upstream, downstream, policy, stray_limit, 0, correction, table_of(lags))
   expect report.upstream == plain.upstream and report.downstream == plain.downstream
 
   paired = report.pairs.map(pair => (pair.upstream, pair.downstream))
@@ -219,7 +219,7 @@ test "a delay that's given exactly undoes one in the capture" (
   upstream: List<Seen>,
   downstream: List<Seen>,
   policy: DuplicatePolicy,
-  limit: Limit?,
+  stray_limit: SmallStrayLimit?,
   correction: DriftCorrection?,
   by_channel: [Delay; 3],
 ) {
@@ -231,26 +231,26 @@ test "a delay that's given exactly undoes one in the capture" (
     late,
     decimal_id,
     policy,
-    limit,
+    stray_limit,
     correction,
     Map.of_pairs([(0, by_channel[0]), (1, by_channel[1]), (2, by_channel[2])]),
   )
 
   expect Report { ..report, delays_ns: Map() }
-    == report_on(upstream, downstream, policy, limit, 0, correction)
+    == report_on(upstream, downstream, policy, stray_limit, 0, correction)
 }
 
 test "delays of 0, and those of silent channels, change nothing" (
   upstream: List<Seen>,
   downstream: List<Seen>,
   policy: DuplicatePolicy,
-  limit: Limit?,
+  stray_limit: SmallStrayLimit?,
   correction: DriftCorrection?,
   unused: Delay,
 ) {
   delays = Map<Channel, Delay>.of_pairs([(0, 0), (2, 0), (9, unused)])
-  expect report_on(upstream, downstream, policy, limit, 0, correction, delays)
-    == report_on(upstream, downstream, policy, limit, 0, correction)
+  expect report_on(upstream, downstream, policy, stray_limit, 0, correction, delays)
+    == report_on(upstream, downstream, policy, stray_limit, 0, correction)
 }
 
 // The proofs are checked for two types of id, and neither of them is a record.
@@ -260,15 +260,15 @@ test "the type of an id changes nothing" (
   upstream: List<Seen>,
   downstream: List<Seen>,
   policy: DuplicatePolicy,
-  limit: Limit?,
+  stray_limit: SmallStrayLimit?,
 ) {
-  by_number = report_on(upstream, downstream, policy, limit)
+  by_number = report_on(upstream, downstream, policy, stray_limit)
   by_order = compare(
     capture_of(upstream, 0),
     capture_of(downstream, 0),
     (_, bytes) => bytes.to_int().map(number => Order { account: "desk", number }),
     policy,
-    limit,
+    stray_limit,
   )
 
   expect by_order.pairs.map(pair => (pair.upstream, pair.downstream, pair.key.id.number))
