@@ -6,11 +6,12 @@ pub module
 must not panic
 
 import ./capture
+import ./corrections
 import ./delays
 import ./drift
 import ./matching
-import ./offset
 import ./percentiles
+import ./refusals
 import ./report
 import ./sequences
 import ./strays
@@ -29,14 +30,14 @@ pub type Delay = delays.Delay
 
 pub type Report<Id: Key> = report.Report<Id>
 pub type Side<K: Key> = report.Side<K>
-pub type Pair<K> = offset.Pair<K>
+pub type Pair<K> = corrections.Pair<K>
 pub type Stray<K> = matching.Match<K>
-pub type Stretch = stretches.Stretch
+pub type Stretch = corrections.Stretch
 pub type Drift = drift.Drift
 pub type Unmatched<K> = matching.Unmatched<K>
 pub type Latencies = percentiles.Latencies
 pub type Percent = percentiles.Percent
-pub type TimesTooFarApart = offset.TimesTooFarApart
+pub type TimesTooFarApart = refusals.TimesTooFarApart
 
 pub type SequenceField = sequences.SequenceField
 pub type ByteOrder = sequences.ByteOrder

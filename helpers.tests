@@ -1,5 +1,6 @@
 // What the tests of offset.stet, strays.stet and stretches.stet share.
 import ./capture { Message }
+import ./corrections { Corrected }
 import ./matching { Match }
 
 // Two captures of channel 1, and a match for each message. A match's key is its position.
@@ -17,4 +18,8 @@ pub fn matched_at(times: [(Int, Int)]) -> Matched {
 // Each message has an upstream time and a time difference.
 pub fn matched_after(points: [(Int, Int)]) -> Matched {
   matched_at(points.map(((sent, difference)) => (sent, sent + difference)))
+}
+
+pub fn latencies_of(result: Corrected<Int>) -> List<Int> {
+  result.pairs.map(pair => pair.latency_ns)
 }

@@ -7,25 +7,25 @@
 part proofs/drift_harm_lemmas, proofs/stray_lemmas
 
 import ./delays { Delays }
+import ./differences { net_difference, net_differences, time_difference }
 import ./drift { Point, drift_within_limit_is_best, is_drift_of }
 import ./feedlatency {
   Channel, DriftCorrection, DuplicatePolicy, Message, MessageKey, Percent, Report, SequenceField,
-  StrayLimit, TimesTooFarApart, compare, sequence_number,
+  StrayLimit, StretchLength, TimesTooFarApart, compare, sequence_number,
 }
 import ./matching { Match }
-import ./offset { are_within_146_years, net_difference, time_difference }
+import ./refusal_rules { are_within_146_years }
 import ./rules {
   are_candidates, is_corrected, is_far_apart, is_justified, keeps_every_rule, shares_out,
   splits_by_channel,
 }
 import ./sequences { number_in }
 import ./strays {
-  net_differences_in, is_lower_median, is_set_aside, is_stray_among, net_differences, pairs_before,
-  those_judged,
+  is_lower_median, is_set_aside, is_stray_among, net_differences_in, pairs_before, those_judged,
 }
 import ./stretches {
-  StretchLength, are_stretches_of, has_latency, is_plot_of, latencies_are_not_negative, latency_of,
-  matches_of, points_in, slide_of, stretch_of, time_of,
+  are_stretches_of, has_latency, is_plot_of, latencies_are_not_negative, latency_of, matches_of,
+  points_in, slide_of, stretch_of, time_of,
 }
 
 // This has to return `compare`'s answer untouched. It's proved for each extractor that's passed

@@ -1,19 +1,22 @@
 // Builds the report on two captures whose keys have been extracted. The package's rules are claimed
 // here, for any keys at all, so that they don't depend on the extractor.
 
-import ./capture { Channel, Message, MessageKey, CaptureIndex, index_capture }
+import ./capture { CaptureIndex, Channel, Message, MessageKey, index_capture }
+import ./corrections { Pair, Stretch }
 import ./delays { Delays }
 import ./matching {
   DuplicatePolicy, Match, Unmatched, count_left_unpaired, match_keys, unmatched_keys,
 }
-import ./offset { Pair, TimesTooFarApart, are_within_146_years, correct }
+import ./offset { correct }
 import ./percentiles { Latencies }
+import ./refusal_rules { are_within_146_years }
+import ./refusals { TimesTooFarApart }
 import ./rules {
   are_candidates, counts_left_unpaired, is_far_apart, is_justified, keeps_every_rule, latencies_on,
-  lists_delays, pairs_follow_candidates, shares_out, splits_by_channel,
+  lists_delays, pairs_follow_candidates, splits_by_channel,
 }
 import ./strays { StrayLimit, set_aside_strays }
-import ./stretches { DriftCorrection, Stretch, correct_by_stretch }
+import ./stretches { DriftCorrection, correct_by_stretch }
 
 pub data Report<Id: Key> {
   // How far the downstream clock is ahead, plus the fastest pair's time in transit. It's none if

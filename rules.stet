@@ -2,13 +2,13 @@
 // `compare`, so a rule that's added there is proved of what users get. Nothing here runs.
 
 import ./capture { Channel, Message, MessageKey, in_order_of_appearance, is_earliest, positions_of }
+import ./corrections { Pair }
 import ./delays { Delays }
+import ./differences { net_difference, time_difference }
 import ./matching { DuplicatePolicy, Match }
-import ./offset {
-  Pair, TimesTooFarApart, is_146_years_apart, is_out_of_range, net_difference, overflows,
-  time_difference,
-}
 import ./percentiles { Latencies }
+import ./refusal_rules { is_146_years_apart, is_out_of_range, overflows }
+import ./refusals { TimesTooFarApart }
 import ./report { Report, Side }
 import ./strays { StrayLimit, those_judged }
 import ./stretches { DriftCorrection, is_corrected_by, is_over_146_years, overflows_a_stretch }

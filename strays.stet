@@ -3,10 +3,12 @@
 part proofs/median_lemmas
 
 import ./capture { Message }
-import ./delays { Delays, NetDifference }
+import ./delays { Delays }
+import ./differences { NetDifference, net_difference, net_differences, net_differences_of }
 import ./drift { Point }
 import ./matching { Match }
-import ./offset { TimesTooFarApart, net_differences_of, is_out_of_range, net_difference }
+import ./refusal_rules { is_out_of_range }
+import ./refusals { TimesTooFarApart }
 import ./stretches {
   StretchLength, are_runs_of, cut, every_point_has_a_run, is_plot_of, number_of, plot, points_in,
   run_has_own_points, stretch_number, stretch_of, time_of,
@@ -30,17 +32,6 @@ pub spec fn is_stray(difference: Int, differences: [Int], stray_limit_ns: StrayL
 pub spec fn is_lower_median(median: Int, values: [Int]) -> Bool {
   2 * values.count(value => value < median) < values.size
     and values.size <= 2 * values.count(value => value <= median)
-}
-
-pub spec fn net_differences<K: Copy>(
-  upstream: [Message],
-  downstream: [Message],
-  delays: Delays,
-  matches: [Match<K>],
-) -> [Int] {
-  matches.map(
-    found => net_difference(upstream, downstream, delays, found.upstream, found.downstream)
-  )
 }
 
 // Whether a net difference is more than the limit below its stretch's typical one, and so below all

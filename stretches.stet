@@ -4,37 +4,22 @@
 part stretch_rules, proofs/cut_lemmas, proofs/stretch_lemmas
 
 import ./capture { Message }
+import ./corrections { Corrected, Pair, Stretch }
 import ./delays { Delays, longest_delay_ns }
+import ./differences { net_difference, net_differences_of, time_difference }
 import ./drift {
   Drift, DriftLimit, Point, drift_ignores_order, estimate_drift, is_drift_of, is_in_time_order,
   ns_per_second,
 }
 import ./matching { Match }
-import ./offset {
-  Corrected, Pair, TimesTooFarApart, are_within_146_years, net_differences_of, is_out_of_range,
-  net_difference, time_difference, too_far_apart,
-}
+import ./refusal_rules { are_within_146_years, is_out_of_range }
+import ./refusals { TimesTooFarApart, too_far_apart }
 
 // From a nanosecond to a day.
 pub type StretchLength = Int where 1 <= it <= 86_400_000_000_000
 
 // README.md says how to choose these.
 pub data DriftCorrection { stretch_ns: StretchLength, limit_ppb: DriftLimit }
-
-// A stretch of upstream time that has pairs, and how they were corrected.
-pub data Stretch {
-  // The upstream time of its earliest pair, from which each pair's slide is measured.
-  earliest_ns: Int,
-  pair_count: Size,
-  // The smallest of its pairs' net differences, each less its slide.
-  offset_ns: Int,
-  drift_ppb: Drift,
-  // Whether the offset is further from the previous stretch's than the drift limit can explain.
-  jumps: Bool = false,
-  // Whether the drift equals the drift limit, up or down, and that isn't 0. If so, the stretch's
-  // latencies may be badly wrong.
-  is_at_limit: Bool = false,
-}
 
 pub fn stretch_number(time_ns: Int, length: StretchLength) -> Int {
   claim result == stretch_of(time_ns, length)

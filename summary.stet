@@ -1,10 +1,10 @@
 // Puts a report into words.
 
 import ./capture { Channel, MessageKey }
+import ./corrections { Stretch }
 import ./delays { Delay }
 import ./percentiles { Latencies }
 import ./report { Report, Side }
-import ./stretches { Stretch }
 
 // This gives counts and not keys, so that its length doesn't grow with the captures.
 pub fn summarize<Id: Key>(report: Report<Id>) -> Text {
