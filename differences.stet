@@ -10,49 +10,42 @@ import ./refusals { TimesTooFarApart, too_far_apart }
 pub type NetDifference = i128
   where i128(Int.min_value()) - longest_delay_ns <= it <= Int.max_value()
 
-// Returns each match's downstream time less its upstream time and its channel's delay.
-pub fn net_differences_of<K>(
-  upstream: [Message],
-  downstream: [Message],
-  delays: Delays,
-  matches: [Match<K>],
-) -> List<NetDifference> fails TimesTooFarApart {
-  proved require every found in matches {
-    found.upstream < upstream.size and found.downstream < downstream.size
-  }
+// The two captures, with the delays that make their timestamps comparable.
+pub data Captures { upstream: [Message], downstream: [Message], delays: read Delays }
+
+// Returns each match's net difference.
+pub fn net_differences_of<K>(captures: Captures, matches: [Match<K>]) -> List<NetDifference>
+    fails TimesTooFarApart {
+  proved require captures.has_all(matches)
 
   matches.map(found => {
-    sent = upstream[found.upstream]
-    difference =
-      downstream[found.downstream].time_ns.checked_sub(sent.time_ns) else fail too_far_apart(found)
-    NetDifference(i128(difference) - (delays.get(sent.channel) else 0))
+    sent = captures.upstream[found.upstream]
+    received = captures.downstream[found.downstream]
+    difference = received.time_ns.checked_sub(sent.time_ns) else fail too_far_apart(found)
+    NetDifference(i128(difference) - (captures.delays.get(sent.channel) else 0))
   })
 }
 
+// Whether both positions of each match are in the captures.
+pub spec fn Captures.has_all<K>(self, matches: [Match<K>]) -> Bool {
+  every found in matches {
+    found.upstream < @upstream.size and found.downstream < @downstream.size
+  }
+}
+
+pub spec fn Captures.upstream_time(self, at: Int) -> Int { @upstream.get(at)?.time_ns else 0 }
+
 // The difference between the two clocks' readings for one message.
-pub spec fn time_difference(upstream: [Message], downstream: [Message], from: Int, to: Int) -> Int {
-  (downstream.get(to)?.time_ns else 0) - (upstream.get(from)?.time_ns else 0)
+pub spec fn Captures.time_difference(self, from: Int, to: Int) -> Int {
+  (@downstream.get(to)?.time_ns else 0) - @upstream_time(from)
 }
 
 // That difference less the delay of the message's channel.
-pub spec fn net_difference(
-  upstream: [Message],
-  downstream: [Message],
-  delays: Delays,
-  from: Int,
-  to: Int,
-) -> Int {
-  delay = if upstream.get(from) is some(sent) { delays.get(sent.channel) else 0 } else { 0 }
-  time_difference(upstream, downstream, from, to) - delay
+pub spec fn Captures.net_difference(self, from: Int, to: Int) -> Int {
+  delay = if @upstream.get(from) is some(sent) { @delays.get(sent.channel) else 0 } else { 0 }
+  @time_difference(from, to) - delay
 }
 
-pub spec fn net_differences<K: Copy>(
-  upstream: [Message],
-  downstream: [Message],
-  delays: Delays,
-  matches: [Match<K>],
-) -> [Int] {
-  matches.map(
-    found => net_difference(upstream, downstream, delays, found.upstream, found.downstream)
-  )
+pub spec fn Captures.net_differences<K: Copy>(self, matches: [Match<K>]) -> [Int] {
+  matches.map(found => @net_difference(found.upstream, found.downstream))
 }

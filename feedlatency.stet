@@ -8,6 +8,7 @@ must not panic
 import ./capture
 import ./corrections
 import ./delays
+import ./differences
 import ./drift
 import ./matching
 import ./percentiles
@@ -70,9 +71,9 @@ pub fn compare<Id: Key + Copy + Owned, E>(
 ) -> Report<Id> fails TimesTooFarApart | E {
   upstream_keys = extract_keys(upstream, identify)
   downstream_keys = extract_keys(downstream, identify)
+  captures = differences.Captures { upstream, downstream, delays: delays_ns }
   report.build_report(
-    upstream, upstream_keys, downstream, downstream_keys, duplicates, stray_limit_ns,
-    drift_correction, delays_ns,
+    captures, upstream_keys, downstream_keys, duplicates, stray_limit_ns, drift_correction,
   )
 }
 

@@ -1,10 +1,21 @@
 // What the tests of offset.stet, strays.stet and stretches.stet share.
 import ./capture { Message }
 import ./corrections { Corrected }
+import ./delays { Delays }
+import ./differences { Captures }
 import ./matching { Match }
 
 // Two captures of channel 1, and a match for each message. A match's key is its position.
-pub data Matched { upstream: List<Message>, downstream: List<Message>, matches: List<Match<Int>> }
+pub data Matched {
+  upstream: List<Message>,
+  downstream: List<Message>,
+  matches: List<Match<Int>>,
+  delays: Delays = Map(),
+}
+
+pub fn Matched.captures(self) -> Captures {
+  Captures { upstream: @upstream, downstream: @downstream, delays: @delays }
+}
 
 // Each message has an upstream time and a downstream time.
 pub fn matched_at(times: [(Int, Int)]) -> Matched {

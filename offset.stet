@@ -1,24 +1,16 @@
 // Estimates the offset between the two clocks, and takes it out of each pair's latency.
 
-import ./capture { Message }
 import ./corrections { Corrected, Pair }
-import ./delays { Delays }
-import ./differences { net_difference, net_differences_of }
+import ./differences { Captures, net_differences_of }
 import ./matching { Match }
 import ./refusal_rules { are_within_146_years, is_146_years_apart, overflows }
 import ./refusals { TimesTooFarApart, too_far_apart }
 
 // The offset is the smallest net difference of any match. A larger one would make that match's
 // latency negative, and nothing in the captures is evidence for a smaller one.
-pub fn correct<K: Copy + Owned>(
-  upstream: [Message],
-  downstream: [Message],
-  delays: Delays,
-  matches: [Match<K>],
-) -> Corrected<K> fails TimesTooFarApart {
-  proved require every found in matches {
-    found.upstream < upstream.size and found.downstream < downstream.size
-  }
+pub fn correct<K: Copy + Owned>(captures: Captures, matches: [Match<K>]) -> Corrected<K>
+    fails TimesTooFarApart {
+  proved require captures.has_all(matches)
 
   claim if succeeds { result.pairs.size == matches.size }
   claim if succeeds { (result.offset_ns is none) == matches.is_empty() }
@@ -33,13 +25,11 @@ pub fn correct<K: Copy + Owned>(
 
   claim if succeeds and result.offset_ns is some(offset) {
     (every pair in result.pairs {
-      0
-        <= pair.latency_ns
-        == net_difference(upstream, downstream, delays, pair.upstream, pair.downstream) - offset
+      0 <= pair.latency_ns == captures.net_difference(pair.upstream, pair.downstream) - offset
     }) and any pair in result.pairs { pair.latency_ns == 0 }
   }
 
-  claim if are_within_146_years(upstream + downstream, delays) { succeeds }
+  claim if are_within_146_years(captures) { succeeds }
   claim if fails TimesTooFarApart(refused) {
     any found in matches {
       found.upstream == refused.upstream and found.downstream == refused.downstream
@@ -48,15 +38,13 @@ pub fn correct<K: Copy + Owned>(
 
   claim if fails TimesTooFarApart(refused) {
     any other in matches {
-      overflows(upstream, downstream, delays, refused, other.upstream, other.downstream)
+      overflows(captures, refused, other.upstream, other.downstream)
     }
   }
 
-  claim if fails TimesTooFarApart(refused) {
-    is_146_years_apart(upstream, downstream, delays, refused)
-  }
+  claim if fails TimesTooFarApart(refused) { is_146_years_apart(captures, refused) }
 
-  differences = net_differences_of(upstream, downstream, delays, matches)
+  differences = net_differences_of(captures, matches)
   fastest = differences.find_min_by(difference => difference)
     else return Corrected { offset_ns: none, pairs: [] }
   offset_ns = Int.of(differences[fastest]) else fail too_far_apart(matches[fastest])

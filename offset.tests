@@ -3,7 +3,7 @@ import ./helpers { latencies_of, matched_at }
 // Corrects one pair for each (upstream time, downstream time).
 fn corrected(times: [(Int, Int)]) -> Corrected<Int> {
   feed = matched_at(times)
-  correct(feed.upstream, feed.downstream, Map(), feed.matches)
+  correct(feed.captures(), feed.matches)
 }
 
 test "a downstream clock that's ahead has a positive offset" {

@@ -7,7 +7,7 @@
 part proofs/drift_harm_lemmas, proofs/stray_lemmas
 
 import ./delays { Delays }
-import ./differences { net_difference, net_differences, time_difference }
+import ./differences { Captures }
 import ./drift { Point, drift_within_limit_is_best, is_drift_of }
 import ./feedlatency {
   Channel, DriftCorrection, DuplicatePolicy, Message, MessageKey, Percent, Report, SequenceField,
@@ -25,7 +25,7 @@ import ./strays {
 }
 import ./stretches {
   are_stretches_of, has_latency, is_plot_of, latencies_are_not_negative, latency_of, matches_of,
-  points_in, slide_of, stretch_of, time_of,
+  points_in, slide_of, stretch_of,
 }
 
 // This has to return `compare`'s answer untouched. It's proved for each extractor that's passed
@@ -39,31 +39,32 @@ fn proved_compare<Id: Key + Copy + Owned, E>(
   drift_correction: DriftCorrection?,
   delays: Delays,
 ) -> Report<Id> fails TimesTooFarApart | E {
+  spec captures = Captures { upstream, downstream, delays }
   spec upstream_keys = keys_of(upstream, identify)
   spec downstream_keys = keys_of(downstream, identify)
   spec is_readable = accepts_all(upstream, identify) and accepts_all(downstream, identify)
 
   claim if succeeds {
     keeps_every_rule(
-      result, upstream, upstream_keys, downstream, downstream_keys, duplicates, stray_limit_ns,
-      drift_correction, delays,
+      result, captures, upstream_keys, downstream_keys, duplicates, stray_limit_ns,
+      drift_correction,
     )
   }
 
   // An extractor's failure is never swallowed, and sound captures are never refused.
   claim if not is_readable { fails }
-  claim if is_readable and are_within_146_years(upstream + downstream, delays) { succeeds }
+  claim if is_readable and are_within_146_years(captures) { succeeds }
   claim if is_readable and fails {
     fails TimesTooFarApart(refused)
       and is_justified(
-        refused, upstream, upstream_keys, downstream, downstream_keys, duplicates, stray_limit_ns,
-        drift_correction, delays,
+        refused, captures, upstream_keys, downstream_keys, duplicates, stray_limit_ns,
+        drift_correction,
       )
   }
 
   // A refusal never sends the user to two messages whose timestamps are sound.
   claim if is_readable and fails TimesTooFarApart(refused) {
-    is_far_apart(refused, upstream, downstream, delays, drift_correction)
+    is_far_apart(refused, captures, drift_correction)
   }
 
   // What would mislead a user, whatever the rules say: a figure that no message had, a key that the
@@ -89,9 +90,7 @@ fn proved_compare<Id: Key + Copy + Owned, E>(
   // What a stray limit mustn't do: count a message twice or call it lost, hide a slow pair, throw
   // out most of the feed, or let a few wrong pairs inflate the typical latency past the limit.
   claim if succeeds { lists_strays_once(result) }
-  claim if succeeds and drift_correction is none {
-    hides_nothing_slow(result, upstream, downstream, delays)
-  }
+  claim if succeeds and drift_correction is none { hides_nothing_slow(result, captures) }
 
   claim if succeeds and drift_correction is none { keeps_most(result) }
 
@@ -104,59 +103,50 @@ fn proved_compare<Id: Key + Copy + Owned, E>(
   // What drift correction mustn't do: take out more than the clocks could have drifted, inflate a
   // whole stretch's latencies, or set aside a stretch's slow pairs or most of its pairs.
   claim if succeeds and drift_correction is some(correction) {
-    removes_only_drift(result, upstream, downstream, delays, correction)
+    removes_only_drift(result, captures, correction)
   }
 
   claim if succeeds and drift_correction is some(correction) {
-    has_zero_in_each_stretch(result, upstream, correction.stretch_ns)
+    has_zero_in_each_stretch(result, captures, correction.stretch_ns)
   }
 
   claim if succeeds and drift_correction is some(correction) {
-    spares_each_stretch(result, upstream, downstream, delays, correction.stretch_ns)
+    spares_each_stretch(result, captures, correction.stretch_ns)
   }
 
   // Nor may a burst, however long, make strays of candidates that match the last pairs before them.
   claim if succeeds and drift_correction is some(correction) and stray_limit_ns is some(limit) {
-    strays_beat_previous_pairs(result, upstream, downstream, delays, limit, correction.stretch_ns)
+    strays_beat_previous_pairs(result, captures, limit, correction.stretch_ns)
   }
 
   // Nor may the drift limit hold back a stretch's drift with no warning.
   claim if succeeds and drift_correction is some(correction) and correction.limit_ppb > 0 {
-    unmarked_drifts_ignore_limit(result, upstream, downstream, delays, correction.stretch_ns)
+    unmarked_drifts_ignore_limit(result, captures, correction.stretch_ns)
   }
 
   // What delays mustn't do: take off a pair anything but what the report gives for its channel, or
   // move the offset when just taking them off the latencies would have left none negative.
-  claim if succeeds {
-    takes_off_listed_delays(result, upstream, downstream, delays)
-  }
+  claim if succeeds { takes_off_listed_delays(result, captures) }
 
-  claim if succeeds and drift_correction is none {
-    moves_offset_only_if_needed(result, upstream, downstream)
-  }
+  claim if succeeds and drift_correction is none { moves_offset_only_if_needed(result, captures) }
 
   report =
     compare(upstream, downstream, identify, duplicates, stray_limit_ns, drift_correction, delays)
   prove every pair in report.pairs { pair.latency_ns >= 0 } by {
     if drift_correction is some(correction) {
-      latencies_are_not_negative(
-        report.stretches, report.pairs, upstream, downstream, delays, correction,
-      )
+      latencies_are_not_negative(report.stretches, report.pairs, captures, correction)
     }
   }
 
   proof percentiles_come_from_pairs(report)
   proof no_key_is_dropped(
-    report, upstream, upstream_keys, downstream, downstream_keys, duplicates, stray_limit_ns,
-    drift_correction, delays,
+    report, captures, upstream_keys, downstream_keys, duplicates, stray_limit_ns, drift_correction,
   )
   proof strays_do_no_harm(
-    report, upstream, upstream_keys, downstream, downstream_keys, duplicates, stray_limit_ns,
-    drift_correction, delays,
+    report, captures, upstream_keys, downstream_keys, duplicates, stray_limit_ns, drift_correction,
   )
   proof drift_correction_does_no_harm(
-    report, upstream, upstream_keys, downstream, downstream_keys, duplicates, stray_limit_ns,
-    drift_correction, delays,
+    report, captures, upstream_keys, downstream_keys, duplicates, stray_limit_ns, drift_correction,
   )
   report
 }
@@ -170,7 +160,7 @@ pub fn compare_by_sequence(
   drift_correction: DriftCorrection?,
   delays: Delays,
 ) -> Report<u64> {
-  claim if are_within_146_years(upstream + downstream, delays) { succeeds }
+  claim if are_within_146_years(Captures { upstream, downstream, delays }) { succeeds }
 
   // A pair never joins two channels, or two different sequence numbers.
   claim if succeeds {
@@ -309,16 +299,11 @@ spec fn lists_strays_once<Id: Key + Copy>(report: Report<Id>) -> Bool {
 }
 
 // Whether every stray is faster than every pair, once their delays are off.
-spec fn hides_nothing_slow<Id: Key + Copy>(
-  report: Report<Id>,
-  upstream: [Message],
-  downstream: [Message],
-  delays: Delays,
-) -> Bool {
+spec fn hides_nothing_slow<Id: Key + Copy>(report: Report<Id>, captures: Captures) -> Bool {
   every stray in report.strays {
     every pair in report.pairs {
-      net_difference(upstream, downstream, delays, stray.upstream, stray.downstream)
-        < net_difference(upstream, downstream, delays, pair.upstream, pair.downstream)
+      captures.net_difference(stray.upstream, stray.downstream)
+        < captures.net_difference(pair.upstream, pair.downstream)
     }
   }
 }
@@ -334,29 +319,25 @@ spec fn keeps_half_within<Id: Key + Copy>(report: Report<Id>, limit: Int) -> Boo
 }
 
 // The number of the stretch that holds an upstream message.
-spec fn stretch_at(upstream: [Message], at: Int, length: StretchLength) -> Int {
-  stretch_of(time_of(upstream, at), length)
+spec fn stretch_at(captures: Captures, at: Int, length: StretchLength) -> Int {
+  stretch_of(captures.upstream_time(at), length)
 }
 
 // Whether the amounts taken off two pairs of one stretch, apart from their delays, differ by at
 // most the drift limit times the time between them, rounded up.
 spec fn removes_only_drift<Id: Key + Copy>(
   report: Report<Id>,
-  upstream: [Message],
-  downstream: [Message],
-  delays: Delays,
+  captures: Captures,
   correction: DriftCorrection,
 ) -> Bool {
   length = correction.stretch_ns
   every a in report.pairs {
     every b in report.pairs {
-      if stretch_at(upstream, a.upstream, length) == stretch_at(upstream, b.upstream, length) {
+      if stretch_at(captures, a.upstream, length) == stretch_at(captures, b.upstream, length) {
         could_have_drifted(
-          (net_difference(upstream, downstream, delays, a.upstream, a.downstream) - a.latency_ns)
-            - (
-              net_difference(upstream, downstream, delays, b.upstream, b.downstream) - b.latency_ns
-            ),
-          time_of(upstream, a.upstream) - time_of(upstream, b.upstream),
+          (captures.net_difference(a.upstream, a.downstream) - a.latency_ns)
+            - (captures.net_difference(b.upstream, b.downstream) - b.latency_ns),
+          captures.upstream_time(a.upstream) - captures.upstream_time(b.upstream),
           correction.limit_ppb,
         )
       }
@@ -373,14 +354,14 @@ spec fn could_have_drifted(amount_ns: Int, elapsed_ns: Int, limit_ppb: Int) -> B
 // Whether every pair shares its stretch with one whose latency is 0.
 spec fn has_zero_in_each_stretch<Id: Key + Copy>(
   report: Report<Id>,
-  upstream: [Message],
+  captures: Captures,
   length: StretchLength,
 ) -> Bool {
   every pair in report.pairs {
     any fastest in report.pairs {
       fastest.latency_ns == 0
-        and stretch_at(upstream, fastest.upstream, length)
-          == stretch_at(upstream, pair.upstream, length)
+        and stretch_at(captures, fastest.upstream, length)
+          == stretch_at(captures, pair.upstream, length)
     }
   }
 }
@@ -388,21 +369,19 @@ spec fn has_zero_in_each_stretch<Id: Key + Copy>(
 // Whether every stray is faster than every pair of its stretch, which has more pairs than strays.
 spec fn spares_each_stretch<Id: Key + Copy>(
   report: Report<Id>,
-  upstream: [Message],
-  downstream: [Message],
-  delays: Delays,
+  captures: Captures,
   length: StretchLength,
 ) -> Bool {
   every stray in report.strays {
-    number = stretch_at(upstream, stray.upstream, length)
+    number = stretch_at(captures, stray.upstream, length)
     (every pair in report.pairs {
-      if stretch_at(upstream, pair.upstream, length) == number {
-        net_difference(upstream, downstream, delays, stray.upstream, stray.downstream)
-          < net_difference(upstream, downstream, delays, pair.upstream, pair.downstream)
+      if stretch_at(captures, pair.upstream, length) == number {
+        captures.net_difference(stray.upstream, stray.downstream)
+          < captures.net_difference(pair.upstream, pair.downstream)
       }
     })
-      and report.strays.count(other => stretch_at(upstream, other.upstream, length) == number)
-        < report.pairs.count(pair => stretch_at(upstream, pair.upstream, length) == number)
+      and report.strays.count(other => stretch_at(captures, other.upstream, length) == number)
+        < report.pairs.count(pair => stretch_at(captures, pair.upstream, length) == number)
   }
 }
 
@@ -410,22 +389,20 @@ spec fn spares_each_stretch<Id: Key + Copy>(
 // pairs.
 spec fn strays_beat_previous_pairs<Id: Key + Copy>(
   report: Report<Id>,
-  upstream: [Message],
-  downstream: [Message],
-  delays: Delays,
+  captures: Captures,
   limit: StrayLimit,
   length: StretchLength,
 ) -> Bool {
   every stray in report.strays {
-    number = stretch_at(upstream, stray.upstream, length)
+    number = stretch_at(captures, stray.upstream, length)
     every pair in report.pairs {
-      earlier = stretch_at(upstream, pair.upstream, length)
+      earlier = stretch_at(captures, pair.upstream, length)
       if earlier < number
           and (every other in report.pairs {
-            not (earlier < stretch_at(upstream, other.upstream, length) < number)
+            not (earlier < stretch_at(captures, other.upstream, length) < number)
           }) {
-        net_difference(upstream, downstream, delays, stray.upstream, stray.downstream) + limit
-          < net_difference(upstream, downstream, delays, pair.upstream, pair.downstream)
+        captures.net_difference(stray.upstream, stray.downstream) + limit
+          < captures.net_difference(pair.upstream, pair.downstream)
       }
     }
   }
@@ -434,17 +411,14 @@ spec fn strays_beat_previous_pairs<Id: Key + Copy>(
 // Whether every stretch that isn't marked would have the same drift under the highest limit of all.
 spec fn unmarked_drifts_ignore_limit<Id: Key + Copy>(
   report: Report<Id>,
-  upstream: [Message],
-  downstream: [Message],
-  delays: Delays,
+  captures: Captures,
   length: StretchLength,
 ) -> Bool {
   any points: List<Point> {
-    is_plot_of(points, upstream, downstream, delays, matches_of(report.pairs))
-      and every stretch in report.stretches {
-        own = points_in(points, stretch_of(stretch.earliest_ns, length), length)
-        stretch.is_at_limit or is_drift_of(stretch.drift_ppb, own, 1_000_000)
-      }
+    is_plot_of(points, captures, matches_of(report.pairs)) and every stretch in report.stretches {
+      own = points_in(points, stretch_of(stretch.earliest_ns, length), length)
+      stretch.is_at_limit or is_drift_of(stretch.drift_ppb, own, 1_000_000)
+    }
   }
 }
 
@@ -455,16 +429,10 @@ spec fn listed_delay<Id: Key + Copy>(report: Report<Id>, key: MessageKey<Id>) ->
 
 // Whether the net difference that the rules go by is each pair's time difference less its listed
 // delay.
-spec fn takes_off_listed_delays<Id: Key + Copy>(
-  report: Report<Id>,
-  upstream: [Message],
-  downstream: [Message],
-  delays: Delays,
-) -> Bool {
+spec fn takes_off_listed_delays<Id: Key + Copy>(report: Report<Id>, captures: Captures) -> Bool {
   every pair in report.pairs {
-    net_difference(upstream, downstream, delays, pair.upstream, pair.downstream)
-      == time_difference(upstream, downstream, pair.upstream, pair.downstream)
-        - listed_delay(report, pair.key)
+    captures.net_difference(pair.upstream, pair.downstream)
+      == captures.time_difference(pair.upstream, pair.downstream) - listed_delay(report, pair.key)
   }
 }
 
@@ -472,13 +440,12 @@ spec fn takes_off_listed_delays<Id: Key + Copy>(
 // that by less than its delay.
 spec fn moves_offset_only_if_needed<Id: Key + Copy>(
   report: Report<Id>,
-  upstream: [Message],
-  downstream: [Message],
+  captures: Captures,
 ) -> Bool {
   every fastest in report.pairs {
-    smallest = time_difference(upstream, downstream, fastest.upstream, fastest.downstream)
+    smallest = captures.time_difference(fastest.upstream, fastest.downstream)
     (report.offset_ns is some(offset) and offset == smallest) or any pair in report.pairs {
-      time_difference(upstream, downstream, pair.upstream, pair.downstream) - smallest
+      captures.time_difference(pair.upstream, pair.downstream) - smallest
         < listed_delay(report, pair.key)
     }
   }

@@ -1,9 +1,10 @@
 // Builds the report on two captures whose keys have been extracted. The package's rules are claimed
 // here, for any keys at all, so that they don't depend on the extractor.
 
-import ./capture { CaptureIndex, Channel, Message, MessageKey, index_capture }
+import ./capture { CaptureIndex, Channel, MessageKey, index_capture }
 import ./corrections { Pair, Stretch }
 import ./delays { Delays }
+import ./differences { Captures }
 import ./matching {
   DuplicatePolicy, Match, Unmatched, count_left_unpaired, match_keys, unmatched_keys,
 }
@@ -49,56 +50,46 @@ pub data Side<K: Key> {
 }
 
 pub fn build_report<Id: Key + Copy + Owned>(
-  upstream: [Message],
+  captures: Captures,
   upstream_keys: [MessageKey<Id>?],
-  downstream: [Message],
   downstream_keys: [MessageKey<Id>?],
   policy: DuplicatePolicy,
   stray_limit_ns: StrayLimit?,
   drift_correction: DriftCorrection?,
-  delays: Delays,
 ) -> Report<Id> fails TimesTooFarApart {
-  require upstream_keys.size == upstream.size, downstream_keys.size == downstream.size
+  require upstream_keys.size == captures.upstream.size,
+    downstream_keys.size == captures.downstream.size
 
-  claim if are_within_146_years(upstream + downstream, delays) { succeeds }
+  claim if are_within_146_years(captures) { succeeds }
   claim if fails TimesTooFarApart(refused) {
     is_justified(
-      refused, upstream, upstream_keys, downstream, downstream_keys, policy, stray_limit_ns,
-      drift_correction, delays,
-    ) and is_far_apart(refused, upstream, downstream, delays, drift_correction)
+      refused, captures, upstream_keys, downstream_keys, policy, stray_limit_ns, drift_correction,
+    ) and is_far_apart(refused, captures, drift_correction)
   }
 
   claim if succeeds {
     keeps_every_rule(
-      result, upstream, upstream_keys, downstream, downstream_keys, policy, stray_limit_ns,
-      drift_correction, delays,
+      result, captures, upstream_keys, downstream_keys, policy, stray_limit_ns, drift_correction,
     )
   }
 
-  upstream_index = index_capture(upstream, upstream_keys)
-  downstream_index = index_capture(downstream, downstream_keys)
+  upstream_index = index_capture(captures.upstream, upstream_keys)
+  downstream_index = index_capture(captures.downstream, downstream_keys)
   candidates = match_keys(upstream_index, downstream_index, policy)
   spec all = candidates
-  prove are_candidates(all, upstream, upstream_keys, downstream, downstream_keys, policy)
+  prove are_candidates(all, captures, upstream_keys, downstream_keys, policy)
   left_unpaired_count = count_left_unpaired(upstream_index, downstream_index, policy)
   prove counts_left_unpaired(left_unpaired_count, upstream_keys, downstream_keys, policy)
-  var sifted = set_aside_strays(
-    upstream,
-    downstream,
-    delays,
-    candidates,
-    stray_limit_ns,
-    drift_correction?.stretch_ns,
-  )
+  var sifted = set_aside_strays(captures, candidates, stray_limit_ns, drift_correction?.stretch_ns)
   corrected = if drift_correction is some(correction) {
-    correct_by_stretch(upstream, downstream, delays, sifted.kept, correction)
+    correct_by_stretch(captures, sifted.kept, correction)
   } else {
-    correct(upstream, downstream, delays, sifted.kept)
+    correct(captures, sifted.kept)
   }
 
   sifted.kept = []  // Freeing the matches here lowers the peak memory.
   channels = latencies_by_channel(corrected.pairs)
-  delays_ns = delays_taken_off(delays, channels)
+  delays_ns = delays_taken_off(captures.delays, channels)
   report = Report {
     offset_ns: corrected.offset_ns,
     pairs: corrected.pairs,
@@ -112,8 +103,7 @@ pub fn build_report<Id: Key + Copy + Owned>(
   }
 
   proof pairs_follow_candidates(
-    report, all, upstream, upstream_keys, downstream, downstream_keys, policy, stray_limit_ns,
-    drift_correction, delays,
+    report, all, captures, upstream_keys, downstream_keys, policy, stray_limit_ns, drift_correction,
   )
   report
 }

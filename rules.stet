@@ -4,7 +4,7 @@
 import ./capture { Channel, Message, MessageKey, in_order_of_appearance, is_earliest, positions_of }
 import ./corrections { Pair }
 import ./delays { Delays }
-import ./differences { net_difference, time_difference }
+import ./differences { Captures }
 import ./matching { DuplicatePolicy, Match }
 import ./percentiles { Latencies }
 import ./refusal_rules { is_146_years_apart, is_out_of_range, overflows }
@@ -16,57 +16,53 @@ import ./stretches { DriftCorrection, is_corrected_by, is_over_146_years, overfl
 // Whether this is the report on two captures whose messages have these keys.
 pub spec fn keeps_every_rule<Id: Key + Copy>(
   report: Report<Id>,
-  upstream: [Message],
+  captures: Captures,
   upstream_keys: [MessageKey<Id>?],
-  downstream: [Message],
   downstream_keys: [MessageKey<Id>?],
   policy: DuplicatePolicy,
   stray_limit_ns: StrayLimit?,
   correction: DriftCorrection?,
-  delays: Delays,
 ) -> Bool {
   uses_no_message_twice(report.pairs)
     and (every pair in report.pairs {
       // A pair joins two messages with equal keys, and each is the earliest copy on its side.
-      is_earliest(upstream, upstream_keys, pair.key, pair.upstream)
-        and is_earliest(downstream, downstream_keys, pair.key, pair.downstream)
+      is_earliest(captures.upstream, upstream_keys, pair.key, pair.upstream)
+        and is_earliest(captures.downstream, downstream_keys, pair.key, pair.downstream)
     })
     and (any candidates: List<Match<MessageKey<Id>>> {
-      are_candidates(candidates, upstream, upstream_keys, downstream, downstream_keys, policy)
-        and shares_out(report, candidates, upstream, downstream, delays, stray_limit_ns, correction)
+      are_candidates(candidates, captures, upstream_keys, downstream_keys, policy)
+        and shares_out(report, candidates, captures, stray_limit_ns, correction)
     })
     and in_order_of_appearance(report.pairs.map(pair => pair.key), upstream_keys)
     and (if correction is some(asked) {
-      is_corrected_for_drift(report, upstream, downstream, delays, asked)
+      is_corrected_for_drift(report, captures, asked)
     } else {
-      is_corrected(report, upstream, downstream, delays) and report.stretches.size == 0
+      is_corrected(report, captures) and report.stretches.size == 0
     })
     and splits_by_channel(report.channels, report.pairs)
-    and lists_delays(report.delays_ns, report.channels, delays)
+    and lists_delays(report.delays_ns, report.channels, captures.delays)
     and counts_left_unpaired(report.left_unpaired_count, upstream_keys, downstream_keys, policy)
-    and describes(report.upstream, upstream, upstream_keys, downstream_keys)
-    and describes(report.downstream, downstream, downstream_keys, upstream_keys)
+    and describes(report.upstream, captures.upstream, upstream_keys, downstream_keys)
+    and describes(report.downstream, captures.downstream, downstream_keys, upstream_keys)
 }
 
 // Setting strays aside spoils none of what the candidates had.
 pub proof fn pairs_follow_candidates<Id: Key + Copy>(
   report: Report<Id>,
   candidates: [Match<MessageKey<Id>>],
-  upstream: [Message],
+  captures: Captures,
   upstream_keys: [MessageKey<Id>?],
-  downstream: [Message],
   downstream_keys: [MessageKey<Id>?],
   policy: DuplicatePolicy,
   stray_limit_ns: StrayLimit?,
   correction: DriftCorrection?,
-  delays: Delays,
 ) {
-  require are_candidates(candidates, upstream, upstream_keys, downstream, downstream_keys, policy)
-  require shares_out(report, candidates, upstream, downstream, delays, stray_limit_ns, correction)
+  require are_candidates(candidates, captures, upstream_keys, downstream_keys, policy)
+  require shares_out(report, candidates, captures, stray_limit_ns, correction)
 
   claim every pair in report.pairs {
-    is_earliest(upstream, upstream_keys, pair.key, pair.upstream)
-      and is_earliest(downstream, downstream_keys, pair.key, pair.downstream)
+    is_earliest(captures.upstream, upstream_keys, pair.key, pair.upstream)
+      and is_earliest(captures.downstream, downstream_keys, pair.key, pair.downstream)
   }
 
   claim in_order_of_appearance(report.pairs.map(pair => pair.key), upstream_keys)
@@ -82,15 +78,14 @@ spec fn uses_no_message_twice<K: Copy>(pairs: [Pair<K>]) -> Bool {
 // Whether these are the pairs that would be made with no stray limit. Only one list is.
 pub spec fn are_candidates<K: Key + Copy>(
   candidates: [Match<K>],
-  upstream: [Message],
+  captures: Captures,
   upstream_keys: [K?],
-  downstream: [Message],
   downstream_keys: [K?],
   policy: DuplicatePolicy,
 ) -> Bool {
   (every found in candidates {
-    is_earliest(upstream, upstream_keys, found.key, found.upstream)
-      and is_earliest(downstream, downstream_keys, found.key, found.downstream)
+    is_earliest(captures.upstream, upstream_keys, found.key, found.upstream)
+      and is_earliest(captures.downstream, downstream_keys, found.key, found.downstream)
   })
     and covers_shared_keys(candidates, upstream_keys, downstream_keys, policy)
     and in_order_of_appearance(candidates.map(found => found.key), upstream_keys)
@@ -100,32 +95,14 @@ pub spec fn are_candidates<K: Key + Copy>(
 pub spec fn shares_out<Id: Key + Copy>(
   report: Report<Id>,
   candidates: [Match<MessageKey<Id>>],
-  upstream: [Message],
-  downstream: [Message],
-  delays: Delays,
+  captures: Captures,
   stray_limit_ns: StrayLimit?,
   correction: DriftCorrection?,
 ) -> Bool {
-  kept = those_judged(
-    false,
-    upstream,
-    downstream,
-    delays,
-    candidates,
-    stray_limit_ns,
-    correction?.stretch_ns,
-  )
+  kept = those_judged(false, captures, candidates, stray_limit_ns, correction?.stretch_ns)
   identical(
     report.strays,
-    those_judged(
-      true,
-      upstream,
-      downstream,
-      delays,
-      candidates,
-      stray_limit_ns,
-      correction?.stretch_ns,
-    ),
+    those_judged(true, captures, candidates, stray_limit_ns, correction?.stretch_ns),
   )
     and report.pairs.size == kept.size
     and every at, pair in report.pairs {
@@ -180,29 +157,21 @@ pub spec fn counts_left_unpaired<K: Key + Copy>(
 
 // Whether all the latencies are corrected by one offset, which is the largest that leaves none of
 // them negative. There's no offset without a pair to estimate it from.
-pub spec fn is_corrected<Id: Key + Copy>(
-  report: Report<Id>,
-  upstream: [Message],
-  downstream: [Message],
-  delays: Delays,
-) -> Bool {
+pub spec fn is_corrected<Id: Key + Copy>(report: Report<Id>, captures: Captures) -> Bool {
   offset = report.offset_ns else return report.pairs.size == 0
   (every pair in report.pairs {
     pair.latency_ns >= 0
-      and pair.latency_ns + offset
-        == net_difference(upstream, downstream, delays, pair.upstream, pair.downstream)
+      and pair.latency_ns + offset == captures.net_difference(pair.upstream, pair.downstream)
   }) and any pair in report.pairs { pair.latency_ns == 0 }
 }
 
 // Whether each latency is corrected by its own stretch, and the report's offset is the first one's.
 pub spec fn is_corrected_for_drift<Id: Key + Copy>(
   report: Report<Id>,
-  upstream: [Message],
-  downstream: [Message],
-  delays: Delays,
+  captures: Captures,
   correction: DriftCorrection,
 ) -> Bool {
-  is_corrected_by(report.stretches, report.pairs, upstream, downstream, delays, correction)
+  is_corrected_by(report.stretches, report.pairs, captures, correction)
     and report.offset_ns == report.stretches.first()?.offset_ns
 }
 
@@ -266,59 +235,43 @@ spec fn describes<K: Key + Copy>(
 // own time difference that overflows, no stray has a part in it.
 pub spec fn is_justified<K: Key + Copy>(
   refused: TimesTooFarApart,
-  upstream: [Message],
+  captures: Captures,
   upstream_keys: [K?],
-  downstream: [Message],
   downstream_keys: [K?],
   policy: DuplicatePolicy,
   stray_limit_ns: StrayLimit?,
   correction: DriftCorrection?,
-  delays: Delays,
 ) -> Bool {
   any candidates: List<Match<K>> {
-    are_candidates(candidates, upstream, upstream_keys, downstream, downstream_keys, policy)
-      and is_to_blame(refused, candidates, upstream, downstream, delays, stray_limit_ns, correction)
+    are_candidates(candidates, captures, upstream_keys, downstream_keys, policy)
+      and is_to_blame(refused, candidates, captures, stray_limit_ns, correction)
   }
 }
 
 pub spec fn is_to_blame<K: Key + Copy>(
   refused: TimesTooFarApart,
   candidates: [Match<K>],
-  upstream: [Message],
-  downstream: [Message],
-  delays: Delays,
+  captures: Captures,
   stray_limit_ns: StrayLimit?,
   correction: DriftCorrection?,
 ) -> Bool {
-  if is_out_of_range(upstream, downstream, refused) { return names_one_of(refused, candidates) }
-  kept = those_judged(
-    false,
-    upstream,
-    downstream,
-    delays,
-    candidates,
-    stray_limit_ns,
-    correction?.stretch_ns,
-  )
-  if correction is some(asked) {
-    return overflows_a_stretch(refused, upstream, downstream, delays, kept, asked)
-  }
+  if is_out_of_range(captures, refused) { return names_one_of(refused, candidates) }
+  kept = those_judged(false, captures, candidates, stray_limit_ns, correction?.stretch_ns)
+  if correction is some(asked) { return overflows_a_stretch(refused, captures, kept, asked) }
 
   names_one_of(refused, kept) and any other in kept {
-    overflows(upstream, downstream, delays, refused, other.upstream, other.downstream)
+    overflows(captures, refused, other.upstream, other.downstream)
   }
 }
 
 // Whether the refused candidate's own timestamps are over 146 years apart.
 pub spec fn is_far_apart(
   refused: TimesTooFarApart,
-  upstream: [Message],
-  downstream: [Message],
-  delays: Delays,
+  captures: Captures,
   correction: DriftCorrection?,
 ) -> Bool {
-  is_over_146_years(time_difference(upstream, downstream, refused.upstream, refused.downstream))
-    and (correction is not none or is_146_years_apart(upstream, downstream, delays, refused))
+  is_over_146_years(captures.time_difference(refused.upstream, refused.downstream))
+    and (correction is not none or is_146_years_apart(captures, refused))
 }
 
 spec fn names_one_of<K: Copy>(refused: TimesTooFarApart, matches: [Match<K>]) -> Bool {

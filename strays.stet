@@ -2,16 +2,14 @@
 
 part proofs/median_lemmas
 
-import ./capture { Message }
-import ./delays { Delays }
-import ./differences { NetDifference, net_difference, net_differences, net_differences_of }
+import ./differences { Captures, NetDifference, net_differences_of }
 import ./drift { Point }
 import ./matching { Match }
 import ./refusal_rules { is_out_of_range }
 import ./refusals { TimesTooFarApart }
 import ./stretches {
   StretchLength, are_runs_of, cut, every_point_has_a_run, is_plot_of, number_of, plot, points_in,
-  run_has_own_points, stretch_number, stretch_of, time_of,
+  run_has_own_points, stretch_number, stretch_of,
 }
 
 // How many nanoseconds a match's net difference may be below the typical one.
@@ -51,26 +49,19 @@ pub spec fn is_stray_among(
 // The net differences of the candidates in the stretch that has this number.
 pub spec fn net_differences_in<K: Copy>(
   number: Int,
-  upstream: [Message],
-  downstream: [Message],
-  delays: Delays,
+  captures: Captures,
   candidates: [Match<K>],
   length: StretchLength,
 ) -> [Int] {
-  net_differences(
-    upstream,
-    downstream,
-    delays,
-    candidates.filter(found => stretch_of(time_of(upstream, found.upstream), length) == number),
+  captures.net_differences(
+    candidates.filter(found => stretch_of(captures.upstream_time(found.upstream), length) == number)
   )
 }
 
 // The net differences of the pairs in the last stretch before this one that has any.
 pub spec fn pairs_before<K: Copy>(
   number: Int,
-  upstream: [Message],
-  downstream: [Message],
-  delays: Delays,
+  captures: Captures,
   candidates: [Match<K>],
   limit: StrayLimit,
   length: StretchLength,
@@ -80,9 +71,9 @@ pub spec fn pairs_before<K: Copy>(
   decreases number - Int.min_value()
 
   if number <= Int.min_value() { return [] }
-  earlier = pairs_before(number - 1, upstream, downstream, delays, candidates, limit, length)
-  own = net_differences_in(number - 1, upstream, downstream, delays, candidates, length)
-  next = net_differences_in(number, upstream, downstream, delays, candidates, length)
+  earlier = pairs_before(number - 1, captures, candidates, limit, length)
+  own = net_differences_in(number - 1, captures, candidates, length)
+  next = net_differences_in(number, captures, candidates, length)
   pairs = own.filter(difference => not is_stray_among(difference, earlier, own, next, limit))
   if pairs.size > 0 { pairs } else { earlier }
 }
@@ -90,26 +81,21 @@ pub spec fn pairs_before<K: Copy>(
 // Whether one of the candidates is a stray, with stretches or without.
 pub spec fn is_set_aside<K: Copy>(
   found: Match<K>,
-  upstream: [Message],
-  downstream: [Message],
-  delays: Delays,
+  captures: Captures,
   candidates: [Match<K>],
   stray_limit_ns: StrayLimit?,
   stretch_ns: StretchLength?,
 ) -> Bool {
-  difference = net_difference(upstream, downstream, delays, found.upstream, found.downstream)
-  length = stretch_ns else return is_stray(
-    difference,
-    net_differences(upstream, downstream, delays, candidates),
-    stray_limit_ns,
-  )
+  difference = captures.net_difference(found.upstream, found.downstream)
+  length = stretch_ns
+    else return is_stray(difference, captures.net_differences(candidates), stray_limit_ns)
   limit = stray_limit_ns else return false
-  number = stretch_of(time_of(upstream, found.upstream), length)
+  number = stretch_of(captures.upstream_time(found.upstream), length)
   is_stray_among(
     difference,
-    pairs_before(number, upstream, downstream, delays, candidates, limit, length),
-    net_differences_in(number, upstream, downstream, delays, candidates, length),
-    net_differences_in(number + 1, upstream, downstream, delays, candidates, length),
+    pairs_before(number, captures, candidates, limit, length),
+    net_differences_in(number, captures, candidates, length),
+    net_differences_in(number + 1, captures, candidates, length),
     limit,
   )
 }
@@ -117,60 +103,53 @@ pub spec fn is_set_aside<K: Copy>(
 // The candidates that are strays, or with `false`, those that aren't.
 pub spec fn those_judged<K: Copy>(
   are_strays: Bool,
-  upstream: [Message],
-  downstream: [Message],
-  delays: Delays,
+  captures: Captures,
   candidates: [Match<K>],
   stray_limit_ns: StrayLimit?,
   stretch_ns: StretchLength?,
 ) -> [Match<K>] {
   candidates.filter(
-    found => are_strays
-      == is_set_aside(found, upstream, downstream, delays, candidates, stray_limit_ns, stretch_ns)
+    found => are_strays == is_set_aside(found, captures, candidates, stray_limit_ns, stretch_ns)
   )
 }
 
 // With a stretch length, a candidate is judged by those around it, and otherwise by them all.
 pub fn set_aside_strays<K: Copy + Owned>(
-  upstream: [Message],
-  downstream: [Message],
-  delays: Delays,
+  captures: Captures,
   take candidates: List<Match<K>>,
   stray_limit_ns: StrayLimit?,
   stretch_ns: StretchLength?,
 ) -> Sifted<K> fails TimesTooFarApart {
-  proved require every found in candidates {
-    found.upstream < upstream.size and found.downstream < downstream.size
-  }
+  proved require captures.has_all(candidates)
 
   claim if succeeds {
     identical(
       result.strays,
-      those_judged(true, upstream, downstream, delays, old candidates, stray_limit_ns, stretch_ns),
+      those_judged(true, captures, old candidates, stray_limit_ns, stretch_ns),
     )
   }
 
   claim if succeeds {
     identical(
       result.kept,
-      those_judged(false, upstream, downstream, delays, old candidates, stray_limit_ns, stretch_ns),
+      those_judged(false, captures, old candidates, stray_limit_ns, stretch_ns),
     )
   }
 
   claim if fails TimesTooFarApart(refused) {
-    is_out_of_range(upstream, downstream, refused) and any found in old candidates {
+    is_out_of_range(captures, refused) and any found in old candidates {
       found.upstream == refused.upstream and found.downstream == refused.downstream
     }
   }
 
   spec all = candidates
   limit = stray_limit_ns else return Sifted { kept: candidates, strays: [] }
-  differences = net_differences_of(upstream, downstream, delays, candidates)
+  differences = net_differences_of(captures, candidates)
   typicals = if stretch_ns is some(length) {
-    typicals_by_stretch(upstream, downstream, delays, candidates, limit, length)
+    typicals_by_stretch(captures, candidates, limit, length)
   } else {
     median = lower_median(differences) else return Sifted { kept: [], strays: [] }
-    prove differences == net_differences(upstream, downstream, delays, all)
+    prove differences == captures.net_differences(all)
 
     // There's only one lower median, so `is_stray` can mean no other.
     prove every other in differences {
@@ -181,7 +160,7 @@ pub fn set_aside_strays<K: Copy + Owned>(
   }
 
   prove every at, found in all {
-    is_set_aside(found, upstream, downstream, delays, all, stray_limit_ns, stretch_ns)
+    is_set_aside(found, captures, all, stray_limit_ns, stretch_ns)
       == (typicals[at] - differences[at] > limit)
   }
 
@@ -189,17 +168,11 @@ pub fn set_aside_strays<K: Copy + Owned>(
   for at, found in take candidates {
     invariant identical(
       strays,
-      all[..at].filter(
-        done => is_set_aside(done, upstream, downstream, delays, all, stray_limit_ns, stretch_ns)
-      ),
+      all[..at].filter(done => is_set_aside(done, captures, all, stray_limit_ns, stretch_ns)),
     )
     invariant identical(
       kept,
-      all[..at].filter(
-        done => not is_set_aside(
-          done, upstream, downstream, delays, all, stray_limit_ns, stretch_ns,
-        )
-      ),
+      all[..at].filter(done => not is_set_aside(done, captures, all, stray_limit_ns, stretch_ns)),
     )
 
     least_believable = typicals[at] - limit
@@ -214,32 +187,27 @@ pub fn set_aside_strays<K: Copy + Owned>(
 // with pairs. A burst can raise the medians of many stretches in a row, so the sound pairs in it
 // mustn't be judged by medians alone.
 fn typicals_by_stretch<K: Copy>(
-  upstream: [Message],
-  downstream: [Message],
-  delays: Delays,
+  captures: Captures,
   candidates: [Match<K>],
   limit: StrayLimit,
   length: StretchLength,
 ) -> List<NetDifference> fails TimesTooFarApart {
-  proved require every found in candidates {
-    found.upstream < upstream.size and found.downstream < downstream.size
-  }
+  proved require captures.has_all(candidates)
 
   claim if succeeds {
     result.size == candidates.size and every at, found in candidates {
-      difference = net_difference(upstream, downstream, delays, found.upstream, found.downstream)
-      is_set_aside(found, upstream, downstream, delays, candidates, limit, length)
-        == (result[at] - difference > limit)
+      difference = captures.net_difference(found.upstream, found.downstream)
+      is_set_aside(found, captures, candidates, limit, length) == (result[at] - difference > limit)
     }
   }
 
   claim if fails TimesTooFarApart(refused) {
-    is_out_of_range(upstream, downstream, refused) and any found in candidates {
+    is_out_of_range(captures, refused) and any found in candidates {
       found.upstream == refused.upstream and found.downstream == refused.downstream
     }
   }
 
-  var points = plot(upstream, downstream, delays, candidates)
+  var points = plot(captures, candidates)
   spec all = points
   points.sort_by_int(point => point.time_ns)
   runs = cut(points, length)
@@ -247,22 +215,20 @@ fn typicals_by_stretch<K: Copy>(
 
   var typicals = List<NetDifference>.filled(points.size, 0)
   var previous_fastest: NetDifference? = none
-  proof nothing_is_before_first_run(
-    runs, all, upstream, downstream, delays, candidates, limit, length,
-  )
+  proof nothing_is_before_first_run(runs, all, captures, candidates, limit, length)
   for at, run in runs {
     invariant typicals.size == candidates.size
     invariant every i in 0..at {
       number = number_of(runs[i], length)
       every point in runs[i] {
         typicals.get(point.at) is some(done)
-          and is_typical_of(done, number, upstream, downstream, delays, candidates, limit, length)
+          and is_typical_of(done, number, captures, candidates, limit, length)
       }
     }
 
     invariant if at < runs.size {
       number = number_of(runs[at], length)
-      previous = pairs_before(number, upstream, downstream, delays, candidates, limit, length)
+      previous = pairs_before(number, captures, candidates, limit, length)
       is_smallest(previous_fastest, previous)
     }
 
@@ -273,8 +239,7 @@ fn typicals_by_stretch<K: Copy>(
     }
 
     proof neighbors_give_typical(
-      typical, previous_fastest, runs, medians, at, all, upstream, downstream, delays, candidates,
-      limit, length,
+      typical, previous_fastest, runs, medians, at, all, captures, candidates, limit, length,
     )
     proof run_has_own_points(runs, at, all, length)
     for point in run { typicals[point.at] = typical }
@@ -282,15 +247,12 @@ fn typicals_by_stretch<K: Copy>(
     // A stretch's median is never a stray, so every run has a pair.
     previous_fastest = fastest_from(typical - limit, run)
     proof pairs_are_before_next_run(
-      previous_fastest, typical, runs, at, all, upstream, downstream, delays, candidates, limit,
-      length,
+      previous_fastest, typical, runs, at, all, captures, candidates, limit, length,
     )
   }
 
   proof every_point_has_a_run(runs, all, length)
-  proof typicals_decide_strays(
-    typicals, all, upstream, downstream, delays, candidates, limit, length,
-  )
+  proof typicals_decide_strays(typicals, all, captures, candidates, limit, length)
   typicals
 }
 

@@ -3,7 +3,7 @@ import ./helpers { matched_after }
 // Sifts one candidate for each time difference. A candidate's key is its position.
 fn sifted(differences: [Int], stray_limit_ns: StrayLimit?) -> Sifted<Int> {
   feed = matched_after(differences.map(difference => (0, difference)))
-  set_aside_strays(feed.upstream, feed.downstream, Map(), feed.matches, stray_limit_ns, none)
+  set_aside_strays(feed.captures(), feed.matches, stray_limit_ns, none)
 }
 
 fn strays_among(differences: [Int], stray_limit_ns: StrayLimit?) -> List<Int> {
@@ -52,7 +52,7 @@ test "the ends of Int give the exact answer" {
 // with a stray limit of 10.
 fn stray_times(points: [(Int, Int)], stretch_ns: StretchLength = 100) -> List<Int> {
   feed = matched_after(points)
-  set_aside_strays(feed.upstream, feed.downstream, Map(), feed.matches, 10, stretch_ns).strays
+  set_aside_strays(feed.captures(), feed.matches, 10, stretch_ns).strays
     .map(stray => points[stray.key].0)
 }
 

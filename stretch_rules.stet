@@ -16,27 +16,14 @@ pub spec fn points_in(points: [Point], number: Int, length: StretchLength) -> [P
 }
 
 // Whether there's a point for each match, in the same order.
-pub spec fn is_plot_of<K: Copy>(
-  points: [Point],
-  upstream: [Message],
-  downstream: [Message],
-  delays: Delays,
-  matches: [Match<K>],
-) -> Bool {
+pub spec fn is_plot_of<K: Copy>(points: [Point], captures: Captures, matches: [Match<K>]) -> Bool {
   points.size == matches.size and every at, point in points {
     point.at == at
-      and point.time_ns == time_of(upstream, matches[at].upstream)
-      and point.net_difference_ns == net_difference(
-        upstream,
-        downstream,
-        delays,
-        matches[at].upstream,
-        matches[at].downstream,
-      )
+      and point.time_ns == captures.upstream_time(matches[at].upstream)
+      and point.net_difference_ns
+        == captures.net_difference(matches[at].upstream, matches[at].downstream)
   }
 }
-
-pub spec fn time_of(messages: [Message], at: Int) -> Int { messages.get(at)?.time_ns else 0 }
 
 // The number of the stretch that a run's first point is in.
 pub spec fn number_of(run: [Point], length: StretchLength) -> Int {
@@ -62,13 +49,11 @@ pub spec fn are_runs_of(runs: [[Point]], points: [Point], length: StretchLength)
 pub spec fn is_corrected_by<K: Copy>(
   stretches: [Stretch],
   pairs: [Pair<K>],
-  upstream: [Message],
-  downstream: [Message],
-  delays: Delays,
+  captures: Captures,
   correction: DriftCorrection,
 ) -> Bool {
   any points: List<Point> {
-    is_plot_of(points, upstream, downstream, delays, matches_of(pairs))
+    is_plot_of(points, captures, matches_of(pairs))
       and are_stretches_of(stretches, points, correction)
       and every at, point in points {
         has_latency(point, pairs[at].latency_ns, stretches, correction.stretch_ns)
@@ -182,9 +167,7 @@ spec fn jumps_from(
 // overflow.
 pub spec fn overflows_a_stretch<K: Copy>(
   refused: TimesTooFarApart,
-  upstream: [Message],
-  downstream: [Message],
-  delays: Delays,
+  captures: Captures,
   matches: [Match<K>],
   correction: DriftCorrection,
 ) -> Bool {
@@ -192,7 +175,7 @@ pub spec fn overflows_a_stretch<K: Copy>(
 
   length = correction.stretch_ns
   any points: List<Point> {
-    is_plot_of(points, upstream, downstream, delays, matches) and any at, point in points {
+    is_plot_of(points, captures, matches) and any at, point in points {
       matches[at].upstream == refused.upstream
         and matches[at].downstream == refused.downstream
         and overflows_among(

@@ -3,10 +3,9 @@
 
 part stretch_rules, proofs/cut_lemmas, proofs/stretch_lemmas
 
-import ./capture { Message }
 import ./corrections { Corrected, Pair, Stretch }
-import ./delays { Delays, longest_delay_ns }
-import ./differences { net_difference, net_differences_of, time_difference }
+import ./delays { longest_delay_ns }
+import ./differences { Captures, net_differences_of }
 import ./drift {
   Drift, DriftLimit, Point, drift_ignores_order, estimate_drift, is_drift_of, is_in_time_order,
   ns_per_second,
@@ -28,27 +27,21 @@ pub fn stretch_number(time_ns: Int, length: StretchLength) -> Int {
 }
 
 // Returns a point for each match.
-pub fn plot<K: Copy>(
-  upstream: [Message],
-  downstream: [Message],
-  delays: Delays,
-  matches: [Match<K>],
-) -> List<Point> fails TimesTooFarApart {
-  proved require every found in matches {
-    found.upstream < upstream.size and found.downstream < downstream.size
-  }
+pub fn plot<K: Copy>(captures: Captures, matches: [Match<K>]) -> List<Point>
+    fails TimesTooFarApart {
+  proved require captures.has_all(matches)
 
-  claim if succeeds { is_plot_of(result, upstream, downstream, delays, matches) }
+  claim if succeeds { is_plot_of(result, captures, matches) }
   claim if fails TimesTooFarApart(refused) {
-    is_out_of_range(upstream, downstream, refused) and any found in matches {
+    is_out_of_range(captures, refused) and any found in matches {
       found.upstream == refused.upstream and found.downstream == refused.downstream
     }
   }
 
-  differences = net_differences_of(upstream, downstream, delays, matches)
+  differences = net_differences_of(captures, matches)
   List.filled_by(matches.size, at => Point {
     at,
-    time_ns: upstream[matches[at].upstream].time_ns,
+    time_ns: captures.upstream[matches[at].upstream].time_ns,
     net_difference_ns: differences[at],
   })
 }
@@ -64,15 +57,11 @@ pub fn cut(points: [Point], length: StretchLength) -> List<[Point]> {
 }
 
 pub fn correct_by_stretch<K: Copy + Owned>(
-  upstream: [Message],
-  downstream: [Message],
-  delays: Delays,
+  captures: Captures,
   matches: [Match<K>],
   correction: DriftCorrection,
 ) -> Corrected<K> fails TimesTooFarApart {
-  proved require every found in matches {
-    found.upstream < upstream.size and found.downstream < downstream.size
-  }
+  proved require captures.has_all(matches)
 
   claim if succeeds { result.pairs.size == matches.size }
   claim if succeeds { result.offset_ns == result.stretches.first()?.offset_ns }
@@ -85,25 +74,25 @@ pub fn correct_by_stretch<K: Copy + Owned>(
   }
 
   claim if succeeds {
-    is_corrected_by(result.stretches, result.pairs, upstream, downstream, delays, correction)
+    is_corrected_by(result.stretches, result.pairs, captures, correction)
   }
 
-  claim if are_within_146_years(upstream + downstream, delays) { succeeds }
+  claim if are_within_146_years(captures) { succeeds }
   claim if fails TimesTooFarApart(refused) {
-    is_over_146_years(time_difference(upstream, downstream, refused.upstream, refused.downstream))
+    is_over_146_years(captures.time_difference(refused.upstream, refused.downstream))
   }
 
   claim if fails TimesTooFarApart(refused) {
-    if is_out_of_range(upstream, downstream, refused) {
+    if is_out_of_range(captures, refused) {
       any found in matches {
         found.upstream == refused.upstream and found.downstream == refused.downstream
       }
     } else {
-      overflows_a_stretch(refused, upstream, downstream, delays, matches, correction)
+      overflows_a_stretch(refused, captures, matches, correction)
     }
   }
 
-  var points = plot(upstream, downstream, delays, matches)
+  var points = plot(captures, matches)
   spec all = points
   points.sort_by_int(point => point.time_ns)
   runs = cut(points, correction.stretch_ns)
@@ -119,8 +108,8 @@ pub fn correct_by_stretch<K: Copy + Owned>(
     }
 
     proof run_has_own_points(runs, at, all, correction.stretch_ns)
-    proof overflow_is_in_stretch(run, all, upstream, downstream, delays, matches, correction)
-    proof near_times_never_overflow(run, all, upstream, downstream, delays, matches, correction)
+    proof overflow_is_in_stretch(run, all, captures, matches, correction)
+    proof near_times_never_overflow(run, all, captures, matches, correction)
     stretch = correct_stretch(run, matches, correction.limit_ppb, edit latencies)
     jumps = stretches.last() is some(previous) and is_jump(previous, stretch, correction)
     stretches.push(Stretch { ..stretch, jumps })
@@ -134,7 +123,7 @@ pub fn correct_by_stretch<K: Copy + Owned>(
     latency_ns: latencies[at],
   })
 
-  prove is_plot_of(all, upstream, downstream, delays, matches_of(pairs))
+  prove is_plot_of(all, captures, matches_of(pairs))
   Corrected { offset_ns: stretches.first()?.offset_ns, pairs, stretches }
 }
 

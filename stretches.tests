@@ -12,10 +12,7 @@ fn corrected(
   limit_ppb: DriftLimit = 20_000,
 ) -> Corrected<Int> {
   feed = matched_after(points)
-  correct_by_stretch(feed.upstream, feed.downstream, Map(), feed.matches, DriftCorrection {
-    stretch_ns,
-    limit_ppb,
-  })
+  correct_by_stretch(feed.captures(), feed.matches, DriftCorrection { stretch_ns, limit_ppb })
 }
 
 fn jumps_of(result: Corrected<Int>) -> List<Bool> { result.stretches.map(stretch => stretch.jumps) }

@@ -4,40 +4,37 @@ part of proved
 
 proof fn drift_correction_does_no_harm<Id: Key + Copy>(
   report: Report<Id>,
-  upstream: [Message],
+  captures: Captures,
   upstream_keys: [MessageKey<Id>?],
-  downstream: [Message],
   downstream_keys: [MessageKey<Id>?],
   policy: DuplicatePolicy,
   stray_limit_ns: StrayLimit?,
   correction: DriftCorrection?,
-  delays: Delays,
 ) {
   require keeps_every_rule(
-    report, upstream, upstream_keys, downstream, downstream_keys, policy, stray_limit_ns,
-    correction, delays,
+    report, captures, upstream_keys, downstream_keys, policy, stray_limit_ns, correction,
   )
 
   claim if correction is some(asked) {
-    removes_only_drift(report, upstream, downstream, delays, asked)
-      and has_zero_in_each_stretch(report, upstream, asked.stretch_ns)
-      and spares_each_stretch(report, upstream, downstream, delays, asked.stretch_ns)
+    removes_only_drift(report, captures, asked)
+      and has_zero_in_each_stretch(report, captures, asked.stretch_ns)
+      and spares_each_stretch(report, captures, asked.stretch_ns)
   }
 
   claim if correction is some(asked) and stray_limit_ns is some(limit) {
-    strays_beat_previous_pairs(report, upstream, downstream, delays, limit, asked.stretch_ns)
+    strays_beat_previous_pairs(report, captures, limit, asked.stretch_ns)
   }
 
   claim if correction is some(asked) and asked.limit_ppb > 0 {
-    unmarked_drifts_ignore_limit(report, upstream, downstream, delays, asked.stretch_ns)
+    unmarked_drifts_ignore_limit(report, captures, asked.stretch_ns)
   }
 
   asked = correction else return
   prove every points: List<Point> {
     if asked.limit_ppb > 0
-        and is_plot_of(points, upstream, downstream, delays, matches_of(report.pairs))
+        and is_plot_of(points, captures, matches_of(report.pairs))
         and are_stretches_of(report.stretches, points, asked) {
-      unmarked_drifts_ignore_limit(report, upstream, downstream, delays, asked.stretch_ns)
+      unmarked_drifts_ignore_limit(report, captures, asked.stretch_ns)
     }
   } by {
     prove every stretch in report.stretches {
@@ -52,56 +49,54 @@ proof fn drift_correction_does_no_harm<Id: Key + Copy>(
   }
 
   prove every points: List<Point> {
-    if is_plot_of(points, upstream, downstream, delays, matches_of(report.pairs))
+    if is_plot_of(points, captures, matches_of(report.pairs))
         and are_stretches_of(report.stretches, points, asked)
         and (every at, point in points {
           has_latency(point, report.pairs[at].latency_ns, report.stretches, asked.stretch_ns)
         }) {
-      removes_only_drift(report, upstream, downstream, delays, asked)
-        and has_zero_in_each_stretch(report, upstream, asked.stretch_ns)
+      removes_only_drift(report, captures, asked)
+        and has_zero_in_each_stretch(report, captures, asked.stretch_ns)
     }
   } by {
-    stretches_do_no_harm(report, points, upstream, downstream, delays, asked)
+    stretches_do_no_harm(report, points, captures, asked)
   }
 
   prove every candidates: List<Match<MessageKey<Id>>> {
-    if shares_out(report, candidates, upstream, downstream, delays, stray_limit_ns, correction) {
-      spares_each_stretch(report, upstream, downstream, delays, asked.stretch_ns)
+    if shares_out(report, candidates, captures, stray_limit_ns, correction) {
+      spares_each_stretch(report, captures, asked.stretch_ns)
     }
   } by {
     if stray_limit_ns is some(limit) {
-      strays_spare_stretches(report, candidates, upstream, downstream, delays, limit, asked)
+      strays_spare_stretches(report, candidates, captures, limit, asked)
     }
   }
 
   limit = stray_limit_ns else return
   prove every candidates: List<Match<MessageKey<Id>>> {
-    if shares_out(report, candidates, upstream, downstream, delays, limit, asked) {
-      strays_beat_previous_pairs(report, upstream, downstream, delays, limit, asked.stretch_ns)
+    if shares_out(report, candidates, captures, limit, asked) {
+      strays_beat_previous_pairs(report, captures, limit, asked.stretch_ns)
     }
   } by {
-    strays_look_back(report, candidates, upstream, downstream, delays, limit, asked)
+    strays_look_back(report, candidates, captures, limit, asked)
   }
 }
 
 proof fn stretches_do_no_harm<Id: Key + Copy>(
   report: Report<Id>,
   points: [Point],
-  upstream: [Message],
-  downstream: [Message],
-  delays: Delays,
+  captures: Captures,
   correction: DriftCorrection,
 ) {
   spec length = correction.stretch_ns
 
-  require is_plot_of(points, upstream, downstream, delays, matches_of(report.pairs))
+  require is_plot_of(points, captures, matches_of(report.pairs))
   require are_stretches_of(report.stretches, points, correction)
   require every at, point in points {
     has_latency(point, report.pairs[at].latency_ns, report.stretches, length)
   }
 
-  claim removes_only_drift(report, upstream, downstream, delays, correction)
-  claim has_zero_in_each_stretch(report, upstream, length)
+  claim removes_only_drift(report, captures, correction)
+  claim has_zero_in_each_stretch(report, captures, length)
 
   prove every stretch in report.stretches {
     every a in points {
@@ -145,30 +140,26 @@ proof fn slides_keep_to_limit(a: Int, b: Int, drift_ppb: Int, limit_ppb: Int) {
 proof fn strays_spare_stretches<Id: Key + Copy>(
   report: Report<Id>,
   candidates: [Match<MessageKey<Id>>],
-  upstream: [Message],
-  downstream: [Message],
-  delays: Delays,
+  captures: Captures,
   limit: StrayLimit,
   correction: DriftCorrection,
 ) {
   spec length = correction.stretch_ns
 
-  require shares_out(report, candidates, upstream, downstream, delays, limit, correction)
+  require shares_out(report, candidates, captures, limit, correction)
 
-  claim spares_each_stretch(report, upstream, downstream, delays, length)
+  claim spares_each_stretch(report, captures, length)
 
   prove every stray in report.strays {
-    number = stretch_at(upstream, stray.upstream, length)
-    report.strays.count(other => stretch_at(upstream, other.upstream, length) == number)
-      < report.pairs.count(pair => stretch_at(upstream, pair.upstream, length) == number)
+    number = stretch_at(captures, stray.upstream, length)
+    report.strays.count(other => stretch_at(captures, other.upstream, length) == number)
+      < report.pairs.count(pair => stretch_at(captures, pair.upstream, length) == number)
   } by {
-    number = stretch_at(upstream, stray.upstream, length)
-    own = net_differences_in(number, upstream, downstream, delays, candidates, length)
+    number = stretch_at(captures, stray.upstream, length)
+    own = net_differences_in(number, captures, candidates, length)
     median_exists(own)
     if own.first_where(median => is_lower_median(median, own)) is some(median) {
-      strays_are_below_median(
-        median, number, candidates, upstream, downstream, delays, limit, length,
-      )
+      strays_are_below_median(median, number, candidates, captures, limit, length)
     }
   }
 }
@@ -177,70 +168,64 @@ proof fn strays_are_below_median<K: Copy>(
   median: Int,
   number: Int,
   candidates: [Match<K>],
-  upstream: [Message],
-  downstream: [Message],
-  delays: Delays,
+  captures: Captures,
   limit: StrayLimit,
   length: StretchLength,
 ) {
-  spec own = net_differences_in(number, upstream, downstream, delays, candidates, length)
-  spec strays = those_judged(true, upstream, downstream, delays, candidates, limit, length)
-  spec kept = those_judged(false, upstream, downstream, delays, candidates, limit, length)
+  spec own = net_differences_in(number, captures, candidates, length)
+  spec strays = those_judged(true, captures, candidates, limit, length)
+  spec kept = those_judged(false, captures, candidates, limit, length)
 
   require own.has(median), is_lower_median(median, own)
 
-  claim strays.count(found => stretch_at(upstream, found.upstream, length) == number)
-    < kept.count(found => stretch_at(upstream, found.upstream, length) == number)
+  claim strays.count(found => stretch_at(captures, found.upstream, length) == number)
+    < kept.count(found => stretch_at(captures, found.upstream, length) == number)
 
   prove every found in candidates {
-    if stretch_at(upstream, found.upstream, length) == number
-        and is_set_aside(found, upstream, downstream, delays, candidates, limit, length) {
-      net_difference(upstream, downstream, delays, found.upstream, found.downstream) < median
+    if stretch_at(captures, found.upstream, length) == number
+        and is_set_aside(found, captures, candidates, limit, length) {
+      captures.net_difference(found.upstream, found.downstream) < median
     }
   }
 
-  prove strays.count(found => stretch_at(upstream, found.upstream, length) == number)
+  prove strays.count(found => stretch_at(captures, found.upstream, length) == number)
     <= own.count(difference => difference < median)
-  prove strays.count(found => stretch_at(upstream, found.upstream, length) == number)
-      + kept.count(found => stretch_at(upstream, found.upstream, length) == number)
+  prove strays.count(found => stretch_at(captures, found.upstream, length) == number)
+      + kept.count(found => stretch_at(captures, found.upstream, length) == number)
     == own.size
 }
 
 proof fn strays_look_back<Id: Key + Copy>(
   report: Report<Id>,
   candidates: [Match<MessageKey<Id>>],
-  upstream: [Message],
-  downstream: [Message],
-  delays: Delays,
+  captures: Captures,
   limit: StrayLimit,
   correction: DriftCorrection,
 ) {
   spec length = correction.stretch_ns
 
-  require shares_out(report, candidates, upstream, downstream, delays, limit, correction)
+  require shares_out(report, candidates, captures, limit, correction)
 
-  claim strays_beat_previous_pairs(report, upstream, downstream, delays, limit, length)
+  claim strays_beat_previous_pairs(report, captures, limit, length)
 
-  kept = those_judged(false, upstream, downstream, delays, candidates, limit, length)
+  kept = those_judged(false, captures, candidates, limit, length)
   prove every stray in report.strays {
     every pair in kept {
-      if stretch_at(upstream, pair.upstream, length) < stretch_at(upstream, stray.upstream, length)
+      if stretch_at(captures, pair.upstream, length) < stretch_at(captures, stray.upstream, length)
           and (every other in kept {
-            not (stretch_at(upstream, pair.upstream, length)
-              < stretch_at(upstream, other.upstream, length)
-              < stretch_at(upstream, stray.upstream, length))
+            not (stretch_at(captures, pair.upstream, length)
+              < stretch_at(captures, other.upstream, length)
+              < stretch_at(captures, stray.upstream, length))
           }) {
-        net_difference(upstream, downstream, delays, stray.upstream, stray.downstream) + limit
-          < net_difference(upstream, downstream, delays, pair.upstream, pair.downstream)
+        captures.net_difference(stray.upstream, stray.downstream) + limit
+          < captures.net_difference(pair.upstream, pair.downstream)
       }
     }
   } by {
     pair_is_before(
       pair,
-      stretch_at(upstream, stray.upstream, length),
-      upstream,
-      downstream,
-      delays,
+      stretch_at(captures, stray.upstream, length),
+      captures,
       candidates,
       limit,
       length,
@@ -252,37 +237,35 @@ proof fn strays_look_back<Id: Key + Copy>(
 proof fn pair_is_before<K: Copy>(
   pair: Match<K>,
   number: Int,
-  upstream: [Message],
-  downstream: [Message],
-  delays: Delays,
+  captures: Captures,
   candidates: [Match<K>],
   limit: StrayLimit,
   length: StretchLength,
 ) {
-  spec earlier = stretch_at(upstream, pair.upstream, length)
-  spec kept = those_judged(false, upstream, downstream, delays, candidates, limit, length)
+  spec earlier = stretch_at(captures, pair.upstream, length)
+  spec kept = those_judged(false, captures, candidates, limit, length)
 
   require earlier < number, any found in kept { identical(found, pair) }
   require every other in kept {
-    not (earlier < stretch_at(upstream, other.upstream, length) < number)
+    not (earlier < stretch_at(captures, other.upstream, length) < number)
   }
 
   decreases number - earlier
 
-  claim pairs_before(number, upstream, downstream, delays, candidates, limit, length)
-    .has(net_difference(upstream, downstream, delays, pair.upstream, pair.downstream))
+  claim pairs_before(number, captures, candidates, limit, length)
+    .has(captures.net_difference(pair.upstream, pair.downstream))
 
-  previous_pairs = pairs_before(number - 1, upstream, downstream, delays, candidates, limit, length)
-  own = net_differences_in(number - 1, upstream, downstream, delays, candidates, length)
-  next = net_differences_in(number, upstream, downstream, delays, candidates, length)
-  difference = net_difference(upstream, downstream, delays, pair.upstream, pair.downstream)
+  previous_pairs = pairs_before(number - 1, captures, candidates, limit, length)
+  own = net_differences_in(number - 1, captures, candidates, length)
+  next = net_differences_in(number, captures, candidates, length)
+  difference = captures.net_difference(pair.upstream, pair.downstream)
   if earlier == number - 1 {
     prove own.has(difference)
   } else {
-    pair_is_before(pair, number - 1, upstream, downstream, delays, candidates, limit, length)
+    pair_is_before(pair, number - 1, captures, candidates, limit, length)
     prove every found in candidates {
-      if stretch_at(upstream, found.upstream, length) == number - 1 {
-        is_set_aside(found, upstream, downstream, delays, candidates, limit, length)
+      if stretch_at(captures, found.upstream, length) == number - 1 {
+        is_set_aside(found, captures, candidates, limit, length)
       }
     }
 

@@ -10,18 +10,16 @@ spec fn net_differences_at(number: Int, points: [Point], length: StretchLength) 
 spec fn is_typical_of<K: Copy>(
   typical: Int,
   number: Int,
-  upstream: [Message],
-  downstream: [Message],
-  delays: Delays,
+  captures: Captures,
   candidates: [Match<K>],
   limit: StrayLimit,
   length: StretchLength,
 ) -> Bool {
   opaque
 
-  previous_pairs = pairs_before(number, upstream, downstream, delays, candidates, limit, length)
-  own = net_differences_in(number, upstream, downstream, delays, candidates, length)
-  next = net_differences_in(number + 1, upstream, downstream, delays, candidates, length)
+  previous_pairs = pairs_before(number, captures, candidates, limit, length)
+  own = net_differences_in(number, captures, candidates, length)
+  next = net_differences_in(number + 1, captures, candidates, length)
   every difference in own {
     is_stray_among(difference, previous_pairs, own, next, limit) == (typical - difference > limit)
   }
@@ -52,14 +50,12 @@ proof fn neighbors_give_typical<K: Copy>(
   medians: [Int],
   at: Int,
   points: [Point],
-  upstream: [Message],
-  downstream: [Message],
-  delays: Delays,
+  captures: Captures,
   candidates: [Match<K>],
   limit: StrayLimit,
   length: StretchLength,
 ) {
-  require is_plot_of(points, upstream, downstream, delays, candidates)
+  require is_plot_of(points, captures, candidates)
   require are_runs_of(runs, points, length), 0 <= at < runs.size, medians.size == runs.size
   require every i, run in runs {
     is_median_in(medians[i], run.map(point => point.net_difference_ns))
@@ -67,15 +63,7 @@ proof fn neighbors_give_typical<K: Copy>(
 
   require is_smallest(
     previous_fastest,
-    pairs_before(
-      number_of(runs[at], length),
-      upstream,
-      downstream,
-      delays,
-      candidates,
-      limit,
-      length,
-    ),
+    pairs_before(number_of(runs[at], length), captures, candidates, limit, length),
   )
   require typical == min(
     if previous_fastest is some(fastest) { min(medians[at], fastest) } else { medians[at] },
@@ -86,29 +74,12 @@ proof fn neighbors_give_typical<K: Copy>(
     },
   )
 
-  claim is_typical_of(
-    typical,
-    number_of(runs[at], length),
-    upstream,
-    downstream,
-    delays,
-    candidates,
-    limit,
-    length,
-  )
+  claim is_typical_of(typical, number_of(runs[at], length), captures, candidates, limit, length)
   claim any point in runs[at] { typical <= point.net_difference_ns }
 
   number = number_of(runs[at], length)
-  plot_has_same_net_differences(number, points, upstream, downstream, delays, candidates, length)
-  plot_has_same_net_differences(
-    number + 1,
-    points,
-    upstream,
-    downstream,
-    delays,
-    candidates,
-    length,
-  )
+  plot_has_same_net_differences(number, points, captures, candidates, length)
+  plot_has_same_net_differences(number + 1, points, captures, candidates, length)
   median_of_run(medians[at], runs[at], points, length)
   median_decides_strays(
     medians[at],
@@ -149,35 +120,23 @@ proof fn median_decides_strays(median: Int, values: [Int], judged: [Int], limit:
 proof fn nothing_is_before_first_run<K: Copy>(
   runs: [[Point]],
   points: [Point],
-  upstream: [Message],
-  downstream: [Message],
-  delays: Delays,
+  captures: Captures,
   candidates: [Match<K>],
   limit: StrayLimit,
   length: StretchLength,
 ) {
-  require is_plot_of(points, upstream, downstream, delays, candidates)
+  require is_plot_of(points, captures, candidates)
   require are_runs_of(runs, points, length)
 
   claim runs.size == 0
-    or pairs_before(
-      number_of(runs[0], length),
-      upstream,
-      downstream,
-      delays,
-      candidates,
-      limit,
-      length,
-    ).size == 0
+    or pairs_before(number_of(runs[0], length), captures, candidates, limit, length).size == 0
 
   if runs.size == 0 { return }
   empty_stretches_change_nothing(
     Int.min_value(),
     number_of(runs[0], length),
     points,
-    upstream,
-    downstream,
-    delays,
+    captures,
     candidates,
     limit,
     length,
@@ -190,62 +149,38 @@ proof fn pairs_are_before_next_run<K: Copy>(
   runs: [[Point]],
   at: Int,
   points: [Point],
-  upstream: [Message],
-  downstream: [Message],
-  delays: Delays,
+  captures: Captures,
   candidates: [Match<K>],
   limit: StrayLimit,
   length: StretchLength,
 ) {
-  require is_plot_of(points, upstream, downstream, delays, candidates)
+  require is_plot_of(points, captures, candidates)
   require are_runs_of(runs, points, length), 0 <= at < runs.size
-  require is_typical_of(
-    typical,
-    number_of(runs[at], length),
-    upstream,
-    downstream,
-    delays,
-    candidates,
-    limit,
-    length,
-  )
+  require is_typical_of(typical, number_of(runs[at], length), captures, candidates, limit, length)
   require any point in runs[at] { typical <= point.net_difference_ns }
   require is_fastest_from(fastest, typical - limit, runs[at])
 
   claim at + 1 == runs.size
     or is_smallest(
       fastest,
-      pairs_before(
-        number_of(runs[at + 1], length),
-        upstream,
-        downstream,
-        delays,
-        candidates,
-        limit,
-        length,
-      ),
+      pairs_before(number_of(runs[at + 1], length), captures, candidates, limit, length),
     )
 
   if at + 1 == runs.size { return }
   number = number_of(runs[at], length)
-  plot_has_same_net_differences(number, points, upstream, downstream, delays, candidates, length)
-  own = net_differences_in(number, upstream, downstream, delays, candidates, length)
+  plot_has_same_net_differences(number, points, captures, candidates, length)
+  own = net_differences_in(number, captures, candidates, length)
   prove every point in runs[at] { own.has(point.net_difference_ns) }
   prove every difference in own {
     any point in runs[at] { point.net_difference_ns == difference }
   }
 
-  prove is_smallest(
-    fastest,
-    pairs_before(number + 1, upstream, downstream, delays, candidates, limit, length),
-  )
+  prove is_smallest(fastest, pairs_before(number + 1, captures, candidates, limit, length))
   empty_stretches_change_nothing(
     number + 1,
     number_of(runs[at + 1], length),
     points,
-    upstream,
-    downstream,
-    delays,
+    captures,
     candidates,
     limit,
     length,
@@ -256,55 +191,38 @@ proof fn empty_stretches_change_nothing<K: Copy>(
   from: Int,
   to: Int,
   points: [Point],
-  upstream: [Message],
-  downstream: [Message],
-  delays: Delays,
+  captures: Captures,
   candidates: [Match<K>],
   limit: StrayLimit,
   length: StretchLength,
 ) {
-  require is_plot_of(points, upstream, downstream, delays, candidates),
-    Int.min_value() <= from <= to
+  require is_plot_of(points, captures, candidates), Int.min_value() <= from <= to
   require every point in points { not (from <= stretch_of(point.time_ns, length) < to) }
   decreases to - from
 
   claim identical(
-    pairs_before(to, upstream, downstream, delays, candidates, limit, length),
-    pairs_before(from, upstream, downstream, delays, candidates, limit, length),
+    pairs_before(to, captures, candidates, limit, length),
+    pairs_before(from, captures, candidates, limit, length),
   )
 
   if from == to { return }
-  empty_stretches_change_nothing(
-    from,
-    to - 1,
-    points,
-    upstream,
-    downstream,
-    delays,
-    candidates,
-    limit,
-    length,
-  )
+  empty_stretches_change_nothing(from, to - 1, points, captures, candidates, limit, length)
 }
 
 proof fn typicals_decide_strays<K: Copy>(
   typicals: [Int],
   points: [Point],
-  upstream: [Message],
-  downstream: [Message],
-  delays: Delays,
+  captures: Captures,
   candidates: [Match<K>],
   limit: StrayLimit,
   length: StretchLength,
 ) {
-  require is_plot_of(points, upstream, downstream, delays, candidates), typicals.size == points.size
+  require is_plot_of(points, captures, candidates), typicals.size == points.size
   require every at, point in points {
     is_typical_of(
       typicals[at],
       stretch_of(point.time_ns, length),
-      upstream,
-      downstream,
-      delays,
+      captures,
       candidates,
       limit,
       length,
@@ -312,7 +230,7 @@ proof fn typicals_decide_strays<K: Copy>(
   }
 
   claim every at, point in points {
-    is_set_aside(candidates[at], upstream, downstream, delays, candidates, limit, length)
+    is_set_aside(candidates[at], captures, candidates, limit, length)
       == (typicals[at] - point.net_difference_ns > limit)
   }
 }
@@ -320,28 +238,18 @@ proof fn typicals_decide_strays<K: Copy>(
 proof fn plot_has_same_net_differences<K: Copy>(
   number: Int,
   points: [Point],
-  upstream: [Message],
-  downstream: [Message],
-  delays: Delays,
+  captures: Captures,
   candidates: [Match<K>],
   length: StretchLength,
 ) {
-  require is_plot_of(points, upstream, downstream, delays, candidates)
+  require is_plot_of(points, captures, candidates)
   decreases points.size
 
   claim net_differences_at(number, points, length)
-    == net_differences_in(number, upstream, downstream, delays, candidates, length)
+    == net_differences_in(number, captures, candidates, length)
 
   if points.size > 0 {
     last = points.size - 1
-    plot_has_same_net_differences(
-      number,
-      points[..last],
-      upstream,
-      downstream,
-      delays,
-      candidates[..last],
-      length,
-    )
+    plot_has_same_net_differences(number, points[..last], captures, candidates[..last], length)
   }
 }

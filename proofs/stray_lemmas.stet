@@ -4,18 +4,15 @@ part of proved
 
 proof fn no_key_is_dropped<Id: Key + Copy>(
   report: Report<Id>,
-  upstream: [Message],
+  captures: Captures,
   upstream_keys: [MessageKey<Id>?],
-  downstream: [Message],
   downstream_keys: [MessageKey<Id>?],
   policy: DuplicatePolicy,
   stray_limit_ns: StrayLimit?,
   correction: DriftCorrection?,
-  delays: Delays,
 ) {
   require keeps_every_rule(
-    report, upstream, upstream_keys, downstream, downstream_keys, policy, stray_limit_ns,
-    correction, delays,
+    report, captures, upstream_keys, downstream_keys, policy, stray_limit_ns, correction,
   )
 
   claim mentions_all(report, upstream_keys) and mentions_all(report, downstream_keys)
@@ -24,7 +21,7 @@ proof fn no_key_is_dropped<Id: Key + Copy>(
   }
 
   prove every candidates: List<Match<MessageKey<Id>>> {
-    if shares_out(report, candidates, upstream, downstream, delays, stray_limit_ns, correction) {
+    if shares_out(report, candidates, captures, stray_limit_ns, correction) {
       every found in candidates {
         report.pairs.any(pair => pair.key == found.key)
           or report.strays.any(stray => stray.key == found.key)
@@ -35,36 +32,27 @@ proof fn no_key_is_dropped<Id: Key + Copy>(
 
 proof fn strays_do_no_harm<Id: Key + Copy>(
   report: Report<Id>,
-  upstream: [Message],
+  captures: Captures,
   upstream_keys: [MessageKey<Id>?],
-  downstream: [Message],
   downstream_keys: [MessageKey<Id>?],
   policy: DuplicatePolicy,
   stray_limit_ns: StrayLimit?,
   correction: DriftCorrection?,
-  delays: Delays,
 ) {
   require keeps_every_rule(
-    report, upstream, upstream_keys, downstream, downstream_keys, policy, stray_limit_ns,
-    correction, delays,
+    report, captures, upstream_keys, downstream_keys, policy, stray_limit_ns, correction,
   )
 
   claim lists_strays_once(report)
-  claim if correction is none {
-    keeps_most(report) and hides_nothing_slow(report, upstream, downstream, delays)
-  }
+  claim if correction is none { keeps_most(report) and hides_nothing_slow(report, captures) }
 
   claim if correction is none and stray_limit_ns is some(limit) { keeps_half_within(report, limit) }
 
   prove every candidates: List<Match<MessageKey<Id>>> {
-    if are_candidates(candidates, upstream, upstream_keys, downstream, downstream_keys, policy)
-        and shares_out(
-          report, candidates, upstream, downstream, delays, stray_limit_ns, correction,
-        ) {
+    if are_candidates(candidates, captures, upstream_keys, downstream_keys, policy)
+        and shares_out(report, candidates, captures, stray_limit_ns, correction) {
       lists_strays_once(report)
-        and (if correction is none {
-          keeps_most(report) and hides_nothing_slow(report, upstream, downstream, delays)
-        })
+        and (if correction is none { keeps_most(report) and hides_nothing_slow(report, captures) })
         and if correction is none and stray_limit_ns is some(limit) {
           keeps_half_within(report, limit)
         }
@@ -91,12 +79,12 @@ proof fn strays_do_no_harm<Id: Key + Copy>(
         and report.downstream.unmatched.all(missed => missed.position != stray.downstream)
     }
 
-    differences = net_differences(upstream, downstream, delays, candidates)
+    differences = captures.net_differences(candidates)
     if correction is none and stray_limit_ns is some(limit) and candidates.size > 0 {
       median_exists(differences)
       if differences.first_where(typical => is_lower_median(typical, differences))
           is some(typical) {
-        counts_around_median(report, candidates, upstream, downstream, delays, limit, typical)
+        counts_around_median(report, candidates, captures, limit, typical)
       }
     }
   }
@@ -126,16 +114,14 @@ proof fn median_is_between(values: [Int], low: Int, high: Int) {
 proof fn counts_around_median<Id: Key + Copy>(
   report: Report<Id>,
   candidates: [Match<MessageKey<Id>>],
-  upstream: [Message],
-  downstream: [Message],
-  delays: Delays,
+  captures: Captures,
   limit: StrayLimit,
   typical: Int,
 ) {
-  spec differences = net_differences(upstream, downstream, delays, candidates)
+  spec differences = captures.net_differences(candidates)
 
-  require shares_out(report, candidates, upstream, downstream, delays, limit, none)
-  require is_corrected(report, upstream, downstream, delays)
+  require shares_out(report, candidates, captures, limit, none)
+  require is_corrected(report, captures)
   require differences.has(typical), is_lower_median(typical, differences)
 
   claim keeps_most(report) and keeps_half_within(report, limit)
@@ -144,15 +130,11 @@ proof fn counts_around_median<Id: Key + Copy>(
     if is_lower_median(other, differences) { other == typical }
   }
 
-  kept = those_judged(false, upstream, downstream, delays, candidates, limit, none)
+  kept = those_judged(false, captures, candidates, limit, none)
   prove report.strays.size <= differences.count(difference => difference < typical)
 
-  prove report.pairs.count(pair => pair.latency_ns > limit) <= kept.count(
-    found => net_difference(upstream, downstream, delays, found.upstream, found.downstream)
-      > typical
-  )
-  prove kept.count(
-    found => net_difference(upstream, downstream, delays, found.upstream, found.downstream)
-      > typical
-  ) <= differences.count(difference => difference > typical)
+  prove report.pairs.count(pair => pair.latency_ns > limit)
+    <= kept.count(found => captures.net_difference(found.upstream, found.downstream) > typical)
+  prove kept.count(found => captures.net_difference(found.upstream, found.downstream) > typical)
+    <= differences.count(difference => difference > typical)
 }

@@ -90,26 +90,20 @@ proof fn overflow_is_among(run: [Point], drift_ppb: Drift, limit_ppb: DriftLimit
 proof fn overflow_is_in_stretch<K: Copy>(
   run: [Point],
   points: [Point],
-  upstream: [Message],
-  downstream: [Message],
-  delays: Delays,
+  captures: Captures,
   matches: [Match<K>],
   correction: DriftCorrection,
 ) {
   spec own = points_in(points, number_of(run, correction.stretch_ns), correction.stretch_ns)
 
-  require is_plot_of(points, upstream, downstream, delays, matches),
-    is_permutation(run, own),
-    points.size <= 1 << 48
+  require is_plot_of(points, captures, matches), is_permutation(run, own), points.size <= 1 << 48
 
   claim every point in run {
     if overflows_among(point, run, correction.limit_ppb) {
       matches.get(point.at) is some(found)
         and overflows_a_stretch(
           TimesTooFarApart { upstream: found.upstream, downstream: found.downstream },
-          upstream,
-          downstream,
-          delays,
+          captures,
           matches,
           correction,
         )
@@ -122,22 +116,18 @@ proof fn overflow_is_in_stretch<K: Copy>(
 proof fn near_times_never_overflow<K: Copy>(
   run: [Point],
   points: [Point],
-  upstream: [Message],
-  downstream: [Message],
-  delays: Delays,
+  captures: Captures,
   matches: [Match<K>],
   correction: DriftCorrection,
 ) {
-  require is_plot_of(points, upstream, downstream, delays, matches), is_in_time_order(run)
-  require every found in matches {
-    found.upstream < upstream.size and found.downstream < downstream.size
-  }
+  require is_plot_of(points, captures, matches), is_in_time_order(run)
+  require captures.has_all(matches)
 
   require every point in run {
     points.get(point.at) == point and point.time_ns - run[0].time_ns < correction.stretch_ns
   }
 
-  claim if are_within_146_years(upstream + downstream, delays) {
+  claim if are_within_146_years(captures) {
     every point in run { not overflows_among(point, run, correction.limit_ppb) }
   }
 }
@@ -145,12 +135,10 @@ proof fn near_times_never_overflow<K: Copy>(
 pub proof fn latencies_are_not_negative<K: Copy>(
   stretches: [Stretch],
   pairs: [Pair<K>],
-  upstream: [Message],
-  downstream: [Message],
-  delays: Delays,
+  captures: Captures,
   correction: DriftCorrection,
 ) {
-  require is_corrected_by(stretches, pairs, upstream, downstream, delays, correction)
+  require is_corrected_by(stretches, pairs, captures, correction)
 
   claim every pair in pairs { pair.latency_ns >= 0 }
 }
