@@ -14,6 +14,7 @@ import ./matching
 import ./percentiles
 import ./refusals
 import ./report
+import ./runs
 import ./sequences
 import ./strays
 import ./stretches
@@ -25,7 +26,7 @@ pub type MessageKey<Id> = capture.MessageKey<Id>
 pub type DuplicatePolicy = matching.DuplicatePolicy
 pub type StrayLimit = strays.StrayLimit
 pub type DriftCorrection = stretches.DriftCorrection
-pub type StretchLength = stretches.StretchLength
+pub type StretchLength = runs.StretchLength
 pub type DriftLimit = drift.DriftLimit
 pub type Delay = delays.Delay
 

@@ -19,13 +19,13 @@ import ./rules {
   are_candidates, is_corrected, is_far_apart, is_justified, keeps_every_rule, shares_out,
   splits_by_channel,
 }
+import ./runs { is_plot_of, points_in, stretch_of }
 import ./sequences { number_in }
 import ./strays {
   is_lower_median, is_set_aside, is_stray_among, net_differences_in, pairs_before, those_judged,
 }
 import ./stretches {
-  are_stretches_of, has_latency, is_plot_of, latencies_are_not_negative, latency_of, matches_of,
-  points_in, slide_of, stretch_of,
+  are_stretches_of, has_latency, latencies_are_not_negative, latency_of, matches_of, slide_of,
 }
 
 // This has to return `compare`'s answer untouched. It's proved for each extractor that's passed

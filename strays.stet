@@ -7,8 +7,8 @@ import ./drift { Point }
 import ./matching { Match }
 import ./refusal_rules { is_out_of_range }
 import ./refusals { TimesTooFarApart }
-import ./stretches {
-  StretchLength, are_runs_of, cut, every_point_has_a_run, is_plot_of, number_of, plot, points_in,
+import ./runs {
+  Plot, StretchLength, are_runs_of, every_point_has_a_run, is_plot_of, number_of, points_in,
   run_has_own_points, stretch_number, stretch_of,
 }
 
@@ -146,7 +146,7 @@ pub fn set_aside_strays<K: Copy + Owned>(
   limit = stray_limit_ns else return Sifted { kept: candidates, strays: [] }
   differences = net_differences_of(captures, candidates)
   typicals = if stretch_ns is some(length) {
-    typicals_by_stretch(captures, candidates, limit, length)
+    typicals_by_stretch(captures, candidates, differences, limit, length)
   } else {
     median = lower_median(differences) else return Sifted { kept: [], strays: [] }
     prove differences == captures.net_differences(all)
@@ -189,33 +189,25 @@ pub fn set_aside_strays<K: Copy + Owned>(
 fn typicals_by_stretch<K: Copy>(
   captures: Captures,
   candidates: [Match<K>],
+  net_differences: [NetDifference],
   limit: StrayLimit,
   length: StretchLength,
-) -> List<NetDifference> fails TimesTooFarApart {
-  proved require captures.has_all(candidates)
+) -> List<NetDifference> {
+  proved require captures.has_all(candidates),
+    net_differences == captures.net_differences(candidates)
 
-  claim if succeeds {
-    result.size == candidates.size and every at, found in candidates {
-      difference = captures.net_difference(found.upstream, found.downstream)
-      is_set_aside(found, captures, candidates, limit, length) == (result[at] - difference > limit)
-    }
+  claim result.size == candidates.size and every at, found in candidates {
+    difference = captures.net_difference(found.upstream, found.downstream)
+    is_set_aside(found, captures, candidates, limit, length) == (result[at] - difference > limit)
   }
 
-  claim if fails TimesTooFarApart(refused) {
-    is_out_of_range(captures, refused) and any found in candidates {
-      found.upstream == refused.upstream and found.downstream == refused.downstream
-    }
-  }
-
-  var points = plot(captures, candidates)
-  spec all = points
-  points.sort_by_int(point => point.time_ns)
-  runs = cut(points, length)
+  plot = Plot(captures, candidates, net_differences)
+  runs = plot.runs(length)
   medians = runs.map(run => lower_median(run.map(point => point.net_difference_ns)) else never)
 
-  var typicals = List<NetDifference>.filled(points.size, 0)
+  var typicals = List<NetDifference>.filled(candidates.size, 0)
   var previous_fastest: NetDifference? = none
-  proof nothing_is_before_first_run(runs, all, captures, candidates, limit, length)
+  proof nothing_is_before_first_run(runs, plot.points, captures, candidates, limit, length)
   for at, run in runs {
     invariant typicals.size == candidates.size
     invariant every i in 0..at {
@@ -239,20 +231,21 @@ fn typicals_by_stretch<K: Copy>(
     }
 
     proof neighbors_give_typical(
-      typical, previous_fastest, runs, medians, at, all, captures, candidates, limit, length,
+      typical, previous_fastest, runs, medians, at, plot.points, captures, candidates, limit,
+      length,
     )
-    proof run_has_own_points(runs, at, all, length)
+    proof run_has_own_points(runs, at, plot.points, length)
     for point in run { typicals[point.at] = typical }
 
     // A stretch's median is never a stray, so every run has a pair.
     previous_fastest = fastest_from(typical - limit, run)
     proof pairs_are_before_next_run(
-      previous_fastest, typical, runs, at, all, captures, candidates, limit, length,
+      previous_fastest, typical, runs, at, plot.points, captures, candidates, limit, length,
     )
   }
 
-  proof every_point_has_a_run(runs, all, length)
-  proof typicals_decide_strays(typicals, all, captures, candidates, limit, length)
+  proof every_point_has_a_run(runs, plot.points, length)
+  proof typicals_decide_strays(typicals, plot.points, captures, candidates, limit, length)
   typicals
 }
 

@@ -2,49 +2,6 @@
 
 part of stretches
 
-// The number of the stretch that holds this time. Stretch 0 starts at time 0, and -1 ends there.
-pub spec fn stretch_of(time_ns: Int, length: StretchLength) -> Int {
-  opaque
-
-  claim result * length <= time_ns < (result + 1) * length
-
-  if time_ns >= 0 { time_ns / length } else { -1 - (-1 - time_ns) / length }
-}
-
-pub spec fn points_in(points: [Point], number: Int, length: StretchLength) -> [Point] {
-  points.filter(point => stretch_of(point.time_ns, length) == number)
-}
-
-// Whether there's a point for each match, in the same order.
-pub spec fn is_plot_of<K: Copy>(points: [Point], captures: Captures, matches: [Match<K>]) -> Bool {
-  points.size == matches.size and every at, point in points {
-    point.at == at
-      and point.time_ns == captures.upstream_time(matches[at].upstream)
-      and point.net_difference_ns
-        == captures.net_difference(matches[at].upstream, matches[at].downstream)
-  }
-}
-
-// The number of the stretch that a run's first point is in.
-pub spec fn number_of(run: [Point], length: StretchLength) -> Int {
-  stretch_of(run.first()?.time_ns else 0, length)
-}
-
-// Whether each stretch that has points has a *run* of them, and all is in order of time.
-pub spec fn are_runs_of(runs: [[Point]], points: [Point], length: StretchLength) -> Bool {
-  (every run in runs {
-    run.size > 0
-      and is_in_time_order(run)
-      and is_permutation(run, points_in(points, number_of(run, length), length))
-  })
-    and (every point in points {
-      any run in runs { number_of(run, length) == stretch_of(point.time_ns, length) }
-    })
-    and every i in 0..runs.size {
-      every j in 0..i { number_of(runs[j], length) < number_of(runs[i], length) }
-    }
-}
-
 // Whether the pairs are corrected by these stretches, and the stretches are the pairs' own.
 pub spec fn is_corrected_by<K: Copy>(
   stretches: [Stretch],

@@ -1,7 +1,6 @@
-// Cuts upstream time into stretches, and takes each one's own offset and drift out of its
-// latencies.
+// Takes each stretch's own offset and drift out of its latencies.
 
-part stretch_rules, proofs/cut_lemmas, proofs/stretch_lemmas
+part stretch_rules, proofs/stretch_lemmas
 
 import ./corrections { Corrected, Pair, Stretch }
 import ./delays { longest_delay_ns }
@@ -13,48 +12,13 @@ import ./drift {
 import ./matching { Match }
 import ./refusal_rules { are_within_146_years, is_out_of_range }
 import ./refusals { TimesTooFarApart, too_far_apart }
-
-// From a nanosecond to a day.
-pub type StretchLength = Int where 1 <= it <= 86_400_000_000_000
+import ./runs {
+  Plot, StretchLength, are_runs_of, is_plot_of, longest_stretch_ns, number_of, points_in,
+  run_has_own_points, stretch_of,
+}
 
 // README.md says how to choose these.
 pub data DriftCorrection { stretch_ns: StretchLength, limit_ppb: DriftLimit }
-
-pub fn stretch_number(time_ns: Int, length: StretchLength) -> Int {
-  claim result == stretch_of(time_ns, length)
-
-  time_ns.floor_div(length)
-}
-
-// Returns a point for each match.
-pub fn plot<K: Copy>(captures: Captures, matches: [Match<K>]) -> List<Point>
-    fails TimesTooFarApart {
-  proved require captures.has_all(matches)
-
-  claim if succeeds { is_plot_of(result, captures, matches) }
-  claim if fails TimesTooFarApart(refused) {
-    is_out_of_range(captures, refused) and any found in matches {
-      found.upstream == refused.upstream and found.downstream == refused.downstream
-    }
-  }
-
-  differences = net_differences_of(captures, matches)
-  List.filled_by(matches.size, at => Point {
-    at,
-    time_ns: captures.upstream[matches[at].upstream].time_ns,
-    net_difference_ns: differences[at],
-  })
-}
-
-// Returns a *run* of points for each stretch that has any.
-pub fn cut(points: [Point], length: StretchLength) -> List<[Point]> {
-  proved require is_in_time_order(points)
-
-  claim are_runs_of(result, points, length)
-
-  proof chunks_are_runs(points, length)
-  points.chunks_by(point => stretch_number(point.time_ns, length))
-}
 
 pub fn correct_by_stretch<K: Copy + Owned>(
   captures: Captures,
@@ -92,10 +56,8 @@ pub fn correct_by_stretch<K: Copy + Owned>(
     }
   }
 
-  var points = plot(captures, matches)
-  spec all = points
-  points.sort_by_int(point => point.time_ns)
-  runs = cut(points, correction.stretch_ns)
+  plot = Plot(captures, matches, net_differences_of(captures, matches))
+  runs = plot.runs(correction.stretch_ns)
   var latencies = List.filled(matches.size, 0)
   var stretches = List<Stretch>()
   for at, run in runs {
@@ -107,15 +69,15 @@ pub fn correct_by_stretch<K: Copy + Owned>(
       every point in runs[i] { latencies.get(point.at) == latency_of(point, stretches[i]) }
     }
 
-    proof run_has_own_points(runs, at, all, correction.stretch_ns)
-    proof overflow_is_in_stretch(run, all, captures, matches, correction)
-    proof near_times_never_overflow(run, all, captures, matches, correction)
+    proof run_has_own_points(runs, at, plot.points, correction.stretch_ns)
+    proof overflow_is_in_stretch(run, plot.points, captures, matches, correction)
+    proof near_times_never_overflow(run, plot.points, captures, matches, correction)
     stretch = correct_stretch(run, matches, correction.limit_ppb, edit latencies)
     jumps = stretches.last() is some(previous) and is_jump(previous, stretch, correction)
     stretches.push(Stretch { ..stretch, jumps })
   }
 
-  proof stretches_follow_runs(stretches, runs, all, latencies, correction)
+  proof stretches_follow_runs(stretches, runs, plot.points, latencies, correction)
   pairs = List.filled_by(matches.size, at => Pair {
     key: matches[at].key,
     upstream: matches[at].upstream,
@@ -123,7 +85,7 @@ pub fn correct_by_stretch<K: Copy + Owned>(
     latency_ns: latencies[at],
   })
 
-  prove is_plot_of(all, captures, matches_of(pairs))
+  prove is_plot_of(plot.points, captures, matches_of(pairs))
   Corrected { offset_ns: stretches.first()?.offset_ns, pairs, stretches }
 }
 
@@ -141,7 +103,7 @@ fn correct_stretch<K>(
     every b in run { a.at != b.at or a == b }
   }
 
-  proved require every point in run { point.time_ns - run[0].time_ns < 86_400_000_000_000 }
+  proved require every point in run { point.time_ns - run[0].time_ns < longest_stretch_ns }
 
   claim if succeeds {
     fits(result, run, limit_ppb) and result.earliest_ns == run[0].time_ns

@@ -17,15 +17,6 @@ fn corrected(
 
 fn jumps_of(result: Corrected<Int>) -> List<Bool> { result.stretches.map(stretch => stretch.jumps) }
 
-test stretch_number {
-  0, 10   => 0
-  9, 10   => 0
-  10, 10  => 1
-  -1, 10  => -1
-  -10, 10 => -1
-  -11, 10 => -2
-}
-
 test "stretches are in order of time, and pairs keep their own order" {
   result = corrected([(25, 90), (3, 47), (21, 80), (1, 40)], 10, 0)
   expect result.offset_ns == 40 and latencies_of(result) == [10, 7, 0, 0]

@@ -1,6 +1,6 @@
 // Why sorting points by time puts each stretch's side by side.
 
-part of stretches
+part of runs
 
 proof fn chunks_are_runs(points: [Point], length: StretchLength) {
   spec runs = points.chunks_by(point => stretch_of(point.time_ns, length))
