@@ -10,22 +10,21 @@ import ./corrections
 import ./delays
 import ./differences
 import ./drift
+import ./inputs
 import ./matching
 import ./percentiles
 import ./refusals
 import ./report
 import ./runs
 import ./sequences
-import ./strays
-import ./stretches
 import ./summary
 
 pub type Channel = capture.Channel
 pub type Message = capture.Message
 pub type MessageKey<Id> = capture.MessageKey<Id>
 pub type DuplicatePolicy = matching.DuplicatePolicy
-pub type StrayLimit = strays.StrayLimit
-pub type DriftCorrection = stretches.DriftCorrection
+pub type StrayLimit = inputs.StrayLimit
+pub type DriftCorrection = inputs.DriftCorrection
 pub type StretchLength = runs.StretchLength
 pub type DriftLimit = drift.DriftLimit
 pub type Delay = delays.Delay
@@ -72,10 +71,14 @@ pub fn compare<Id: Key + Copy + Owned, E>(
 ) -> Report<Id> fails TimesTooFarApart | E {
   upstream_keys = extract_keys(upstream, identify)
   downstream_keys = extract_keys(downstream, identify)
-  captures = differences.Captures { upstream, downstream, delays: delays_ns }
-  report.build_report(
-    captures, upstream_keys, downstream_keys, duplicates, stray_limit_ns, drift_correction,
-  )
+  report.build_report(inputs.Inputs {
+    captures: differences.Captures { upstream, downstream, delays: delays_ns },
+    upstream_keys,
+    downstream_keys,
+    policy: duplicates,
+    stray_limit_ns,
+    drift_correction,
+  })
 }
 
 // Returns a few lines for a person to read: the offset, any drift, each channel's percentiles and

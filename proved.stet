@@ -13,6 +13,7 @@ import ./feedlatency {
   Channel, DriftCorrection, DuplicatePolicy, Message, MessageKey, Percent, Report, SequenceField,
   StrayLimit, StretchLength, TimesTooFarApart, compare, sequence_number,
 }
+import ./inputs { Inputs }
 import ./matching { Match }
 import ./refusal_rules { are_within_146_years }
 import ./rules {
@@ -42,24 +43,24 @@ fn proved_compare<Id: Key + Copy + Owned, E>(
   spec captures = Captures { upstream, downstream, delays }
   spec upstream_keys = keys_of(upstream, identify)
   spec downstream_keys = keys_of(downstream, identify)
+  spec inputs = Inputs {
+    captures,
+    upstream_keys,
+    downstream_keys,
+    policy: duplicates,
+    stray_limit_ns,
+    drift_correction,
+  }
+
   spec is_readable = accepts_all(upstream, identify) and accepts_all(downstream, identify)
 
-  claim if succeeds {
-    keeps_every_rule(
-      result, captures, upstream_keys, downstream_keys, duplicates, stray_limit_ns,
-      drift_correction,
-    )
-  }
+  claim if succeeds { keeps_every_rule(result, inputs) }
 
   // An extractor's failure is never swallowed, and sound captures are never refused.
   claim if not is_readable { fails }
   claim if is_readable and are_within_146_years(captures) { succeeds }
   claim if is_readable and fails {
-    fails TimesTooFarApart(refused)
-      and is_justified(
-        refused, captures, upstream_keys, downstream_keys, duplicates, stray_limit_ns,
-        drift_correction,
-      )
+    fails TimesTooFarApart(refused) and is_justified(refused, inputs)
   }
 
   // A refusal never sends the user to two messages whose timestamps are sound.
@@ -139,15 +140,9 @@ fn proved_compare<Id: Key + Copy + Owned, E>(
   }
 
   proof percentiles_come_from_pairs(report)
-  proof no_key_is_dropped(
-    report, captures, upstream_keys, downstream_keys, duplicates, stray_limit_ns, drift_correction,
-  )
-  proof strays_do_no_harm(
-    report, captures, upstream_keys, downstream_keys, duplicates, stray_limit_ns, drift_correction,
-  )
-  proof drift_correction_does_no_harm(
-    report, captures, upstream_keys, downstream_keys, duplicates, stray_limit_ns, drift_correction,
-  )
+  proof no_key_is_dropped(report, inputs)
+  proof strays_do_no_harm(report, inputs)
+  proof drift_correction_does_no_harm(report, inputs)
   report
 }
 

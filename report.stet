@@ -4,10 +4,8 @@
 import ./capture { CaptureIndex, Channel, MessageKey, index_capture }
 import ./corrections { Pair, Stretch }
 import ./delays { Delays }
-import ./differences { Captures }
-import ./matching {
-  DuplicatePolicy, Match, Unmatched, count_left_unpaired, match_keys, unmatched_keys,
-}
+import ./inputs { Inputs }
+import ./matching { Match, Unmatched, count_left_unpaired, match_keys, unmatched_keys }
 import ./offset { correct }
 import ./percentiles { Latencies }
 import ./refusal_rules { are_within_146_years }
@@ -16,8 +14,8 @@ import ./rules {
   are_candidates, counts_left_unpaired, is_far_apart, is_justified, keeps_every_rule, latencies_on,
   lists_delays, pairs_follow_candidates, splits_by_channel,
 }
-import ./strays { StrayLimit, set_aside_strays }
-import ./stretches { DriftCorrection, correct_by_stretch }
+import ./strays { set_aside_strays }
+import ./stretches { correct_by_stretch }
 
 pub data Report<Id: Key> {
   // How far the downstream clock is ahead, plus the fastest pair's time in transit. It's none if
@@ -49,39 +47,34 @@ pub data Side<K: Key> {
   unidentified: List<Size>,
 }
 
-pub fn build_report<Id: Key + Copy + Owned>(
-  captures: Captures,
-  upstream_keys: [MessageKey<Id>?],
-  downstream_keys: [MessageKey<Id>?],
-  policy: DuplicatePolicy,
-  stray_limit_ns: StrayLimit?,
-  drift_correction: DriftCorrection?,
-) -> Report<Id> fails TimesTooFarApart {
-  require upstream_keys.size == captures.upstream.size,
-    downstream_keys.size == captures.downstream.size
+pub fn build_report<Id: Key + Copy + Owned>(inputs: Inputs<MessageKey<Id>>) -> Report<Id>
+    fails TimesTooFarApart {
+  require inputs.upstream_keys.size == inputs.captures.upstream.size,
+    inputs.downstream_keys.size == inputs.captures.downstream.size
 
-  claim if are_within_146_years(captures) { succeeds }
+  claim if are_within_146_years(inputs.captures) { succeeds }
   claim if fails TimesTooFarApart(refused) {
-    is_justified(
-      refused, captures, upstream_keys, downstream_keys, policy, stray_limit_ns, drift_correction,
-    ) and is_far_apart(refused, captures, drift_correction)
+    is_justified(refused, inputs)
+      and is_far_apart(refused, inputs.captures, inputs.drift_correction)
   }
 
-  claim if succeeds {
-    keeps_every_rule(
-      result, captures, upstream_keys, downstream_keys, policy, stray_limit_ns, drift_correction,
-    )
-  }
+  claim if succeeds { keeps_every_rule(result, inputs) }
 
-  upstream_index = index_capture(captures.upstream, upstream_keys)
-  downstream_index = index_capture(captures.downstream, downstream_keys)
-  candidates = match_keys(upstream_index, downstream_index, policy)
+  captures = inputs.captures
+  upstream_index = index_capture(captures.upstream, inputs.upstream_keys)
+  downstream_index = index_capture(captures.downstream, inputs.downstream_keys)
+  candidates = match_keys(upstream_index, downstream_index, inputs.policy)
   spec all = candidates
-  prove are_candidates(all, captures, upstream_keys, downstream_keys, policy)
-  left_unpaired_count = count_left_unpaired(upstream_index, downstream_index, policy)
-  prove counts_left_unpaired(left_unpaired_count, upstream_keys, downstream_keys, policy)
-  var sifted = set_aside_strays(captures, candidates, stray_limit_ns, drift_correction?.stretch_ns)
-  corrected = if drift_correction is some(correction) {
+  prove are_candidates(all, inputs)
+  left_unpaired_count = count_left_unpaired(upstream_index, downstream_index, inputs.policy)
+  prove counts_left_unpaired(left_unpaired_count, inputs)
+  var sifted = set_aside_strays(
+    captures,
+    candidates,
+    inputs.stray_limit_ns,
+    inputs.drift_correction?.stretch_ns,
+  )
+  corrected = if inputs.drift_correction is some(correction) {
     correct_by_stretch(captures, sifted.kept, correction)
   } else {
     correct(captures, sifted.kept)
@@ -102,9 +95,7 @@ pub fn build_report<Id: Key + Copy + Owned>(
     left_unpaired_count,
   }
 
-  proof pairs_follow_candidates(
-    report, all, captures, upstream_keys, downstream_keys, policy, stray_limit_ns, drift_correction,
-  )
+  proof pairs_follow_candidates(report, all, inputs)
   report
 }
 

@@ -5,67 +5,68 @@ import ./capture { Channel, Message, MessageKey, in_order_of_appearance, is_earl
 import ./corrections { Pair }
 import ./delays { Delays }
 import ./differences { Captures }
-import ./matching { DuplicatePolicy, Match }
+import ./inputs { DriftCorrection, Inputs, StrayLimit }
+import ./matching { Match }
 import ./percentiles { Latencies }
 import ./refusal_rules { is_146_years_apart, is_out_of_range, overflows }
 import ./refusals { TimesTooFarApart }
 import ./report { Report, Side }
-import ./strays { StrayLimit, those_judged }
-import ./stretches { DriftCorrection, is_corrected_by, is_over_146_years, overflows_a_stretch }
+import ./strays { those_judged }
+import ./stretches { is_corrected_by, is_over_146_years, overflows_a_stretch }
 
-// Whether this is the report on two captures whose messages have these keys.
+// Whether this is the report on these inputs.
 pub spec fn keeps_every_rule<Id: Key + Copy>(
   report: Report<Id>,
-  captures: Captures,
-  upstream_keys: [MessageKey<Id>?],
-  downstream_keys: [MessageKey<Id>?],
-  policy: DuplicatePolicy,
-  stray_limit_ns: StrayLimit?,
-  correction: DriftCorrection?,
+  inputs: Inputs<MessageKey<Id>>,
 ) -> Bool {
   uses_no_message_twice(report.pairs)
     and (every pair in report.pairs {
       // A pair joins two messages with equal keys, and each is the earliest copy on its side.
-      is_earliest(captures.upstream, upstream_keys, pair.key, pair.upstream)
-        and is_earliest(captures.downstream, downstream_keys, pair.key, pair.downstream)
+      is_earliest(inputs.captures.upstream, inputs.upstream_keys, pair.key, pair.upstream)
+        and is_earliest(
+          inputs.captures.downstream, inputs.downstream_keys, pair.key, pair.downstream,
+        )
     })
     and (any candidates: List<Match<MessageKey<Id>>> {
-      are_candidates(candidates, captures, upstream_keys, downstream_keys, policy)
-        and shares_out(report, candidates, captures, stray_limit_ns, correction)
+      are_candidates(candidates, inputs)
+        and shares_out(
+          report, candidates, inputs.captures, inputs.stray_limit_ns, inputs.drift_correction,
+        )
     })
-    and in_order_of_appearance(report.pairs.map(pair => pair.key), upstream_keys)
-    and (if correction is some(asked) {
-      is_corrected_for_drift(report, captures, asked)
+    and in_order_of_appearance(report.pairs.map(pair => pair.key), inputs.upstream_keys)
+    and (if inputs.drift_correction is some(asked) {
+      is_corrected_for_drift(report, inputs.captures, asked)
     } else {
-      is_corrected(report, captures) and report.stretches.size == 0
+      is_corrected(report, inputs.captures) and report.stretches.size == 0
     })
     and splits_by_channel(report.channels, report.pairs)
-    and lists_delays(report.delays_ns, report.channels, captures.delays)
-    and counts_left_unpaired(report.left_unpaired_count, upstream_keys, downstream_keys, policy)
-    and describes(report.upstream, captures.upstream, upstream_keys, downstream_keys)
-    and describes(report.downstream, captures.downstream, downstream_keys, upstream_keys)
+    and lists_delays(report.delays_ns, report.channels, inputs.captures.delays)
+    and counts_left_unpaired(report.left_unpaired_count, inputs)
+    and describes(
+      report.upstream, inputs.captures.upstream, inputs.upstream_keys, inputs.downstream_keys,
+    )
+    and describes(
+      report.downstream, inputs.captures.downstream, inputs.downstream_keys, inputs.upstream_keys,
+    )
 }
 
 // Setting strays aside spoils none of what the candidates had.
 pub proof fn pairs_follow_candidates<Id: Key + Copy>(
   report: Report<Id>,
   candidates: [Match<MessageKey<Id>>],
-  captures: Captures,
-  upstream_keys: [MessageKey<Id>?],
-  downstream_keys: [MessageKey<Id>?],
-  policy: DuplicatePolicy,
-  stray_limit_ns: StrayLimit?,
-  correction: DriftCorrection?,
+  inputs: Inputs<MessageKey<Id>>,
 ) {
-  require are_candidates(candidates, captures, upstream_keys, downstream_keys, policy)
-  require shares_out(report, candidates, captures, stray_limit_ns, correction)
+  require are_candidates(candidates, inputs)
+  require shares_out(
+    report, candidates, inputs.captures, inputs.stray_limit_ns, inputs.drift_correction,
+  )
 
   claim every pair in report.pairs {
-    is_earliest(captures.upstream, upstream_keys, pair.key, pair.upstream)
-      and is_earliest(captures.downstream, downstream_keys, pair.key, pair.downstream)
+    is_earliest(inputs.captures.upstream, inputs.upstream_keys, pair.key, pair.upstream)
+      and is_earliest(inputs.captures.downstream, inputs.downstream_keys, pair.key, pair.downstream)
   }
 
-  claim in_order_of_appearance(report.pairs.map(pair => pair.key), upstream_keys)
+  claim in_order_of_appearance(report.pairs.map(pair => pair.key), inputs.upstream_keys)
   claim uses_no_message_twice(report.pairs)
 }
 
@@ -76,19 +77,15 @@ spec fn uses_no_message_twice<K: Copy>(pairs: [Pair<K>]) -> Bool {
 }
 
 // Whether these are the pairs that would be made with no stray limit. Only one list is.
-pub spec fn are_candidates<K: Key + Copy>(
-  candidates: [Match<K>],
-  captures: Captures,
-  upstream_keys: [K?],
-  downstream_keys: [K?],
-  policy: DuplicatePolicy,
-) -> Bool {
+pub spec fn are_candidates<K: Key + Copy>(candidates: [Match<K>], inputs: Inputs<K>) -> Bool {
   (every found in candidates {
-    is_earliest(captures.upstream, upstream_keys, found.key, found.upstream)
-      and is_earliest(captures.downstream, downstream_keys, found.key, found.downstream)
+    is_earliest(inputs.captures.upstream, inputs.upstream_keys, found.key, found.upstream)
+      and is_earliest(
+        inputs.captures.downstream, inputs.downstream_keys, found.key, found.downstream,
+      )
   })
-    and covers_shared_keys(candidates, upstream_keys, downstream_keys, policy)
-    and in_order_of_appearance(candidates.map(found => found.key), upstream_keys)
+    and covers_shared_keys(candidates, inputs)
+    and in_order_of_appearance(candidates.map(found => found.key), inputs.upstream_keys)
 }
 
 // Whether the report lists the candidates that are strays, and pairs all the others, in order.
@@ -114,43 +111,28 @@ pub spec fn shares_out<Id: Key + Copy>(
 
 // Whether every key that both sides saw is a candidate, apart from the repeated ones if the caller
 // asked.
-spec fn covers_shared_keys<K: Key + Copy>(
-  candidates: [Match<K>],
-  upstream_keys: [K?],
-  downstream_keys: [K?],
-  policy: DuplicatePolicy,
-) -> Bool {
-  every found in upstream_keys {
-    if found is some(key) and downstream_keys.has(found) {
-      (any candidate in candidates { candidate.key == key })
-        == may_pair(key, upstream_keys, downstream_keys, policy)
+spec fn covers_shared_keys<K: Key + Copy>(candidates: [Match<K>], inputs: Inputs<K>) -> Bool {
+  every found in inputs.upstream_keys {
+    if found is some(key) and inputs.downstream_keys.has(found) {
+      (any candidate in candidates { candidate.key == key }) == may_pair(key, inputs)
     }
   }
 }
 
-spec fn may_pair<K: Key + Copy>(
-  key: K,
-  upstream_keys: [K?],
-  downstream_keys: [K?],
-  policy: DuplicatePolicy,
-) -> Bool {
-  policy is :pair_earliest
-    or (positions_of(upstream_keys, key).size <= 1 and positions_of(downstream_keys, key).size <= 1)
+spec fn may_pair<K: Key + Copy>(key: K, inputs: Inputs<K>) -> Bool {
+  inputs.policy is :pair_earliest
+    or (positions_of(inputs.upstream_keys, key).size <= 1
+      and positions_of(inputs.downstream_keys, key).size <= 1)
 }
 
 // Whether this is the number of different keys that both sides saw, but that may not be paired.
-pub spec fn counts_left_unpaired<K: Key + Copy>(
-  count: Int,
-  upstream_keys: [K?],
-  downstream_keys: [K?],
-  policy: DuplicatePolicy,
-) -> Bool {
+pub spec fn counts_left_unpaired<K: Key + Copy>(count: Int, inputs: Inputs<K>) -> Bool {
   any counted: List<K> {
     counted.size == count and counted.all_distinct(key => key) and every key: K {
       counted.has(key)
-        == (upstream_keys.has(some(key))
-          and downstream_keys.has(some(key))
-          and not may_pair(key, upstream_keys, downstream_keys, policy))
+        == (inputs.upstream_keys.has(some(key))
+          and inputs.downstream_keys.has(some(key))
+          and not may_pair(key, inputs))
     }
   }
 }
@@ -233,18 +215,12 @@ spec fn describes<K: Key + Copy>(
 
 // Whether a refusal names a candidate that really causes an overflow. Unless it's the candidate's
 // own time difference that overflows, no stray has a part in it.
-pub spec fn is_justified<K: Key + Copy>(
-  refused: TimesTooFarApart,
-  captures: Captures,
-  upstream_keys: [K?],
-  downstream_keys: [K?],
-  policy: DuplicatePolicy,
-  stray_limit_ns: StrayLimit?,
-  correction: DriftCorrection?,
-) -> Bool {
+pub spec fn is_justified<K: Key + Copy>(refused: TimesTooFarApart, inputs: Inputs<K>) -> Bool {
   any candidates: List<Match<K>> {
-    are_candidates(candidates, captures, upstream_keys, downstream_keys, policy)
-      and is_to_blame(refused, candidates, captures, stray_limit_ns, correction)
+    are_candidates(candidates, inputs)
+      and is_to_blame(
+        refused, candidates, inputs.captures, inputs.stray_limit_ns, inputs.drift_correction,
+      )
   }
 }
 

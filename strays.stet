@@ -4,6 +4,7 @@ part proofs/median_lemmas
 
 import ./differences { Captures, NetDifference, net_differences_of }
 import ./drift { Point }
+import ./inputs { StrayLimit }
 import ./matching { Match }
 import ./refusal_rules { is_out_of_range }
 import ./refusals { TimesTooFarApart }
@@ -11,9 +12,6 @@ import ./runs {
   Plot, StretchLength, are_runs_of, every_point_has_a_run, is_plot_of, number_of, points_in,
   run_has_own_points, stretch_number, stretch_of,
 }
-
-// How many nanoseconds a match's net difference may be below the typical one.
-pub type StrayLimit = Int where 0 <= it
 
 // Both lists keep the order of the candidates.
 pub data Sifted<K> { kept: List<Match<K>>, strays: List<Match<K>> }

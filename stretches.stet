@@ -9,6 +9,7 @@ import ./drift {
   Drift, DriftLimit, Point, drift_ignores_order, estimate_drift, is_drift_of, is_in_time_order,
   ns_per_second,
 }
+import ./inputs { DriftCorrection }
 import ./matching { Match }
 import ./refusal_rules { are_within_146_years, is_out_of_range }
 import ./refusals { TimesTooFarApart, too_far_apart }
@@ -16,9 +17,6 @@ import ./runs {
   Plot, StretchLength, are_runs_of, is_plot_of, longest_stretch_ns, number_of, points_in,
   run_has_own_points, stretch_of,
 }
-
-// README.md says how to choose these.
-pub data DriftCorrection { stretch_ns: StretchLength, limit_ppb: DriftLimit }
 
 pub fn correct_by_stretch<K: Copy + Owned>(
   captures: Captures,

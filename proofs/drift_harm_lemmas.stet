@@ -4,37 +4,30 @@ part of proved
 
 proof fn drift_correction_does_no_harm<Id: Key + Copy>(
   report: Report<Id>,
-  captures: Captures,
-  upstream_keys: [MessageKey<Id>?],
-  downstream_keys: [MessageKey<Id>?],
-  policy: DuplicatePolicy,
-  stray_limit_ns: StrayLimit?,
-  correction: DriftCorrection?,
+  inputs: Inputs<MessageKey<Id>>,
 ) {
-  require keeps_every_rule(
-    report, captures, upstream_keys, downstream_keys, policy, stray_limit_ns, correction,
-  )
+  require keeps_every_rule(report, inputs)
 
-  claim if correction is some(asked) {
-    removes_only_drift(report, captures, asked)
-      and has_zero_in_each_stretch(report, captures, asked.stretch_ns)
-      and spares_each_stretch(report, captures, asked.stretch_ns)
+  claim if inputs.drift_correction is some(asked) {
+    removes_only_drift(report, inputs.captures, asked)
+      and has_zero_in_each_stretch(report, inputs.captures, asked.stretch_ns)
+      and spares_each_stretch(report, inputs.captures, asked.stretch_ns)
   }
 
-  claim if correction is some(asked) and stray_limit_ns is some(limit) {
-    strays_beat_previous_pairs(report, captures, limit, asked.stretch_ns)
+  claim if inputs.drift_correction is some(asked) and inputs.stray_limit_ns is some(limit) {
+    strays_beat_previous_pairs(report, inputs.captures, limit, asked.stretch_ns)
   }
 
-  claim if correction is some(asked) and asked.limit_ppb > 0 {
-    unmarked_drifts_ignore_limit(report, captures, asked.stretch_ns)
+  claim if inputs.drift_correction is some(asked) and asked.limit_ppb > 0 {
+    unmarked_drifts_ignore_limit(report, inputs.captures, asked.stretch_ns)
   }
 
-  asked = correction else return
+  asked = inputs.drift_correction else return
   prove every points: List<Point> {
     if asked.limit_ppb > 0
-        and is_plot_of(points, captures, matches_of(report.pairs))
+        and is_plot_of(points, inputs.captures, matches_of(report.pairs))
         and are_stretches_of(report.stretches, points, asked) {
-      unmarked_drifts_ignore_limit(report, captures, asked.stretch_ns)
+      unmarked_drifts_ignore_limit(report, inputs.captures, asked.stretch_ns)
     }
   } by {
     prove every stretch in report.stretches {
@@ -49,35 +42,37 @@ proof fn drift_correction_does_no_harm<Id: Key + Copy>(
   }
 
   prove every points: List<Point> {
-    if is_plot_of(points, captures, matches_of(report.pairs))
+    if is_plot_of(points, inputs.captures, matches_of(report.pairs))
         and are_stretches_of(report.stretches, points, asked)
         and (every at, point in points {
           has_latency(point, report.pairs[at].latency_ns, report.stretches, asked.stretch_ns)
         }) {
-      removes_only_drift(report, captures, asked)
-        and has_zero_in_each_stretch(report, captures, asked.stretch_ns)
+      removes_only_drift(report, inputs.captures, asked)
+        and has_zero_in_each_stretch(report, inputs.captures, asked.stretch_ns)
     }
   } by {
-    stretches_do_no_harm(report, points, captures, asked)
+    stretches_do_no_harm(report, points, inputs.captures, asked)
   }
 
   prove every candidates: List<Match<MessageKey<Id>>> {
-    if shares_out(report, candidates, captures, stray_limit_ns, correction) {
-      spares_each_stretch(report, captures, asked.stretch_ns)
+    if shares_out(
+      report, candidates, inputs.captures, inputs.stray_limit_ns, inputs.drift_correction,
+    ) {
+      spares_each_stretch(report, inputs.captures, asked.stretch_ns)
     }
   } by {
-    if stray_limit_ns is some(limit) {
-      strays_spare_stretches(report, candidates, captures, limit, asked)
+    if inputs.stray_limit_ns is some(limit) {
+      strays_spare_stretches(report, candidates, inputs.captures, limit, asked)
     }
   }
 
-  limit = stray_limit_ns else return
+  limit = inputs.stray_limit_ns else return
   prove every candidates: List<Match<MessageKey<Id>>> {
-    if shares_out(report, candidates, captures, limit, asked) {
-      strays_beat_previous_pairs(report, captures, limit, asked.stretch_ns)
+    if shares_out(report, candidates, inputs.captures, limit, asked) {
+      strays_beat_previous_pairs(report, inputs.captures, limit, asked.stretch_ns)
     }
   } by {
-    strays_look_back(report, candidates, captures, limit, asked)
+    strays_look_back(report, candidates, inputs.captures, limit, asked)
   }
 }
 

@@ -2,26 +2,18 @@
 
 part of proved
 
-proof fn no_key_is_dropped<Id: Key + Copy>(
-  report: Report<Id>,
-  captures: Captures,
-  upstream_keys: [MessageKey<Id>?],
-  downstream_keys: [MessageKey<Id>?],
-  policy: DuplicatePolicy,
-  stray_limit_ns: StrayLimit?,
-  correction: DriftCorrection?,
-) {
-  require keeps_every_rule(
-    report, captures, upstream_keys, downstream_keys, policy, stray_limit_ns, correction,
-  )
+proof fn no_key_is_dropped<Id: Key + Copy>(report: Report<Id>, inputs: Inputs<MessageKey<Id>>) {
+  require keeps_every_rule(report, inputs)
 
-  claim mentions_all(report, upstream_keys) and mentions_all(report, downstream_keys)
+  claim mentions_all(report, inputs.upstream_keys) and mentions_all(report, inputs.downstream_keys)
   claim if report.left_unpaired_count == 0 {
-    measures_shared_keys(report, upstream_keys, downstream_keys)
+    measures_shared_keys(report, inputs.upstream_keys, inputs.downstream_keys)
   }
 
   prove every candidates: List<Match<MessageKey<Id>>> {
-    if shares_out(report, candidates, captures, stray_limit_ns, correction) {
+    if shares_out(
+      report, candidates, inputs.captures, inputs.stray_limit_ns, inputs.drift_correction,
+    ) {
       every found in candidates {
         report.pairs.any(pair => pair.key == found.key)
           or report.strays.any(stray => stray.key == found.key)
@@ -30,30 +22,28 @@ proof fn no_key_is_dropped<Id: Key + Copy>(
   }
 }
 
-proof fn strays_do_no_harm<Id: Key + Copy>(
-  report: Report<Id>,
-  captures: Captures,
-  upstream_keys: [MessageKey<Id>?],
-  downstream_keys: [MessageKey<Id>?],
-  policy: DuplicatePolicy,
-  stray_limit_ns: StrayLimit?,
-  correction: DriftCorrection?,
-) {
-  require keeps_every_rule(
-    report, captures, upstream_keys, downstream_keys, policy, stray_limit_ns, correction,
-  )
+proof fn strays_do_no_harm<Id: Key + Copy>(report: Report<Id>, inputs: Inputs<MessageKey<Id>>) {
+  require keeps_every_rule(report, inputs)
 
   claim lists_strays_once(report)
-  claim if correction is none { keeps_most(report) and hides_nothing_slow(report, captures) }
+  claim if inputs.drift_correction is none {
+    keeps_most(report) and hides_nothing_slow(report, inputs.captures)
+  }
 
-  claim if correction is none and stray_limit_ns is some(limit) { keeps_half_within(report, limit) }
+  claim if inputs.drift_correction is none and inputs.stray_limit_ns is some(limit) {
+    keeps_half_within(report, limit)
+  }
 
   prove every candidates: List<Match<MessageKey<Id>>> {
-    if are_candidates(candidates, captures, upstream_keys, downstream_keys, policy)
-        and shares_out(report, candidates, captures, stray_limit_ns, correction) {
+    if are_candidates(candidates, inputs)
+        and shares_out(
+          report, candidates, inputs.captures, inputs.stray_limit_ns, inputs.drift_correction,
+        ) {
       lists_strays_once(report)
-        and (if correction is none { keeps_most(report) and hides_nothing_slow(report, captures) })
-        and if correction is none and stray_limit_ns is some(limit) {
+        and (if inputs.drift_correction is none {
+          keeps_most(report) and hides_nothing_slow(report, inputs.captures)
+        })
+        and if inputs.drift_correction is none and inputs.stray_limit_ns is some(limit) {
           keeps_half_within(report, limit)
         }
     }
@@ -79,12 +69,14 @@ proof fn strays_do_no_harm<Id: Key + Copy>(
         and report.downstream.unmatched.all(missed => missed.position != stray.downstream)
     }
 
-    differences = captures.net_differences(candidates)
-    if correction is none and stray_limit_ns is some(limit) and candidates.size > 0 {
+    differences = inputs.captures.net_differences(candidates)
+    if inputs.drift_correction is none
+        and inputs.stray_limit_ns is some(limit)
+        and candidates.size > 0 {
       median_exists(differences)
       if differences.first_where(typical => is_lower_median(typical, differences))
           is some(typical) {
-        counts_around_median(report, candidates, captures, limit, typical)
+        counts_around_median(report, candidates, inputs.captures, limit, typical)
       }
     }
   }
