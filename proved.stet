@@ -22,9 +22,7 @@ import ./rules {
 }
 import ./runs { is_plot_of, points_in, stretch_of }
 import ./sequences { number_in }
-import ./strays {
-  is_lower_median, is_set_aside, is_stray_among, net_differences_in, pairs_before, those_judged,
-}
+import ./stray_rules { Sifting, StretchSifting, is_lower_median, median_exists, sifting_of }
 import ./stretches {
   are_stretches_of, has_latency, latencies_are_not_negative, latency_of, matches_of, slide_of,
 }
@@ -95,8 +93,8 @@ fn proved_compare<Id: Key + Copy + Owned, E>(
 
   claim if succeeds and drift_correction is none { keeps_most(result) }
 
-  claim if succeeds and drift_correction is none and stray_limit_ns is some(limit) {
-    keeps_half_within(result, limit)
+  claim if succeeds and drift_correction is none and stray_limit_ns is some(allowed_ns) {
+    keeps_half_within(result, allowed_ns)
   }
 
   claim if succeeds and stray_limit_ns is none { result.strays.size == 0 }
@@ -116,8 +114,10 @@ fn proved_compare<Id: Key + Copy + Owned, E>(
   }
 
   // Nor may a burst, however long, make strays of candidates that match the last pairs before them.
-  claim if succeeds and drift_correction is some(correction) and stray_limit_ns is some(limit) {
-    strays_beat_previous_pairs(result, captures, limit, correction.stretch_ns)
+  claim if succeeds
+      and drift_correction is some(correction)
+      and stray_limit_ns is some(allowed_ns) {
+    strays_beat_previous_pairs(result, captures, allowed_ns, correction.stretch_ns)
   }
 
   // Nor may the drift limit hold back a stretch's drift with no warning.
@@ -309,8 +309,9 @@ spec fn keeps_most<Id: Key + Copy>(report: Report<Id>) -> Bool {
 }
 
 // Whether no more than half of the candidates are given a latency over the limit.
-spec fn keeps_half_within<Id: Key + Copy>(report: Report<Id>, limit: Int) -> Bool {
-  2 * report.pairs.count(pair => pair.latency_ns > limit) <= report.pairs.size + report.strays.size
+spec fn keeps_half_within<Id: Key + Copy>(report: Report<Id>, stray_limit_ns: Int) -> Bool {
+  2 * report.pairs.count(pair => pair.latency_ns > stray_limit_ns)
+    <= report.pairs.size + report.strays.size
 }
 
 // The number of the stretch that holds an upstream message.
@@ -385,7 +386,7 @@ spec fn spares_each_stretch<Id: Key + Copy>(
 spec fn strays_beat_previous_pairs<Id: Key + Copy>(
   report: Report<Id>,
   captures: Captures,
-  limit: StrayLimit,
+  stray_limit_ns: StrayLimit,
   length: StretchLength,
 ) -> Bool {
   every stray in report.strays {
@@ -396,7 +397,7 @@ spec fn strays_beat_previous_pairs<Id: Key + Copy>(
           and (every other in report.pairs {
             not (earlier < stretch_at(captures, other.upstream, length) < number)
           }) {
-        captures.net_difference(stray.upstream, stray.downstream) + limit
+        captures.net_difference(stray.upstream, stray.downstream) + stray_limit_ns
           < captures.net_difference(pair.upstream, pair.downstream)
       }
     }

@@ -5,13 +5,13 @@ import ./capture { Channel, Message, MessageKey, in_order_of_appearance, is_earl
 import ./corrections { Pair }
 import ./delays { Delays }
 import ./differences { Captures }
-import ./inputs { DriftCorrection, Inputs, StrayLimit }
+import ./inputs { DriftCorrection, Inputs }
 import ./matching { Match }
 import ./percentiles { Latencies }
 import ./refusal_rules { is_146_years_apart, is_out_of_range, overflows }
 import ./refusals { TimesTooFarApart }
 import ./report { Report, Side }
-import ./strays { those_judged }
+import ./stray_rules { Sifting, sifting_of }
 import ./stretches { is_corrected_by, is_over_146_years, overflows_a_stretch }
 
 // Whether this is the report on these inputs.
@@ -28,10 +28,7 @@ pub spec fn keeps_every_rule<Id: Key + Copy>(
         )
     })
     and (any candidates: List<Match<MessageKey<Id>>> {
-      are_candidates(candidates, inputs)
-        and shares_out(
-          report, candidates, inputs.captures, inputs.stray_limit_ns, inputs.drift_correction,
-        )
+      are_candidates(candidates, inputs) and shares_out(report, sifting_of(candidates, inputs))
     })
     and in_order_of_appearance(report.pairs.map(pair => pair.key), inputs.upstream_keys)
     and (if inputs.drift_correction is some(asked) {
@@ -57,9 +54,7 @@ pub proof fn pairs_follow_candidates<Id: Key + Copy>(
   inputs: Inputs<MessageKey<Id>>,
 ) {
   require are_candidates(candidates, inputs)
-  require shares_out(
-    report, candidates, inputs.captures, inputs.stray_limit_ns, inputs.drift_correction,
-  )
+  require shares_out(report, sifting_of(candidates, inputs))
 
   claim every pair in report.pairs {
     is_earliest(inputs.captures.upstream, inputs.upstream_keys, pair.key, pair.upstream)
@@ -91,16 +86,10 @@ pub spec fn are_candidates<K: Key + Copy>(candidates: [Match<K>], inputs: Inputs
 // Whether the report lists the candidates that are strays, and pairs all the others, in order.
 pub spec fn shares_out<Id: Key + Copy>(
   report: Report<Id>,
-  candidates: [Match<MessageKey<Id>>],
-  captures: Captures,
-  stray_limit_ns: StrayLimit?,
-  correction: DriftCorrection?,
+  sifting: Sifting<MessageKey<Id>>,
 ) -> Bool {
-  kept = those_judged(false, captures, candidates, stray_limit_ns, correction?.stretch_ns)
-  identical(
-    report.strays,
-    those_judged(true, captures, candidates, stray_limit_ns, correction?.stretch_ns),
-  )
+  kept = sifting.kept()
+  identical(report.strays, sifting.strays())
     and report.pairs.size == kept.size
     and every at, pair in report.pairs {
       identical(pair.key, kept[at].key)
@@ -217,23 +206,21 @@ spec fn describes<K: Key + Copy>(
 // own time difference that overflows, no stray has a part in it.
 pub spec fn is_justified<K: Key + Copy>(refused: TimesTooFarApart, inputs: Inputs<K>) -> Bool {
   any candidates: List<Match<K>> {
-    are_candidates(candidates, inputs)
-      and is_to_blame(
-        refused, candidates, inputs.captures, inputs.stray_limit_ns, inputs.drift_correction,
-      )
+    are_candidates(candidates, inputs) and is_to_blame(refused, candidates, inputs)
   }
 }
 
 pub spec fn is_to_blame<K: Key + Copy>(
   refused: TimesTooFarApart,
   candidates: [Match<K>],
-  captures: Captures,
-  stray_limit_ns: StrayLimit?,
-  correction: DriftCorrection?,
+  inputs: Inputs<K>,
 ) -> Bool {
+  captures = inputs.captures
   if is_out_of_range(captures, refused) { return names_one_of(refused, candidates) }
-  kept = those_judged(false, captures, candidates, stray_limit_ns, correction?.stretch_ns)
-  if correction is some(asked) { return overflows_a_stretch(refused, captures, kept, asked) }
+  kept = sifting_of(candidates, inputs).kept()
+  if inputs.drift_correction is some(asked) {
+    return overflows_a_stretch(refused, captures, kept, asked)
+  }
 
   names_one_of(refused, kept) and any other in kept {
     overflows(captures, refused, other.upstream, other.downstream)

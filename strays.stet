@@ -1,6 +1,6 @@
 // Sets aside the matches that are too fast to be believed, before one of them can set the offset.
 
-part proofs/median_lemmas
+part proofs/typical_lemmas
 
 import ./differences { Captures, NetDifference, net_differences_of }
 import ./drift { Point }
@@ -12,104 +12,12 @@ import ./runs {
   Plot, StretchLength, are_runs_of, every_point_has_a_run, is_plot_of, number_of, points_in,
   run_has_own_points, stretch_number, stretch_of,
 }
+import ./stray_rules {
+  Sifting, StretchSifting, is_lower_median, is_median_in, median_decides_strays,
+}
 
 // Both lists keep the order of the candidates.
 pub data Sifted<K> { kept: List<Match<K>>, strays: List<Match<K>> }
-
-// Whether a net difference is more than the limit below the median of all the candidates'.
-pub spec fn is_stray(difference: Int, differences: [Int], stray_limit_ns: StrayLimit?) -> Bool {
-  limit = stray_limit_ns else return false
-  any typical in differences {
-    is_lower_median(typical, differences) and typical - difference > limit
-  }
-}
-
-// Whether under half of the values are below this one, and at least half are no greater.
-pub spec fn is_lower_median(median: Int, values: [Int]) -> Bool {
-  2 * values.count(value => value < median) < values.size
-    and values.size <= 2 * values.count(value => value <= median)
-}
-
-// Whether a net difference is more than the limit below its stretch's typical one, and so below all
-// of these: its stretch's median, the next stretch's if there is one, and each previous pair.
-pub spec fn is_stray_among(
-  difference: Int,
-  previous_pairs: [Int],
-  own: [Int],
-  next: [Int],
-  limit: StrayLimit,
-) -> Bool {
-  is_stray(difference, own, limit)
-    and (next.size == 0 or is_stray(difference, next, limit))
-    and every pair in previous_pairs { pair - difference > limit }
-}
-
-// The net differences of the candidates in the stretch that has this number.
-pub spec fn net_differences_in<K: Copy>(
-  number: Int,
-  captures: Captures,
-  candidates: [Match<K>],
-  length: StretchLength,
-) -> [Int] {
-  captures.net_differences(
-    candidates.filter(found => stretch_of(captures.upstream_time(found.upstream), length) == number)
-  )
-}
-
-// The net differences of the pairs in the last stretch before this one that has any.
-pub spec fn pairs_before<K: Copy>(
-  number: Int,
-  captures: Captures,
-  candidates: [Match<K>],
-  limit: StrayLimit,
-  length: StretchLength,
-) -> [Int] {
-  opaque
-
-  decreases number - Int.min_value()
-
-  if number <= Int.min_value() { return [] }
-  earlier = pairs_before(number - 1, captures, candidates, limit, length)
-  own = net_differences_in(number - 1, captures, candidates, length)
-  next = net_differences_in(number, captures, candidates, length)
-  pairs = own.filter(difference => not is_stray_among(difference, earlier, own, next, limit))
-  if pairs.size > 0 { pairs } else { earlier }
-}
-
-// Whether one of the candidates is a stray, with stretches or without.
-pub spec fn is_set_aside<K: Copy>(
-  found: Match<K>,
-  captures: Captures,
-  candidates: [Match<K>],
-  stray_limit_ns: StrayLimit?,
-  stretch_ns: StretchLength?,
-) -> Bool {
-  difference = captures.net_difference(found.upstream, found.downstream)
-  length = stretch_ns
-    else return is_stray(difference, captures.net_differences(candidates), stray_limit_ns)
-  limit = stray_limit_ns else return false
-  number = stretch_of(captures.upstream_time(found.upstream), length)
-  is_stray_among(
-    difference,
-    pairs_before(number, captures, candidates, limit, length),
-    net_differences_in(number, captures, candidates, length),
-    net_differences_in(number + 1, captures, candidates, length),
-    limit,
-  )
-}
-
-// The candidates that are strays, or with `false`, those that aren't.
-pub spec fn those_judged<K: Copy>(
-  are_strays: Bool,
-  captures: Captures,
-  candidates: [Match<K>],
-  stray_limit_ns: StrayLimit?,
-  stretch_ns: StretchLength?,
-) -> [Match<K>] {
-  candidates.filter(
-    found => are_strays == is_set_aside(found, captures, candidates, stray_limit_ns, stretch_ns)
-  )
-}
 
 // With a stretch length, a candidate is judged by those around it, and otherwise by them all.
 pub fn set_aside_strays<K: Copy + Owned>(
@@ -118,63 +26,43 @@ pub fn set_aside_strays<K: Copy + Owned>(
   stray_limit_ns: StrayLimit?,
   stretch_ns: StretchLength?,
 ) -> Sifted<K> fails TimesTooFarApart {
+  spec sifting = Sifting { captures, candidates: old candidates, stray_limit_ns, stretch_ns }
+
   proved require captures.has_all(candidates)
 
-  claim if succeeds {
-    identical(
-      result.strays,
-      those_judged(true, captures, old candidates, stray_limit_ns, stretch_ns),
-    )
-  }
-
-  claim if succeeds {
-    identical(
-      result.kept,
-      those_judged(false, captures, old candidates, stray_limit_ns, stretch_ns),
-    )
-  }
-
+  claim if succeeds { identical(result.strays, sifting.strays()) }
+  claim if succeeds { identical(result.kept, sifting.kept()) }
   claim if fails TimesTooFarApart(refused) {
     is_out_of_range(captures, refused) and any found in old candidates {
       found.upstream == refused.upstream and found.downstream == refused.downstream
     }
   }
 
-  spec all = candidates
-  limit = stray_limit_ns else return Sifted { kept: candidates, strays: [] }
-  differences = net_differences_of(captures, candidates)
+  allowed_ns = stray_limit_ns else return Sifted { kept: candidates, strays: [] }
+  net_differences = net_differences_of(captures, candidates)
   typicals = if stretch_ns is some(length) {
-    typicals_by_stretch(captures, candidates, differences, limit, length)
+    typicals_by_stretch(captures, candidates, net_differences, allowed_ns, length)
   } else {
-    median = lower_median(differences) else return Sifted { kept: [], strays: [] }
-    prove differences == captures.net_differences(all)
-
-    // There's only one lower median, so `is_stray` can mean no other.
-    prove every other in differences {
-      if is_lower_median(other, differences) { other == median }
-    }
-
-    List.filled(differences.size, median)
+    median = lower_median(net_differences) else return Sifted { kept: [], strays: [] }
+    prove net_differences == captures.net_differences(candidates)
+    proof median_decides_strays(median, net_differences, net_differences, allowed_ns)
+    List.filled(net_differences.size, median)
   }
 
-  prove every at, found in all {
-    is_set_aside(found, captures, all, stray_limit_ns, stretch_ns)
-      == (typicals[at] - differences[at] > limit)
+  prove every at, found in candidates {
+    sifting.is_set_aside(found) == (typicals[at] - net_differences[at] > allowed_ns)
   }
 
   var kept = List<Match<K>>(), strays = List<Match<K>>()
   for at, found in take candidates {
-    invariant identical(
-      strays,
-      all[..at].filter(done => is_set_aside(done, captures, all, stray_limit_ns, stretch_ns)),
-    )
+    invariant identical(strays, sifting.candidates[..at].filter(done => sifting.is_set_aside(done)))
     invariant identical(
       kept,
-      all[..at].filter(done => not is_set_aside(done, captures, all, stray_limit_ns, stretch_ns)),
+      sifting.candidates[..at].filter(done => not sifting.is_set_aside(done)),
     )
 
-    least_believable = typicals[at] - limit
-    if differences[at] < least_believable { strays.push(found) } else { kept.push(found) }
+    least_believable = typicals[at] - allowed_ns
+    if net_differences[at] < least_believable { strays.push(found) } else { kept.push(found) }
   }
 
   Sifted { kept, strays }
@@ -188,15 +76,16 @@ fn typicals_by_stretch<K: Copy>(
   captures: Captures,
   candidates: [Match<K>],
   net_differences: [NetDifference],
-  limit: StrayLimit,
+  stray_limit_ns: StrayLimit,
   length: StretchLength,
 ) -> List<NetDifference> {
+  spec sifting = StretchSifting { captures, candidates, stray_limit_ns, length }
+
   proved require captures.has_all(candidates),
     net_differences == captures.net_differences(candidates)
 
   claim result.size == candidates.size and every at, found in candidates {
-    difference = captures.net_difference(found.upstream, found.downstream)
-    is_set_aside(found, captures, candidates, limit, length) == (result[at] - difference > limit)
+    sifting.as_sifting().is_set_aside(found) == (result[at] - net_differences[at] > stray_limit_ns)
   }
 
   plot = Plot(captures, candidates, net_differences)
@@ -205,20 +94,19 @@ fn typicals_by_stretch<K: Copy>(
 
   var typicals = List<NetDifference>.filled(candidates.size, 0)
   var previous_fastest: NetDifference? = none
-  proof nothing_is_before_first_run(runs, plot.points, captures, candidates, limit, length)
+  proof nothing_is_before_first_run(runs, plot.points, sifting)
   for at, run in runs {
     invariant typicals.size == candidates.size
     invariant every i in 0..at {
       number = number_of(runs[i], length)
       every point in runs[i] {
-        typicals.get(point.at) is some(done)
-          and is_typical_of(done, number, captures, candidates, limit, length)
+        typicals.get(point.at) is some(done) and is_typical_of(done, number, sifting)
       }
     }
 
     invariant if at < runs.size {
       number = number_of(runs[at], length)
-      previous = pairs_before(number, captures, candidates, limit, length)
+      previous = sifting.pairs_before(number)
       is_smallest(previous_fastest, previous)
     }
 
@@ -228,22 +116,17 @@ fn typicals_by_stretch<K: Copy>(
       typical = min(typical, medians[at + 1])
     }
 
-    proof neighbors_give_typical(
-      typical, previous_fastest, runs, medians, at, plot.points, captures, candidates, limit,
-      length,
-    )
+    proof neighbors_give_typical(typical, previous_fastest, runs, medians, at, plot.points, sifting)
     proof run_has_own_points(runs, at, plot.points, length)
     for point in run { typicals[point.at] = typical }
 
     // A stretch's median is never a stray, so every run has a pair.
-    previous_fastest = fastest_from(typical - limit, run)
-    proof pairs_are_before_next_run(
-      previous_fastest, typical, runs, at, plot.points, captures, candidates, limit, length,
-    )
+    previous_fastest = fastest_from(typical - stray_limit_ns, run)
+    proof pairs_are_before_next_run(previous_fastest, typical, runs, at, plot.points, sifting)
   }
 
   proof every_point_has_a_run(runs, plot.points, length)
-  proof typicals_decide_strays(typicals, plot.points, captures, candidates, limit, length)
+  proof typicals_decide_strays(typicals, plot.points, sifting)
   typicals
 }
 

@@ -14,8 +14,9 @@ proof fn drift_correction_does_no_harm<Id: Key + Copy>(
       and spares_each_stretch(report, inputs.captures, asked.stretch_ns)
   }
 
-  claim if inputs.drift_correction is some(asked) and inputs.stray_limit_ns is some(limit) {
-    strays_beat_previous_pairs(report, inputs.captures, limit, asked.stretch_ns)
+  claim if inputs.drift_correction is some(asked)
+      and inputs.stray_limit_ns is some(stray_limit_ns) {
+    strays_beat_previous_pairs(report, inputs.captures, stray_limit_ns, asked.stretch_ns)
   }
 
   claim if inputs.drift_correction is some(asked) and asked.limit_ppb > 0 {
@@ -55,24 +56,32 @@ proof fn drift_correction_does_no_harm<Id: Key + Copy>(
   }
 
   prove every candidates: List<Match<MessageKey<Id>>> {
-    if shares_out(
-      report, candidates, inputs.captures, inputs.stray_limit_ns, inputs.drift_correction,
-    ) {
+    if shares_out(report, sifting_of(candidates, inputs)) {
       spares_each_stretch(report, inputs.captures, asked.stretch_ns)
     }
   } by {
-    if inputs.stray_limit_ns is some(limit) {
-      strays_spare_stretches(report, candidates, inputs.captures, limit, asked)
+    if inputs.stray_limit_ns is some(stray_limit_ns) {
+      strays_spare_stretches(report, StretchSifting {
+        captures: inputs.captures,
+        candidates,
+        stray_limit_ns: stray_limit_ns,
+        length: asked.stretch_ns,
+      })
     }
   }
 
-  limit = inputs.stray_limit_ns else return
+  stray_limit_ns = inputs.stray_limit_ns else return
   prove every candidates: List<Match<MessageKey<Id>>> {
-    if shares_out(report, candidates, inputs.captures, limit, asked) {
-      strays_beat_previous_pairs(report, inputs.captures, limit, asked.stretch_ns)
+    if shares_out(report, sifting_of(candidates, inputs)) {
+      strays_beat_previous_pairs(report, inputs.captures, stray_limit_ns, asked.stretch_ns)
     }
   } by {
-    strays_look_back(report, candidates, inputs.captures, limit, asked)
+    strays_look_back(report, StretchSifting {
+      captures: inputs.captures,
+      candidates,
+      stray_limit_ns: stray_limit_ns,
+      length: asked.stretch_ns,
+    })
   }
 }
 
@@ -134,14 +143,12 @@ proof fn slides_keep_to_limit(a: Int, b: Int, drift_ppb: Int, limit_ppb: Int) {
 
 proof fn strays_spare_stretches<Id: Key + Copy>(
   report: Report<Id>,
-  candidates: [Match<MessageKey<Id>>],
-  captures: Captures,
-  limit: StrayLimit,
-  correction: DriftCorrection,
+  sifting: StretchSifting<MessageKey<Id>>,
 ) {
-  spec length = correction.stretch_ns
+  spec captures = sifting.captures
+  spec length = sifting.length
 
-  require shares_out(report, candidates, captures, limit, correction)
+  require shares_out(report, sifting.as_sifting())
 
   claim spares_each_stretch(report, captures, length)
 
@@ -151,119 +158,84 @@ proof fn strays_spare_stretches<Id: Key + Copy>(
       < report.pairs.count(pair => stretch_at(captures, pair.upstream, length) == number)
   } by {
     number = stretch_at(captures, stray.upstream, length)
-    own = net_differences_in(number, captures, candidates, length)
+    own = sifting.net_differences_in(number)
     median_exists(own)
     if own.first_where(median => is_lower_median(median, own)) is some(median) {
-      strays_are_below_median(median, number, candidates, captures, limit, length)
+      strays_are_below_median(median, number, sifting)
     }
   }
 }
 
-proof fn strays_are_below_median<K: Copy>(
-  median: Int,
-  number: Int,
-  candidates: [Match<K>],
-  captures: Captures,
-  limit: StrayLimit,
-  length: StretchLength,
-) {
-  spec own = net_differences_in(number, captures, candidates, length)
-  spec strays = those_judged(true, captures, candidates, limit, length)
-  spec kept = those_judged(false, captures, candidates, limit, length)
+proof fn strays_are_below_median<K: Copy>(median: Int, number: Int, sifting: StretchSifting<K>) {
+  spec own = sifting.net_differences_in(number)
+  spec strays = sifting.as_sifting().strays()
+  spec kept = sifting.as_sifting().kept()
 
   require own.has(median), is_lower_median(median, own)
 
-  claim strays.count(found => stretch_at(captures, found.upstream, length) == number)
-    < kept.count(found => stretch_at(captures, found.upstream, length) == number)
+  claim strays.count(found => sifting.stretch_at(found) == number)
+    < kept.count(found => sifting.stretch_at(found) == number)
 
-  prove every found in candidates {
-    if stretch_at(captures, found.upstream, length) == number
-        and is_set_aside(found, captures, candidates, limit, length) {
-      captures.net_difference(found.upstream, found.downstream) < median
+  prove every found in sifting.candidates {
+    if sifting.stretch_at(found) == number and sifting.as_sifting().is_set_aside(found) {
+      sifting.captures.net_difference(found.upstream, found.downstream) < median
     }
   }
 
-  prove strays.count(found => stretch_at(captures, found.upstream, length) == number)
-    <= own.count(difference => difference < median)
-  prove strays.count(found => stretch_at(captures, found.upstream, length) == number)
-      + kept.count(found => stretch_at(captures, found.upstream, length) == number)
+  prove strays.count(found => sifting.stretch_at(found) == number)
+    <= own.count(net_difference => net_difference < median)
+  prove strays.count(found => sifting.stretch_at(found) == number)
+      + kept.count(found => sifting.stretch_at(found) == number)
     == own.size
 }
 
 proof fn strays_look_back<Id: Key + Copy>(
   report: Report<Id>,
-  candidates: [Match<MessageKey<Id>>],
-  captures: Captures,
-  limit: StrayLimit,
-  correction: DriftCorrection,
+  sifting: StretchSifting<MessageKey<Id>>,
 ) {
-  spec length = correction.stretch_ns
+  require shares_out(report, sifting.as_sifting())
 
-  require shares_out(report, candidates, captures, limit, correction)
+  claim strays_beat_previous_pairs(report, sifting.captures, sifting.stray_limit_ns, sifting.length)
 
-  claim strays_beat_previous_pairs(report, captures, limit, length)
-
-  kept = those_judged(false, captures, candidates, limit, length)
+  kept = sifting.as_sifting().kept()
   prove every stray in report.strays {
     every pair in kept {
-      if stretch_at(captures, pair.upstream, length) < stretch_at(captures, stray.upstream, length)
+      if sifting.stretch_at(pair) < sifting.stretch_at(stray)
           and (every other in kept {
-            not (stretch_at(captures, pair.upstream, length)
-              < stretch_at(captures, other.upstream, length)
-              < stretch_at(captures, stray.upstream, length))
+            not (sifting.stretch_at(pair) < sifting.stretch_at(other) < sifting.stretch_at(stray))
           }) {
-        captures.net_difference(stray.upstream, stray.downstream) + limit
-          < captures.net_difference(pair.upstream, pair.downstream)
+        sifting.captures.net_difference(stray.upstream, stray.downstream) + sifting.stray_limit_ns
+          < sifting.captures.net_difference(pair.upstream, pair.downstream)
       }
     }
   } by {
-    pair_is_before(
-      pair,
-      stretch_at(captures, stray.upstream, length),
-      captures,
-      candidates,
-      limit,
-      length,
-    )
+    pair_is_before(pair, sifting.stretch_at(stray), sifting)
   }
 }
 
 // A pair counts for every later stretch, up to the next that has pairs.
-proof fn pair_is_before<K: Copy>(
-  pair: Match<K>,
-  number: Int,
-  captures: Captures,
-  candidates: [Match<K>],
-  limit: StrayLimit,
-  length: StretchLength,
-) {
-  spec earlier = stretch_at(captures, pair.upstream, length)
-  spec kept = those_judged(false, captures, candidates, limit, length)
+proof fn pair_is_before<K: Copy>(pair: Match<K>, number: Int, sifting: StretchSifting<K>) {
+  spec earlier = sifting.stretch_at(pair)
+  spec kept = sifting.as_sifting().kept()
 
   require earlier < number, any found in kept { identical(found, pair) }
-  require every other in kept {
-    not (earlier < stretch_at(captures, other.upstream, length) < number)
-  }
+  require every other in kept { not (earlier < sifting.stretch_at(other) < number) }
 
   decreases number - earlier
 
-  claim pairs_before(number, captures, candidates, limit, length)
-    .has(captures.net_difference(pair.upstream, pair.downstream))
+  claim sifting.pairs_before(number)
+    .has(sifting.captures.net_difference(pair.upstream, pair.downstream))
 
-  previous_pairs = pairs_before(number - 1, captures, candidates, limit, length)
-  own = net_differences_in(number - 1, captures, candidates, length)
-  next = net_differences_in(number, captures, candidates, length)
-  difference = captures.net_difference(pair.upstream, pair.downstream)
+  own = sifting.net_differences_in(number - 1)
+  net_difference = sifting.captures.net_difference(pair.upstream, pair.downstream)
   if earlier == number - 1 {
-    prove own.has(difference)
+    prove own.has(net_difference)
   } else {
-    pair_is_before(pair, number - 1, captures, candidates, limit, length)
-    prove every found in candidates {
-      if stretch_at(captures, found.upstream, length) == number - 1 {
-        is_set_aside(found, captures, candidates, limit, length)
-      }
+    pair_is_before(pair, number - 1, sifting)
+    prove every found in sifting.candidates {
+      if sifting.stretch_at(found) == number - 1 { sifting.as_sifting().is_set_aside(found) }
     }
 
-    prove every other in own { is_stray_among(other, previous_pairs, own, next, limit) }
+    prove every other in own { sifting.is_stray_in(number - 1, other) }
   }
 }

@@ -11,9 +11,7 @@ proof fn no_key_is_dropped<Id: Key + Copy>(report: Report<Id>, inputs: Inputs<Me
   }
 
   prove every candidates: List<Match<MessageKey<Id>>> {
-    if shares_out(
-      report, candidates, inputs.captures, inputs.stray_limit_ns, inputs.drift_correction,
-    ) {
+    if shares_out(report, sifting_of(candidates, inputs)) {
       every found in candidates {
         report.pairs.any(pair => pair.key == found.key)
           or report.strays.any(stray => stray.key == found.key)
@@ -30,21 +28,18 @@ proof fn strays_do_no_harm<Id: Key + Copy>(report: Report<Id>, inputs: Inputs<Me
     keeps_most(report) and hides_nothing_slow(report, inputs.captures)
   }
 
-  claim if inputs.drift_correction is none and inputs.stray_limit_ns is some(limit) {
-    keeps_half_within(report, limit)
+  claim if inputs.drift_correction is none and inputs.stray_limit_ns is some(stray_limit_ns) {
+    keeps_half_within(report, stray_limit_ns)
   }
 
   prove every candidates: List<Match<MessageKey<Id>>> {
-    if are_candidates(candidates, inputs)
-        and shares_out(
-          report, candidates, inputs.captures, inputs.stray_limit_ns, inputs.drift_correction,
-        ) {
+    if are_candidates(candidates, inputs) and shares_out(report, sifting_of(candidates, inputs)) {
       lists_strays_once(report)
         and (if inputs.drift_correction is none {
           keeps_most(report) and hides_nothing_slow(report, inputs.captures)
         })
-        and if inputs.drift_correction is none and inputs.stray_limit_ns is some(limit) {
-          keeps_half_within(report, limit)
+        and if inputs.drift_correction is none and inputs.stray_limit_ns is some(stray_limit_ns) {
+          keeps_half_within(report, stray_limit_ns)
         }
     }
   } by {
@@ -69,64 +64,46 @@ proof fn strays_do_no_harm<Id: Key + Copy>(report: Report<Id>, inputs: Inputs<Me
         and report.downstream.unmatched.all(missed => missed.position != stray.downstream)
     }
 
-    differences = inputs.captures.net_differences(candidates)
+    net_differences = inputs.captures.net_differences(candidates)
     if inputs.drift_correction is none
-        and inputs.stray_limit_ns is some(limit)
+        and inputs.stray_limit_ns is some(stray_limit_ns)
         and candidates.size > 0 {
-      median_exists(differences)
-      if differences.first_where(typical => is_lower_median(typical, differences))
+      median_exists(net_differences)
+      if net_differences.first_where(typical => is_lower_median(typical, net_differences))
           is some(typical) {
-        counts_around_median(report, candidates, inputs.captures, limit, typical)
+        counts_around_median(report, sifting_of(candidates, inputs), stray_limit_ns, typical)
       }
     }
   }
 }
 
-proof fn median_exists(values: [Int]) {
-  require values.size > 0
-
-  claim any median in values { is_lower_median(median, values) }
-
-  bound = values.sum(value => value.abs())
-  median_is_between(values, -bound, bound)
-}
-
-// Counting up from `low` reaches the median.
-proof fn median_is_between(values: [Int], low: Int, high: Int) {
-  require 2 * values.count(value => value < low) < values.size
-  require every value in values { value <= high }
-  decreases high - low
-
-  claim any median in values { is_lower_median(median, values) }
-
-  if not is_lower_median(low, values) { median_is_between(values, low + 1, high) }
-}
-
 // Strays are all below the median, and latencies over the limit are all above it.
 proof fn counts_around_median<Id: Key + Copy>(
   report: Report<Id>,
-  candidates: [Match<MessageKey<Id>>],
-  captures: Captures,
-  limit: StrayLimit,
+  sifting: Sifting<MessageKey<Id>>,
+  stray_limit_ns: StrayLimit,
   typical: Int,
 ) {
-  spec differences = captures.net_differences(candidates)
+  spec captures = sifting.captures
+  spec net_differences = captures.net_differences(sifting.candidates)
 
-  require shares_out(report, candidates, captures, limit, none)
+  require shares_out(report, sifting),
+    sifting.stray_limit_ns == stray_limit_ns,
+    sifting.stretch_ns is none
   require is_corrected(report, captures)
-  require differences.has(typical), is_lower_median(typical, differences)
+  require net_differences.has(typical), is_lower_median(typical, net_differences)
 
-  claim keeps_most(report) and keeps_half_within(report, limit)
+  claim keeps_most(report) and keeps_half_within(report, stray_limit_ns)
 
-  prove every other in differences {
-    if is_lower_median(other, differences) { other == typical }
+  prove every other in net_differences {
+    if is_lower_median(other, net_differences) { other == typical }
   }
 
-  kept = those_judged(false, captures, candidates, limit, none)
-  prove report.strays.size <= differences.count(difference => difference < typical)
+  kept = sifting.kept()
+  prove report.strays.size <= net_differences.count(net_difference => net_difference < typical)
 
-  prove report.pairs.count(pair => pair.latency_ns > limit)
+  prove report.pairs.count(pair => pair.latency_ns > stray_limit_ns)
     <= kept.count(found => captures.net_difference(found.upstream, found.downstream) > typical)
   prove kept.count(found => captures.net_difference(found.upstream, found.downstream) > typical)
-    <= differences.count(difference => difference > typical)
+    <= net_differences.count(net_difference => net_difference > typical)
 }
