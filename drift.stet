@@ -45,6 +45,16 @@ pub spec fn is_drift_of(slope: Int, points: [Point], limit_ppb: Int) -> Bool {
   }
 }
 
+// How far this drift moves the clocks apart in this time, rounded toward minus infinity.
+pub spec fn slide_of(elapsed_ns: Int, drift_ppb: Int) -> Int {
+  opaque
+
+  claim 0 <= elapsed_ns * drift_ppb - result * 1_000_000_000 < 1_000_000_000
+
+  exact = elapsed_ns * drift_ppb
+  if exact >= 0 { exact / 1_000_000_000 } else { -1 - (-1 - exact) / 1_000_000_000 }
+}
+
 pub spec fn is_in_time_order(points: [Point]) -> Bool {
   points.sorted((a, b) => a.time_ns < b.time_ns)
 }

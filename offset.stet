@@ -3,7 +3,7 @@
 import ./corrections { Corrected, Pair }
 import ./differences { Captures, net_differences_of }
 import ./matching { Match }
-import ./refusal_rules { are_within_146_years, is_146_years_apart, overflows }
+import ./refusal_rules { are_within_half_range, overflows_one_offset, reaches_half_range }
 import ./refusals { TimesTooFarApart, too_far_apart }
 
 // The offset is the smallest net difference of any match. A larger one would make that match's
@@ -29,30 +29,21 @@ pub fn correct<K: Copy + Owned>(captures: Captures, matches: [Match<K>]) -> Corr
     }) and any pair in result.pairs { pair.latency_ns == 0 }
   }
 
-  claim if are_within_146_years(captures) { succeeds }
-  claim if fails TimesTooFarApart(refused) {
-    any found in matches {
-      found.upstream == refused.upstream and found.downstream == refused.downstream
-    }
-  }
+  claim if are_within_half_range(captures) { succeeds }
+  claim if fails TimesTooFarApart(refused) { overflows_one_offset(refused, captures, matches) }
+  claim if fails TimesTooFarApart(refused) { reaches_half_range(refused, captures) }
 
-  claim if fails TimesTooFarApart(refused) {
-    any other in matches {
-      overflows(captures, refused, other.upstream, other.downstream)
-    }
-  }
-
-  claim if fails TimesTooFarApart(refused) { is_146_years_apart(captures, refused) }
-
-  differences = net_differences_of(captures, matches)
-  fastest = differences.find_min_by(difference => difference)
+  net_differences = net_differences_of(captures, matches)
+  fastest = net_differences.find_min_by(net_difference => net_difference)
     else return Corrected { offset_ns: none, pairs: [] }
-  offset_ns = Int.of(differences[fastest]) else fail too_far_apart(matches[fastest])
+  offset_ns = Int.of(net_differences[fastest]) else fail too_far_apart(matches[fastest])
   var pairs = List<Pair<K>>()
   for at, found in matches {
-    latency_ns = Int.of(differences[at] - offset_ns) else {
+    latency_ns = Int.of(net_differences[at] - offset_ns) else {
       // Either pair may be the corrupt one, so blame the one whose timestamps are further apart.
-      fail too_far_apart(if differences[at] + offset_ns >= 0 { found } else { matches[fastest] })
+      fail too_far_apart(
+        if net_differences[at] + offset_ns >= 0 { found } else { matches[fastest] }
+      )
     }
 
     pairs.push(Pair {

@@ -6,25 +6,25 @@
 
 part proofs/drift_harm_lemmas, proofs/stray_lemmas
 
+import ./candidate_rules { are_candidates }
 import ./delays { Delays }
 import ./differences { Captures }
-import ./drift { Point, drift_within_limit_is_best, is_drift_of }
+import ./drift { Point, drift_within_limit_is_best, is_drift_of, slide_of }
 import ./feedlatency {
   Channel, DriftCorrection, DuplicatePolicy, Message, MessageKey, Percent, Report, SequenceField,
   StrayLimit, StretchLength, TimesTooFarApart, compare, sequence_number,
 }
 import ./inputs { Inputs }
 import ./matching { Match }
-import ./refusal_rules { are_within_146_years }
-import ./rules {
-  are_candidates, is_corrected, is_far_apart, is_justified, keeps_every_rule, shares_out,
-  splits_by_channel,
+import ./refusal_rules {
+  are_within_half_range, is_justified, is_over_146_years_apart, reaches_half_range,
 }
+import ./rules { is_corrected, keeps_every_rule, shares_out, splits_by_channel }
 import ./runs { is_plot_of, points_in, stretch_of }
 import ./sequences { number_in }
 import ./stray_rules { Sifting, StretchSifting, is_lower_median, median_exists, sifting_of }
 import ./stretches {
-  are_stretches_of, has_latency, latencies_are_not_negative, latency_of, matches_of, slide_of,
+  are_stretches_of, has_latency, latencies_are_not_negative, latency_of, matches_of,
 }
 
 // This has to return `compare`'s answer untouched. It's proved for each extractor that's passed
@@ -56,14 +56,18 @@ fn proved_compare<Id: Key + Copy + Owned, E>(
 
   // An extractor's failure is never swallowed, and sound captures are never refused.
   claim if not is_readable { fails }
-  claim if is_readable and are_within_146_years(captures) { succeeds }
+  claim if is_readable and are_within_half_range(captures) { succeeds }
   claim if is_readable and fails {
     fails TimesTooFarApart(refused) and is_justified(refused, inputs)
   }
 
   // A refusal never sends the user to two messages whose timestamps are sound.
   claim if is_readable and fails TimesTooFarApart(refused) {
-    is_far_apart(refused, captures, drift_correction)
+    is_over_146_years_apart(refused, captures)
+  }
+
+  claim if is_readable and fails TimesTooFarApart(refused) and drift_correction is none {
+    reaches_half_range(refused, captures)
   }
 
   // What would mislead a user, whatever the rules say: a figure that no message had, a key that the
@@ -155,7 +159,7 @@ pub fn compare_by_sequence(
   drift_correction: DriftCorrection?,
   delays: Delays,
 ) -> Report<u64> {
-  claim if are_within_146_years(Captures { upstream, downstream, delays }) { succeeds }
+  claim if are_within_half_range(Captures { upstream, downstream, delays }) { succeeds }
 
   // A pair never joins two channels, or two different sequence numbers.
   claim if succeeds {

@@ -1,6 +1,7 @@
 // Builds the report on two captures whose keys have been extracted. The package's rules are claimed
 // here, for any keys at all, so that they don't depend on the extractor.
 
+import ./candidate_rules { are_candidates, counts_left_unpaired }
 import ./capture { CaptureIndex, Channel, MessageKey, index_capture }
 import ./corrections { Pair, Stretch }
 import ./delays { Delays }
@@ -8,11 +9,12 @@ import ./inputs { Inputs }
 import ./matching { Match, Unmatched, count_left_unpaired, match_keys, unmatched_keys }
 import ./offset { correct }
 import ./percentiles { Latencies }
-import ./refusal_rules { are_within_146_years }
+import ./refusal_rules {
+  are_within_half_range, is_justified, is_over_146_years_apart, reaches_half_range,
+}
 import ./refusals { TimesTooFarApart }
 import ./rules {
-  are_candidates, counts_left_unpaired, is_far_apart, is_justified, keeps_every_rule, latencies_on,
-  lists_delays, pairs_follow_candidates, splits_by_channel,
+  keeps_every_rule, latencies_on, lists_delays, pairs_follow_candidates, splits_by_channel,
 }
 import ./strays { set_aside_strays }
 import ./stretches { correct_by_stretch }
@@ -52,10 +54,13 @@ pub fn build_report<Id: Key + Copy + Owned>(inputs: Inputs<MessageKey<Id>>) -> R
   require inputs.upstream_keys.size == inputs.captures.upstream.size,
     inputs.downstream_keys.size == inputs.captures.downstream.size
 
-  claim if are_within_146_years(inputs.captures) { succeeds }
+  claim if are_within_half_range(inputs.captures) { succeeds }
   claim if fails TimesTooFarApart(refused) {
-    is_justified(refused, inputs)
-      and is_far_apart(refused, inputs.captures, inputs.drift_correction)
+    is_justified(refused, inputs) and is_over_146_years_apart(refused, inputs.captures)
+  }
+
+  claim if fails TimesTooFarApart(refused) and inputs.drift_correction is none {
+    reaches_half_range(refused, inputs.captures)
   }
 
   claim if succeeds { keeps_every_rule(result, inputs) }

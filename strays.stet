@@ -6,7 +6,7 @@ import ./differences { Captures, NetDifference, net_differences_of }
 import ./drift { Point }
 import ./inputs { StrayLimit }
 import ./matching { Match }
-import ./refusal_rules { is_out_of_range }
+import ./refusal_rules { is_out_of_range, names_one_of }
 import ./refusals { TimesTooFarApart }
 import ./runs {
   Plot, StretchLength, are_runs_of, every_point_has_a_run, is_plot_of, number_of, points_in,
@@ -33,9 +33,7 @@ pub fn set_aside_strays<K: Copy + Owned>(
   claim if succeeds { identical(result.strays, sifting.strays()) }
   claim if succeeds { identical(result.kept, sifting.kept()) }
   claim if fails TimesTooFarApart(refused) {
-    is_out_of_range(captures, refused) and any found in old candidates {
-      found.upstream == refused.upstream and found.downstream == refused.downstream
-    }
+    is_out_of_range(refused, captures) and names_one_of(refused, old candidates)
   }
 
   allowed_ns = stray_limit_ns else return Sifted { kept: candidates, strays: [] }

@@ -80,15 +80,6 @@ pub spec fn latency_of(point: Point, stretch: Stretch) -> Int {
     - stretch.offset_ns
 }
 
-pub spec fn slide_of(elapsed_ns: Int, drift_ppb: Int) -> Int {
-  opaque
-
-  claim 0 <= elapsed_ns * drift_ppb - result * 1_000_000_000 < 1_000_000_000
-
-  exact = elapsed_ns * drift_ppb
-  if exact >= 0 { exact / 1_000_000_000 } else { -1 - (-1 - exact) / 1_000_000_000 }
-}
-
 // A day at the largest drift.
 const most_slide_ns = 86_400_000_000
 
@@ -118,59 +109,4 @@ spec fn jumps_from(
   length = correction.stretch_ns
   span_ns = (stretch_of(later_ns, length) + 1) * length - stretch_of(earlier_ns, length) * length
   (later_offset_ns - earlier_offset_ns).abs() * 1_000_000_000 > span_ns * correction.limit_ppb
-}
-
-// Whether a refusal names one of these matches, which makes its stretch's offset or a latency
-// overflow.
-pub spec fn overflows_a_stretch<K: Copy>(
-  refused: TimesTooFarApart,
-  captures: Captures,
-  matches: [Match<K>],
-  correction: DriftCorrection,
-) -> Bool {
-  opaque
-
-  length = correction.stretch_ns
-  any points: List<Point> {
-    is_plot_of(points, captures, matches) and any at, point in points {
-      matches[at].upstream == refused.upstream
-        and matches[at].downstream == refused.downstream
-        and overflows_among(
-          point,
-          points_in(points, stretch_of(point.time_ns, length), length),
-          correction.limit_ppb,
-        )
-    }
-  }
-}
-
-// Whether one of a stretch's points would make its offset, or its own latency or another's,
-// overflow.
-spec fn overflows_among(blamed: Point, points: [Point], limit_ppb: DriftLimit) -> Bool {
-  opaque
-
-  any drift_ppb: Drift {
-    is_drift_of(drift_ppb, points, limit_ppb) and any earliest in points {
-      (every point in points { earliest.time_ns <= point.time_ns }) and any other in points {
-        overflows_after_slide(blamed, other, earliest.time_ns, drift_ppb)
-      }
-    }
-  }
-}
-
-spec fn overflows_after_slide(
-  blamed: Point,
-  other: Point,
-  earliest_ns: Int,
-  drift_ppb: Int,
-) -> Bool {
-  own = blamed.net_difference_ns - slide_of(blamed.time_ns - earliest_ns, drift_ppb)
-  others = other.net_difference_ns - slide_of(other.time_ns - earliest_ns, drift_ppb)
-  own < Int.min_value() or (own - others).abs() > Int.max_value()
-}
-
-// A slide can make a latency overflow when neither difference quite reaches 2^62 ns, which is 146
-// years and 50 days.
-pub spec fn is_over_146_years(difference_ns: Int) -> Bool {
-  difference_ns.abs() > 146 * 31_557_600 * 1_000_000_000
 }

@@ -7,11 +7,14 @@ import ./delays { longest_delay_ns }
 import ./differences { Captures, net_differences_of }
 import ./drift {
   Drift, DriftLimit, Point, drift_ignores_order, estimate_drift, is_drift_of, is_in_time_order,
-  ns_per_second,
+  ns_per_second, slide_of,
 }
 import ./inputs { DriftCorrection }
 import ./matching { Match }
-import ./refusal_rules { are_within_146_years, is_out_of_range }
+import ./refusal_rules {
+  are_within_half_range, is_out_of_range, is_over_146_years, is_over_146_years_apart, names,
+  names_one_of, overflows_a_stretch, overflows_after_slide, overflows_among,
+}
 import ./refusals { TimesTooFarApart, too_far_apart }
 import ./runs {
   Plot, StretchLength, are_runs_of, is_plot_of, longest_stretch_ns, number_of, points_in,
@@ -39,16 +42,12 @@ pub fn correct_by_stretch<K: Copy + Owned>(
     is_corrected_by(result.stretches, result.pairs, captures, correction)
   }
 
-  claim if are_within_146_years(captures) { succeeds }
-  claim if fails TimesTooFarApart(refused) {
-    is_over_146_years(captures.time_difference(refused.upstream, refused.downstream))
-  }
+  claim if are_within_half_range(captures) { succeeds }
+  claim if fails TimesTooFarApart(refused) { is_over_146_years_apart(refused, captures) }
 
   claim if fails TimesTooFarApart(refused) {
-    if is_out_of_range(captures, refused) {
-      any found in matches {
-        found.upstream == refused.upstream and found.downstream == refused.downstream
-      }
+    if is_out_of_range(refused, captures) {
+      names_one_of(refused, matches)
     } else {
       overflows_a_stretch(refused, captures, matches, correction)
     }
@@ -117,8 +116,7 @@ fn correct_stretch<K>(
 
   claim if fails TimesTooFarApart(refused) {
     any point in run {
-      matches[point.at].upstream == refused.upstream
-        and matches[point.at].downstream == refused.downstream
+      names(refused, matches[point.at])
         and overflows_among(point, run, limit_ppb)
         and is_over_146_years(point.net_difference_ns.abs() - longest_delay_ns)
     }

@@ -96,7 +96,10 @@ proof fn overflow_is_in_stretch<K: Copy>(
 ) {
   spec own = points_in(points, number_of(run, correction.stretch_ns), correction.stretch_ns)
 
-  require is_plot_of(points, captures, matches), is_permutation(run, own), points.size <= 1 << 48
+  require is_plot_of(points, captures, matches), is_permutation(run, own)
+
+  // `overflows_a_stretch` asks for a List of the points, and no List in code has more items.
+  require points.size <= 1 << 48
 
   claim every point in run {
     if overflows_among(point, run, correction.limit_ppb) {
@@ -127,7 +130,7 @@ proof fn near_times_never_overflow<K: Copy>(
     points.get(point.at) == point and point.time_ns - run[0].time_ns < correction.stretch_ns
   }
 
-  claim if are_within_146_years(captures) {
+  claim if are_within_half_range(captures) {
     every point in run { not overflows_among(point, run, correction.limit_ppb) }
   }
 }
