@@ -1,14 +1,9 @@
 // The differences between a message's two timestamps, from which every figure is found.
 
 import ./capture { Message }
-import ./delays { Delays, longest_delay_ns }
+import ./delays { Delays, NetDifference }
 import ./matching { Match }
 import ./refusals { TimesTooFarApart, too_far_apart }
-
-// A time difference less its channel's delay. It can be below the smallest Int in a capture whose
-// figures all fit, such as one where that pair is a stray.
-pub type NetDifference = i128
-  where i128(Int.min_value()) - longest_delay_ns <= it <= Int.max_value()
 
 // The two captures, with the delays that make their timestamps comparable.
 pub data Captures { upstream: [Message], downstream: [Message], delays: read Delays }

@@ -2,7 +2,7 @@
 
 part proofs/drift_lemmas
 
-import ./differences { NetDifference }
+import ./delays { NetDifference }
 
 // The most that the clocks can drift apart, in ppb, which is nanoseconds per second.
 pub type DriftLimit = Int where 0 <= it <= 1_000_000

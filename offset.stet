@@ -4,7 +4,7 @@ import ./corrections { Corrected, Pair }
 import ./differences { Captures, net_differences_of }
 import ./matching { Match }
 import ./refusal_rules { are_within_half_range, overflows_one_offset, reaches_half_range }
-import ./refusals { TimesTooFarApart, too_far_apart }
+import ./refusals { TimesTooFarApart, latency_overflow, too_far_apart }
 
 // The offset is the smallest net difference of any match. A larger one would make that match's
 // latency negative, and nothing in the captures is evidence for a smaller one.
@@ -39,12 +39,8 @@ pub fn correct<K: Copy + Owned>(captures: Captures, matches: [Match<K>]) -> Corr
   offset_ns = Int.of(net_differences[fastest]) else fail too_far_apart(matches[fastest])
   var pairs = List<Pair<K>>()
   for at, found in matches {
-    latency_ns = Int.of(net_differences[at] - offset_ns) else {
-      // Either pair may be the corrupt one, so blame the one whose timestamps are further apart.
-      fail too_far_apart(
-        if net_differences[at] + offset_ns >= 0 { found } else { matches[fastest] }
-      )
-    }
+    latency_ns = Int.of(net_differences[at] - offset_ns)
+      else fail latency_overflow(found, net_differences[at], matches[fastest], offset_ns)
 
     pairs.push(Pair {
       key: found.key,

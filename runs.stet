@@ -3,7 +3,8 @@
 
 part proofs/cut_lemmas
 
-import ./differences { Captures, NetDifference }
+import ./delays { NetDifference }
+import ./differences { Captures }
 import ./drift { Point, is_in_time_order }
 import ./matching { Match }
 

@@ -2,7 +2,8 @@
 
 part proofs/typical_lemmas
 
-import ./differences { Captures, NetDifference, net_differences_of }
+import ./delays { NetDifference }
+import ./differences { Captures, net_differences_of }
 import ./drift { Point }
 import ./inputs { StrayLimit }
 import ./matching { Match }

@@ -15,7 +15,7 @@ import ./refusal_rules {
   are_within_half_range, is_out_of_range, is_over_146_years, is_over_146_years_apart, names,
   names_one_of, overflows_a_stretch, overflows_after_slide, overflows_among,
 }
-import ./refusals { TimesTooFarApart, too_far_apart }
+import ./refusals { TimesTooFarApart, latency_overflow, too_far_apart }
 import ./runs {
   Plot, StretchLength, are_runs_of, is_plot_of, longest_stretch_ns, number_of, points_in,
   run_has_own_points, stretch_of,
@@ -134,16 +134,13 @@ fn correct_stretch<K>(
     Int.of(less_slide(fastest, earliest_ns, drift_ppb)) else fail too_far_apart(matches[fastest.at])
 
   for point in run {
-    latencies[point.at] = Int.of(less_slide(point, earliest_ns, drift_ppb) - offset_ns) else {
-      // Either pair may be the corrupt one, so blame the one whose timestamps are further apart.
-      blamed = if point.net_difference_ns + fastest.net_difference_ns >= 0 {
-        point
-      } else {
-        fastest
-      }
-
-      fail too_far_apart(matches[blamed.at])
-    }
+    latencies[point.at] = Int.of(less_slide(point, earliest_ns, drift_ppb) - offset_ns)
+      else fail latency_overflow(
+        matches[point.at],
+        point.net_difference_ns,
+        matches[fastest.at],
+        fastest.net_difference_ns,
+      )
   }
 
   is_at_limit = limit_ppb > 0 and drift_ppb.abs() == limit_ppb
