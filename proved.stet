@@ -24,7 +24,8 @@ import ./runs { is_plot_of, points_in, stretch_of }
 import ./sequences { number_in }
 import ./stray_rules { Sifting, StretchSifting, is_lower_median, median_exists, sifting_of }
 import ./stretches {
-  are_stretches_of, has_latency, latencies_are_not_negative, latency_of, matches_of,
+  are_stretches_of, has_latency, is_corrected_by, latencies_are_not_negative, latency_of,
+  matches_of,
 }
 
 // This has to return `compare`'s answer untouched. It's proved for each extractor that's passed
@@ -137,16 +138,20 @@ fn proved_compare<Id: Key + Copy + Owned, E>(
 
   report =
     compare(upstream, downstream, identify, duplicates, stray_limit_ns, drift_correction, delays)
-  prove every pair in report.pairs { pair.latency_ns >= 0 } by {
-    if drift_correction is some(correction) {
-      latencies_are_not_negative(report.stretches, report.pairs, captures, correction)
-    }
+  proof no_key_is_dropped(report, inputs)
+  proof strays_are_listed_once(report, inputs)
+  if drift_correction is some(correction) {
+    proof latencies_are_not_negative(report.stretches, report.pairs, captures, correction)
+    proof each_stretch_has_a_zero(report, captures, correction)
+    proof only_drift_is_removed(report, captures, correction)
+    proof unmarked_drifts_are_best(report, captures, correction)
+    proof strays_spare_stretches(report, inputs, correction.stretch_ns)
+    proof strays_look_back(report, inputs, correction.stretch_ns)
+  } else {
+    proof one_median_decides(report, inputs)
   }
 
   proof percentiles_come_from_pairs(report)
-  proof no_key_is_dropped(report, inputs)
-  proof strays_do_no_harm(report, inputs)
-  proof drift_correction_does_no_harm(report, inputs)
   report
 }
 

@@ -2,135 +2,52 @@
 
 part of proved
 
-proof fn drift_correction_does_no_harm<Id: Key + Copy>(
+// Whether these are the points that `is_corrected_by` says there are.
+spec fn are_points_of<Id: Key + Copy>(
+  points: [Point],
   report: Report<Id>,
-  inputs: Inputs<MessageKey<Id>>,
-) {
-  require keeps_every_rule(report, inputs)
-
-  claim if inputs.drift_correction is some(asked) {
-    removes_only_drift(report, inputs.captures, asked)
-      and has_zero_in_each_stretch(report, inputs.captures, asked.stretch_ns)
-      and spares_each_stretch(report, inputs.captures, asked.stretch_ns)
-  }
-
-  claim if inputs.drift_correction is some(asked)
-      and inputs.stray_limit_ns is some(stray_limit_ns) {
-    strays_beat_previous_pairs(report, inputs.captures, stray_limit_ns, asked.stretch_ns)
-  }
-
-  claim if inputs.drift_correction is some(asked) and asked.limit_ppb > 0 {
-    unmarked_drifts_ignore_limit(report, inputs.captures, asked.stretch_ns)
-  }
-
-  asked = inputs.drift_correction else return
-  prove every points: List<Point> {
-    if asked.limit_ppb > 0
-        and is_plot_of(points, inputs.captures, matches_of(report.pairs))
-        and are_stretches_of(report.stretches, points, asked) {
-      unmarked_drifts_ignore_limit(report, inputs.captures, asked.stretch_ns)
+  captures: Captures,
+  correction: DriftCorrection,
+) -> Bool {
+  is_plot_of(points, captures, matches_of(report.pairs))
+    and are_stretches_of(report.stretches, points, correction)
+    and every at, point in points {
+      has_latency(point, report.pairs[at].latency_ns, report.stretches, correction.stretch_ns)
     }
-  } by {
-    prove every stretch in report.stretches {
-      own = points_in(points, stretch_of(stretch.earliest_ns, asked.stretch_ns), asked.stretch_ns)
-      if not stretch.is_at_limit { is_drift_of(stretch.drift_ppb, own, 1_000_000) }
-    } by {
-      own = points_in(points, stretch_of(stretch.earliest_ns, asked.stretch_ns), asked.stretch_ns)
-      if not stretch.is_at_limit {
-        drift_within_limit_is_best(stretch.drift_ppb, own, asked.limit_ppb, 1_000_000)
-      }
-    }
-  }
-
-  prove every points: List<Point> {
-    if is_plot_of(points, inputs.captures, matches_of(report.pairs))
-        and are_stretches_of(report.stretches, points, asked)
-        and (every at, point in points {
-          has_latency(point, report.pairs[at].latency_ns, report.stretches, asked.stretch_ns)
-        }) {
-      removes_only_drift(report, inputs.captures, asked)
-        and has_zero_in_each_stretch(report, inputs.captures, asked.stretch_ns)
-    }
-  } by {
-    stretches_do_no_harm(report, points, inputs.captures, asked)
-  }
-
-  prove every candidates: List<Match<MessageKey<Id>>> {
-    if shares_out(report, sifting_of(candidates, inputs)) {
-      spares_each_stretch(report, inputs.captures, asked.stretch_ns)
-    }
-  } by {
-    if inputs.stray_limit_ns is some(stray_limit_ns) {
-      strays_spare_stretches(report, StretchSifting {
-        captures: inputs.captures,
-        candidates,
-        stray_limit_ns: stray_limit_ns,
-        length: asked.stretch_ns,
-      })
-    }
-  }
-
-  stray_limit_ns = inputs.stray_limit_ns else return
-  prove every candidates: List<Match<MessageKey<Id>>> {
-    if shares_out(report, sifting_of(candidates, inputs)) {
-      strays_beat_previous_pairs(report, inputs.captures, stray_limit_ns, asked.stretch_ns)
-    }
-  } by {
-    strays_look_back(report, StretchSifting {
-      captures: inputs.captures,
-      candidates,
-      stray_limit_ns: stray_limit_ns,
-      length: asked.stretch_ns,
-    })
-  }
 }
 
-proof fn stretches_do_no_harm<Id: Key + Copy>(
+proof fn only_drift_is_removed<Id: Key + Copy>(
   report: Report<Id>,
-  points: [Point],
   captures: Captures,
   correction: DriftCorrection,
 ) {
-  spec length = correction.stretch_ns
-
-  require is_plot_of(points, captures, matches_of(report.pairs))
-  require are_stretches_of(report.stretches, points, correction)
-  require every at, point in points {
-    has_latency(point, report.pairs[at].latency_ns, report.stretches, length)
-  }
+  require is_corrected_by(report.stretches, report.pairs, captures, correction)
 
   claim removes_only_drift(report, captures, correction)
-  claim has_zero_in_each_stretch(report, captures, length)
 
-  prove every stretch in report.stretches {
-    every a in points {
-      every b in points {
-        could_have_drifted(
-          slide_of(a.time_ns - stretch.earliest_ns, stretch.drift_ppb)
-            - slide_of(b.time_ns - stretch.earliest_ns, stretch.drift_ppb),
-          a.time_ns - b.time_ns,
-          correction.limit_ppb,
-        )
+  prove every points: List<Point> {
+    if are_points_of(points, report, captures, correction) {
+      removes_only_drift(report, captures, correction)
+    }
+  } by {
+    prove every stretch in report.stretches {
+      every a in points {
+        every b in points {
+          could_have_drifted(
+            slide_of(a.time_ns - stretch.earliest_ns, stretch.drift_ppb)
+              - slide_of(b.time_ns - stretch.earliest_ns, stretch.drift_ppb),
+            a.time_ns - b.time_ns,
+            correction.limit_ppb,
+          )
+        }
       }
-    }
-  } by {
-    slides_keep_to_limit(
-      a.time_ns - stretch.earliest_ns,
-      b.time_ns - stretch.earliest_ns,
-      stretch.drift_ppb,
-      correction.limit_ppb,
-    )
-  }
-
-  prove every stretch in report.stretches {
-    any at, point in points {
-      stretch_of(point.time_ns, length) == stretch_of(stretch.earliest_ns, length)
-        and report.pairs[at].latency_ns == 0
-    }
-  } by {
-    own = points_in(points, stretch_of(stretch.earliest_ns, length), length)
-    if own.first_where(point => latency_of(point, stretch) == 0) is some(fastest) {
-      prove points.has(fastest)
+    } by {
+      slides_keep_to_limit(
+        a.time_ns - stretch.earliest_ns,
+        b.time_ns - stretch.earliest_ns,
+        stretch.drift_ppb,
+        correction.limit_ppb,
+      )
     }
   }
 }
@@ -141,7 +58,87 @@ proof fn slides_keep_to_limit(a: Int, b: Int, drift_ppb: Int, limit_ppb: Int) {
   claim could_have_drifted(slide_of(a, drift_ppb) - slide_of(b, drift_ppb), a - b, limit_ppb)
 }
 
+proof fn each_stretch_has_a_zero<Id: Key + Copy>(
+  report: Report<Id>,
+  captures: Captures,
+  correction: DriftCorrection,
+) {
+  spec length = correction.stretch_ns
+
+  require is_corrected_by(report.stretches, report.pairs, captures, correction)
+
+  claim has_zero_in_each_stretch(report, captures, length)
+
+  prove every points: List<Point> {
+    if are_points_of(points, report, captures, correction) {
+      has_zero_in_each_stretch(report, captures, length)
+    }
+  } by {
+    prove every stretch in report.stretches {
+      any at, point in points {
+        stretch_of(point.time_ns, length) == stretch_of(stretch.earliest_ns, length)
+          and report.pairs[at].latency_ns == 0
+      }
+    } by {
+      own = points_in(points, stretch_of(stretch.earliest_ns, length), length)
+      if own.first_where(point => latency_of(point, stretch) == 0) is some(fastest) {
+        prove points.has(fastest)
+      }
+    }
+  }
+}
+
+proof fn unmarked_drifts_are_best<Id: Key + Copy>(
+  report: Report<Id>,
+  captures: Captures,
+  correction: DriftCorrection,
+) {
+  spec length = correction.stretch_ns
+
+  require is_corrected_by(report.stretches, report.pairs, captures, correction)
+
+  claim if correction.limit_ppb > 0 { unmarked_drifts_ignore_limit(report, captures, length) }
+
+  if correction.limit_ppb == 0 { return }
+  prove every points: List<Point> {
+    if are_points_of(points, report, captures, correction) {
+      unmarked_drifts_ignore_limit(report, captures, length)
+    }
+  } by {
+    prove every stretch in report.stretches {
+      own = points_in(points, stretch_of(stretch.earliest_ns, length), length)
+      if not stretch.is_at_limit { is_drift_of(stretch.drift_ppb, own, 1_000_000) }
+    } by {
+      own = points_in(points, stretch_of(stretch.earliest_ns, length), length)
+      if not stretch.is_at_limit {
+        drift_within_limit_is_best(stretch.drift_ppb, own, correction.limit_ppb, 1_000_000)
+      }
+    }
+  }
+}
+
 proof fn strays_spare_stretches<Id: Key + Copy>(
+  report: Report<Id>,
+  inputs: Inputs<MessageKey<Id>>,
+  length: StretchLength,
+) {
+  spec captures = inputs.captures
+
+  require keeps_every_rule(report, inputs), inputs.drift_correction?.stretch_ns == length
+
+  claim spares_each_stretch(report, captures, length)
+
+  stray_limit_ns = inputs.stray_limit_ns else return
+  prove every candidates: List<Match<MessageKey<Id>>> {
+    if shares_out(report, sifting_of(candidates, inputs)) {
+      spares_each_stretch(report, captures, length)
+    }
+  } by {
+    pairs_outnumber_strays(report, StretchSifting { captures, candidates, stray_limit_ns, length })
+  }
+}
+
+proof fn pairs_outnumber_strays<Id: Key + Copy>(
   report: Report<Id>,
   sifting: StretchSifting<MessageKey<Id>>,
 ) {
@@ -150,9 +147,7 @@ proof fn strays_spare_stretches<Id: Key + Copy>(
 
   require shares_out(report, sifting.as_sifting())
 
-  claim spares_each_stretch(report, captures, length)
-
-  prove every stray in report.strays {
+  claim every stray in report.strays {
     number = stretch_at(captures, stray.upstream, length)
     report.strays.count(other => stretch_at(captures, other.upstream, length) == number)
       < report.pairs.count(pair => stretch_at(captures, pair.upstream, length) == number)
@@ -191,25 +186,38 @@ proof fn strays_are_below_median<K: Copy>(median: Int, number: Int, sifting: Str
 
 proof fn strays_look_back<Id: Key + Copy>(
   report: Report<Id>,
-  sifting: StretchSifting<MessageKey<Id>>,
+  inputs: Inputs<MessageKey<Id>>,
+  length: StretchLength,
 ) {
-  require shares_out(report, sifting.as_sifting())
+  spec captures = inputs.captures
 
-  claim strays_beat_previous_pairs(report, sifting.captures, sifting.stray_limit_ns, sifting.length)
+  require keeps_every_rule(report, inputs), inputs.drift_correction?.stretch_ns == length
 
-  kept = sifting.as_sifting().kept()
-  prove every stray in report.strays {
-    every pair in kept {
-      if sifting.stretch_at(pair) < sifting.stretch_at(stray)
-          and (every other in kept {
-            not (sifting.stretch_at(pair) < sifting.stretch_at(other) < sifting.stretch_at(stray))
-          }) {
-        sifting.captures.net_difference(stray.upstream, stray.downstream) + sifting.stray_limit_ns
-          < sifting.captures.net_difference(pair.upstream, pair.downstream)
-      }
+  claim if inputs.stray_limit_ns is some(stray_limit_ns) {
+    strays_beat_previous_pairs(report, captures, stray_limit_ns, length)
+  }
+
+  stray_limit_ns = inputs.stray_limit_ns else return
+  prove every candidates: List<Match<MessageKey<Id>>> {
+    if shares_out(report, sifting_of(candidates, inputs)) {
+      strays_beat_previous_pairs(report, captures, stray_limit_ns, length)
     }
   } by {
-    pair_is_before(pair, sifting.stretch_at(stray), sifting)
+    sifting = StretchSifting { captures, candidates, stray_limit_ns, length }
+    kept = sifting.as_sifting().kept()
+    prove every stray in report.strays {
+      every pair in kept {
+        if sifting.stretch_at(pair) < sifting.stretch_at(stray)
+            and (every other in kept {
+              not (sifting.stretch_at(pair) < sifting.stretch_at(other) < sifting.stretch_at(stray))
+            }) {
+          captures.net_difference(stray.upstream, stray.downstream) + stray_limit_ns
+            < captures.net_difference(pair.upstream, pair.downstream)
+        }
+      }
+    } by {
+      pair_is_before(pair, sifting.stretch_at(stray), sifting)
+    }
   }
 }
 

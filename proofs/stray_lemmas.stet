@@ -20,27 +20,17 @@ proof fn no_key_is_dropped<Id: Key + Copy>(report: Report<Id>, inputs: Inputs<Me
   }
 }
 
-proof fn strays_do_no_harm<Id: Key + Copy>(report: Report<Id>, inputs: Inputs<MessageKey<Id>>) {
+proof fn strays_are_listed_once<Id: Key + Copy>(
+  report: Report<Id>,
+  inputs: Inputs<MessageKey<Id>>,
+) {
   require keeps_every_rule(report, inputs)
 
   claim lists_strays_once(report)
-  claim if inputs.drift_correction is none {
-    keeps_most(report) and hides_nothing_slow(report, inputs.captures)
-  }
-
-  claim if inputs.drift_correction is none and inputs.stray_limit_ns is some(stray_limit_ns) {
-    keeps_half_within(report, stray_limit_ns)
-  }
 
   prove every candidates: List<Match<MessageKey<Id>>> {
     if are_candidates(candidates, inputs) and shares_out(report, sifting_of(candidates, inputs)) {
       lists_strays_once(report)
-        and (if inputs.drift_correction is none {
-          keeps_most(report) and hides_nothing_slow(report, inputs.captures)
-        })
-        and if inputs.drift_correction is none and inputs.stray_limit_ns is some(stray_limit_ns) {
-          keeps_half_within(report, stray_limit_ns)
-        }
     }
   } by {
     prove every i, a in candidates {
@@ -63,11 +53,28 @@ proof fn strays_do_no_harm<Id: Key + Copy>(report: Report<Id>, inputs: Inputs<Me
       report.upstream.unmatched.all(missed => missed.position != stray.upstream)
         and report.downstream.unmatched.all(missed => missed.position != stray.downstream)
     }
+  }
+}
 
+// With one offset, one median divides the strays from the pairs.
+proof fn one_median_decides<Id: Key + Copy>(report: Report<Id>, inputs: Inputs<MessageKey<Id>>) {
+  require keeps_every_rule(report, inputs), inputs.drift_correction is none
+
+  claim keeps_most(report) and hides_nothing_slow(report, inputs.captures)
+  claim if inputs.stray_limit_ns is some(stray_limit_ns) {
+    keeps_half_within(report, stray_limit_ns)
+  }
+
+  stray_limit_ns = inputs.stray_limit_ns else return
+  prove every candidates: List<Match<MessageKey<Id>>> {
+    if shares_out(report, sifting_of(candidates, inputs)) {
+      keeps_most(report)
+        and hides_nothing_slow(report, inputs.captures)
+        and keeps_half_within(report, stray_limit_ns)
+    }
+  } by {
     net_differences = inputs.captures.net_differences(candidates)
-    if inputs.drift_correction is none
-        and inputs.stray_limit_ns is some(stray_limit_ns)
-        and candidates.size > 0 {
+    if candidates.size > 0 {
       median_exists(net_differences)
       if net_differences.first_where(typical => is_lower_median(typical, net_differences))
           is some(typical) {
