@@ -1,5 +1,5 @@
-// The rules that a report keeps, as NOTES.md gives them. proved.stet claims `keeps_every_rule` of
-// `compare`, so a rule that's added there is proved of what users get. Nothing here runs.
+// The rules that a report keeps. proved.stet claims `keeps_every_rule` of `compare`, so a rule
+// that's added there is proved of what users get. Nothing here runs.
 
 import ./candidate_rules { are_candidates, counts_left_unpaired, joins_earliest_copies }
 import ./capture { Channel, Message, MessageKey, in_order_of_appearance, is_earliest, positions_of }
@@ -13,33 +13,39 @@ import ./report { Report, Side }
 import ./stray_rules { Sifting, sifting_of }
 import ./stretches { is_corrected_by }
 
-// Whether this is the report on these inputs.
+// Whether this is the report on these inputs. The groups are those of README.md's list of what's
+// proved.
 pub spec fn keeps_every_rule<Id: Key + Copy>(
   report: Report<Id>,
   inputs: Inputs<MessageKey<Id>>,
 ) -> Bool {
+  captures = inputs.captures
+
+  // Pairing
   uses_no_message_twice(report.pairs)
     and (every pair in report.pairs {
       joins_earliest_copies(pair.key, pair.upstream, pair.downstream, inputs)
     })
+    and counts_left_unpaired(report.left_unpaired_count, inputs)
+    and describes(report.upstream, captures.upstream, inputs.upstream_keys, inputs.downstream_keys)
+    and describes(
+      report.downstream, captures.downstream, inputs.downstream_keys, inputs.upstream_keys,
+    )
+    and in_order_of_appearance(report.pairs.map(pair => pair.key), inputs.upstream_keys)
+    // Candidates and strays
     and (any candidates: List<Match<MessageKey<Id>>> {
       are_candidates(candidates, inputs) and shares_out(report, sifting_of(candidates, inputs))
     })
-    and in_order_of_appearance(report.pairs.map(pair => pair.key), inputs.upstream_keys)
-    and (if inputs.drift_correction is some(asked) {
-      is_corrected_for_drift(report, inputs.captures, asked)
+    // With drift correction, and without
+    and (if inputs.drift_correction is some(correction) {
+      is_corrected_for_drift(report, captures, correction)
     } else {
-      is_corrected(report, inputs.captures) and report.stretches.size == 0
+      is_corrected(report, captures) and report.stretches.size == 0
     })
+    // Delays
+    and lists_delays(report.delays_ns, report.channels, captures.delays)
+    // Percentiles
     and splits_by_channel(report.channels, report.pairs)
-    and lists_delays(report.delays_ns, report.channels, inputs.captures.delays)
-    and counts_left_unpaired(report.left_unpaired_count, inputs)
-    and describes(
-      report.upstream, inputs.captures.upstream, inputs.upstream_keys, inputs.downstream_keys,
-    )
-    and describes(
-      report.downstream, inputs.captures.downstream, inputs.downstream_keys, inputs.upstream_keys,
-    )
 }
 
 // Setting strays aside spoils none of what the candidates had.

@@ -1,4 +1,4 @@
-// What the claims about stretches mean, as NOTES.md gives the rules. Nothing here runs.
+// What the claims about stretches mean. Nothing here runs.
 
 part of stretches
 

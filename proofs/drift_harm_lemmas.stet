@@ -1,6 +1,6 @@
-// Why the rules leave no room for the harms that proved.stet says drift correction never does.
+// Why the rules leave no room for the harms of drift correction in harms.stet.
 
-part of proved
+part of harms
 
 // Whether these are the points that `is_corrected_by` says there are.
 spec fn are_points_of<Id: Key + Copy>(
@@ -16,7 +16,7 @@ spec fn are_points_of<Id: Key + Copy>(
     }
 }
 
-proof fn only_drift_is_removed<Id: Key + Copy>(
+pub proof fn only_drift_is_removed<Id: Key + Copy>(
   report: Report<Id>,
   captures: Captures,
   correction: DriftCorrection,
@@ -58,7 +58,7 @@ proof fn slides_keep_to_limit(a: Int, b: Int, drift_ppb: Int, limit_ppb: Int) {
   claim could_have_drifted(slide_of(a, drift_ppb) - slide_of(b, drift_ppb), a - b, limit_ppb)
 }
 
-proof fn each_stretch_has_a_zero<Id: Key + Copy>(
+pub proof fn each_stretch_has_a_zero<Id: Key + Copy>(
   report: Report<Id>,
   captures: Captures,
   correction: DriftCorrection,
@@ -88,7 +88,7 @@ proof fn each_stretch_has_a_zero<Id: Key + Copy>(
   }
 }
 
-proof fn unmarked_drifts_are_best<Id: Key + Copy>(
+pub proof fn unmarked_drifts_are_best<Id: Key + Copy>(
   report: Report<Id>,
   captures: Captures,
   correction: DriftCorrection,
@@ -117,7 +117,7 @@ proof fn unmarked_drifts_are_best<Id: Key + Copy>(
   }
 }
 
-proof fn strays_spare_stretches<Id: Key + Copy>(
+pub proof fn strays_spare_stretches<Id: Key + Copy>(
   report: Report<Id>,
   inputs: Inputs<MessageKey<Id>>,
   length: StretchLength,
@@ -184,7 +184,7 @@ proof fn strays_are_below_median<K: Copy>(median: Int, number: Int, sifting: Str
     == own.size
 }
 
-proof fn strays_look_back<Id: Key + Copy>(
+pub proof fn strays_look_back<Id: Key + Copy>(
   report: Report<Id>,
   inputs: Inputs<MessageKey<Id>>,
   length: StretchLength,

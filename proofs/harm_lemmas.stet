@@ -1,8 +1,8 @@
-// Why the rules in rules.stet leave no room for the harms that proved.stet says strays never do.
+// Why the rules leave no room for the harms in harms.stet, apart from those of drift correction.
 
-part of proved
+part of harms
 
-proof fn no_key_is_dropped<Id: Key + Copy>(report: Report<Id>, inputs: Inputs<MessageKey<Id>>) {
+pub proof fn no_key_is_dropped<Id: Key + Copy>(report: Report<Id>, inputs: Inputs<MessageKey<Id>>) {
   require keeps_every_rule(report, inputs)
 
   claim mentions_all(report, inputs.upstream_keys) and mentions_all(report, inputs.downstream_keys)
@@ -20,7 +20,7 @@ proof fn no_key_is_dropped<Id: Key + Copy>(report: Report<Id>, inputs: Inputs<Me
   }
 }
 
-proof fn strays_are_listed_once<Id: Key + Copy>(
+pub proof fn strays_are_listed_once<Id: Key + Copy>(
   report: Report<Id>,
   inputs: Inputs<MessageKey<Id>>,
 ) {
@@ -57,7 +57,10 @@ proof fn strays_are_listed_once<Id: Key + Copy>(
 }
 
 // With one offset, one median divides the strays from the pairs.
-proof fn one_median_decides<Id: Key + Copy>(report: Report<Id>, inputs: Inputs<MessageKey<Id>>) {
+pub proof fn one_median_decides<Id: Key + Copy>(
+  report: Report<Id>,
+  inputs: Inputs<MessageKey<Id>>,
+) {
   require keeps_every_rule(report, inputs), inputs.drift_correction is none
 
   claim keeps_most(report) and hides_nothing_slow(report, inputs.captures)
@@ -84,7 +87,7 @@ proof fn one_median_decides<Id: Key + Copy>(report: Report<Id>, inputs: Inputs<M
   }
 }
 
-// Strays are all below the median, and latencies over the limit are all above it.
+// Strays are all below the median, and latencies over the stray limit are all above it.
 proof fn counts_around_median<Id: Key + Copy>(
   report: Report<Id>,
   sifting: Sifting<MessageKey<Id>>,
@@ -113,4 +116,11 @@ proof fn counts_around_median<Id: Key + Copy>(
     <= kept.count(found => captures.net_difference(found.upstream, found.downstream) > typical)
   prove kept.count(found => captures.net_difference(found.upstream, found.downstream) > typical)
     <= net_differences.count(net_difference => net_difference > typical)
+}
+
+pub proof fn percentiles_come_from_pairs<Id: Key + Copy>(report: Report<Id>) {
+  require splits_by_channel(report.channels, report.pairs)
+  require every pair in report.pairs { pair.latency_ns >= 0 }
+
+  claim has_real_percentiles(report)
 }
