@@ -14,7 +14,8 @@ import ./refusal_rules {
 }
 import ./refusals { TimesTooFarApart }
 import ./rules {
-  keeps_every_rule, latencies_on, lists_delays, pairs_follow_candidates, splits_by_channel,
+  describes, keeps_every_rule, latencies_on, lists_delays, pairs_follow_candidates,
+  splits_by_channel,
 }
 import ./strays { set_aside_strays }
 import ./stretches { correct_by_stretch }
@@ -88,12 +89,19 @@ pub fn build_report<Id: Key + Copy + Owned>(inputs: Inputs<MessageKey<Id>>) -> R
   sifted.kept = []  // Freeing the matches here lowers the peak memory.
   channels = latencies_by_channel(corrected.pairs)
   delays_ns = delays_taken_off(captures.delays, channels)
+  upstream = side_of(upstream_index, downstream_index)
+  downstream = side_of(downstream_index, upstream_index)
+
+  // Proving these apart from the other rules keeps the search short.
+  prove describes(upstream, captures.upstream, inputs.upstream_keys, inputs.downstream_keys)
+  prove describes(downstream, captures.downstream, inputs.downstream_keys, inputs.upstream_keys)
+
   report = Report {
     offset_ns: corrected.offset_ns,
     pairs: corrected.pairs,
     channels,
-    upstream: side_of(upstream_index, downstream_index),
-    downstream: side_of(downstream_index, upstream_index),
+    upstream,
+    downstream,
     strays: sifted.strays,
     stretches: corrected.stretches,
     delays_ns,

@@ -143,7 +143,7 @@ pub spec fn lists_delays(
 }
 
 // Whether a Side lists all that it should of a capture, and nothing else.
-spec fn describes<K: Key + Copy>(
+pub spec fn describes<K: Key + Copy>(
   side: Side<K>,
   messages: [Message],
   keys: [K?],
