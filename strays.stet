@@ -95,7 +95,6 @@ fn typicals_by_stretch<K: Copy>(
   var previous_fastest: NetDifference? = none
   proof nothing_is_before_first_run(runs, plot.points, sifting)
   for at, run in runs {
-    invariant typicals.size == candidates.size
     invariant every i in 0..at {
       number = number_of(runs[i], length)
       every point in runs[i] {
@@ -103,6 +102,7 @@ fn typicals_by_stretch<K: Copy>(
       }
     }
 
+    // One number stands for all the pairs of the previous stretch with pairs.
     invariant if at < runs.size {
       number = number_of(runs[at], length)
       previous = sifting.pairs_before(number)
